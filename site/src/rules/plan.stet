@@ -1,0 +1,69 @@
+// The bridge's jacks, and the figures that the engineer gave for lifting it.
+import ./length { Length, Positive, Unit }
+
+pub const max_supports = 4
+pub const max_girders = 5
+
+pub type Supports = Int where 2 <= it <= max_supports
+pub type Girders = Int where 2 <= it <= max_girders
+
+// There's a jack wherever a girder crosses a support, which is an abutment or a pier. Jacks are
+// numbered from 0, a support at a time, and the crew knows them as A1, A2, B1 and so on.
+pub data Layout { supports: Supports, girders: Girders }
+
+pub fn Layout.jack_count(self) -> Size { @supports * @girders }
+pub fn Layout.support_of(self, jack: Int) -> Int { jack / @girders }
+pub fn Layout.girder_of(self, jack: Int) -> Int { jack % @girders }
+pub fn Layout.jack_at(self, support: Int, girder: Int) -> Int { support * @girders + girder }
+
+pub fn support_letter(support: Int) -> Str { ["A", "B", "C", "D"][support] }
+
+pub fn Layout.jack_name(self, jack: Int) -> Text {
+  "{support_letter(@support_of(jack))}{@girder_of(jack) + 1}"
+}
+
+pub fn Layout.support_name(self, support: Int) -> Text {
+  kind = if support == 0 or support == @supports - 1 { "Abutment" } else { "Pier" }
+  "{kind} {support_letter(support)}"
+}
+
+// Every two jacks stand in one of these ways, so no pair is left without a limit.
+pub table Relation | label: Str | meaning: Str {
+  across           | "Across"   | "on one support"
+  along            | "Along"    | "under one girder"
+  diagonal         | "Diagonal" | "corner to corner"
+}
+
+pub fn Layout.relation(self, a: Int, b: Int) -> Relation {
+  if @support_of(a) == @support_of(b) { return :across }
+  if @girder_of(a) == @girder_of(b) { :along } else { :diagonal }
+}
+
+// The largest permitted difference in height between two jacks.
+pub data Limits { across: Positive, along: Positive, diagonal: Positive }
+
+pub fn Limits.of(self, relation: Relation) -> Positive {
+  match relation {
+    :across => @across
+    :along => @along
+    :diagonal => @diagonal
+  }
+}
+
+pub fn Limits.tightest(self) -> Int { min(@across, min(@along, @diagonal)) }
+
+pub data Plan {
+  name: Text,
+  unit: Unit,
+  layout: Layout,
+  target: Positive,
+  limits: Limits,
+  max_stroke: Positive,
+  // How far the deck may stand above its packing before another lift.
+  max_gap: Length,
+  // How closely a jack can be stopped. Strokes keep this far inside each limit, and a jack that's
+  // this near its goal has arrived.
+  tolerance: Length,
+} where tolerance < limits.tightest() and tolerance < target
+
+pub fn Plan.limit_between(self, a: Int, b: Int) -> Positive { @limits.of(@layout.relation(a, b)) }

@@ -1,0 +1,14 @@
+// A small bridge for the rules' tests. Lengths are in hundredths of a millimeter.
+import ./plan { Layout, Limits, Plan }
+
+// The three limits differ, so that a test notices if one is used in place of another.
+pub const four_jacks = Plan {
+  name: "Test bridge",
+  unit: :millimeters,
+  layout: Layout { supports: 2, girders: 2 },
+  target: 1000,
+  limits: Limits { across: 350, along: 550, diagonal: 650 },
+  max_stroke: 500,
+  max_gap: 100,
+  tolerance: 50,
+}

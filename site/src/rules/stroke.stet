@@ -1,0 +1,107 @@
+// Chooses the next jack to move, and how far, from the measured heights alone.
+import ./length { Height }
+import ./plan { Plan }
+import ./twist { is_within_limits, permitted }
+
+pub type Direction = up | down
+pub data Stroke { jack: Size, from: Height, to: Height }
+
+pub fn Stroke.amount(self) -> Int { (@to - @from).abs() }
+
+// Whether every jack is within the tolerance of its goal, or past it.
+pub spec fn has_arrived(plan: Plan, heights: [Height], direction: Direction) -> Bool {
+  every height in heights {
+    if direction == :up { height >= plan.target - plan.tolerance } else { height <= plan.tolerance }
+  }
+}
+
+// The stroke starts from the jack's reading, moves it toward the goal and no further, and isn't too
+// long. It keeps every limit all the way, and still does if the crew overshoots by the tolerance.
+pub spec fn is_safe(plan: Plan, heights: [Height], direction: Direction, stroke: Stroke) -> Bool {
+  (jack, from, to) = (stroke.jack, stroke.from, stroke.to)
+  (lowest, highest) = match direction {
+    :up => (from, to + plan.tolerance)
+    :down => (to - plan.tolerance, from)
+  }
+
+  jack < heights.size
+    and from == heights[jack]
+    and (if direction == :up { from < to <= plan.target } else { 0 <= to < from })
+    and (to - from).abs() <= plan.max_stroke
+    and every other in 0..heights.size {
+      other == jack
+        or (highest - heights[other] <= permitted(plan, jack, other)
+          and heights[other] - lowest <= permitted(plan, jack, other))
+    }
+}
+
+// Moves the jack that's furthest behind as far as the limits let it. That jack always has room, so
+// a deck that's within its limits is never left without a stroke.
+pub fn next_stroke(plan: Plan, heights: [Height], direction: Direction) -> Stroke? {
+  proved require is_within_limits(plan, heights)
+  claim (result is none) == has_arrived(plan, heights, direction)
+  claim if result is some(stroke) { is_safe(plan, heights, direction, stroke) }
+
+  jack = try furthest_behind(heights, direction)
+  from = progress(heights[jack], direction)
+  goal = if direction == :up { plan.target } else { 0 }
+  if from >= goal - plan.tolerance { return none }
+
+  var to = min(goal, from + plan.max_stroke)
+  for other in 0..heights.size {
+    invariant from < to <= min(goal, from + plan.max_stroke)
+    invariant every seen in 0..other {
+      seen == jack
+        or to + plan.tolerance <= progress(heights[seen], direction) + permitted(plan, jack, seen)
+    }
+
+    if other == jack { continue }
+    lead = plan.limit_between(jack, other) - plan.tolerance
+    to = min(to, progress(heights[other], direction) + lead)
+  }
+
+  Stroke { jack, from: heights[jack], to: progress(to, direction) }
+}
+
+// A descent is a lift upside down, so heights are negated for it.
+fn progress(height: Int, direction: Direction) -> Int {
+  if direction == :up { height } else { -height }
+}
+
+// Of jacks that are level, the first goes first.
+fn furthest_behind(heights: [Height], direction: Direction) -> Size? {
+  claim (result is none) == heights.is_empty()
+  claim if result is some(last) {
+    last < heights.size and every height in heights {
+      progress(heights[last], direction) <= progress(height, direction)
+    }
+  }
+
+  if heights.is_empty() { return none }
+  var found = 0
+  for jack in 1..heights.size {
+    if progress(heights[jack], direction) < progress(heights[found], direction) { found = jack }
+  }
+
+  found
+}
+
+// The harm that the limits guard against: at no moment of a safe stroke, even one that's overshot
+// by the tolerance, are any two jacks too far apart.
+pub proof fn a_stroke_never_twists_the_deck(
+  plan: Plan,
+  before: [Height],
+  direction: Direction,
+  stroke: Stroke,
+  during: [Height],
+) {
+  require is_within_limits(plan, before) and is_safe(plan, before, direction, stroke)
+  require during.size == before.size
+  require every jack in 0..before.size { jack == stroke.jack or during[jack] == before[jack] }
+  require match direction {
+    :up => stroke.from <= during[stroke.jack] <= stroke.to + plan.tolerance
+    :down => stroke.to - plan.tolerance <= during[stroke.jack] <= stroke.from
+  }
+
+  claim is_within_limits(plan, during)
+}

@@ -1,0 +1,32 @@
+import ./samples { four_jacks }
+
+fn lift(heights: List<Height>) -> Stroke? { next_stroke(four_jacks, heights, :up) }
+fn drop(heights: List<Height>) -> Stroke? { next_stroke(four_jacks, heights, :down) }
+
+test "the lowest jack rises until it's a tolerance short of the nearest limit" {
+  expect lift([0, 0, 0, 0]) == Stroke { jack: 0, from: 0, to: 300 }
+  expect lift([300, 0, 0, 0]) == Stroke { jack: 1, from: 0, to: 500 }
+  expect lift([300, 500, 0, 0]) == Stroke { jack: 2, from: 0, to: 300 }
+}
+
+test "uneven movement changes the following lift" {
+  expect lift([140, 0, 0, 0]) == Stroke { jack: 1, from: 0, to: 440 }
+  expect lift([300, 40, -20, 0]) == Stroke { jack: 2, from: -20, to: 300 }
+}
+
+test "a lift stops at the longest stroke, and at the target" {
+  expect lift([0, 340, 500, 600]) == Stroke { jack: 0, from: 0, to: 500 }
+  expect lift([900, 949, 1000, 1000]) == Stroke { jack: 0, from: 900, to: 1000 }
+}
+
+test "the highest jack comes down first, and no further than zero" {
+  expect drop([1000, 1020, 1000, 980]) == Stroke { jack: 1, from: 1020, to: 700 }
+  expect drop([0, 0, 200, 100]) == Stroke { jack: 2, from: 200, to: 0 }
+}
+
+test "jacks within the tolerance of their goal have arrived" {
+  expect lift([950, 1000, 1100, 1000]) is none
+  expect lift([949, 1000, 1100, 1000]) is not none
+  expect drop([50, 0, -30, 0]) is none
+  expect drop([51, 0, -30, 0]) is not none
+}

@@ -1,0 +1,49 @@
+// Compares the jacks' heights with the engineer's difference limits.
+import ./length { Height }
+import ./plan { Plan, Relation }
+
+// This is the rule itself, written apart from the code that it judges.
+pub spec fn permitted(plan: Plan, a: Int, b: Int) -> Int {
+  girders = plan.layout.girders
+  if a / girders == b / girders { return plan.limits.across }
+  if a % girders == b % girders { plan.limits.along } else { plan.limits.diagonal }
+}
+
+pub spec fn is_within_limits(plan: Plan, heights: [Height]) -> Bool {
+  every a in 0..heights.size {
+    every b in 0..heights.size { heights[a] - heights[b] <= permitted(plan, a, b) }
+  }
+}
+
+// One jack stands `difference` above another.
+pub data Spread { high: Size, low: Size, difference: Int }
+
+// Every pair of jacks that's further apart than its limit.
+pub fn excesses(plan: Plan, heights: [Height]) -> List<Spread> {
+  claim result.is_empty() == is_within_limits(plan, heights)
+
+  var found = List<Spread>()
+  for high in 0..heights.size {
+    for low in 0..heights.size {
+      difference = heights[high] - heights[low]
+      if difference > plan.limit_between(high, low) { found.push(Spread { high, low, difference }) }
+    }
+  }
+
+  found
+}
+
+// The pair that's furthest apart, of those that stand in this relation.
+pub fn widest(plan: Plan, heights: [Height], relation: Relation) -> Spread {
+  var found = Spread { high: 0, low: 0, difference: 0 }
+  for high in 0..heights.size {
+    for low in 0..heights.size {
+      difference = heights[high] - heights[low]
+      if plan.layout.relation(high, low) == relation and difference > found.difference {
+        found = Spread { high, low, difference }
+      }
+    }
+  }
+
+  found
+}
