@@ -1,0 +1,65 @@
+// Where the crew's plates are: in a stack beside some jack, or on the truck.
+import ./length { Positive }
+import ./stack { Pile, Stack, count_in, tallest_stack }
+
+// How many plates of this thickness are in all the stacks together.
+pub spec fn in_use(stacks: [Stack], thickness: Int) -> Int {
+  stacks.sum(stack => stack.count_of(thickness))
+}
+
+fn count_in_use(stacks: [Stack], thickness: Int) -> Int {
+  claim result == in_use(stacks, thickness)
+
+  stacks.sum(stack => stack.count_of(thickness))
+}
+
+// `stock` has the number of plates of each thickness that are on hand, whether in use or not.
+pub type Packing { pub readonly stock: Map<Positive, Size>, pub readonly stacks: List<Stack> }
+  // The stacks use only plates on hand, and no plate is in two places.
+  claim every stack in @stacks {
+    every plate in stack.plates { @stock.has(plate) }
+  }
+  claim every thickness, count in @stock { in_use(@stacks, thickness) <= count }
+
+pub fn Packing.new(take stock: Map<Positive, Size>, jack_count: Size) -> Packing {
+  claim result.stock == stock and result.stacks.size == jack_count
+
+  Packing { stock, stacks: List.filled(jack_count, Stack.empty()) }
+}
+
+// The plates that aren't in any stack, thickest first.
+pub fn Packing.on_truck(self) -> List<Pile> { free_plates(@stock, @stacks) }
+
+fn free_plates(stock: Map<Positive, Size>, stacks: [Stack]) -> List<Pile> {
+  proved require every thickness, count in stock { in_use(stacks, thickness) <= count }
+  claim every thickness: Int {
+    count_in(result, thickness) <= max(0, (stock.get(thickness) else 0) - in_use(stacks, thickness))
+  }
+
+  var piles = List<Pile>()
+  for thickness, count in stock {
+    piles.push(Pile { thickness, count: count - count_in_use(stacks, thickness) })
+  }
+
+  piles.sort_by(pile => -pile.thickness)
+  piles
+}
+
+// Rebuilds one jack's stack as tall as will fit, from its own plates and those on the truck.
+pub fn Packing.restack(edit self, jack: Size, ceiling: Int) {
+  require jack < @stacks.size
+  claim identical(@stock, old @stock) and @stacks.size == old @stacks.size
+  claim @stacks[jack].height <= max(0, ceiling)
+  claim every other in 0..@stacks.size { other == jack or @stacks[other] == (old @stacks)[other] }
+
+  @stacks[jack] = Stack.empty()
+  @stacks[jack] = tallest_stack(free_plates(@stock, @stacks), ceiling)
+}
+
+// Corrects the count of what's on the truck. The plates under the deck stay on hand.
+pub fn Packing.recount(edit self, pile: Pile) {
+  claim @stacks == old @stacks
+  claim @stock.get(pile.thickness) == in_use(@stacks, pile.thickness) + pile.count
+
+  @stock[pile.thickness] = count_in_use(@stacks, pile.thickness) + pile.count
+}
