@@ -1,0 +1,99 @@
+// Decides which stacks have to change before the next stroke, and whether the plates will do.
+import ./length { Height }
+import ./packing { Packing }
+import ./plan { Plan }
+import ./stack { Stack }
+import ./stroke { Direction, Stroke }
+
+// The height that a jack's stack has to come down to, so that it's out of the deck's way. Once the
+// deck is down, and no stroke is left, every plate comes out.
+fn clearance(jack: Int, direction: Direction, next: Stroke?) -> Int? {
+  if direction == :up { return none }
+  stroke = next else return 0
+  if stroke.jack == jack { max(0, stroke.to) } else { none }
+}
+
+// No plate stands where the deck is about to go.
+pub spec fn is_clear(stacks: [Stack], direction: Direction, next: Stroke?) -> Bool {
+  direction == :up or every jack in 0..stacks.size {
+    match next {
+      some(stroke) => stroke.jack != jack or stacks[jack].height <= max(0, stroke.to)
+      none => stacks[jack].height <= 0
+    }
+  }
+}
+
+// The packing that the crew should build before the next stroke. A stack that's near enough to the
+// deck is left alone, since every swap takes the backup away for a moment.
+pub fn propose(
+  plan: Plan,
+  packing: Packing,
+  heights: [Height],
+  direction: Direction,
+  next: Stroke?,
+) -> Packing {
+  require heights.size == packing.stacks.size
+  proved require if next is some(stroke) and direction == :down {
+    stroke.jack < heights.size and stroke.to <= heights[stroke.jack]
+  }
+
+  claim result.stock == packing.stock and result.stacks.size == heights.size
+  claim is_clear(result.stacks, direction, next)
+
+  // The crew is never asked for a stack that's too tall to go under the deck.
+  claim every jack in 0..heights.size {
+    result.stacks[jack] == packing.stacks[jack]
+      or result.stacks[jack].height <= max(0, heights[jack])
+  }
+
+  var proposed = copy packing
+  for jack in 0..heights.size {
+    cleared_to = clearance(jack, direction, next)
+    ceiling = cleared_to else heights[jack]
+    height = proposed.stacks[jack].height
+    is_in_the_way = cleared_to is not none and height > ceiling
+    is_loose = ceiling - height > plan.max_gap
+    if is_in_the_way or (is_loose and reach(proposed, jack, ceiling) > height) {
+      proposed.restack(jack, ceiling)
+    }
+  }
+
+  proposed
+}
+
+// How tall a jack's stack could be made.
+fn reach(packing: Packing, jack: Size, ceiling: Int) -> Int {
+  var trial = copy packing
+  trial.restack(jack, ceiling)
+  trial.stacks[jack].height
+}
+
+// With the deck at `height`, this jack's packing only comes up to `reach`, which isn't near enough.
+pub data Shortage { jack: Size, height: Height, reach: Int }
+
+pub spec fn is_backed_up(plan: Plan, stacks: [Stack], heights: [Height]) -> Bool {
+  stacks.size == heights.size
+    and every jack in 0..heights.size { heights[jack] - stacks[jack].height <= plan.max_gap }
+}
+
+// The first jack where the deck stands too far above its packing.
+pub fn shortage_now(plan: Plan, packing: Packing, heights: [Height]) -> Shortage? {
+  require heights.size == packing.stacks.size
+  claim (result is none) == is_backed_up(plan, packing.stacks, heights)
+
+  for jack, height in heights {
+    stack = packing.stacks[jack]
+    if height - stack.height > plan.max_gap {
+      return Shortage { jack, height, reach: stack.height }
+    }
+  }
+
+  none
+}
+
+// Looks ahead, so that a jack isn't sent where the plates can't follow.
+pub fn shortage_after(plan: Plan, packing: Packing, stroke: Stroke) -> Shortage? {
+  best = reach(packing, stroke.jack, stroke.to)
+  if stroke.to - best <= plan.max_gap { return none }
+  Shortage { jack: stroke.jack, height: stroke.to, reach: best }
+}

@@ -1,0 +1,37 @@
+import ./samples { four_jacks, stock_of }
+
+fn packed_at(heights: List<Height>) -> Packing {
+  empty = Packing(stock_of([(500, 4), (200, 4), (100, 2)]), 4)
+  propose(four_jacks, empty, heights, :up, none)
+}
+
+fn heights_of(packing: Packing) -> List<Int> { packing.stacks.map(stack => stack.height) }
+
+test "a stack is only rebuilt when its gap is wider than the engineer allows" {
+  packing = packed_at([520, 100, 101, 0])
+  expect heights_of(packing) == [500, 0, 100, 0]
+  expect heights_of(propose(four_jacks, packing, [600, 100, 202, 0], :up, none)) == [500, 0, 200, 0]
+}
+
+test "a stack that the deck has settled onto is left alone" {
+  packing = packed_at([500, 0, 0, 0])
+  expect propose(four_jacks, packing, [480, 0, 0, 0], :up, none) == packing
+}
+
+test "plates come out before the deck goes down, and all of them at the end" {
+  packing = packed_at([700, 700, 500, 500])
+  stroke = Stroke { jack: 1, from: 700, to: 450 }
+  before_stroke = propose(four_jacks, packing, [700, 700, 500, 500], :down, stroke)
+  expect heights_of(before_stroke) == [700, 400, 500, 500]
+  expect heights_of(propose(four_jacks, packing, [0, 0, 0, 0], :down, none)) == [0, 0, 0, 0]
+}
+
+test "a shortage is seen before the lift that would cause it" {
+  packing = packed_at([700, 700, 700, 700])
+  expect shortage_now(four_jacks, packing, [700, 700, 700, 700]) is none
+  expect shortage_now(four_jacks, packing, [700, 700, 801, 700])
+    == Shortage { jack: 2, height: 801, reach: 700 }
+  expect shortage_after(four_jacks, packing, Stroke { jack: 0, from: 700, to: 1000 }) is none
+  expect shortage_after(four_jacks, packing, Stroke { jack: 0, from: 700, to: 1001 })
+    == Shortage { jack: 0, height: 1001, reach: 900 }
+}
