@@ -15,3 +15,7 @@ pub const four_jacks = Plan {
 }
 
 pub fn stock_of(pairs: [(Positive, Size)]) -> Map<Positive, Size> { Map.of(pairs, pair => pair) }
+
+pub const plenty = stock_of([(500, 8), (200, 8), (100, 4)])
+
+pub const noon = Moment.from_ms(1_799_409_600_000)

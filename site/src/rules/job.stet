@@ -1,0 +1,218 @@
+// One jacking job. It goes round and round: confirm the packing, move one jack, read the gauges.
+import ./backup { Shortage, is_backed_up, is_clear }
+import ./length { Height, Positive }
+import ./log { Breach, Entry, Reading, Release }
+import ./packing { Packing }
+import ./plan { Plan }
+import ./stack { Pile, Stack }
+import ./stroke { Direction, Stroke, has_arrived, is_safe, next_stroke }
+import ./twist { excesses, is_within_limits }
+
+// What the crew is being told to do now.
+pub type Step =
+  | pack(Proposal)
+  | move(Stroke)
+  | read_gauges
+  | find_plates(Shortage)
+  | hold
+  | done
+  | halted
+
+// The packing to build, and the stroke that will follow it.
+pub data Proposal { packing: Packing, next: Stroke? }
+
+pub type Refusal = out_of_turn | still_outside_limits | unsigned
+
+pub type Job {
+  pub readonly plan: Plan,
+  pub readonly direction: Direction,
+  // These are the latest gauge readings.
+  pub readonly heights: List<Height>,
+  // This is the packing that the crew last confirmed.
+  pub readonly packing: Packing,
+  pub readonly step: Step,
+  pub readonly log: List<Entry>,
+}
+  claim @heights.size == @plan.layout.jack_count() and @packing.stacks.size == @heights.size
+  // A deck that's outside its limits is halted.
+  claim @step is :halted or is_within_limits(@plan, @heights)
+  // An instructed stroke keeps the limits, and nothing has happened since packing was confirmed.
+  claim if @step is :move(stroke) {
+    is_safe(@plan, @heights, @direction, stroke)
+      and @log.size > 0
+      and @log[@log.size - 1].event is :packed(_)
+  }
+  // The deck is never lifted off loose packing, nor lowered onto plates.
+  claim if @step is :move(stroke) {
+    is_clear(@packing.stacks, @direction, some(stroke))
+      and (@direction == :down or is_backed_up(@plan, @packing.stacks, @heights))
+  }
+  // Nobody is told to work under the deck until it's up and packed.
+  claim if @step is :hold {
+    has_arrived(@plan, @heights, :up) and is_backed_up(@plan, @packing.stacks, @heights)
+  }
+  claim if @step is :done {
+    has_arrived(@plan, @heights, :down) and is_clear(@packing.stacks, :down, none)
+  }
+  claim if @step is :pack(proposal) { is_sound(proposal, @plan, @packing, @heights, @direction) }
+  // The engineer's figures never change, and nothing is ever taken out of the log.
+  claim every pub method { @plan == old @plan and @log.starts_with(old @log) }
+  // Only a release ends a halt.
+  claim every pub method except [release] {
+    if old @step is :halted { @step is :halted }
+  }
+  // Only confirming the packing leads to a stroke.
+  claim every pub method except [confirm_packing] {
+    if @step is :move(_) { @step == old @step and @log == old @log }
+  }
+
+// A proposal has the same plates on hand, asks for no stack that won't fit, and leads somewhere
+// safe.
+spec fn is_sound(
+  proposal: Proposal,
+  plan: Plan,
+  now: Packing,
+  heights: [Height],
+  direction: Direction,
+) -> Bool {
+  stacks = proposal.packing.stacks
+  leads_on = match proposal.next {
+    some(stroke) => is_safe(plan, heights, direction, stroke)
+    none => has_arrived(plan, heights, direction)
+  }
+
+  leads_on
+    and proposal.packing.stock == now.stock
+    and stacks.size == heights.size
+    and now.stacks.size == heights.size
+    and is_clear(stacks, direction, proposal.next)
+    and every jack in 0..heights.size {
+      stacks[jack] == now.stacks[jack] or stacks[jack].height <= max(0, heights[jack])
+    }
+}
+
+pub fn Job.new(take plan: Plan, take stock: Map<Positive, Size>, at: Moment) -> Job {
+  claim result.plan == plan and result.packing.stock == stock and result.step is :pack(_)
+
+  heights = List.filled(plan.layout.jack_count(), Height(0))
+  packing = Packing(stock, heights.size)
+  step = packing_step(plan, packing, heights, :up)
+  Job { plan, direction: :up, heights, packing, step, log: [Entry { at, event: :started }] }
+}
+
+fn packing_step(plan: Plan, packing: Packing, heights: [Height], direction: Direction) -> Step {
+  proved require is_within_limits(plan, heights) and packing.stacks.size == heights.size
+  claim result is :pack(proposal) and is_sound(proposal, plan, packing, heights, direction)
+
+  next = next_stroke(plan, heights, direction)
+  :pack(Proposal { packing: backup.propose(plan, packing, heights, direction, next), next })
+}
+
+pub fn Job.confirm_packing(edit self, at: Moment) {
+  claim succeeds == (old @step is :pack(_))
+  claim if old @step is :pack(proposal) { @packing == proposal.packing }
+  claim @heights == old @heights
+
+  :pack(proposal) = copy @step else fail Refusal.out_of_turn
+  changes = log.restacks(@packing.stacks, proposal.packing.stacks)
+  @step = step_after_packing(@plan, proposal, @heights, @direction)
+  @packing = proposal.packing
+  @log.push(Entry { at, event: :packed(changes) })
+}
+
+// A want of plates stops a lift. It doesn't stop a descent, which is the way out of trouble.
+fn step_after_packing(
+  plan: Plan,
+  proposal: Proposal,
+  heights: [Height],
+  direction: Direction,
+) -> Step {
+  if direction == :down { return :move(proposal.next else return :done) }
+  if backup.shortage_now(plan, proposal.packing, heights) is some(shortage) {
+    return :find_plates(shortage)
+  }
+
+  stroke = proposal.next else return :hold
+  if backup.shortage_after(plan, proposal.packing, stroke) is some(shortage) {
+    return :find_plates(shortage)
+  }
+
+  :move(stroke)
+}
+
+// The gauges may be read at any step, and a reading is never turned down for what it says.
+pub fn Job.record(edit self, take heights: List<Height>, at: Moment) {
+  require heights.size == @heights.size
+  claim @heights == heights and @packing == old @packing
+  claim (@step is :halted)
+    == (old @step is :halted or not is_in_order(@plan, @packing.stacks, heights))
+  claim @step is :halted | :pack(_)
+
+  found = breaches(@plan, @packing.stacks, heights)
+  stroke = if @step is :move(told) { some(told) } else { none }
+  must_halt = @step is :halted or not found.is_empty()
+  @step = if must_halt { :halted } else { packing_step(@plan, @packing, heights, @direction) }
+  @heights = heights
+  @log.push(Entry { at, event: :gauges_read(Reading { stroke, heights, breaches: found }) })
+}
+
+// The readings keep the limits, and none puts the deck inside its packing.
+spec fn is_in_order(plan: Plan, stacks: [Stack], heights: [Height]) -> Bool {
+  is_within_limits(plan, heights) and every jack in 0..heights.size {
+    stacks[jack].height <= 0 or heights[jack] + plan.tolerance >= stacks[jack].height
+  }
+}
+
+fn breaches(plan: Plan, stacks: [Stack], heights: [Height]) -> List<Breach> {
+  require stacks.size == heights.size
+  claim result.is_empty() == is_in_order(plan, stacks, heights)
+
+  var found = excesses(plan, heights).map(spread => Breach.too_far_apart(spread))
+  for jack, stack in stacks {
+    if stack.height > 0 and stack.height - heights[jack] > plan.tolerance {
+      found.push(:below_packing(jack, stack.height))
+    }
+  }
+
+  found
+}
+
+// What's wrong with the latest readings.
+pub fn Job.breaches(self) -> List<Breach> { breaches(@plan, @packing.stacks, @heights) }
+
+// A good reading doesn't end a halt by itself. Somebody has to answer for going on.
+pub fn Job.release(edit self, take release: Release, at: Moment) {
+  claim succeeds
+    == (old @step is :halted
+      and is_in_order(@plan, @packing.stacks, @heights)
+      and not release.by.is_blank())
+  claim if succeeds { @step is :pack(_) } else { identical(self, old self) }
+
+  if @step is not :halted { fail Refusal.out_of_turn }
+  if not @breaches().is_empty() { fail Refusal.still_outside_limits }
+  if release.by.is_blank() { fail Refusal.unsigned }
+  @step = packing_step(@plan, @packing, @heights, @direction)
+  @log.push(Entry { at, event: :released(release) })
+}
+
+// Hours may have gone by with the deck in the air, so a change of direction begins with a reading.
+pub fn Job.turn(edit self, direction: Direction, at: Moment) {
+  claim if succeeds { @direction == direction and @step is :read_gauges }
+
+  if @step is :halted or direction == @direction { fail Refusal.out_of_turn }
+  @direction = direction
+  @step = :read_gauges
+  @log.push(Entry { at, event: :turned(direction) })
+}
+
+// Corrects the count of plates on the truck, and works the packing out again.
+pub fn Job.recount(edit self, take piles: List<Pile>, at: Moment) {
+  claim @packing.stacks == old @packing.stacks
+
+  if @step is not :pack(_) | :find_plates(_) { fail Refusal.out_of_turn }
+  var packing = copy @packing
+  for pile in piles { packing.recount(pile) }
+  @step = packing_step(@plan, packing, @heights, @direction)
+  @packing = packing
+  @log.push(Entry { at, event: :recounted(piles) })
+}

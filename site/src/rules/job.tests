@@ -1,0 +1,86 @@
+import ./samples { four_jacks, noon, plenty, stock_of }
+
+const signed = Release { by: "R. Okafor", reason: "Gauge misread" }
+
+fn first_lift() -> Job {
+  var job = Job(four_jacks, plenty, noon)
+  job.confirm_packing(noon)
+  job
+}
+
+// Does just as the page says, until it stops giving strokes.
+fn follow(edit job: Job) {
+  while job.step is :pack(_) {
+    job.confirm_packing(noon)
+    :move(stroke) = copy job.step else return
+    var heights = copy job.heights
+    heights[stroke.jack] = stroke.to
+    job.record(heights, noon)
+  }
+}
+
+test "the deck goes up, holds on its packing, and comes down again" {
+  var job = Job(four_jacks, plenty, noon)
+  follow(edit job)
+  expect job.step == :hold and job.heights == [1000, 1000, 1000, 1000]
+  expect job.packing.stacks.all(stack => stack.plates == [500, 500])
+
+  job.turn(:down, noon)
+  expect job.step == :read_gauges
+  job.record([1000, 1000, 990, 1000], noon)
+  follow(edit job)
+  expect job.step == :done and job.heights == [0, 0, 0, 0]
+  expect job.packing.stacks.all(stack => stack.plates.is_empty())
+}
+
+test "the next lift waits for the packing, however often the gauges are read" {
+  var job = first_lift()
+  job.record([300, 0, 0, 0], noon)
+  job.record([300, 0, 0, 0], noon)
+  expect job.step is :pack(_) and job.packing.stacks[0].height == 0
+  job.confirm_packing(noon)
+  expect job.step == :move(Stroke { jack: 1, from: 0, to: 500 })
+  expect job.confirm_packing(noon) fails :out_of_turn
+}
+
+test "a halt needs both a good reading and a name" {
+  var job = first_lift()
+  job.record([351, 0, 0, 0], noon)
+  expect job.step == :halted
+  expect job.release(signed, noon) fails :still_outside_limits
+  expect job.turn(:down, noon) fails :out_of_turn
+
+  job.record([300, 0, 0, 0], noon)
+  expect job.step == :halted
+  expect job.release(Release { by: " ", reason: "" }, noon) fails :unsigned
+  job.release(signed, noon)
+  expect job.step is :pack(_)
+}
+
+test "a reading from inside the packing halts the job" {
+  var job = first_lift()
+  job.record([300, 0, 0, 0], noon)
+  job.confirm_packing(noon)
+  job.record([250, 0, 0, -60], noon)
+  expect job.step is :pack(_)
+  job.record([249, 0, 0, 0], noon)
+  expect job.step == :halted and job.breaches() == [Breach.below_packing(0, 300)]
+}
+
+test "a lift that couldn't be packed waits for more plates" {
+  var job = Job(four_jacks, stock_of([(300, 1)]), noon)
+  follow(edit job)
+  expect job.step == :find_plates(Shortage { jack: 1, height: 500, reach: 0 })
+  job.recount([Pile { thickness: 500, count: 1 }], noon)
+  job.confirm_packing(noon)
+  expect job.step == :move(Stroke { jack: 1, from: 0, to: 500 })
+}
+
+test "a crew that's short of plates can still come down" {
+  var job = Job(four_jacks, stock_of([(300, 1)]), noon)
+  follow(edit job)
+  job.turn(:down, noon)
+  job.record([300, 0, 0, 0], noon)
+  follow(edit job)
+  expect job.step == :done
+}

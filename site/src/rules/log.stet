@@ -1,0 +1,38 @@
+// What a job writes down as it goes.
+import ./length { Height }
+import ./stack { Pile, Stack }
+import ./stroke { Direction, Stroke }
+import ./twist { Spread }
+
+// A reason to halt. A deck can't be lower than the plates under it, so a gauge that says so means
+// that the cribbing has sunk or the gauge has been knocked.
+pub type Breach = too_far_apart(Spread) | below_packing(jack: Size, packed_to: Int)
+
+// `stroke` is the one that the crew had been told to make, if there was one.
+pub data Reading { stroke: Stroke?, heights: List<Height>, breaches: List<Breach> }
+
+pub data Restack { jack: Size, before: Stack, after: Stack }
+
+pub data Release { by: Text, reason: Text }
+
+pub type Event =
+  | started
+  | gauges_read(Reading)
+  | packed(List<Restack>)
+  | released(Release)
+  | turned(Direction)
+  | recounted(List<Pile>)
+
+pub data Entry { at: Moment, event: Event }
+
+// The stacks that differ, in the order that the crew should rebuild them.
+pub fn restacks(before: [Stack], after: [Stack]) -> List<Restack> {
+  var found = List<Restack>()
+  for jack, stack in before {
+    if stack != after[jack] {
+      found.push(Restack { jack, before: stack, after: after[jack] })
+    }
+  }
+
+  found
+}
