@@ -14,6 +14,9 @@ pub table Unit | label: Str    | symbol: Str | ticks: Int | decimals: Int | fine
   inches       | "Inches"      | "in"        | 8000       | 3             | "0.001 or 1/64"
 }
 
+// The last digit of an ordinary gauge.
+pub fn Unit.gauge_step(self) -> Int { @ticks / 10.pow(@decimals) }
+
 const millionths = 1_000_000
 
 // Reads "12.5", "-0,2", "3/16" or "1 1/2". An entry that falls between two ticks is refused.

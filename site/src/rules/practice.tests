@@ -1,0 +1,47 @@
+import ./log { Release }
+import ./plan { Girders, Layout, Limits, Plan, Supports }
+import ./samples { four_jacks, noon, plenty, stock_of }
+
+type Limit = Int where 200 <= it <= 800
+type Target = Int where 60 <= it <= 900
+
+test "an uneven bridge of any shape gets up and down without a halt" (
+  supports: Supports,
+  girders: Girders,
+  limits: [Limit; 3],
+  target: Target,
+  seed: u16,
+) {
+  plan = Plan {
+    ..four_jacks,
+    layout: Layout { supports, girders },
+    limits: Limits { across: limits[0], along: limits[1], diagonal: limits[2] },
+    target,
+  }
+
+  var job = Job(plan, stock_of([(500, 40), (200, 40), (100, 20)]), noon)
+  var has_held = false
+  while job.step != :done {
+    expect job.log.size < 2000
+    match copy job.step {
+      :pack(_) => job.confirm_packing(noon)
+      :move(_) | :read_gauges => job.record(readings(job, seed + job.log.size), noon)
+      else => {
+        expect job.step == :hold and job.heights.all(height => height >= target - 50)
+        has_held = true
+        job.turn(:down, noon)
+      }
+    }
+  }
+
+  expect has_held and job.heights.all(height => 0 <= height <= 50)
+}
+
+test "a practice overshoot halts the job, and the next readings let it go on" {
+  var job = Job(four_jacks, plenty, noon)
+  job.confirm_packing(noon)
+  job.record(overshoot(job, Stroke { jack: 0, from: 0, to: 300 }), noon)
+  expect job.step == :halted and job.heights == [390, 0, 0, 0]
+  job.record(readings(job, 1), noon)
+  job.release(Release { by: "Practice", reason: "" }, noon)
+}
