@@ -1,0 +1,152 @@
+// The setup form as it's typed, and how it's read into a plan and a stock of plates.
+import unicode
+import ./length { Length, Positive, Unit, max_ticks }
+import ./plan { Girders, Layout, Limits, Plan, Supports }
+
+pub table Figure | label: Str         | hint: Str {
+  target         | "Target lift"      | "Above the old bearings"
+  max_stroke     | "Longest stroke"   | "One jack, in one go"
+  across         | "Across"           | "On one support"
+  along          | "Along"            | "Under one girder"
+  diagonal       | "Diagonal"         | "Any other two jacks"
+  max_gap        | "Gap over packing" | "The most that may be left"
+  tolerance      | "Tolerance"        | "Strokes stop this far inside each limit"
+}
+
+pub data PlateRow { thickness: Text = "", count: Text = "" }
+
+pub data Draft {
+  name: Text = "",
+  unit: Unit = :millimeters,
+  supports: Supports = 2,
+  girders: Girders = 2,
+  figures: Map<Figure, Text> = Map(),
+  plates: List<PlateRow> = [PlateRow {}],
+}
+
+pub type Place = figure(Figure) | thickness(row: Size) | count(row: Size) | plates
+pub data Problem { place: Place, message: Text }
+
+// What the form says. There's a plan only if there are no problems.
+pub data Outcome { plan: Plan?, stock: Map<Positive, Size>, problems: List<Problem> }
+
+pub fn Draft.typed(self, figure: Figure) -> Text { @figures.get(figure) else "" }
+
+pub fn Draft.read(self) -> Outcome {
+  var problems = List<Problem>()
+  var values = Map<Figure, Length>()
+  for figure in Figure.all {
+    may_be_zero = figure is :max_gap | :tolerance
+    values[figure] = read_length(@typed(figure), @unit, may_be_zero) catch mistake {
+      problems.push(Problem { place: :figure(figure), message: mistake.message })
+      continue
+    }
+  }
+
+  if problems.is_empty() and tolerance_problem(values) is some(problem) { problems.push(problem) }
+  stock = read_plates(@plates, @unit, edit problems)
+  if problems.is_empty() and stock.all((_, count) => count == 0) {
+    problems.push(Problem { place: :plates, message: "List the plates that are on the truck." })
+  }
+
+  Outcome { plan: if problems.is_empty() { @plan_with(values) } else { none }, stock, problems }
+}
+
+fn tolerance_problem(values: Map<Figure, Length>) -> Problem? {
+  figure = try [Figure.across, :along, :diagonal, :target].first_where(
+    it => values[it] <= values[:tolerance]
+  )
+  Problem { place: :figure(:tolerance), message: "Must be less than “{figure.label}”." }
+}
+
+fn Draft.plan_with(self, values: Map<Figure, Length>) -> Plan {
+  name = unicode.trim(@name)
+  Plan {
+    name: if name.is_empty() { "Unnamed bridge" } else { name },
+    unit: @unit,
+    layout: Layout { supports: @supports, girders: @girders },
+    target: values[:target],
+    limits: Limits { across: values[:across], along: values[:along], diagonal: values[:diagonal] },
+    max_stroke: values[:max_stroke],
+    max_gap: values[:max_gap],
+    tolerance: values[:tolerance],
+  }
+}
+
+pub fn value_in(plan: Plan, figure: Figure) -> Length {
+  match figure {
+    :target => plan.target
+    :max_stroke => plan.max_stroke
+    :across => plan.limits.across
+    :along => plan.limits.along
+    :diagonal => plan.limits.diagonal
+    :max_gap => plan.max_gap
+    :tolerance => plan.tolerance
+  }
+}
+
+data Mistake { message: Text }
+
+fn read_length(typed: Str, unit: Unit, may_be_zero: Bool) -> Length {
+  if typed.is_blank() { fail Mistake { message: "Fill this in." } }
+  value = unit.read(typed) else fail Mistake { message: advice(unit) }
+  if value < 0 { fail Mistake { message: "Can't be negative." } }
+  if value == 0 and not may_be_zero { fail Mistake { message: "Must be more than zero." } }
+  value
+}
+
+// What to say about text that isn't a length.
+pub fn advice(unit: Unit) -> Text {
+  "Enter a number up to {unit.stamp(max_ticks)}, in steps of {unit.finest}."
+}
+
+// A row that's wholly blank is skipped.
+pub fn read_plates(
+  rows: [PlateRow],
+  unit: Unit,
+  edit problems: List<Problem>,
+) -> Map<Positive, Size> {
+  var stock = Map<Positive, Size>()
+  for at, row in rows {
+    if row.thickness.is_blank() and row.count.is_blank() { continue }
+    thickness = read_length(row.thickness, unit, false) catch mistake {
+      problems.push(Problem { place: :thickness(at), message: mistake.message })
+      continue
+    }
+
+    if stock.has(thickness) {
+      problems.push(Problem { place: :thickness(at), message: "That thickness is listed twice." })
+    } else if row.count.trim().to_int() is some(count) and 0 <= count <= 9999 {
+      stock[thickness] = count
+    } else {
+      problems.push(Problem { place: :count(at), message: "Enter a whole number up to 9999." })
+    }
+  }
+
+  stock
+}
+
+pub fn problem_at(problems: [Problem], place: Place) -> Text? {
+  problems.first_where(problem => problem.place == place)?.message
+}
+
+// Made-up figures for the first visit. They're in the order of `Figure`.
+pub fn example(unit: Unit) -> Draft {
+  figures = match unit {
+    :millimeters => ["15", "6", "4", "6", "7", "1.5", "0.5"]
+    :inches => ["5/8", "1/4", "5/32", "1/4", "9/32", "1/16", "1/32"]
+  }
+
+  plates = match unit {
+    :millimeters => [("10", "6"), ("5", "8"), ("2", "12"), ("1", "8")]
+    :inches => [("1/2", "6"), ("1/4", "8"), ("1/8", "8"), ("1/16", "8")]
+  }
+
+  Draft {
+    name: "Mill Creek Bridge (example)",
+    unit,
+    girders: 3,
+    figures: Map.of(Figure.all, figure => (figure, Text(figures[Int(figure)]))),
+    plates: plates.map(((thickness, count)) => PlateRow { thickness, count }),
+  }
+}
