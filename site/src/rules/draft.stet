@@ -1,4 +1,5 @@
 // The setup form as it's typed, and how it's read into a plan and a stock of plates.
+import json { Json }
 import unicode
 import ./length { Length, Positive, Unit, max_ticks }
 import ./plan { Girders, Layout, Limits, Plan, Supports }
@@ -23,6 +24,8 @@ pub data Draft {
   figures: Map<Figure, Text> = Map(),
   plates: List<PlateRow> = [PlateRow {}],
 }
+
+pub Draft is Json
 
 pub type Place = figure(Figure) | thickness(row: Size) | count(row: Size) | plates
 pub data Problem { place: Place, message: Text }

@@ -1,0 +1,65 @@
+// Rehearses the job as the form is filled in, and says whether it can be done.
+import ../rules/draft { Outcome }
+import ../rules/rehearsal { Rehearsal, max_strokes }
+import ../wording { describe_shortage }
+
+const strokes_between_pauses = 25
+
+pub view Preview(outcome: Outcome) {
+  var latest: Rehearsal? = none
+
+  // The latest rehearsal stays on the screen while the next one runs, but its verdict doesn't
+  // count.
+  live current = if @latest is some(it)
+      and outcome.plan == it.plan()
+      and outcome.stock == it.stock() {
+    some(it)
+  } else {
+    none
+  }
+
+  task rehearse {
+    restart on outcome
+
+    plan = outcome.plan else return
+    var rehearsal = Rehearsal(plan, outcome.stock)
+    while rehearsal.verdict is none {
+      rehearsal.advance()
+      if rehearsal.scenes.size % strokes_between_pauses == 0 { await sleep(1ms) }
+    }
+
+    @latest = rehearsal
+  }
+
+  <div class="preview">
+    <section class="panel start">
+      <div class="verdict" role="status">
+        if @current is some(rehearsal) {
+          <Verdict rehearsal={rehearsal}/>
+        } else if outcome.plan is none {
+          <p class="alert">
+            "{outcome.problems.size.with_noun("entry", "entries")} to fill in or mend before the job can be rehearsed."
+          </p>
+        } else {
+          <p class="alert">"Rehearsing…"</p>
+        }
+      </div>
+    </section>
+  </div>
+}
+
+view Verdict(rehearsal: Rehearsal) {
+  verdict = rehearsal.verdict else return
+
+  match verdict {
+    :workable => <p class="alert success">
+      "The plates will do. If every stroke lands true, it takes {rehearsal.lifts} strokes up and {rehearsal.descents} down."
+    </p>
+    :short_of_plates(shortage, direction) => <p class="alert danger">
+      "The plates run short on the way {direction.name}. {describe_shortage(rehearsal.plan(), shortage)}"
+    </p>
+    :too_many_strokes => <p class="alert danger">
+      "That would take more than {max_strokes.with_commas()} strokes. Check the figures and their units."
+    </p>
+  }
+}

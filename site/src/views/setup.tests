@@ -1,0 +1,50 @@
+import test_tabs { css, open_tab, wait }
+
+with test_tabs
+
+test "the example is rehearsed as the page opens" {
+  tab = open_tab("/")
+  wait(1s)
+  expect tab.texts(css(".verdict"))
+    == ["The plates will do. If every stroke lands true, it takes 22 strokes up and 22 down."]
+}
+
+test "a mistake is marked beside its field" {
+  tab = open_tab("/")
+  tab.type("Tolerance", "4")
+  expect tab.texts(css(".problem")) == ["Must be less than “Across”."]
+  expect tab.attribute("Tolerance", "aria-invalid") == "true"
+  expect tab.texts(css(".verdict"))
+    == ["1 entry to fill in or mend before the job can be rehearsed."]
+}
+
+test "too few plates are found out before anyone pumps" {
+  tab = open_tab("/")
+  tab.click("Remove plate size 4")
+  tab.click("Remove plate size 3")
+  wait(1s)
+  expect tab.texts(css(".verdict")) == [
+    "The plates run short on the way up. With A1 at 3.5 mm, the plates only stack to 0.0 mm. The gap may be 1.5 mm at most.",
+  ]
+}
+
+test "a change of units swaps the example, and leaves typed figures as they are" {
+  tab = open_tab("/")
+  tab.type("Units", "Inches")
+  expect tab.value("Target lift") == "5/8"
+  tab.type("Target lift", "1")
+  tab.type("Units", "Millimeters")
+  expect tab.value("Target lift") == "1" and tab.value("Across") == "5/32"
+}
+
+test "a form that's half filled outlasts a reload" {
+  tab = open_tab("/")
+  tab.click("Clear the example")
+  tab.type("Across", "3.")
+  tab.type("Jacks on each", "4")
+  tab.click("Add a plate size")
+  tab.type("Count 2", "12")
+  tab.reload()
+  expect tab.value("Across") == "3." and tab.value("Along") == ""
+  expect tab.value("Jacks on each") == "4" and tab.value("Count 2") == "12"
+}
