@@ -2,6 +2,7 @@
 import ../rules/draft { Outcome }
 import ../rules/rehearsal { Rehearsal, max_strokes }
 import ../wording { describe_shortage }
+import ./player { Player }
 
 const strokes_between_pauses = 25
 
@@ -32,6 +33,11 @@ pub view Preview(outcome: Outcome) {
   }
 
   <div class="preview">
+    if @latest is some(rehearsal) {
+      <section class="panel" class.stale={outcome.plan is none} aria-label="Rehearsal">
+        <Player rehearsal={rehearsal}/>
+      </section>
+    }
     <section class="panel start">
       <div class="verdict" role="status">
         if @current is some(rehearsal) {

@@ -26,7 +26,7 @@ pub view Setup() {
       </p>
     </hgroup>
     <div class="form">
-      <Bridge form={edit @form}/>
+      <BridgeFields form={edit @form}/>
       <Figures form={edit @form} problems={@outcome.problems}/>
       <section class="panel">
         <h2>"Plates on the truck"</h2>
@@ -37,7 +37,7 @@ pub view Setup() {
   </main>
 }
 
-view Bridge(edit form: Draft) {
+view BridgeFields(edit form: Draft) {
   // Typed figures are never converted, but the untouched example is swapped for one that suits.
   fn choose(unit: Unit) {
     if @form == example(@form.unit) { @form = example(unit) } else { @form.unit = unit }
