@@ -22,4 +22,10 @@ main { max-width: 78rem; margin-inline: auto; padding: 1.5rem clamp(0.75rem, 3vw
   background: var(--card);
 }
 
+.panel h2, .panel h3 { margin: 0; }
 .panel > header { display: flex; flex-wrap: wrap; gap: 0.5rem; align-items: center; justify-content: space-between; }
+
+/* This suits a gloved thumb. */
+button.large { min-height: 3.25rem; font-size: 1.0625rem; font-weight: 600; }
+
+.small-print { max-width: 46rem; margin: 0 auto; padding: 0.5rem 1rem 2rem; color: var(--muted-foreground); font-size: 0.8125rem; text-align: center; }

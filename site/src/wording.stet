@@ -1,6 +1,9 @@
 // Sentences that more than one part of the page uses.
 import ./rules/backup { Shortage }
+import ./rules/draft { Figure, value_in }
+import ./rules/length { Positive, Unit }
 import ./rules/plan { Plan }
+import ./rules/stack { Stack }
 import ./rules/stroke { Stroke }
 
 pub fn verb_for(stroke: Stroke) -> Str {
@@ -16,4 +19,21 @@ pub fn describe_shortage(plan: Plan, shortage: Shortage) -> Text {
   (height, reach) = (plan.unit.show(shortage.height), plan.unit.show(shortage.reach))
   "With {jack} at {height}, the plates only stack to {reach}. "
     + "The gap may be {plan.unit.show(plan.max_gap)} at most."
+}
+
+// Such as "1 × 5 mm, 2 × 2 mm".
+pub fn list_plates(unit: Unit, plates: [Positive]) -> Text {
+  var counts = Map<Positive, Int>()
+  for plate in plates { counts.get_or_insert(plate, 0) += 1 }
+  counts.map((plate, count) => "{count} × {unit.stamp(plate)} {unit.symbol}").join(", ")
+}
+
+// Such as "5 + 2 + 2 = 9.0 mm", from the bottom plate up.
+pub fn describe_stack(unit: Unit, stack: Stack) -> Text {
+  if stack.plates.is_empty() { return "No plates" }
+  "{stack.plates.map(plate => unit.stamp(plate)).join(" + ")} = {unit.show(stack.height)}"
+}
+
+pub fn describe_figures(plan: Plan) -> Text {
+  Figure.all.map(figure => "{figure.label} {plan.unit.show(value_in(plan, figure))}.").join(" ")
 }

@@ -1,4 +1,5 @@
 // One jacking job. It goes round and round: confirm the packing, move one jack, read the gauges.
+import json { Json }
 import ./backup { Shortage, is_backed_up, is_clear }
 import ./length { Height, Positive }
 import ./log { Breach, Entry, Reading, Release }
@@ -35,6 +36,7 @@ pub type Job {
 }
   claim @heights.size == @plan.layout.jack_count() and @packing.stacks.size == @heights.size
   // A deck that's outside its limits is halted.
+  // allow(slow-guard): there are 20 jacks at most.
   claim @step is :halted or is_within_limits(@plan, @heights)
   // An instructed stroke keeps the limits, and nothing has happened since packing was confirmed.
   claim if @step is :move(stroke) {
@@ -65,6 +67,9 @@ pub type Job {
   claim every pub method except [confirm_packing] {
     if @step is :move(_) { @step == old @step and @log == old @log }
   }
+
+// Reading a saved job tests the claims above, so one that breaks them isn't loaded.
+pub Job is Json
 
 // A proposal has the same plates on hand, asks for no stack that won't fit, and leads somewhere
 // safe.
@@ -108,6 +113,27 @@ fn packing_step(plan: Plan, packing: Packing, heights: [Height], direction: Dire
   :pack(Proposal { packing: backup.propose(plan, packing, heights, direction, next), next })
 }
 
+// The stroke that the crew has been told to make, if there is one.
+pub fn Job.stroke(self) -> Stroke? {
+  if @step is :move(told) { told } else { none }
+}
+
+pub fn Job.strokes_made(self) -> Size {
+  @log.count(entry => entry.event is :gauges_read(reading) and reading.stroke is not none)
+}
+
+// The highest that a jack can read without passing a limit, while the others stand still.
+pub fn Job.halting_height(self, jack: Size) -> Int {
+  var lowest = Int.max_value()
+  for other, height in @heights {
+    if other != jack {
+      lowest = min(lowest, height + @plan.limit_between(jack, other))
+    }
+  }
+
+  lowest
+}
+
 pub fn Job.confirm_packing(edit self, at: Moment) {
   claim succeeds == (old @step is :pack(_))
   claim if old @step is :pack(proposal) { @packing == proposal.packing }
@@ -149,7 +175,7 @@ pub fn Job.record(edit self, take heights: List<Height>, at: Moment) {
   claim @step is :halted | :pack(_)
 
   found = breaches(@plan, @packing.stacks, heights)
-  stroke = if @step is :move(told) { some(told) } else { none }
+  stroke = @stroke()
   must_halt = @step is :halted or not found.is_empty()
   @step = if must_halt { :halted } else { packing_step(@plan, @packing, heights, @direction) }
   @heights = heights

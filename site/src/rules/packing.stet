@@ -1,4 +1,5 @@
 // Where the crew's plates are: in a stack beside some jack, or on the truck.
+import json { Json }
 import ./length { Positive }
 import ./stack { Pile, Stack, count_in, tallest_stack }
 
@@ -19,7 +20,10 @@ pub type Packing { pub readonly stock: Map<Positive, Size>, pub readonly stacks:
   claim every stack in @stacks {
     every plate in stack.plates { @stock.has(plate) }
   }
+  // allow(slow-guard): a truck carries a few sizes of plate.
   claim every thickness, count in @stock { in_use(@stacks, thickness) <= count }
+
+pub Packing is Json
 
 pub fn Packing.new(take stock: Map<Positive, Size>, jack_count: Size) -> Packing {
   claim result.stock == stock and result.stacks.size == jack_count

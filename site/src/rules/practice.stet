@@ -17,13 +17,7 @@ pub fn readings(job: Job, seed: Int) -> List<Height> {
 // What the gauges say if the crew pumps on past the nearest limit.
 pub fn overshoot(job: Job, stroke: Stroke) -> List<Height> {
   var heights = copy job.heights
-  var limit = 2 * max_ticks
-  for other, height in job.heights {
-    if other != stroke.jack {
-      limit = min(limit, height + job.plan.limit_between(stroke.jack, other))
-    }
-  }
-
+  limit = job.halting_height(stroke.jack)
   heights[stroke.jack] = min(max_ticks, limit + 4 * job.plan.unit.gauge_step())
   heights
 }

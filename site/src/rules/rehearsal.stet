@@ -13,6 +13,10 @@ pub const max_strokes = 2000
 // The deck and its packing, and the stroke that's about to be made.
 pub data Scene { heights: List<Height>, stacks: List<Stack>, stroke: Stroke? }
 
+pub fn scene_of(job: Job) -> Scene {
+  Scene { heights: job.heights, stacks: job.packing.stacks, stroke: job.stroke() }
+}
+
 pub type Verdict = workable | short_of_plates(Shortage, Direction) | too_many_strokes
 
 pub type Rehearsal {
@@ -37,8 +41,7 @@ pub fn Rehearsal.advance(edit self) {
   require @verdict is none
 
   @job.confirm_packing(any_time) catch _ { panic("each round begins with its packing") }
-  stroke = if @job.step is :move(told) { some(told) } else { none }
-  @scenes.push(Scene { heights: @job.heights, stacks: @job.packing.stacks, stroke })
+  @scenes.push(scene_of(@job))
 
   match copy @job.step {
     :move(told) => @make(told)

@@ -1,10 +1,13 @@
 // One stack of packing plates, and the search for the best stack to fill a gap.
+import json { Json }
 import ./length { Positive }
 
 // The plates are thicknesses, from the bottom up.
 pub type Stack { pub readonly plates: List<Positive>, pub readonly height: Int }
   // A stack adds up exactly to its stated height.
   claim @height == @plates.sum()
+
+pub Stack is Json
 
 pub fn Stack.empty() -> Stack { Stack { plates: [], height: 0 } }
 

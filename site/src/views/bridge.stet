@@ -156,6 +156,7 @@ view Tag(plan: Plan, scene: Scene, jack: Size, is_flagged: Bool) {
   words = "{plan.layout.jack_name(jack)} {plan.unit.number(height)}"
   stroke = if scene.stroke?.jack == jack { scene.stroke } else { none }
   width = 18 + 9 * words.size
+  arrow_at = width / 2 + 14
 
   // A single span has room to keep the tags off the jacks.
   inset = if plan.layout.supports > 2 { 0.0 } else if at.x < 380.0 { 84.0 } else { -84.0 }
@@ -170,7 +171,7 @@ view Tag(plan: Plan, scene: Scene, jack: Size, is_flagged: Bool) {
       <rect x={-width / 2} y="-13" width={width} height="26" rx="13"/>
       <text y="5">{words}</text>
       if stroke is some(told) {
-        <g transform="translate({width / 2 + 14} 0) rotate({if told.to > told.from { 0 } else { 180 }})">
+        <g transform="translate({if at.x < 380.0 { arrow_at } else { -arrow_at }} 0) rotate({if told.to > told.from { 0 } else { 180 }})">
           <path class="arrow" d="M0-14L11-1H4.5V12h-9V-1H-11Z"/>
         </g>
       }

@@ -1,5 +1,7 @@
 .preview { position: sticky; top: 1rem; display: grid; gap: 1.25rem; }
 .stale { opacity: 0.45; filter: grayscale(1); }
+.buttons { display: flex; flex-wrap: wrap; gap: 0.75rem; }
+.buttons button { flex: 1 1 12rem; }
 
 /* On a phone, the picture comes before the form and the verdict after it. */
 @media (max-width: 56rem) {

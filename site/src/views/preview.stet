@@ -1,7 +1,9 @@
 // Rehearses the job as the form is filled in, and says whether it can be done.
+import widgets/dialog
 import ../rules/draft { Outcome }
 import ../rules/rehearsal { Rehearsal, max_strokes }
-import ../wording { describe_shortage }
+import ../session
+import ../wording { describe_figures, describe_shortage }
 import ./player { Player }
 
 const strokes_between_pauses = 25
@@ -17,6 +19,27 @@ pub view Preview(outcome: Outcome) {
     some(it)
   } else {
     none
+  }
+
+  live workable = if @current is some(it) and it.verdict is some(:workable) {
+    some(it)
+  } else {
+    none
+  }
+
+  action start() {
+    skip if running
+
+    rehearsal = @workable else return
+    plan = rehearsal.plan()
+    detail = "{describe_figures(plan)} They can't be changed once the job has started."
+    if await dialog.confirm(
+      "Are these your engineer's figures?",
+      detail: detail,
+      accept: "Yes, start",
+    ) {
+      session.start(plan, rehearsal.stock())
+    }
   }
 
   task rehearse {
@@ -49,6 +72,11 @@ pub view Preview(outcome: Outcome) {
         } else {
           <p class="alert">"Rehearsing…"</p>
         }
+      </div>
+      <div class="buttons">
+        <button class="primary large" disabled={@workable is none} on.click={start()}>
+          "Start the job"
+        </button>
       </div>
     </section>
   </div>

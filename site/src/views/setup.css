@@ -5,7 +5,7 @@
   align-items: start;
 }
 
-hgroup { grid-column: 1 / -1; }
+hgroup, .alert { grid-column: 1 / -1; }
 hgroup p { max-width: 46rem; font-size: 1.0625rem; }
 h1 { font-size: clamp(1.6rem, 4vw, 2.25rem); letter-spacing: -0.02em; }
 h3 { font-size: 0.8125rem; color: var(--muted-foreground); text-transform: uppercase; letter-spacing: 0.05em; }

@@ -3,6 +3,7 @@ import storage
 import ../rules/draft { Draft, Figure, Problem, example, problem_at }
 import ../rules/length { Unit }
 import ../rules/plan { max_girders, max_supports }
+import ../session
 import ./fields { LengthField, PlateRows }
 import ./preview { Preview }
 
@@ -25,6 +26,11 @@ pub view Setup() {
         "Enter your engineer's figures and the plates on the truck. You'll be told which jack to pump, how far, and what to pack under the deck, all the way up and down again."
       </p>
     </hgroup>
+    if session.is_unreadable {
+      <p class="alert danger" role="alert">
+        "The saved job couldn't be read. If a deck is on its jacks, stop and call your engineer, since a new job starts from zero."
+      </p>
+    }
     <div class="form">
       <BridgeFields form={edit @form}/>
       <Figures form={edit @form} problems={@outcome.problems}/>

@@ -1,0 +1,110 @@
+import test_tabs { css, open_tab, wait }
+import ./crew { at_first_lift, follow, heading, pack, record, record_all, set_up, start }
+
+with test_tabs
+
+test "a whole job, up and down" {
+  tab = at_first_lift()
+  expect follow(tab) == [
+    "Raise A1 by 3.5 mm", "Raise A2 by 5.0 mm", "Raise B1 by 3.5 mm", "Raise B2 by 5.0 mm",
+    "Raise A1 by 5.0 mm", "Raise B1 by 5.0 mm", "Raise A2 by 5.0 mm", "Raise B2 by 5.0 mm",
+    "Raise A1 by 1.5 mm", "Raise B1 by 1.5 mm",
+  ]
+  expect heading(tab) == "The deck is up and packed"
+
+  tab.click("Begin the descent")
+  expect tab.value("Gauge A1") == ""
+  record_all(tab, ["10", "10", "10", "10.2"])
+  expect heading(tab) == "Make room under B2"
+  pack(tab)
+  expect follow(tab)[..2] == ["Lower B2 by 3.7 mm", "Lower A1 by 3.5 mm"]
+  expect heading(tab) == "The deck is down"
+  expect tab.texts(css(".tag")) == ["A1 0.0", "A2 0.0", "B1 0.0", "B2 0.0"]
+}
+
+test "a job starts only from a workable plan whose figures were confirmed" {
+  tab = set_up()
+  tab.type("Count 3", "0")
+  tab.type("Count 4", "0")
+  wait(1s)
+  expect tab.is_disabled("Start the job")
+  tab.type("Count 3", "12")
+  wait(1s)
+  tab.click("Start the job")
+  expect tab.has_text(css("dialog"), "Target lift 10.0 mm. Longest stroke 5.0 mm. Across 4.0 mm.")
+  tab.press("escape")
+  expect heading(tab) == ""
+  start(tab)
+  expect heading(tab) == "Before the first lift"
+}
+
+test "uneven movement changes the packing and the next lift" {
+  tab = at_first_lift()
+  expect tab.texts(css(".dial dd")) == ["0.0", "3.5", "4.0"]
+  record(tab, [("A1", "2.9"), ("A2", "0.3")])
+  expect tab.texts(css(".move, .sum")) == ["Put in 1 × 2 mm", "2 = 2.0 mm"]
+  pack(tab)
+  expect heading(tab) == "Raise B1 by 3.5 mm"
+  expect tab.texts(css(".kicker")) == ["Stroke 2 · Abutment B, girder 1"]
+}
+
+test "the next lift waits until every stack is ticked and confirmed" {
+  tab = at_first_lift()
+  record(tab, [("A1", "3.5"), ("A2", "2")])
+  expect heading(tab) == "Pack under A1 and A2"
+  tab.press("enter")
+  tab.click("A1 is done")
+  expect tab.is_disabled("Confirm the packing") and tab.count(css(".dial")) == 0
+  tab.click("A2 is done")
+  tab.click("A1 is done")
+  expect tab.is_disabled("Confirm the packing")
+  tab.click("A1 is done")
+  tab.double_click("Confirm the packing")
+  expect heading(tab) == "Raise B1 by 3.5 mm"
+}
+
+test "a swap names the plates that come out and go in" {
+  tab = at_first_lift()
+  record_all(tab, ["4", "4", "4", "4"])
+  pack(tab)
+  record(tab, [("A1", "7.4")])
+  expect tab.texts(css(".move, .sum")) == ["Take out 1 × 2 mm", "Put in 1 × 5 mm", "5 + 2 = 7.0 mm"]
+}
+
+test "readings that are missing or aren't numbers aren't recorded" {
+  tab = at_first_lift()
+  expect tab.value("Gauge A1") == "" and tab.value("Gauge A2") == "0.0"
+  record(tab, [("B2", "o.1")])
+  expect tab.texts(css(".problem"))
+    == ["Read this gauge.", "Enter a number up to 1000, in steps of 0.01."]
+  expect heading(tab) == "Raise A1 by 3.5 mm"
+}
+
+test "a reload comes back to the same step, with nothing ticked" {
+  tab = at_first_lift()
+  record(tab, [("A1", "3.5")])
+  tab.click("A1 is done")
+  tab.reload()
+  expect heading(tab) == "Pack under A1" and tab.is_disabled("Confirm the packing")
+}
+
+test "two tabs share one job, and neither carries a tick into the other's next step" {
+  first = at_first_lift()
+  record(first, [("A1", "3.5")])
+  second = open_tab("/")
+  second.click("A1 is done")
+  pack(first)
+  record(first, [("A2", "5")])
+  expect heading(second) == "Pack under A2" and second.is_disabled("Confirm the packing")
+}
+
+test "a saved job that breaks a rule isn't followed" {
+  (honest, forged) =
+    each((`"to":350`, `"to":450`), (`"heights":[0,0,0,0]`, `"heights":[0,0,0,900]`))
+  tab = at_first_lift()
+  saved = tab.stored(:unsent, "job") else ""
+  expect saved.contains(honest)
+  tab.store(:unsent, "job", saved.replace(honest, forged))
+  tab.reload()
+  expect heading(tab) == "" and tab.has_text(css("main"), "The saved job couldn't be read.")
+}

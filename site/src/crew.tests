@@ -1,0 +1,55 @@
+// What a crew does with the page, for the page tests.
+import test_tabs { BrowserTab, css, open_tab, wait }
+
+// This is the example with four jacks, each of whose figures differs from the rest.
+pub fn set_up() -> BrowserTab {
+  tab = open_tab("/")
+  tab.type("Jacks on each", "2")
+  tab.type("Target lift", "10")
+  tab.type("Longest stroke", "5")
+  wait(1s)
+  tab
+}
+
+pub fn start(tab: BrowserTab) {
+  wait(1s)
+  tab.click("Start the job")
+  tab.click("Yes, start")
+}
+
+pub fn at_first_lift() -> BrowserTab {
+  tab = set_up()
+  start(tab)
+  pack(tab)
+  tab
+}
+
+pub fn heading(tab: BrowserTab) -> Text { tab.texts(css(".step h2")).join(" | ") }
+
+pub fn pack(tab: BrowserTab) {
+  for line in 1..=tab.count(css(".check")) { tab.click(css(".check:nth-child({line}) input")) }
+  tab.click("Confirm the packing")
+}
+
+pub fn record(tab: BrowserTab, readings: [(Str, Str)]) {
+  for (jack, reading) in readings { tab.type("Gauge {jack}", reading) }
+  tab.click("Record the readings")
+}
+
+pub fn record_all(tab: BrowserTab, readings: [Str]) {
+  record(tab, [("A1", readings[0]), ("A2", readings[1]), ("B1", readings[2]), ("B2", readings[3])])
+}
+
+// Makes every stroke exactly, for as long as there are any, and returns the instructions.
+pub fn follow(tab: BrowserTab) -> List<Text> {
+  var told = List<Text>()
+  while tab.count(css(".dial")) == 1 {
+    instruction = heading(tab)
+    told.push(instruction)
+    jack = instruction.words().list()[1]
+    record(tab, [(jack, tab.texts(css(".stop dd"))[0])])
+    pack(tab)
+  }
+
+  told
+}

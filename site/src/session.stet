@@ -1,0 +1,59 @@
+// The job in hand, which is saved in the browser at every step.
+import json { Json }
+import storage
+import widgets/toasts
+import ./rules/job { Job }
+import ./rules/length { Height, Positive }
+import ./rules/log { Release }
+import ./rules/plan { Plan }
+import ./rules/stack { Pile }
+import ./rules/stroke { Direction }
+
+data Saved { job: Job? = none }
+Saved is Json
+
+// The :unsent area outlasts a crash of the browser, which may happen with a deck in the air.
+live store = storage.slot("job", Saved {}, area: :unsent)
+
+pub live current = @store.value.job
+pub live is_unreadable = @store.is_unreadable
+
+pub type Report =
+  | packed
+  | gauges_read(List<Height>)
+  | released(Release)
+  | turned(Direction)
+  | recounted(List<Pile>)
+
+pub fn start(plan: Plan, stock: Map<Positive, Size>) {
+  fresh = Job(plan, stock, Clock.now())
+  @store.change(saved => if saved.job is none { saved.job = fresh })
+}
+
+// `seen` is the job as the crew saw it. If another tab has moved it on since, the report is about
+// a step that's over, and taking it could confirm packing that nobody has built.
+pub fn report(seen: Job, news: Report) {
+  now = Clock.now()
+  was_taken = @store.change(saved => {
+    if edit saved.job is some(latest) and latest.log == seen.log {
+      apply(edit latest, news, now) catch _ { return false }
+      return true
+    }
+
+    false
+  })
+
+  if not was_taken {
+    toasts.show("The job has moved on, so that wasn't recorded.", kind: :warning)
+  }
+}
+
+fn apply(edit latest: Job, news: Report, at: Moment) {
+  match news {
+    :packed => latest.confirm_packing(at)
+    :gauges_read(heights) => latest.record(heights, at)
+    :released(release) => latest.release(release, at)
+    :turned(direction) => latest.turn(direction, at)
+    :recounted(piles) => latest.recount(piles, at)
+  }
+}

@@ -1,0 +1,89 @@
+// Says which plates to move, and waits until the crew has ticked off each stack.
+import ../rules/job { Job, Proposal }
+import ../rules/log { Restack, restacks }
+import ../session
+import ../wording { describe_stack, list_plates }
+import ./step { Title }
+
+const first_checks = [
+  "Every gauge reads zero, with the deck on its bearings.",
+  "Cribbing stands beside each jack, built snug to the deck.",
+]
+
+const usual_checks = ["Every stack is in place, and sits square."]
+
+pub view PackStep(job: Job, proposal: Proposal) {
+  var ticked = Set<Text>()
+
+  fn tick(item: Text, is_done: Bool) {
+    if is_done { @ticked.add(item) } else { _ = @ticked.swap_remove(item) }
+  }
+
+  changes = restacks(job.packing.stacks, proposal.packing.stacks)
+  is_first = not job.log.any(entry => entry.event is :packed(_))
+  checks = if is_first {
+    first_checks[..]
+  } else if changes.is_empty() {
+    usual_checks[..]
+  } else {
+    []
+  }
+
+  <Title kicker="Packing">
+    {if is_first { "Before the first lift" } else { headline(job, proposal, changes) }}
+  </Title>
+  <div class="checks">
+    for change in changes key change.jack {
+      name = job.plan.layout.jack_name(change.jack)
+      <Check name="{name} is done" on.tick={tick(name, value)}>
+        <Change job={job} change={change}/>
+      </Check>
+    }
+    for check in checks {
+      <Check name={check} on.tick={tick(check, value)}>{check}</Check>
+    }
+  </div>
+  <button
+    class="primary large"
+    disabled={@ticked.size < changes.size + checks.size}
+    on.click={session.report(job, :packed)}
+  >
+    "Confirm the packing"
+  </button>
+  <p class="muted">"Tick each line, in order, once it's done. Keep your hands out of the gap."</p>
+}
+
+fn headline(job: Job, proposal: Proposal, changes: [Restack]) -> Text {
+  if changes.is_empty() { return "No plates to change" }
+  if job.direction == :down and proposal.next is none { return "Take out the last plates" }
+  if changes.size > 2 { return "Change {changes.size} stacks" }
+  names = changes.map(change => job.plan.layout.jack_name(change.jack)).join(" and ")
+  is_making_room = changes.all(change => change.after.height < change.before.height)
+  if is_making_room { "Make room under {names}" } else { "Pack under {names}" }
+}
+
+view Check(name: Str, children: view(), on.tick: Bool) {
+  var is_done = false
+
+  <label class="check">
+    <input type="checkbox" aria-label={name} checked={edit @is_done} on.change={on.tick(checked)}/>
+    <span class="words">children()</span>
+  </label>
+}
+
+view Change(job: Job, change: Restack) {
+  unit = job.plan.unit
+  outgoing = change.before.plates_not_in(change.after)
+  incoming = change.after.plates_not_in(change.before)
+
+  <strong class="jack">{job.plan.layout.jack_name(change.jack)}</strong>
+  <span class="moves">
+    if not outgoing.is_empty() {
+      <span class="move">"Take out " <b>{list_plates(unit, outgoing)}</b></span>
+    }
+    if not incoming.is_empty() {
+      <span class="move">"Put in " <b>{list_plates(unit, incoming)}</b></span>
+    }
+    <span class="sum">{describe_stack(unit, change.after)}</span>
+  </span>
+}

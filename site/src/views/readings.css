@@ -1,0 +1,5 @@
+form { display: grid; gap: 0.75rem; max-width: none; }
+.gauges { display: grid; grid-template-columns: repeat(auto-fit, minmax(6.25rem, 1fr)); gap: 0.5rem; }
+.gauges :global(input) { min-height: 2.75rem; font-size: 1.125rem; font-weight: 600; }
+.moved :global(.caption) { color: var(--primary-text); font-weight: 700; }
+.moved :global(.input) { border-color: var(--primary); box-shadow: 0 0 0 1px var(--primary); }

@@ -1,0 +1,58 @@
+// The form that takes a reading from every gauge.
+import ../rules/draft { advice }
+import ../rules/job { Job }
+import ../rules/length { Height }
+import ../session
+import ./fields { LengthField }
+
+pub view Readings(job: Job) {
+  var typed = first_entries(job)
+  var was_sent = false
+  live heights = @typed.filter_map(text => job.plan.unit.read(text))
+
+  fn submit() {
+    @was_sent = true
+    if @heights.size == @typed.size { session.report(job, :gauges_read(@heights)) }
+  }
+
+  fn problem(jack: Size) -> Text? {
+    if not @was_sent or job.plan.unit.read(@typed[jack]) is not none { return none }
+    if @typed[jack].is_blank() { "Read this gauge." } else { advice(job.plan.unit) }
+  }
+
+  layout = job.plan.layout
+
+  <form on.submit={submit()}>
+    for support in 0..layout.supports {
+      <div class="gauges" role="group" aria-label={layout.support_name(support)}>
+        for girder in 0..layout.girders {
+          jack = layout.jack_at(support, girder)
+          <div class.moved={job.stroke()?.jack == jack}>
+            <LengthField
+              label="Gauge {layout.jack_name(jack)}"
+              typed={@typed[jack]}
+              unit={job.plan.unit}
+              problem={problem(jack)}
+              may_be_negative={expected(job, jack) <= job.plan.tolerance}
+              on.typed={@typed[jack] = value}
+            />
+          </div>
+        }
+      </div>
+    }
+    <button class="primary large">"Record the readings"</button>
+  </form>
+}
+
+// After a stroke, the jacks that stood still keep their last reading. The one that moved is never
+// filled in, since that would invite the crew to record the instruction and not the gauge.
+fn first_entries(job: Job) -> List<Text> {
+  List.filled_by(job.heights.size, jack => {
+    is_still = job.stroke() is some(stroke) and stroke.jack != jack
+    if is_still { job.plan.unit.number(job.heights[jack]) } else { "" }
+  })
+}
+
+fn expected(job: Job, jack: Size) -> Height {
+  if job.stroke() is some(stroke) and stroke.jack == jack { stroke.to } else { job.heights[jack] }
+}

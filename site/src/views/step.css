@@ -1,0 +1,12 @@
+.step { border-top: 5px solid var(--primary); gap: 1rem; }
+.halted { border-color: var(--destructive-fill); background: var(--destructive-soft); }
+
+.kicker { color: var(--primary-text); font-size: 0.8125rem; font-weight: 700; letter-spacing: 0.06em; text-transform: uppercase; }
+.halted .kicker, .halted h2 { color: var(--destructive); }
+h2 { font-size: clamp(1.6rem, 3.2vw, 2.25rem); line-height: 1.15; letter-spacing: -0.02em; outline: none; scroll-margin-top: 12rem; }
+
+.dial { display: flex; align-items: center; margin: 0; padding: 0.75rem 0.5rem; border-radius: 10px; background: #1d2126; color: #f3f4f6; }
+.dial div { flex: 1; text-align: center; }
+.dial dt { color: #b5bbc4; font-size: 0.8125rem; }
+.dial dd { margin: 0; font-size: 1.25rem; font-weight: 600; font-variant-numeric: tabular-nums; }
+.dial .stop dd { color: #ffc43d; font-size: clamp(2rem, 5vw, 3rem); line-height: 1.1; }

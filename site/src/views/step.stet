@@ -1,0 +1,82 @@
+// The one thing that the crew should do now.
+import ../rules/job { Job }
+import ../rules/stroke { Stroke }
+import ../session
+import ../wording { verb_for }
+import ./pack { PackStep }
+import ./readings { Readings }
+
+pub view StepPanel(job: Job) {
+  <section class="panel step" class.halted={job.step is :halted} aria-label="What to do now">
+    match job.step {
+      :pack(proposal) => <PackStep job={job} proposal={proposal}/>
+      :move(stroke) => <MoveStep job={job} stroke={stroke}/>
+      :read_gauges => <ReadStep job={job}/>
+      :find_plates(_) => <Title kicker="Waiting">"More plates are needed"</Title>
+      :hold => <HoldStep job={job}/>
+      :done => <DoneStep job={job}/>
+      :halted => <Title kicker="Halted">"Stop all jacks"</Title>
+    }
+  </section>
+}
+
+// The heading takes the focus, and not a button, so that a key that's pressed twice confirms
+// nothing.
+pub view Title(kicker: Str, children: view()) {
+  <hgroup>
+    <p class="kicker">{kicker}</p>
+    <h2 tabindex="-1" autofocus>children()</h2>
+  </hgroup>
+}
+
+view MoveStep(job: Job, stroke: Stroke) {
+  (layout, unit) = (job.plan.layout, job.plan.unit)
+  support = layout.support_name(layout.support_of(stroke.jack))
+
+  <Title kicker="Stroke {job.strokes_made() + 1} · {support}, girder {layout.girder_of(stroke.jack) + 1}">
+    "{verb_for(stroke)} {layout.jack_name(stroke.jack)} by {unit.show(stroke.amount())}"
+  </Title>
+  <dl class="dial">
+    <div><dt>"Gauge now"</dt><dd>{unit.number(stroke.from)}</dd></div>
+    <div class="stop"><dt>"Stop at"</dt><dd>{unit.number(stroke.to)}</dd></div>
+    if job.direction == :up {
+      <div><dt>"Halts above"</dt><dd>{unit.number(job.halting_height(stroke.jack))}</dd></div>
+    }
+  </dl>
+  <p>
+    "Lock the jack off, and read every gauge. The others show their last reading, so change any that moved."
+  </p>
+  <Readings job={job}/>
+}
+
+view ReadStep(job: Job) {
+  <Title kicker={if job.direction == :up { "Before raising" } else { "Before lowering" }}>
+    "Read every gauge"
+  </Title>
+  <p>
+    "Get everyone out from under the deck. It may have crept, so the next stroke comes from fresh readings."
+  </p>
+  <Readings job={job}/>
+}
+
+view HoldStep(job: Job) {
+  <Title kicker="Holding">"The deck is up and packed"</Title>
+  <p>"{describe_heights(job)} Keep the jacks locked off while the bearings are changed."</p>
+  <button class="primary large" on.click={session.report(job, :turned(:down))}>
+    "Begin the descent"
+  </button>
+}
+
+view DoneStep(job: Job) {
+  <Title kicker="Finished">"The deck is down"</Title>
+  <p>
+    "{describe_heights(job)} It took {job.strokes_made().with_noun("stroke", "strokes")}, and every plate is back on the truck."
+  </p>
+}
+
+fn describe_heights(job: Job) -> Text {
+  (lowest, highest) = (job.heights.min() else 0, job.heights.max() else 0)
+  unit = job.plan.unit
+  if lowest == highest { return "Every gauge reads {unit.show(lowest)}." }
+  "The gauges read from {unit.number(lowest)} to {unit.show(highest)}."
+}

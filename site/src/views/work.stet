@@ -1,0 +1,18 @@
+// The screen for a job that's under way.
+import ../rules/job { Job }
+import ../rules/rehearsal { scene_of }
+import ./bridge { Bridge }
+import ./step { StepPanel }
+
+pub view Work(job: Job) {
+  <main class="work">
+    <header>
+      <h1>{job.plan.name}</h1>
+    </header>
+    // Each entry in the log begins a new step, so no tick or reading is carried over to it.
+    <StepPanel job={job} key={job.log.size}/>
+    <section class="panel" aria-label="The deck">
+      <Bridge plan={job.plan} scene={scene_of(job)}/>
+    </section>
+  </main>
+}
