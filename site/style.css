@@ -7,7 +7,7 @@
   --radius: 8px;
 }
 
-body { background: var(--sidebar); }
+html, body { background: light-dark(#f4f2ee, #141210); }
 
 main { max-width: 78rem; margin-inline: auto; padding: 1.5rem clamp(0.75rem, 3vw, 1.5rem); }
 
@@ -26,6 +26,6 @@ main { max-width: 78rem; margin-inline: auto; padding: 1.5rem clamp(0.75rem, 3vw
 .panel > header { display: flex; flex-wrap: wrap; gap: 0.5rem; align-items: center; justify-content: space-between; }
 
 /* This suits a gloved thumb. */
-button.large { min-height: 3.25rem; font-size: 1.0625rem; font-weight: 600; }
+button.large { width: 100%; min-height: 3.25rem; font-size: 1.0625rem; font-weight: 600; }
 
 .small-print { max-width: 46rem; margin: 0 auto; padding: 0.5rem 1rem 2rem; color: var(--muted-foreground); font-size: 0.8125rem; text-align: center; }

@@ -2,6 +2,7 @@
 import ./rules/backup { Shortage }
 import ./rules/draft { Figure, value_in }
 import ./rules/length { Positive, Unit }
+import ./rules/log { Breach }
 import ./rules/plan { Plan }
 import ./rules/stack { Stack }
 import ./rules/stroke { Stroke }
@@ -36,4 +37,19 @@ pub fn describe_stack(unit: Unit, stack: Stack) -> Text {
 
 pub fn describe_figures(plan: Plan) -> Text {
   Figure.all.map(figure => "{figure.label} {plan.unit.show(value_in(plan, figure))}.").join(" ")
+}
+
+pub fn describe_breach(plan: Plan, breach: Breach) -> Text {
+  (layout, unit) = (plan.layout, plan.unit)
+  match breach {
+    :too_far_apart(spread) => {
+      (high, low) = (layout.jack_name(spread.high), layout.jack_name(spread.low))
+      relation = layout.relation(spread.high, spread.low)
+      "{high} is {unit.show(spread.difference)} above {low}. "
+        + "The {relation.name} limit is {unit.show(plan.limits.of(relation))}."
+    }
+    :below_packing(jack, packed_to) => {
+      "{layout.jack_name(jack)} reads lower than its {unit.show(packed_to)} of packing."
+    }
+  }
 }

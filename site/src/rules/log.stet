@@ -8,6 +8,13 @@ import ./twist { Spread }
 // that the cribbing has sunk or the gauge has been knocked.
 pub type Breach = too_far_apart(Spread) | below_packing(jack: Size, packed_to: Int)
 
+pub fn Breach.jacks(self) -> List<Size> {
+  match self {
+    :too_far_apart(spread) => [spread.high, spread.low]
+    :below_packing(jack, _) => [jack]
+  }
+}
+
 // `stroke` is the one that the crew had been told to make, if there was one.
 pub data Reading { stroke: Stroke?, heights: List<Height>, breaches: List<Breach> }
 

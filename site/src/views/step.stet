@@ -3,6 +3,7 @@ import ../rules/job { Job }
 import ../rules/stroke { Stroke }
 import ../session
 import ../wording { verb_for }
+import ./halt { HaltStep }
 import ./pack { PackStep }
 import ./readings { Readings }
 
@@ -15,7 +16,7 @@ pub view StepPanel(job: Job) {
       :find_plates(_) => <Title kicker="Waiting">"More plates are needed"</Title>
       :hold => <HoldStep job={job}/>
       :done => <DoneStep job={job}/>
-      :halted => <Title kicker="Halted">"Stop all jacks"</Title>
+      :halted => <HaltStep job={job}/>
     }
   </section>
 }

@@ -12,7 +12,11 @@ pub view Work(job: Job) {
     // Each entry in the log begins a new step, so no tick or reading is carried over to it.
     <StepPanel job={job} key={job.log.size}/>
     <section class="panel" aria-label="The deck">
-      <Bridge plan={job.plan} scene={scene_of(job)}/>
+      <Bridge
+        plan={job.plan}
+        scene={scene_of(job)}
+        flagged={job.breaches().flat_map(breach => breach.jacks())}
+      />
     </section>
   </main>
 }

@@ -1,0 +1,46 @@
+import test_tabs { css }
+import ../crew { at_first_lift, heading, pack, record, record_all }
+
+with test_tabs
+
+test "a reading on the limit goes on, and one just past it halts" {
+  (reading, title) = each(("4", "Pack under A1"), ("4.01", "Stop all jacks"))
+  tab = at_first_lift()
+  record(tab, [("A1", reading)])
+  expect heading(tab) == title
+}
+
+test "a halt names each pair, its limit, and its jacks in the picture" {
+  tab = at_first_lift()
+  record_all(tab, ["7.5", "4", "1", "0.4"])
+  expect tab.texts(css(".breaches li")) == [
+    "A1 is 6.5 mm above B1. The along limit is 6.0 mm.",
+    "A1 is 7.1 mm above B2. The diagonal limit is 7.0 mm.",
+  ]
+  expect tab.texts(css(".tag.flagged")) == ["A1 7.5", "B1 1.0", "B2 0.4"]
+}
+
+test "a halt outlasts a reload and a good reading, until someone clears it" {
+  tab = at_first_lift()
+  record(tab, [("A1", "35")])
+  tab.reload()
+  record_all(tab, ["4.2", "0", "0", "0"])
+  expect heading(tab) == "Stop all jacks"
+  record_all(tab, ["3.5", "0", "0", "0"])
+  expect heading(tab) == "Wait for the engineer"
+
+  tab.type("Cleared by", "  ")
+  tab.press("enter")
+  expect tab.is_disabled("Resume the sequence")
+  tab.type("Cleared by", "R. Okafor")
+  tab.click("Resume the sequence")
+  expect heading(tab) == "Pack under A1"
+}
+
+test "a gauge that reads lower than its packing halts the job" {
+  tab = at_first_lift()
+  record(tab, [("A1", "3.5")])
+  pack(tab)
+  record(tab, [("A1", "2"), ("A2", "5")])
+  expect tab.texts(css(".breaches li")) == ["A1 reads lower than its 3.0 mm of packing."]
+}
