@@ -40,6 +40,13 @@ pub fn record_all(tab: BrowserTab, readings: [Str]) {
   record(tab, [("A1", readings[0]), ("A2", readings[1]), ("B1", readings[2]), ("B2", readings[3])])
 }
 
+// The rows are the example's sizes, thickest first.
+pub fn recount(tab: BrowserTab, counts: [Str]) {
+  tab.click("Recount the truck")
+  for row, count in counts { tab.type("Count {row + 1}", count) }
+  tab.click("Save the count")
+}
+
 // Makes every stroke exactly, for as long as there are any, and returns the instructions.
 pub fn follow(tab: BrowserTab) -> List<Text> {
   var told = List<Text>()

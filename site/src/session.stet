@@ -9,13 +9,16 @@ import ./rules/plan { Plan }
 import ./rules/stack { Pile }
 import ./rules/stroke { Direction }
 
-data Saved { job: Job? = none }
+// `shelved` is the last real job that was closed, which can be opened again.
+data Saved { job: Job? = none, is_practice: Bool = false, shelved: Job? = none }
 Saved is Json
 
 // The :unsent area outlasts a crash of the browser, which may happen with a deck in the air.
 live store = storage.slot("job", Saved {}, area: :unsent)
 
 pub live current = @store.value.job
+pub live is_practice = @store.value.is_practice
+pub live shelved = @store.value.shelved
 pub live is_unreadable = @store.is_unreadable
 
 pub type Report =
@@ -25,9 +28,25 @@ pub type Report =
   | turned(Direction)
   | recounted(List<Pile>)
 
-pub fn start(plan: Plan, stock: Map<Positive, Size>) {
+pub fn begin(plan: Plan, stock: Map<Positive, Size>, for_practice: Bool) {
   fresh = Job(plan, stock, Clock.now())
-  @store.change(saved => if saved.job is none { saved.job = fresh })
+  @store.change(saved => if saved.job is none {
+    (saved.job, saved.is_practice) = (fresh, for_practice)
+  })
+}
+
+pub fn close(seen: Job) {
+  @store.change(saved => {
+    if saved.job?.log != seen.log { return }
+    closed = saved.job.take()
+    if not saved.is_practice { saved.shelved = closed }
+  })
+}
+
+pub fn reopen() {
+  @store.change(saved => if saved.job is none {
+    (saved.job, saved.is_practice) = (saved.shelved.take(), false)
+  })
 }
 
 // `seen` is the job as the crew saw it. If another tab has moved it on since, the report is about

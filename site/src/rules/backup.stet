@@ -91,6 +91,16 @@ pub fn shortage_now(plan: Plan, packing: Packing, heights: [Height]) -> Shortage
   none
 }
 
+// Where the packing would be loose once this stroke had brought its jack down.
+pub fn shortage_below(
+  plan: Plan,
+  packing: Packing,
+  heights: [Height],
+  stroke: Stroke,
+) -> Shortage? {
+  shortage_now(plan, packing, stroke.applied_to(heights))
+}
+
 // Looks ahead, so that a jack isn't sent where the plates can't follow.
 pub fn shortage_after(plan: Plan, packing: Packing, stroke: Stroke) -> Shortage? {
   best = reach(packing, stroke.jack, stroke.to)

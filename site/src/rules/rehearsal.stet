@@ -53,18 +53,16 @@ pub fn Rehearsal.advance(edit self) {
 }
 
 fn Rehearsal.make(edit self, stroke: Stroke) {
-  var heights = copy @job.heights
-  heights[stroke.jack] = stroke.to
   if @job.direction == :up { @lifts += 1 } else { @descents += 1 }
   if @lifts + @descents > max_strokes { @verdict = :too_many_strokes }
 
   // A job lets a descent go on over loose packing, but it shouldn't be planned that way.
   if @job.direction == :down
-      and backup.shortage_now(@job.plan, @job.packing, heights) is some(shortage) {
+      and backup.shortage_below(@job.plan, @job.packing, @job.heights, stroke) is some(shortage) {
     @verdict = :short_of_plates(shortage, :down)
   }
 
-  @job.record(heights, any_time)
+  @job.record(stroke.applied_to(@job.heights), any_time)
 }
 
 fn Rehearsal.turn_back(edit self) {

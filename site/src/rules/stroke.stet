@@ -8,6 +8,11 @@ pub data Stroke { jack: Size, from: Height, to: Height }
 
 pub fn Stroke.amount(self) -> Int { (@to - @from).abs() }
 
+// The heights if the stroke lands true and nothing else moves.
+pub fn Stroke.applied_to(self, heights: [Height]) -> List<Height> {
+  List.filled_by(heights.size, jack => if jack == @jack { @to } else { heights[jack] })
+}
+
 // Whether every jack is within the tolerance of its goal, or past it.
 pub spec fn has_arrived(plan: Plan, heights: [Height], direction: Direction) -> Bool {
   every height in heights {

@@ -1,8 +1,9 @@
 // Says which plates to move, and waits until the crew has ticked off each stack.
+import ../rules/backup { shortage_below }
 import ../rules/job { Job, Proposal }
 import ../rules/log { Restack, restacks }
 import ../session
-import ../wording { describe_stack, list_plates }
+import ../wording { describe_shortage, describe_stack, list_plates }
 import ./step { Title }
 
 const first_checks = [
@@ -32,6 +33,13 @@ pub view PackStep(job: Job, proposal: Proposal) {
   <Title kicker="Packing">
     {if is_first { "Before the first lift" } else { headline(job, proposal, changes) }}
   </Title>
+  if job.direction == :down
+      and proposal.next is some(stroke)
+      and shortage_below(job.plan, proposal.packing, job.heights, stroke) is some(shortage) {
+    <p class="alert warning">
+      "{describe_shortage(job.plan, shortage)} Find more plates, or ask your engineer before you go on."
+    </p>
+  }
   <div class="checks">
     for change in changes key change.jack {
       name = job.plan.layout.jack_name(change.jack)

@@ -1,5 +1,6 @@
 .preview { position: sticky; top: 1rem; display: grid; gap: 1.25rem; }
 .stale { opacity: 0.45; filter: grayscale(1); }
+.ghost { white-space: normal; overflow-wrap: anywhere; }
 .buttons { display: flex; flex-wrap: wrap; gap: 0.75rem; }
 .buttons button { flex: 1 1 12rem; }
 

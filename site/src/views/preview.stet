@@ -38,8 +38,12 @@ pub view Preview(outcome: Outcome) {
       detail: detail,
       accept: "Yes, start",
     ) {
-      session.start(plan, rehearsal.stock())
+      session.begin(plan, rehearsal.stock(), false)
     }
+  }
+
+  fn practice() {
+    if @workable is some(rehearsal) { session.begin(rehearsal.plan(), rehearsal.stock(), true) }
   }
 
   task rehearse {
@@ -74,10 +78,16 @@ pub view Preview(outcome: Outcome) {
         }
       </div>
       <div class="buttons">
+        <button class="large" disabled={@workable is none} on.click={practice()}>
+          "Practice on a pretend bridge"
+        </button>
         <button class="primary large" disabled={@workable is none} on.click={start()}>
           "Start the job"
         </button>
       </div>
+      if session.shelved is some(job) {
+        <button class="ghost" on.click={session.reopen()}>"Reopen {job.plan.name}"</button>
+      }
     </section>
   </div>
 }

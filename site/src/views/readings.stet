@@ -2,6 +2,7 @@
 import ../rules/draft { advice }
 import ../rules/job { Job }
 import ../rules/length { Height }
+import ../rules/practice
 import ../session
 import ./fields { LengthField }
 
@@ -15,6 +16,10 @@ pub view Readings(job: Job) {
     if @heights.size == @typed.size { session.report(job, :gauges_read(@heights)) }
   }
 
+  fn fill_in(readings: List<Height>) {
+    @typed = readings.map(height => job.plan.unit.number(height))
+  }
+
   fn problem(jack: Size) -> Text? {
     if not @was_sent or job.plan.unit.read(@typed[jack]) is not none { return none }
     if @typed[jack].is_blank() { "Read this gauge." } else { advice(job.plan.unit) }
@@ -23,6 +28,7 @@ pub view Readings(job: Job) {
   layout = job.plan.layout
 
   <form on.submit={submit()}>
+    if session.is_practice { <PretendBridge job={job} on.read={fill_in(value)}/> }
     for support in 0..layout.supports {
       <div class="gauges" role="group" aria-label={layout.support_name(support)}>
         for girder in 0..layout.girders {
@@ -42,6 +48,24 @@ pub view Readings(job: Job) {
     }
     <button class="primary large">"Record the readings"</button>
   </form>
+}
+
+view PretendBridge(job: Job, on.read: List<Height>) {
+  <div class="pretend">
+    <span>"Pretend bridge"</span>
+    <button type="button" on.click={on.read(practice.readings(job, Random.below(1_000_000)))}>
+      match job.step {
+        :move(_) => "Work the jack"
+        :halted => "Put it right"
+        else => "Read the gauges"
+      }
+    </button>
+    if job.stroke() is some(stroke) and job.direction == :up {
+      <button type="button" on.click={on.read(practice.overshoot(job, stroke))}>
+        "Pump too far"
+      </button>
+    }
+  </div>
 }
 
 // After a stroke, the jacks that stood still keep their last reading. The one that moved is never

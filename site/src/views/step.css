@@ -1,4 +1,4 @@
-.step { border-top: 5px solid var(--primary); gap: 1rem; }
+.step { display: flex; flex-direction: column; border-top: 5px solid var(--primary); gap: 1rem; }
 .halted { border-color: var(--destructive-fill); background: var(--destructive-soft); }
 
 .kicker { color: var(--primary-text); font-size: 0.8125rem; font-weight: 700; letter-spacing: 0.06em; text-transform: uppercase; }

@@ -1,8 +1,10 @@
 // The one thing that the crew should do now.
+import ../rules/backup { Shortage }
 import ../rules/job { Job }
 import ../rules/stroke { Stroke }
 import ../session
-import ../wording { verb_for }
+import ../wording { describe_shortage, verb_for }
+import ./detours { Detours }
 import ./halt { HaltStep }
 import ./pack { PackStep }
 import ./readings { Readings }
@@ -13,11 +15,12 @@ pub view StepPanel(job: Job) {
       :pack(proposal) => <PackStep job={job} proposal={proposal}/>
       :move(stroke) => <MoveStep job={job} stroke={stroke}/>
       :read_gauges => <ReadStep job={job}/>
-      :find_plates(_) => <Title kicker="Waiting">"More plates are needed"</Title>
+      :find_plates(shortage) => <ShortStep job={job} shortage={shortage}/>
       :hold => <HoldStep job={job}/>
       :done => <DoneStep job={job}/>
       :halted => <HaltStep job={job}/>
     }
+    <Detours job={job}/>
   </section>
 }
 
@@ -58,6 +61,12 @@ view ReadStep(job: Job) {
     "Get everyone out from under the deck. It may have crept, so the next stroke comes from fresh readings."
   </p>
   <Readings job={job}/>
+}
+
+view ShortStep(job: Job, shortage: Shortage) {
+  <Title kicker="Waiting">"More plates are needed"</Title>
+  <p class="alert warning">{describe_shortage(job.plan, shortage)}</p>
+  <p>"Keep the jacks locked off. Fetch more plates and recount the truck, or come down early."</p>
 }
 
 view HoldStep(job: Job) {

@@ -2,13 +2,12 @@
 import ../rules/job { Job }
 import ../rules/rehearsal { scene_of }
 import ./bridge { Bridge }
+import ./heading { Heading }
 import ./step { StepPanel }
 
 pub view Work(job: Job) {
   <main class="work">
-    <header>
-      <h1>{job.plan.name}</h1>
-    </header>
+    <Heading job={job}/>
     // Each entry in the log begins a new step, so no tick or reading is carried over to it.
     <StepPanel job={job} key={job.log.size}/>
     <section class="panel" aria-label="The deck">

@@ -1,0 +1,91 @@
+// The things that a crew may need to do out of the usual order.
+import icons { Icon }
+import widgets/dialog
+import ../rules/draft { PlateRow, Problem, read_plates }
+import ../rules/job { Job }
+import ../rules/stack { Pile }
+import ../rules/stroke { Direction }
+import ../session
+import ./fields { PlateRows }
+import ./readings { Readings }
+
+type Form = readings | recount
+
+pub view Detours(job: Job) {
+  var open: Form? = none
+
+  action turn(direction: Direction) {
+    skip if running
+
+    // The job may move on in another tab while the question is open.
+    seen = copy job
+    question = if direction == :up { "Raise the deck again?" } else { "Bring the deck down now?" }
+    detail = "You'll read every gauge, and then be guided from where the deck is."
+    if await dialog.confirm(question, detail: detail, accept: "Yes, go {direction.name}") {
+      session.report(seen, :turned(direction))
+    }
+  }
+
+  // The other steps already have the form for readings.
+  is_reading = job.step is :move(_) | :read_gauges or not job.breaches().is_empty()
+  is_off_bearings = job.heights.any(height => height > job.plan.tolerance)
+
+  <div class="detours">
+    if not is_reading {
+      <button class="ghost" on.click={@open = :readings}>
+        <Icon name={icons.gauge}/>"Read the gauges again"
+      </button>
+    }
+    if job.step is :pack(_) | :find_plates(_) {
+      <button class="ghost" on.click={@open = :recount}>
+        <Icon name={icons.truck}/>"Recount the truck"
+      </button>
+    }
+    if job.step is not :halted | :hold {
+      if job.direction == :down {
+        <button class="ghost" on.click={turn(:up)}>
+          <Icon name={icons.arrow_up}/>"Go back up"
+        </button>
+      } else if is_off_bearings {
+        <button class="ghost" on.click={turn(:down)}>
+          <Icon name={icons.arrow_down}/>"Come down early"
+        </button>
+      }
+    }
+  </div>
+  if @open is some(form) {
+    title = if form == :readings { "Read the gauges again" } else { "Recount the truck" }
+    <dialog.AlertDialog aria-labelledby="detour" on.close={@open = none}>
+      <div class="sheet">
+        <h2 id="detour">{title}</h2>
+        if form == :readings { <Readings job={job}/> } else { <Recount job={job}/> }
+        <button class="ghost" on.click={@open = none}>"Cancel"</button>
+      </div>
+    </dialog.AlertDialog>
+  }
+}
+
+view Recount(job: Job) {
+  var rows = job.packing.on_truck()
+    .map(pile => PlateRow { thickness: job.plan.unit.stamp(pile.thickness), count: "{pile.count}" })
+  var problems = List<Problem>()
+
+  fn submit() {
+    var found = List<Problem>()
+    counted = read_plates(@rows, job.plan.unit, edit found)
+    @problems = found
+    if not found.is_empty() { return }
+
+    // A size whose row was removed has no plates left on the truck.
+    gone = job.packing.stock.keys().filter(thickness => not counted.has(thickness))
+    piles = counted.map((thickness, count) => Pile { thickness, count })
+      + gone.map(thickness => Pile { thickness, count: 0 })
+    session.report(job, :recounted(piles))
+  }
+
+  <p>"Count every plate that isn't in a stack you've already confirmed."</p>
+  <form on.submit={submit()}>
+    <PlateRows rows={edit @rows} unit={job.plan.unit} problems={@problems}/>
+    <button class="primary large">"Save the count"</button>
+  </form>
+}

@@ -1,0 +1,91 @@
+import test_tabs { css, open_tab }
+import ../crew { at_first_lift, follow, heading, pack, record, record_all, recount }
+
+with test_tabs
+
+test "a mistyped reading is put right by reading again, before the packing" {
+  tab = at_first_lift()
+  record(tab, [("A1", "2.3")])
+  tab.click("A1 is done")
+  tab.click("Read the gauges again")
+  record_all(tab, ["3.2", "0", "0", "0"])
+  expect tab.texts(css(".sum")) == ["2 + 1 = 3.0 mm"] and tab.count(css("dialog")) == 0
+  expect tab.is_disabled("Confirm the packing")
+}
+
+test "a form that's canceled changes nothing" {
+  tab = at_first_lift()
+  record(tab, [("A1", "3.5")])
+  tab.click("Recount the truck")
+  tab.type("Count 3", "0")
+  tab.click("Cancel")
+  expect tab.texts(css(".sum")) == ["2 + 1 = 3.0 mm"]
+  tab.click("Recount the truck")
+  expect tab.value("Count 3") == "12"
+}
+
+test "plates that turn out to be missing aren't asked for" {
+  tab = at_first_lift()
+  record(tab, [("A1", "3.5")])
+  tab.click("Recount the truck")
+  tab.click("Remove plate size 3")
+  tab.type("Count 1", "lots")
+  tab.click("Save the count")
+  expect tab.texts(css(".problem")) == ["Enter a whole number up to 9999."]
+  tab.type("Count 1", "6")
+  tab.click("Save the count")
+  expect tab.texts(css(".sum")) == ["1 + 1 + 1 = 3.0 mm"]
+}
+
+test "a lift waits for plates, and goes on when they arrive" {
+  tab = at_first_lift()
+  record(tab, [("A1", "3.5")])
+  recount(tab, ["6", "0", "1", "1"])
+  pack(tab)
+  expect heading(tab) == "More plates are needed"
+  expect tab.has_text(css(".step .alert"), "With A2 at 5.0 mm, the plates only stack to 0.0 mm.")
+
+  tab.click("Recount the truck")
+  tab.click("Add a plate size")
+  tab.type("Thickness 5", "4")
+  tab.type("Count 5", "1")
+  tab.click("Save the count")
+  pack(tab)
+  expect heading(tab) == "Raise A2 by 5.0 mm"
+}
+
+test "the deck can come down early, and go back up" {
+  tab = at_first_lift()
+  record(tab, [("A1", "3.5")])
+  tab.click("Come down early")
+  tab.click("Yes, go down")
+  record_all(tab, ["3.5", "0", "0", "0"])
+  pack(tab)
+  expect follow(tab) == ["Lower A1 by 3.5 mm"] and heading(tab) == "The deck is down"
+  tab.click("Go back up")
+  tab.click("Yes, go up")
+  record_all(tab, ["0", "0", "0", "0"])
+  pack(tab)
+  expect heading(tab) == "Raise A1 by 3.5 mm"
+}
+
+test "a descent warns of packing that the plates can't keep close" {
+  tab = at_first_lift()
+  _ = follow(tab)
+  tab.click("Begin the descent")
+  record_all(tab, ["10", "10", "10", "10"])
+  expect tab.count(css(".step .alert")) == 0
+  recount(tab, ["2", "0", "0", "0"])
+  expect tab.has_text(css(".step .alert"), "With A1 at 6.5 mm, the plates only stack to 0.0 mm.")
+}
+
+test "an answer isn't applied to a job that another tab has moved on meanwhile" {
+  first = at_first_lift()
+  record(first, [("A1", "3.5")])
+  second = open_tab("/")
+  second.click("Come down early")
+  pack(first)
+  second.click("Yes, go down")
+  expect heading(first) == "Raise A2 by 5.0 mm" and heading(second) == "Raise A2 by 5.0 mm"
+  expect second.is_visible("The job has moved on, so that wasn't recorded.")
+}
