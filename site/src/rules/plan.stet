@@ -27,11 +27,11 @@ pub fn Layout.support_name(self, support: Int) -> Text {
   "{kind} {support_letter(support)}"
 }
 
-// Every two jacks stand in one of these ways, so no pair is left without a limit.
-pub table Relation | label: Str | meaning: Str {
-  across           | "Across"   | "on one support"
-  along            | "Along"    | "under one girder"
-  diagonal         | "Diagonal" | "corner to corner"
+// Two jacks are on one support, under one girder, or neither. So no pair is without a limit.
+pub table Relation | label: Str {
+  across           | "Across"
+  along            | "Along"
+  diagonal         | "Diagonal"
 }
 
 pub fn Layout.relation(self, a: Int, b: Int) -> Relation {

@@ -18,3 +18,4 @@
 .jack { font-size: 1.5rem; }
 .moves { display: grid; flex: 1; gap: 0.125rem; }
 .sum { color: var(--muted-foreground); font-size: 0.9375rem; }
+.picture { flex: none; width: clamp(4rem, 9vw, 7.5rem); }

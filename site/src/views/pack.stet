@@ -4,6 +4,7 @@ import ../rules/job { Job, Proposal }
 import ../rules/log { Restack, restacks }
 import ../session
 import ../wording { describe_shortage, describe_stack, list_plates }
+import ./stacks { StackPicture }
 import ./step { Title }
 
 const first_checks = [
@@ -93,5 +94,13 @@ view Change(job: Job, change: Restack) {
       <span class="move">"Put in " <b>{list_plates(unit, incoming)}</b></span>
     }
     <span class="sum">{describe_stack(unit, change.after)}</span>
+  </span>
+  <span class="picture">
+    <StackPicture
+      job={job}
+      stack={change.after}
+      deck={job.heights[change.jack]}
+      full_scale={job.plan.max_stroke}
+    />
   </span>
 }

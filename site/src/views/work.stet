@@ -3,6 +3,8 @@ import ../rules/job { Job }
 import ../rules/rehearsal { scene_of }
 import ./bridge { Bridge }
 import ./heading { Heading }
+import ./meters { Meters }
+import ./stacks { Stacks }
 import ./step { StepPanel }
 
 pub view Work(job: Job) {
@@ -16,6 +18,8 @@ pub view Work(job: Job) {
         scene={scene_of(job)}
         flagged={job.breaches().flat_map(breach => breach.jacks())}
       />
+      <Meters job={job}/>
     </section>
+    <Stacks job={job}/>
   </main>
 }

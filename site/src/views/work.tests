@@ -1,0 +1,62 @@
+import test_tabs { BrowserTab, css }
+import ../crew { at_first_lift, pack, record_all }
+
+with test_tabs
+
+fn number(tab: BrowserTab, selector: Str, attribute: Str) -> F64 {
+  tab.attribute(css(selector), attribute)?.to_float() else panic("that isn't a number")
+}
+
+test "the meters show the widest pair of each kind" {
+  tab = at_first_lift()
+  expect tab.texts(css(".meter small")) == ["Level", "Level", "Level"]
+  record_all(tab, ["1", "3", "4.5", "6"])
+  expect tab.texts(css(".meter .figure")) == ["2.0 of 4.0 mm", "3.5 of 6.0 mm", "5.0 of 7.0 mm"]
+  expect tab.texts(css(".meter small")) == ["A2 above A1", "B1 above A1", "B2 above A1"]
+  expect tab.attribute(css(".meter:first-child .fill"), "style")?.contains("50%") == true
+  expect tab.count(css(".meter.over")) == 0
+
+  pack(tab)
+  record_all(tab, ["1", "3", "4.5", "8.1"])
+  expect tab.texts(css(".meter.over .name")) == ["Diagonal"]
+}
+
+test "the stacks and the truck change only when the packing is confirmed" {
+  tab = at_first_lift()
+  record_all(tab, ["1", "3", "4.6", "7"])
+  expect tab.texts(css(".total")) == ["No plates", "No plates", "No plates", "No plates"]
+  expect tab.texts(css(".gap.loose")) == ["Gap 3.0 mm", "Gap 4.6 mm", "Gap 7.0 mm"]
+  expect tab.texts(css(".pile")) == ["6 × 10 mm", "8 × 5 mm", "12 × 2 mm", "8 × 1 mm"]
+
+  pack(tab)
+  expect tab.texts(css(".total"))
+    == ["No plates", "2 + 1 = 3.0 mm", "2 + 2 = 4.0 mm", "5 + 2 = 7.0 mm"]
+  expect tab.texts(css(".gap")) == ["Gap 1.0 mm", "Gap 0.0 mm", "Gap 0.6 mm", "Gap 0.0 mm"]
+  expect tab.texts(css(".pile")) == ["6 × 10 mm", "7 × 5 mm", "8 × 2 mm", "7 × 1 mm"]
+}
+
+test "plates are drawn to scale, from the bottom up" {
+  tab = at_first_lift()
+  record_all(tab, ["1", "3", "4.6", "7"])
+  pack(tab)
+
+  // The target of 10 mm fills 84 units above a floor at 96.
+  (five, two) = (".stacks li:nth-child(4) .plate-1", ".stacks li:nth-child(4) .plate-2")
+  drawn = [
+    number(tab, five, "y"),
+    number(tab, five, "height"),
+    number(tab, two, "y"),
+    number(tab, two, "height"),
+  ]
+  expect drawn.map(it => it.to_fixed(1)) == ["54.0", "42.0", "37.2", "16.8"]
+  expect number(tab, ".stacks li:nth-child(1) .deck", "y").to_fixed(1) == "75.6"
+}
+
+test "the picture lifts the corner whose gauge rose" {
+  tab = at_first_lift()
+  record_all(tab, ["0", "0", "2.5", "0"])
+
+  // The near girder is drawn last. Its top is at 288, and 2.5 mm is drawn as 14.
+  expect tab.attribute(css(".girder:nth-last-of-type(2)"), "d")
+    == "M88.8 288.0L671.2 274.0L671.2 287.0L88.8 301.0Z"
+}
