@@ -102,7 +102,8 @@ pub fn Job.new(take plan: Plan, take stock: Map<Positive, Size>, at: Moment) -> 
   heights = List.filled(plan.layout.jack_count(), Height(0))
   packing = Packing(stock, heights.size)
   step = packing_step(plan, packing, heights, :up)
-  Job { plan, direction: :up, heights, packing, step, log: [Entry { at, event: :started }] }
+  first = Entry { at, event: :started(packing.on_truck()) }
+  Job { plan, direction: :up, heights, packing, step, log: [first] }
 }
 
 fn packing_step(plan: Plan, packing: Packing, heights: [Height], direction: Direction) -> Step {

@@ -23,7 +23,7 @@ pub data Restack { jack: Size, before: Stack, after: Stack }
 pub data Release { by: Text, reason: Text }
 
 pub type Event =
-  | started
+  | started(List<Pile>)
   | gauges_read(Reading)
   | packed(List<Restack>)
   | released(Release)

@@ -4,6 +4,7 @@ import ../rules/rehearsal { scene_of }
 import ./bridge { Bridge }
 import ./heading { Heading }
 import ./meters { Meters }
+import ./records { Records }
 import ./stacks { Stacks }
 import ./step { StepPanel }
 
@@ -21,5 +22,6 @@ pub view Work(job: Job) {
       <Meters job={job}/>
     </section>
     <Stacks job={job}/>
+    <Records job={job}/>
   </main>
 }
