@@ -9,9 +9,11 @@ import ../rules/draft { Figure, value_in }
 import ../rules/job { Job }
 import ../rules/plan { Plan }
 import ../session
+import ./history { History }
 
 table Sheet | label: Str {
   log       | "Log"
+  chart     | "Chart"
   figures   | "Figures"
 }
 
@@ -39,6 +41,7 @@ pub view Records(job: Job) {
     <tabs.Panel id="records">
       match @sheet {
         :log => <LogTable job={job}/>
+        :chart => <History job={job}/>
         :figures => <Figures plan={job.plan}/>
       }
     </tabs.Panel>
