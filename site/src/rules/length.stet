@@ -8,14 +8,13 @@ pub type Positive = Int where 1 <= it <= max_ticks
 // A gauge reads zero where the deck sat on its old bearings, and may dip below that.
 pub type Height = Int where -max_ticks <= it <= max_ticks
 
-// An inch has 8,000 ticks, since both a thousandth and a sixty-fourth divide that.
-pub table Unit | label: Str    | symbol: Str | ticks: Int | decimals: Int | finest: Str {
-  millimeters  | "Millimeters" | "mm"        | 100        | 1             | "0.01"
-  inches       | "Inches"      | "in"        | 8000       | 3             | "0.001 or 1/64"
+// An inch has 8,000 ticks, since both a thousandth and a sixty-fourth divide that. An
+// ordinary gauge shows `decimals` places, and its last digit is worth `gauge_step` ticks.
+pub table Unit | label: Str | symbol: Str | ticks: Int | decimals: Int | gauge_step: Positive
+    | finest: Str {
+  millimeters | "Millimeters" | "mm" | 100  | 1 | 10 | "0.01"
+  inches      | "Inches"      | "in" | 8000 | 3 | 8  | "0.001 or 1/64"
 }
-
-// The last digit of an ordinary gauge.
-pub fn Unit.gauge_step(self) -> Int { @ticks / 10.pow(@decimals) }
 
 const millionths = 1_000_000
 

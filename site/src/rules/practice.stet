@@ -18,14 +18,14 @@ pub fn readings(job: Job, seed: Int) -> List<Height> {
 pub fn overshoot(job: Job, stroke: Stroke) -> List<Height> {
   var heights = copy job.heights
   limit = job.halting_height(stroke.jack)
-  heights[stroke.jack] = min(max_ticks, limit + 4 * job.plan.unit.gauge_step())
+  heights[stroke.jack] = min(max_ticks, limit + 4 * job.plan.unit.gauge_step)
   heights
 }
 
 // The jack stops a little early or late, and the deck drags its neighbors a little way after it.
 fn after_stroke(job: Job, stroke: Stroke, seed: Int) -> List<Height> {
   var dice = random.new(seed)
-  step = job.plan.unit.gauge_step()
+  step = job.plan.unit.gauge_step
   sign = if job.direction == :up { 1 } else { -1 }
   (early, late) = (stroke.amount() / 6 / step, job.plan.tolerance / step)
   miss = (dice.below(early + late + 1) - early) * step

@@ -65,6 +65,9 @@ pub fn next_stroke(plan: Plan, heights: [Height], direction: Direction) -> Strok
     to = min(to, progress(heights[other], direction) + lead)
   }
 
+  // A limit of 5/32 would otherwise name a height that no gauge shows.
+  readable = to - to.floor_mod(plan.unit.gauge_step)
+  if to < goal and readable > from { to = readable }
   Stroke { jack, from: heights[jack], to: progress(to, direction) }
 }
 

@@ -30,3 +30,9 @@ test "jacks within the tolerance of their goal have arrived" {
   expect drop([50, 0, -30, 0]) is none
   expect drop([51, 0, -30, 0]) is not none
 }
+
+test "a stroke stops early, at a height that a gauge can show" {
+  expect lift([137, 0, 0, 0]) == Stroke { jack: 1, from: 0, to: 430 }
+  expect drop([1000, 1020, 1003, 980]) == Stroke { jack: 1, from: 1020, to: 700 }
+  expect drop([1003, 1020, 1000, 980]) == Stroke { jack: 1, from: 1020, to: 710 }
+}
