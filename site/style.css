@@ -25,6 +25,8 @@ main { max-width: 78rem; margin-inline: auto; padding: 1.5rem clamp(0.75rem, 3vw
 .panel h2, .panel h3 { margin: 0; }
 .panel > header { display: flex; flex-wrap: wrap; gap: 0.5rem; align-items: center; justify-content: space-between; }
 
+.kicker { color: var(--primary-text); font-size: 0.8125rem; font-weight: 700; letter-spacing: 0.06em; text-transform: uppercase; }
+
 /* This suits a gloved thumb. */
 button.large { width: 100%; min-height: 3.25rem; font-size: 1.0625rem; font-weight: 600; }
 

@@ -42,7 +42,7 @@ test "uneven movement changes the packing and the next lift" {
   tab = at_first_lift()
   expect tab.texts(css(".dial dd")) == ["0.0", "3.5", "4.0"]
   record(tab, [("A1", "2.9"), ("A2", "0.3")])
-  expect tab.texts(css(".move, .sum")) == ["Put in 1 × 2 mm", "2 = 2.0 mm"]
+  expect tab.texts(css(".move, .sum")) == ["Put in 1 × 2 mm", "One plate, 2.0 mm"]
   pack(tab)
   expect heading(tab) == "Raise B1 by 3.5 mm"
   expect tab.texts(css(".kicker")) == ["Stroke 2 · Abutment B, girder 1"]
@@ -107,4 +107,47 @@ test "a saved job that breaks a rule isn't followed" {
   tab.store(:unsent, "job", saved.replace(honest, forged))
   tab.reload()
   expect heading(tab) == "" and tab.has_text(css("main"), "The saved job couldn't be read.")
+}
+
+test "a deck that has passed its target is pointed out" {
+  tab = at_first_lift()
+  record_all(tab, ["10", "10.5", "10", "10"])
+  expect tab.count(css(".step .alert")) == 0
+  pack(tab)
+  tab.click("Read the gauges again")
+  record_all(tab, ["10", "10.6", "11", "10"])
+  expect tab.texts(css(".step .alert")) == ["B1 is 1.0 mm above the target. Tell your engineer."]
+}
+
+test "a job in inches takes fractions, and names plates by their stamps" {
+  tab = open_tab("/")
+  tab.type("Units", "Inches")
+  start(tab)
+  pack(tab)
+  expect heading(tab) == "Raise A1 by 0.130 in"
+  record(tab, [("A1", "9/64")])
+  expect tab.texts(css(".move, .sum")) == ["Put in 1 × 1/8 in", "One plate, 0.125 in"]
+}
+
+test "the largest bridge fits a phone" {
+  set_time_limit(2m)
+  tab = open_tab("/")
+  tab.resize(360, 740)
+  tab.type("Supports", "4")
+  tab.type("Jacks on each", "5")
+  tab.type("Target lift", "3")
+  tab.type("Count 3", "20")
+  tab.type("Count 4", "20")
+  wait(1s)
+  expect not tab.overflows_horizontally(css("html"))
+  start(tab)
+  pack(tab)
+  expect tab.count(css(".gauges input")) == 20 and not tab.overflows_horizontally(css("html"))
+}
+
+test "no run of clicks and keys breaks the page" {
+  set_time_limit(2m)
+  tab = set_up()
+  if each(false, true) { tab.click("Practice on a pretend bridge") }
+  tab.run_random_steps(120)
 }

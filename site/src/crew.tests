@@ -50,7 +50,7 @@ pub fn recount(tab: BrowserTab, counts: [Str]) {
 // Makes every stroke exactly, for as long as there are any, and returns the instructions.
 pub fn follow(tab: BrowserTab) -> List<Text> {
   var told = List<Text>()
-  while tab.count(css(".dial")) == 1 {
+  while tab.count(css(".stop")) == 1 {
     instruction = heading(tab)
     told.push(instruction)
     jack = instruction.words().list()[1]

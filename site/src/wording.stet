@@ -32,6 +32,7 @@ pub fn list_plates(unit: Unit, plates: [Positive]) -> Text {
 // Such as "5 + 2 + 2 = 9.0 mm", from the bottom plate up.
 pub fn describe_stack(unit: Unit, stack: Stack) -> Text {
   if stack.plates.is_empty() { return "No plates" }
+  if stack.plates.size == 1 { return "One plate, {unit.show(stack.height)}" }
   "{stack.plates.map(plate => unit.stamp(plate)).join(" + ")} = {unit.show(stack.height)}"
 }
 

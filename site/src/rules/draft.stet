@@ -137,7 +137,7 @@ pub fn problem_at(problems: [Problem], place: Place) -> Text? {
 pub fn example(unit: Unit) -> Draft {
   figures = match unit {
     :millimeters => ["15", "6", "4", "6", "7", "1.5", "0.5"]
-    :inches => ["5/8", "1/4", "5/32", "1/4", "9/32", "1/16", "1/32"]
+    :inches => ["5/8", "1/4", "0.15", "0.25", "0.28", "0.07", "0.02"]
   }
 
   plates = match unit {

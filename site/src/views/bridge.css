@@ -34,7 +34,7 @@ path { stroke-linejoin: round; }
 .arrow { fill: #f26a1b; stroke: #fff; stroke-width: 2; }
 
 @media (max-width: 34rem) {
-  .chip { scale: 1.35; }
+  .roomy .chip { scale: 1.35; }
 }
 
 @media (prefers-reduced-motion: no-preference) {

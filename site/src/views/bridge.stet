@@ -16,6 +16,7 @@ pub view Bridge(plan: Plan, scene: Scene, flagged: List<Size> = []) {
 
   <svg
     class="bridge"
+    class.roomy={layout.jack_count() <= 9 and layout.girders <= 3}
     viewBox="0 40 760 420"
     role="img"
     aria-label="The deck on its {layout.jack_count()} jacks"

@@ -22,7 +22,7 @@ view Chart(job: Job, readings: List<Reading>) {
 
   <div class="chart">
     <span class="level" style.top="{y_of(job, plan.target)}%">
-      "Target {plan.unit.show(plan.target)}"
+      "Target"<br/>{plan.unit.show(plan.target)}
     </span>
     <span class="level" style.top="{y_of(job, 0)}%">"Bearings"</span>
     <svg

@@ -59,7 +59,9 @@ pub view PackStep(job: Job, proposal: Proposal) {
   >
     "Confirm the packing"
   </button>
-  <p class="muted">"Tick each line, in order, once it's done. Keep your hands out of the gap."</p>
+  <p class="muted">
+    "Tick each line, in order, once it's done. Keep your hands out of the gap, and never force a plate."
+  </p>
 }
 
 fn headline(job: Job, proposal: Proposal, changes: [Restack]) -> Text {

@@ -17,10 +17,11 @@ pub fn across_of(layout: Layout, jack: Int) -> F64 {
   F64(layout.girder_of(jack)) / F64(layout.girders - 1)
 }
 
-// A real lift would be too small to see, so it's magnified as far as it can be without one girder
-// being drawn over the next.
+// A real lift would be too small to see, so it's magnified as far as it can be without one girder's
+// tags covering the next one's.
 pub fn magnified(plan: Plan, height: Int) -> F64 {
-  scale = min(56.0 / F64(plan.target), 24.0 / F64(plan.limits.across))
+  room = min(24.0, 150.0 / F64(plan.layout.girders - 1) - 27.0)
+  scale = min(56.0 / F64(plan.target), room / F64(plan.limits.across))
   (F64(height) * scale).clamp(-10.0, 76.0)
 }
 

@@ -1,9 +1,15 @@
 form { display: grid; gap: 0.75rem; max-width: none; }
 .gauges { display: grid; grid-template-columns: repeat(auto-fit, minmax(6.25rem, 1fr)); gap: 0.5rem; }
+.many { grid-template-columns: repeat(auto-fit, minmax(4.75rem, 1fr)); }
+.many :global(.input .muted) { display: none; }
 .gauges :global(input) { min-height: 2.75rem; font-size: 1.125rem; font-weight: 600; }
 .moved :global(.caption) { color: var(--primary-text); font-weight: 700; }
 .moved :global(.input) { border-color: var(--primary); box-shadow: 0 0 0 1px var(--primary); }
 
 .pretend { display: flex; flex-wrap: wrap; gap: 0.5rem; align-items: center; padding: 0.5rem 0.75rem; border: 1px dashed var(--warning-mark); border-radius: 10px; background: var(--warning-soft); }
-.pretend span { margin-inline-end: auto; color: var(--warning); font-weight: 600; }
+.pretend span { flex: 1 0 9rem; color: var(--warning); font-weight: 600; }
 .pretend button { border: 1px solid var(--warning-mark); background: var(--card); }
+
+@media (max-width: 34rem) {
+  .pretend span { flex-basis: 100%; }
+}

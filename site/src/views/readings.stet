@@ -30,7 +30,12 @@ pub view Readings(job: Job) {
   <form on.submit={submit()}>
     if session.is_practice { <PretendBridge job={job} on.read={fill_in(value)}/> }
     for support in 0..layout.supports {
-      <div class="gauges" role="group" aria-label={layout.support_name(support)}>
+      <div
+        class="gauges"
+        class.many={layout.girders > 3}
+        role="group"
+        aria-label={layout.support_name(support)}
+      >
         for girder in 0..layout.girders {
           jack = layout.jack_at(support, girder)
           <div class.moved={job.stroke()?.jack == jack}>

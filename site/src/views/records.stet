@@ -17,13 +17,13 @@ table Sheet | label: Str {
   figures   | "Figures"
 }
 
+pub fn download_log(job: Job) {
+  name = if session.is_practice { "practice-log.csv" } else { "jacking-log.csv" }
+  Files.download(File([logbook.to_csv(job)], name))
+}
+
 pub view Records(job: Job) {
   var sheet = Sheet.log
-
-  fn download() {
-    name = if session.is_practice { "practice-log.csv" } else { "jacking-log.csv" }
-    Files.download(File([logbook.to_csv(job)], name))
-  }
 
   <section class="panel records">
     <header>
@@ -36,7 +36,7 @@ pub view Records(job: Job) {
       >
         view label(tab) { {tab.label} }
       </tabs.Tabs>
-      <button on.click={download()}><Icon name={icons.download}/>"Download the log"</button>
+      <button on.click={download_log(job)}><Icon name={icons.download}/>"Download the log"</button>
     </header>
     <tabs.Panel id="records">
       match @sheet {

@@ -1,10 +1,10 @@
 import csv
-import test_tabs { BrowserTab, css }
-import ../crew { at_first_lift, pack, record, record_all, recount }
+import test_tabs { BrowserTab, css, wait }
+import ../crew { at_first_lift, follow, pack, record, record_all, recount }
 
 with test_tabs
 
-// One stroke, a halt and its release, a recount, and one stroke down.
+// Two lifts, of which the second halts, then a release, a recount, and one stroke down.
 fn eventful_job() -> BrowserTab {
   tab = at_first_lift()
   record(tab, [("A1", "3.3"), ("B2", "-0.1")])
@@ -58,4 +58,14 @@ test "the engineer's figures can be looked up during the job" {
   tab.click("Figures")
   expect tab.texts(css(".figures .value"))
     == ["10.0 mm", "5.0 mm", "4.0 mm", "6.0 mm", "7.0 mm", "1.5 mm", "0.5 mm"]
+}
+
+test "a finished job adds up its strokes, halts and time" {
+  tab = eventful_job()
+  wait(95m)
+  pack(tab)
+  expect follow(tab) == ["Lower A1 by 3.3 mm"]
+  expect tab.texts(css(".totals dd")) == ["4", "1", "1h 35m"]
+  tab.click("Download the finished log")
+  expect tab.downloads().size == 1
 }

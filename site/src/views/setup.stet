@@ -21,6 +21,7 @@ pub view Setup() {
 
   <main class="setup">
     <hgroup>
+      <p class="kicker">"Bridge Jacking Sequence"</p>
       <h1>"Raise the deck one stroke at a time"</h1>
       <p>
         "Enter your engineer's figures and the plates on the truck. You'll be told which jack to pump, how far, and what to pack under the deck, all the way up and down again."

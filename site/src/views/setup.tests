@@ -34,7 +34,7 @@ test "a change of units swaps the example, and leaves typed figures as they are"
   expect tab.value("Target lift") == "5/8"
   tab.type("Target lift", "1")
   tab.type("Units", "Millimeters")
-  expect tab.value("Target lift") == "1" and tab.value("Across") == "5/32"
+  expect tab.value("Target lift") == "1" and tab.value("Across") == "0.15"
 }
 
 test "a form that's half filled outlasts a reload" {

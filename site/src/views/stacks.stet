@@ -36,7 +36,7 @@ pub view Stacks(job: Job) {
             job={job}
             stack={stack}
             deck={job.heights[jack]}
-            full_scale={job.plan.target}
+            full_scale={max(job.plan.target, job.heights.max() else 0)}
           />
           <span class="total">{describe_stack(unit, stack)}</span>
         </li>

@@ -1,7 +1,6 @@
 .step { display: flex; flex-direction: column; border-top: 5px solid var(--primary); gap: 1rem; }
 .halted { border-color: var(--destructive-fill); background: var(--destructive-soft); }
 
-.kicker { color: var(--primary-text); font-size: 0.8125rem; font-weight: 700; letter-spacing: 0.06em; text-transform: uppercase; }
 .halted .kicker, .halted h2 { color: var(--destructive); }
 h2 { font-size: clamp(1.6rem, 3.2vw, 2.25rem); line-height: 1.15; letter-spacing: -0.02em; outline: none; scroll-margin-top: 12rem; }
 

@@ -1,4 +1,5 @@
 // The one thing that the crew should do now.
+import locale
 import ../rules/backup { Shortage }
 import ../rules/job { Job }
 import ../rules/stroke { Stroke }
@@ -8,6 +9,7 @@ import ./detours { Detours }
 import ./halt { HaltStep }
 import ./pack { PackStep }
 import ./readings { Readings }
+import ./records { download_log }
 
 pub view StepPanel(job: Job) {
   <section class="panel step" class.halted={job.step is :halted} aria-label="What to do now">
@@ -20,6 +22,7 @@ pub view StepPanel(job: Job) {
       :done => <DoneStep job={job}/>
       :halted => <HaltStep job={job}/>
     }
+    <OverTarget job={job}/>
     <Detours job={job}/>
   </section>
 }
@@ -31,6 +34,20 @@ pub view Title(kicker: Str, children: view()) {
     <p class="kicker">{kicker}</p>
     <h2 tabindex="-1" autofocus>children()</h2>
   </hgroup>
+}
+
+// This breaks no difference limit, so it doesn't halt the job, but the engineer should hear of it.
+view OverTarget(job: Job) {
+  highest =
+    List.filled_by(job.heights.size, jack => jack).max_by(jack => job.heights[jack]) else return
+  excess = job.heights[highest] - job.plan.target
+
+  if excess > job.plan.tolerance and job.direction == :up and job.step is not :halted {
+    jack = job.plan.layout.jack_name(highest)
+    <p class="alert warning">
+      "{jack} is {job.plan.unit.show(excess)} above the target. Tell your engineer."
+    </p>
+  }
 }
 
 view MoveStep(job: Job, stroke: Stroke) {
@@ -48,7 +65,7 @@ view MoveStep(job: Job, stroke: Stroke) {
     }
   </dl>
   <p>
-    "Lock the jack off, and read every gauge. The others show their last reading, so change any that moved."
+    "Stop there, lock the jack off, and read every gauge. The others show their last reading, so change any that moved."
   </p>
   <Readings job={job}/>
 }
@@ -78,10 +95,17 @@ view HoldStep(job: Job) {
 }
 
 view DoneStep(job: Job) {
+  halts = job.log.count(entry => entry.event is :released(_))
+  took = job.log[job.log.size - 1].at - job.log[0].at
+
   <Title kicker="Finished">"The deck is down"</Title>
-  <p>
-    "{describe_heights(job)} It took {job.strokes_made().with_noun("stroke", "strokes")}, and every plate is back on the truck."
-  </p>
+  <p>"{describe_heights(job)} Let the jacks off, and check that every bearing is seated."</p>
+  <dl class="dial totals">
+    <div><dt>"Strokes"</dt><dd>{job.strokes_made()}</dd></div>
+    <div><dt>"Halts"</dt><dd>{halts}</dd></div>
+    <div><dt>"Time"</dt><dd>{locale.duration(took)}</dd></div>
+  </dl>
+  <button class="primary large" on.click={download_log(job)}>"Download the finished log"</button>
 }
 
 fn describe_heights(job: Job) -> Text {
