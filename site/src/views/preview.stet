@@ -6,7 +6,8 @@ import ../session
 import ../wording { describe_figures, describe_shortage }
 import ./player { Player }
 
-const strokes_between_pauses = 25
+// A long rehearsal stops this often, to let the page take what's being typed.
+const time_between_pauses = 30ms
 
 pub view Preview(outcome: Outcome) {
   var latest: Rehearsal? = none
@@ -51,9 +52,13 @@ pub view Preview(outcome: Outcome) {
 
     plan = outcome.plan else return
     var rehearsal = Rehearsal(plan, outcome.stock)
+    var resumed = Clock.monotonic()
     while rehearsal.verdict is none {
       rehearsal.advance()
-      if rehearsal.scenes.size % strokes_between_pauses == 0 { await sleep(1ms) }
+      if Clock.monotonic() - resumed > time_between_pauses {
+        await sleep(1ms)
+        resumed = Clock.monotonic()
+      }
     }
 
     @latest = rehearsal
