@@ -59,6 +59,10 @@ pub type Job {
   claim if @step is :pack(proposal) { is_sound(proposal, @plan, @packing, @heights, @direction) }
   // The engineer's figures never change, and nothing is ever taken out of the log.
   claim every pub method { @plan == old @plan and @log.starts_with(old @log) }
+  // Heights come only from readings, stacks only from a confirmation, and plates only from a count.
+  claim every pub method except [record] { @heights == old @heights }
+  claim every pub method except [confirm_packing] { @packing.stacks == old @packing.stacks }
+  claim every pub method except [recount] { @packing.stock == old @packing.stock }
   // Only a release ends a halt.
   claim every pub method except [release] {
     if old @step is :halted { @step is :halted }
@@ -138,7 +142,6 @@ pub fn Job.halting_height(self, jack: Size) -> Int {
 pub fn Job.confirm_packing(edit self, at: Moment) {
   claim succeeds == (old @step is :pack(_))
   claim if old @step is :pack(proposal) { @packing == proposal.packing }
-  claim @heights == old @heights
 
   :pack(proposal) = copy @step else fail Refusal.out_of_turn
   changes = log.restacks(@packing.stacks, proposal.packing.stacks)
@@ -170,7 +173,7 @@ fn step_after_packing(
 // The gauges may be read at any step, and a reading is never turned down for what it says.
 pub fn Job.record(edit self, take heights: List<Height>, at: Moment) {
   require heights.size == @heights.size
-  claim @heights == heights and @packing == old @packing
+  claim @heights == heights
   claim (@step is :halted)
     == (old @step is :halted or not is_in_order(@plan, @packing.stacks, heights))
   claim @step is :halted | :pack(_)
@@ -234,8 +237,6 @@ pub fn Job.turn(edit self, direction: Direction, at: Moment) {
 
 // Corrects the count of plates on the truck, and works the packing out again.
 pub fn Job.recount(edit self, take piles: List<Pile>, at: Moment) {
-  claim @packing.stacks == old @packing.stacks
-
   if @step is not :pack(_) | :find_plates(_) { fail Refusal.out_of_turn }
   var packing = copy @packing
   for pile in piles { packing.recount(pile) }

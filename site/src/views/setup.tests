@@ -48,3 +48,10 @@ test "a form that's half filled outlasts a reload" {
   expect tab.value("Across") == "3." and tab.value("Along") == ""
   expect tab.value("Jacks on each") == "4" and tab.value("Count 2") == "12"
 }
+
+test "a truck with no plates is pointed out" {
+  tab = open_tab("/")
+  for _ in 0..4 { tab.click("Remove plate size 1") }
+  expect tab.texts(css(".problem")) == ["List the plates that are on the truck."]
+  expect tab.is_disabled("Start the job") and tab.is_disabled("Practice on a pretend bridge")
+}
