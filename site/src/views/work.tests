@@ -1,5 +1,5 @@
 import test_tabs { BrowserTab, css }
-import ../crew { at_first_lift, pack, record_all }
+import ../crew { at_first_lift, follow, pack, record_all }
 
 with test_tabs
 
@@ -59,4 +59,41 @@ test "the picture lifts the corner whose gauge rose" {
   // The near girder is drawn last. Its top is at 288, and 2.5 mm is drawn as 14.
   expect tab.attribute(css(".girder:nth-last-of-type(2)"), "d")
     == "M88.8 288.0L671.2 274.0L671.2 287.0L88.8 301.0Z"
+}
+
+test "the picture of the bridge shows the packing that's confirmed, and not the gap" {
+  tab = at_first_lift()
+  record_all(tab, ["0", "0", "2.5", "0"])
+  pack(tab)
+
+  // B1 is the third jack. Its cribbing ends at 301, and 2 mm is drawn as 11.2.
+  expect tab.attribute(css(":nth-child(3 of g.jack) .packing"), "d")
+    == "M627.5 301.0L605.7 301.0L605.7 289.8L627.5 289.8Z"
+}
+
+test "the arrow points the way that the jack should go" {
+  tab = at_first_lift()
+  expect tab.count(css(`[transform$="rotate(0)"] > .arrow`)) == 1
+  _ = follow(tab)
+  tab.click("Begin the descent")
+  record_all(tab, ["10", "10", "10", "10"])
+  pack(tab)
+  expect tab.count(css(`[transform$="rotate(180)"] > .arrow`)) == 1
+}
+
+test "a packing step draws the stack to be built, under the deck as it stands" {
+  tab = at_first_lift()
+  record_all(tab, ["3.5", "0", "0", "0"])
+
+  // Here the longest stroke, of 5 mm, fills the 84 units.
+  expect tab.count(css(".check .plate")) == 2
+  expect number(tab, ".check .plate-3", "y").to_fixed(1) == "45.6"
+  expect number(tab, ".check .deck", "y").to_fixed(1) == "25.2"
+}
+
+test "a deck that's up says how its gauges stand" {
+  tab = at_first_lift()
+  record_all(tab, ["10.2", "9.6", "10", "10.4"])
+  pack(tab)
+  expect tab.has_text(css(".step"), "The gauges read from 9.6 to 10.4 mm.")
 }
