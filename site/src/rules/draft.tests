@@ -28,7 +28,7 @@ test "both examples can be carried out" (unit: Unit) {
   outcome = example(unit).read()
   var rehearsal = Rehearsal(outcome.plan else panic("the example is valid"), outcome.stock)
   while rehearsal.verdict is none { rehearsal.advance() }
-  expect rehearsal.verdict == some(:workable)
+  expect rehearsal.verdict is some(:workable)
 }
 
 test "a bad figure is named" {

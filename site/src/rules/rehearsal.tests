@@ -9,7 +9,7 @@ fn rehearse(plan: Plan, stock: Map<Positive, Size>) -> Rehearsal {
 
 test "a rehearsal plays every stroke, up and down" {
   rehearsal = rehearse(four_jacks, plenty)
-  expect rehearsal.verdict == some(:workable) and rehearsal.lifts == 10 and rehearsal.descents == 10
+  expect rehearsal.verdict is some(:workable) and rehearsal.lifts == 10 and rehearsal.descents == 10
 
   // These were worked out by hand from the limits, less the tolerance.
   stops = rehearsal.scenes.filter_map(scene => scene.stroke).map(it => (it.jack, it.to))
@@ -34,5 +34,5 @@ test "plates that suit the way up may not suit the way down" {
 
 test "figures that need thousands of strokes are turned down" {
   plan = Plan { ..four_jacks, limits: Limits { across: 51, along: 51, diagonal: 51 } }
-  expect rehearse(plan, plenty).verdict == some(:too_many_strokes)
+  expect rehearse(plan, plenty).verdict is some(:too_many_strokes)
 }
