@@ -34,7 +34,9 @@ pub type Job {
   pub readonly step: Step,
   pub readonly log: List<Entry>,
 }
-  claim @heights.size == @plan.layout.jack_count() and @packing.stacks.size == @heights.size
+  // Every jack has a gauge and a stack, so none is left out of the limits.
+  claim @heights.size == @plan.layout.supports * @plan.layout.girders
+  claim @packing.stacks.size == @heights.size
   // A deck that's outside its limits is halted.
   // allow(slow-guard): there are 20 jacks at most.
   claim @step is :halted or is_within_limits(@plan, @heights)

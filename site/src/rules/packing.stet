@@ -1,11 +1,11 @@
 // Where the crew's plates are: in a stack beside some jack, or on the truck.
 import json { Json }
 import ./length { Positive }
-import ./stack { Pile, Stack, count_in, tallest_stack }
+import ./stack { Pile, Stack, copies_in, count_in, tallest_stack }
 
 // How many plates of this thickness are in all the stacks together.
 pub spec fn in_use(stacks: [Stack], thickness: Int) -> Int {
-  stacks.sum(stack => stack.count_of(thickness))
+  stacks.sum(stack => copies_in(stack.plates, thickness))
 }
 
 fn count_in_use(stacks: [Stack], thickness: Int) -> Int {

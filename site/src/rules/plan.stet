@@ -19,7 +19,21 @@ pub fn Layout.jack_at(self, support: Int, girder: Int) -> Int { support * @girde
 pub fn support_letter(support: Int) -> Str { ["A", "B", "C", "D"][support] }
 
 pub fn Layout.jack_name(self, jack: Int) -> Text {
+  // The letter is the support's and the digit is the girder's, as the limits count them.
+  claim if 0 <= jack < @supports * @girders {
+    result.size == 2 and result[0] == 'A' + jack / @girders and result[1] == '1' + jack % @girders
+  }
+
   "{support_letter(@support_of(jack))}{@girder_of(jack) + 1}"
+}
+
+// The gauge that's labeled for a support and a girder is that jack's, and no other's.
+pub proof fn each_place_has_its_own_jack(layout: Layout, support: Int, girder: Int) {
+  require 0 <= support < layout.supports and 0 <= girder < layout.girders
+
+  spec jack = layout.jack_at(support, girder)
+  claim 0 <= jack < layout.jack_count()
+  claim layout.support_of(jack) == support and layout.girder_of(jack) == girder
 }
 
 pub fn Layout.support_name(self, support: Int) -> Text {

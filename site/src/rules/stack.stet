@@ -11,7 +11,16 @@ pub Stack is Json
 
 pub fn Stack.empty() -> Stack { Stack { plates: [], height: 0 } }
 
-pub fn Stack.count_of(self, thickness: Int) -> Size { @plates.count(plate => plate == thickness) }
+// Claims count plates with this, and the code with `count_of`, so that one slip can't fool both.
+pub spec fn copies_in(plates: [Positive], thickness: Int) -> Int {
+  plates.count(plate => plate == thickness)
+}
+
+pub fn Stack.count_of(self, thickness: Int) -> Size {
+  claim result == copies_in(@plates, thickness)
+
+  @plates.count(plate => plate == thickness)
+}
 
 fn Stack.topped_with(self, plate: Positive) -> Stack {
   Stack { plates: @plates + [plate], height: @height + plate }
@@ -37,7 +46,7 @@ pub spec fn count_in(piles: [Pile], thickness: Int) -> Int {
 // The stack fits under the ceiling, and uses only the piles and `extra` more plates of one kind.
 spec fn is_buildable(stack: Stack, ceiling: Int, piles: [Pile], plate: Int, extra: Int) -> Bool {
   stack.height <= max(0, ceiling) and every thickness: Int {
-    stack.count_of(thickness)
+    copies_in(stack.plates, thickness)
       <= count_in(piles, thickness) + (if thickness == plate { extra } else { 0 })
   }
 }
@@ -47,7 +56,9 @@ spec fn is_buildable(stack: Stack, ceiling: Int, piles: [Pile], plate: Int, extr
 // with a 5, and miss two 3s.
 pub fn tallest_stack(piles: [Pile], ceiling: Int) -> Stack {
   claim result.height <= max(0, ceiling)
-  claim every thickness: Int { result.count_of(thickness) <= count_in(piles, thickness) }
+  claim every thickness: Int {
+    copies_in(result.plates, thickness) <= count_in(piles, thickness)
+  }
 
   // This holds the stack with the fewest plates for each height that can be made so far.
   var best = Map<Int, Stack>()
