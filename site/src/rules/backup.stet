@@ -98,12 +98,22 @@ pub fn shortage_below(
   heights: [Height],
   stroke: Stroke,
 ) -> Shortage? {
-  shortage_now(plan, packing, stroke.applied_to(heights))
+  for jack, height in stroke.applied_to(heights) {
+    if shortage_at(plan, packing, jack, height) is some(shortage) { return shortage }
+  }
+
+  none
 }
 
 // Looks ahead, so that a jack isn't sent where the plates can't follow.
 pub fn shortage_after(plan: Plan, packing: Packing, stroke: Stroke) -> Shortage? {
-  best = reach(packing, stroke.jack, stroke.to)
-  if stroke.to - best <= plan.max_gap { return none }
-  Shortage { jack: stroke.jack, height: stroke.to, reach: best }
+  shortage_at(plan, packing, stroke.jack, stroke.to)
+}
+
+// There's no shortage if the stack will do as it stands, or could be rebuilt so that it would.
+fn shortage_at(plan: Plan, packing: Packing, jack: Size, height: Height) -> Shortage? {
+  if height - packing.stacks[jack].height <= plan.max_gap { return none }
+  best = reach(packing, jack, height)
+  if height - best <= plan.max_gap { return none }
+  Shortage { jack, height, reach: best }
 }

@@ -35,3 +35,11 @@ test "a shortage is seen before the lift that would cause it" {
   expect shortage_after(four_jacks, packing, Stroke { jack: 0, from: 700, to: 1001 })
     == Shortage { jack: 0, height: 1001, reach: 900 }
 }
+
+test "a descent isn't warned of a gap that the plates on the truck can close" {
+  packing = packed_at([500, 0, 0, 0])
+  stroke = Stroke { jack: 0, from: 700, to: 500 }
+  expect shortage_below(four_jacks, packing, [700, 500, 500, 500], stroke) is none
+  expect shortage_below(four_jacks, packing, [700, 500, 2700, 500], stroke)
+    == Shortage { jack: 2, height: 2700, reach: 2500 }
+}

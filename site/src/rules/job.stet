@@ -159,6 +159,14 @@ fn step_after_packing(
   heights: [Height],
   direction: Direction,
 ) -> Step {
+  proved require is_sound(proposal, plan, proposal.packing, heights, direction)
+
+  // Stacks are rebuilt in order, so a later one may have freed plates that an earlier one needs.
+  tighter = backup.propose(plan, proposal.packing, heights, direction, proposal.next)
+  if tighter.stacks != proposal.packing.stacks {
+    return :pack(Proposal { packing: tighter, next: proposal.next })
+  }
+
   if direction == :down { return :move(proposal.next else return :done) }
   if backup.shortage_now(plan, proposal.packing, heights) is some(shortage) {
     return :find_plates(shortage)

@@ -84,3 +84,28 @@ test "a crew that's short of plates can still come down" {
   follow(edit job)
   expect job.step == :done
 }
+
+test "plates that one stack gives back go to an earlier one, before more are asked for" {
+  var job = Job(four_jacks, stock_of([(500, 1), (300, 1), (200, 2)]), noon)
+  job.record([100, 400, 100, 100], noon)
+  job.confirm_packing(noon)
+  expect job.packing.stacks[1].plates == [200, 200]
+
+  // A1's turn comes while both thin plates are still under A2.
+  job.record([250, 550, 100, 100], noon)
+  job.confirm_packing(noon)
+  expect job.packing.stacks.map(stack => stack.height) == [0, 500, 0, 0]
+  expect job.step is :pack(_)
+  job.confirm_packing(noon)
+  expect job.packing.stacks.map(stack => stack.height) == [200, 500, 0, 0]
+  expect job.step == :move(Stroke { jack: 2, from: 100, to: 400 })
+}
+
+test "a short lift off a stack that the deck has settled onto needs no more plates" {
+  var job = Job(Plan { ..four_jacks, max_stroke: 20 }, stock_of([(300, 4)]), noon)
+  job.record([300, 300, 300, 300], noon)
+  job.confirm_packing(noon)
+  job.record([260, 300, 300, 300], noon)
+  job.confirm_packing(noon)
+  expect job.step == :move(Stroke { jack: 0, from: 260, to: 280 })
+}

@@ -41,6 +41,7 @@ pub fn Rehearsal.advance(edit self) {
   require @verdict is none
 
   @job.confirm_packing(any_time) catch _ { panic("each round begins with its packing") }
+  if @job.step is :pack(_) { return }
   @scenes.push(scene_of(@job))
 
   match copy @job.step {

@@ -89,3 +89,16 @@ test "an answer isn't applied to a job that another tab has moved on meanwhile" 
   expect heading(first) == "Raise A2 by 5.0 mm" and heading(second) == "Raise A2 by 5.0 mm"
   expect second.is_visible("The job has moved on, so that wasn't recorded.")
 }
+
+test "plates that come out of one stack are put in another, and aren't called missing" {
+  tab = at_first_lift()
+  record_all(tab, ["1", "4", "1", "1"])
+  recount(tab, ["0", "2", "2", "0"])
+  pack(tab)
+  record_all(tab, ["2.5", "5.6", "1.5", "1.5"])
+  expect tab.texts(css(".check .jack, .move")) == ["A2", "Take out 2 × 2 mm", "Put in 1 × 5 mm"]
+  pack(tab)
+  expect tab.texts(css(".check .jack, .move")) == ["A1", "Put in 1 × 2 mm"]
+  pack(tab)
+  expect heading(tab) == "Raise B1 by 3.5 mm"
+}
