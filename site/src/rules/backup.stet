@@ -1,9 +1,9 @@
 // Decides which stacks have to change before the next stroke, and whether the plates will do.
-import ./length { Height }
-import ./packing { Packing }
+import ./length { Height, Positive }
+import ./packing { Packing, can_build, is_tallest }
 import ./plan { Plan }
 import ./stack { Stack }
-import ./stroke { Direction, Stroke }
+import ./stroke { Direction, Stroke, height_after }
 
 // The height that a jack's stack has to come down to, so that it's out of the deck's way. Once the
 // deck is down, and no stroke is left, every plate comes out.
@@ -21,6 +21,19 @@ pub spec fn is_clear(stacks: [Stack], direction: Direction, next: Stroke?) -> Bo
       none => stacks[jack].height <= 0
     }
   }
+}
+
+// The height that a jack's stack is built for. On a descent, that's where the deck is going.
+pub spec fn deck_height(heights: [Height], direction: Direction, next: Stroke?, jack: Size) -> Int {
+  if direction == :up { return heights[jack] }
+  stroke = next else return 0
+  if stroke.jack == jack { max(0, stroke.to) } else { heights[jack] }
+}
+
+// The stack is near enough to the deck, or as near as the plates can get.
+pub spec fn is_settled(plan: Plan, packing: Packing, jack: Size, deck: Int) -> Bool {
+  deck - packing.stacks[jack].height <= plan.max_gap
+    or is_tallest(packing, jack, deck, packing.stacks[jack].height)
 }
 
 // The packing that the crew should build before the next stroke. A stack that's near enough to the
@@ -46,8 +59,32 @@ pub fn propose(
       or result.stacks[jack].height <= max(0, heights[jack])
   }
 
+  // Apart from a stack that's in the way, a change only ever brings the packing closer to the deck.
+  claim if is_clear(packing.stacks, direction, next) {
+    every jack in 0..heights.size {
+      result.stacks[jack] == packing.stacks[jack]
+        or result.stacks[jack].height > packing.stacks[jack].height
+    }
+  }
+
+  // If nothing changes, no gap that's too wide could be made any narrower.
+  claim if result.stacks == packing.stacks and is_clear(packing.stacks, direction, next) {
+    every jack in 0..heights.size {
+      is_settled(plan, packing, jack, deck_height(heights, direction, next, jack))
+    }
+  }
+
   var proposed = copy packing
   for jack in 0..heights.size {
+    invariant identical(proposed.stock, packing.stock) and proposed.stacks.size == heights.size
+    invariant every later in jack..heights.size { proposed.stacks[later] == packing.stacks[later] }
+    invariant if proposed.stacks == packing.stacks and is_clear(packing.stacks, direction, next) {
+      every done in 0..jack {
+        is_settled(plan, packing, done, deck_height(heights, direction, next, done))
+      }
+    }
+
+    prove if proposed.stacks == packing.stacks { identical(proposed, packing) }
     cleared_to = clearance(jack, direction, next)
     ceiling = cleared_to else heights[jack]
     height = proposed.stacks[jack].height
@@ -63,6 +100,9 @@ pub fn propose(
 
 // How tall a jack's stack could be made.
 fn reach(packing: Packing, jack: Size, ceiling: Int) -> Int {
+  require jack < packing.stacks.size
+  claim is_tallest(packing, jack, ceiling, result)
+
   var trial = copy packing
   trial.restack(jack, ceiling)
   trial.stacks[jack].height
@@ -70,6 +110,28 @@ fn reach(packing: Packing, jack: Size, ceiling: Int) -> Int {
 
 // With the deck at `height`, this jack's packing only comes up to `reach`, which isn't near enough.
 pub data Shortage { jack: Size, height: Height, reach: Int }
+
+// What "the plates only stack to" says is so. `reach` is the tallest stack that fits, and neither
+// it nor the one that stands there now is near enough.
+pub spec fn is_real(shortage: Shortage, plan: Plan, packing: Packing) -> Bool {
+  shortage.jack < packing.stacks.size
+    and is_tallest(packing, shortage.jack, shortage.height, shortage.reach)
+    and shortage.height - shortage.reach > plan.max_gap
+    and shortage.height - packing.stacks[shortage.jack].height > plan.max_gap
+}
+
+// With the deck at `height`, the stack will do as it stands, or the plates make one that will.
+pub spec fn can_back_up(plan: Plan, packing: Packing, jack: Size, height: Int) -> Bool {
+  height - packing.stacks[jack].height <= plan.max_gap or any plates: List<Positive> {
+    can_build(packing, jack, plates) and 0 <= height - plates.sum() <= plan.max_gap
+  }
+}
+
+// The harm of a false alarm: a crew is never sent for plates when it has some that would do.
+pub proof fn a_real_shortage_has_no_way_out(shortage: Shortage, plan: Plan, packing: Packing) {
+  require is_real(shortage, plan, packing)
+  claim not can_back_up(plan, packing, shortage.jack, shortage.height)
+}
 
 pub spec fn is_backed_up(plan: Plan, stacks: [Stack], heights: [Height]) -> Bool {
   stacks.size == heights.size
@@ -80,6 +142,12 @@ pub spec fn is_backed_up(plan: Plan, stacks: [Stack], heights: [Height]) -> Bool
 pub fn shortage_now(plan: Plan, packing: Packing, heights: [Height]) -> Shortage? {
   require heights.size == packing.stacks.size
   claim (result is none) == is_backed_up(plan, packing.stacks, heights)
+  claim if result is some(found) {
+    found.jack < heights.size
+      and found.height == heights[found.jack]
+      and found.reach == packing.stacks[found.jack].height
+      and found.height - found.reach > plan.max_gap
+  }
 
   for jack, height in heights {
     stack = packing.stacks[jack]
@@ -98,6 +166,15 @@ pub fn shortage_below(
   heights: [Height],
   stroke: Stroke,
 ) -> Shortage? {
+  require heights.size == packing.stacks.size
+  claim match result {
+    some(found) =>
+      is_real(found, plan, packing) and found.height == height_after(stroke, heights, found.jack)
+    none => every jack in 0..heights.size {
+      can_back_up(plan, packing, jack, height_after(stroke, heights, jack))
+    }
+  }
+
   for jack, height in stroke.applied_to(heights) {
     if shortage_at(plan, packing, jack, height) is some(shortage) { return shortage }
   }
@@ -112,6 +189,12 @@ pub fn shortage_after(plan: Plan, packing: Packing, stroke: Stroke) -> Shortage?
 
 // There's no shortage if the stack will do as it stands, or could be rebuilt so that it would.
 fn shortage_at(plan: Plan, packing: Packing, jack: Size, height: Height) -> Shortage? {
+  require jack < packing.stacks.size
+  claim match result {
+    some(found) => is_real(found, plan, packing) and found.jack == jack and found.height == height
+    none => can_back_up(plan, packing, jack, height)
+  }
+
   if height - packing.stacks[jack].height <= plan.max_gap { return none }
   best = reach(packing, jack, height)
   if height - best <= plan.max_gap { return none }

@@ -1,12 +1,12 @@
 // One jacking job. It goes round and round: confirm the packing, move one jack, read the gauges.
 import json { Json }
-import ./backup { Shortage, is_backed_up, is_clear }
+import ./backup { Shortage, can_back_up, is_backed_up, is_clear, is_real }
 import ./length { Height, Positive }
 import ./log { Breach, Entry, Reading, Release }
 import ./packing { Packing }
 import ./plan { Plan }
 import ./stack { Pile, Stack }
-import ./stroke { Direction, Stroke, has_arrived, is_safe, next_stroke }
+import ./stroke { Direction, Stroke, has_arrived, height_after, is_safe, next_stroke }
 import ./twist { excesses, is_within_limits }
 
 // What the crew is being told to do now.
@@ -69,9 +69,9 @@ pub type Job {
   claim every pub method except [release] {
     if old @step is :halted { @step is :halted }
   }
-  // Only confirming the packing leads to a stroke.
+  // Only confirming the packing leads to a stroke, or to a call for more plates.
   claim every pub method except [confirm_packing] {
-    if @step is :move(_) { @step == old @step and @log == old @log }
+    if @step is :move(_) | :find_plates(_) { identical(self, old self) }
   }
 
 // Reading a saved job tests the claims above, so one that breaks them isn't loaded.
@@ -141,15 +141,78 @@ pub fn Job.halting_height(self, jack: Size) -> Int {
   lowest
 }
 
+// A want of plates doesn't stop a descent, but the crew hears of it before confirming the packing.
+pub fn Job.descent_warning(self) -> Shortage? {
+  claim if @direction == :down and @step is :pack(proposal) and proposal.next is some(stroke) {
+    match result {
+      some(found) => is_real(found, @plan, proposal.packing)
+        and found.height == height_after(stroke, @heights, found.jack)
+      none => every jack in 0..@heights.size {
+        can_back_up(@plan, proposal.packing, jack, height_after(stroke, @heights, jack))
+      }
+    }
+  } else {
+    result is none
+  }
+
+  if @direction == :up { return none }
+  :pack(proposal) = @step else return none
+  backup.shortage_below(@plan, proposal.packing, @heights, try proposal.next)
+}
+
 pub fn Job.confirm_packing(edit self, at: Moment) {
   claim succeeds == (old @step is :pack(_))
-  claim if old @step is :pack(proposal) { @packing == proposal.packing }
+  claim if old @step is :pack(proposal) {
+    @packing == proposal.packing and follows_packing(@step, @plan, proposal, @heights, @direction)
+  }
+
+  // A descent only leaves a gap too wide where no plates could close it, which is when it warns.
+  claim if succeeds and @step is :move(stroke) and @direction == :down {
+    every jack in 0..@heights.size {
+      deck = height_after(stroke, @heights, jack)
+      deck - @packing.stacks[jack].height <= @plan.max_gap
+        or not can_back_up(@plan, @packing, jack, deck)
+    }
+  }
 
   :pack(proposal) = copy @step else fail Refusal.out_of_turn
   changes = log.restacks(@packing.stacks, proposal.packing.stacks)
   @step = step_after_packing(@plan, proposal, @heights, @direction)
   @packing = proposal.packing
   @log.push(Entry { at, event: :packed(changes) })
+}
+
+// All that the crew can be told once it has built a proposal, and when.
+spec fn follows_packing(
+  step: Step,
+  plan: Plan,
+  built: Proposal,
+  heights: [Height],
+  direction: Direction,
+) -> Bool {
+  packing = built.packing
+  match step {
+    // The stroke is the one that was packed for, and the plates can follow a lift.
+    :move(stroke) => built.next == some(stroke)
+      and (direction == :down or can_back_up(plan, packing, stroke.jack, stroke.to))
+    // Plates are only called for on the way up, for where a jack is or is about to be.
+    :find_plates(shortage) => direction == :up
+      and is_real(shortage, plan, packing)
+      and (shortage.height == heights[shortage.jack]
+        or (built.next is some(stroke)
+          and stroke.jack == shortage.jack
+          and stroke.to == shortage.height))
+    // Packing again makes some stack taller and none shorter, so it can't go on for ever.
+    :pack(again) => again.next == built.next
+      and again.packing.stacks != packing.stacks
+      and every jack in 0..heights.size {
+        again.packing.stacks[jack] == packing.stacks[jack]
+          or again.packing.stacks[jack].height > packing.stacks[jack].height
+      }
+    :hold => built.next is none and direction == :up
+    :done => built.next is none and direction == :down
+    :read_gauges | :halted => false
+  }
 }
 
 // A want of plates stops a lift. It doesn't stop a descent, which is the way out of trouble.

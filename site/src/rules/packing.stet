@@ -31,13 +31,43 @@ pub fn Packing.new(take stock: Map<Positive, Size>, jack_count: Size) -> Packing
   Packing { stock, stacks: List.filled(jack_count, Stack.empty()) }
 }
 
+// How many plates of this thickness are on hand and in no stack.
+pub spec fn spare(packing: Packing, thickness: Int) -> Int {
+  (packing.stock.get(thickness) else 0) - in_use(packing.stacks, thickness)
+}
+
+// The crew has these plates for this jack, between its own stack and the truck.
+pub spec fn can_build(packing: Packing, jack: Size, plates: [Positive]) -> Bool {
+  every thickness: Int {
+    copies_in(plates, thickness)
+      <= spare(packing, thickness) + copies_in(packing.stacks[jack].plates, thickness)
+  }
+}
+
+// Some stack of those plates is `height` tall, and no taller one fits under the ceiling.
+pub spec fn is_tallest(packing: Packing, jack: Size, ceiling: Int, height: Int) -> Bool {
+  height <= max(0, ceiling)
+    and (any plates: List<Positive> { can_build(packing, jack, plates) and plates.sum() == height })
+    and every plates: List<Positive> {
+      if can_build(packing, jack, plates) and plates.sum() <= ceiling { plates.sum() <= height }
+    }
+}
+
 // The plates that aren't in any stack, thickest first.
-pub fn Packing.on_truck(self) -> List<Pile> { free_plates(@stock, @stacks) }
+pub fn Packing.on_truck(self) -> List<Pile> {
+  claim every thickness: Int { count_in(result, thickness) == spare(self, thickness) }
+
+  free_plates(@stock, @stacks)
+}
 
 fn free_plates(stock: Map<Positive, Size>, stacks: [Stack]) -> List<Pile> {
   proved require every thickness, count in stock { in_use(stacks, thickness) <= count }
+  proved require every stack in stacks {
+    every plate in stack.plates { stock.has(plate) }
+  }
+
   claim every thickness: Int {
-    count_in(result, thickness) <= max(0, (stock.get(thickness) else 0) - in_use(stacks, thickness))
+    count_in(result, thickness) == (stock.get(thickness) else 0) - in_use(stacks, thickness)
   }
 
   var piles = List<Pile>()
@@ -53,7 +83,8 @@ fn free_plates(stock: Map<Positive, Size>, stacks: [Stack]) -> List<Pile> {
 pub fn Packing.restack(edit self, jack: Size, ceiling: Int) {
   require jack < @stacks.size
   claim identical(@stock, old @stock) and @stacks.size == old @stacks.size
-  claim @stacks[jack].height <= max(0, ceiling)
+  claim can_build(old self, jack, @stacks[jack].plates)
+  claim is_tallest(old self, jack, ceiling, @stacks[jack].height)
   claim every other in 0..@stacks.size { other == jack or @stacks[other] == (old @stacks)[other] }
 
   @stacks[jack] = Stack.empty()

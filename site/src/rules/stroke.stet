@@ -8,6 +8,10 @@ pub data Stroke { jack: Size, from: Height, to: Height }
 
 pub fn Stroke.amount(self) -> Int { (@to - @from).abs() }
 
+pub spec fn height_after(stroke: Stroke, heights: [Height], jack: Size) -> Height {
+  if jack == stroke.jack { stroke.to } else { heights[jack] }
+}
+
 // The heights if the stroke lands true and nothing else moves.
 pub fn Stroke.applied_to(self, heights: [Height]) -> List<Height> {
   List.filled_by(heights.size, jack => if jack == @jack { @to } else { heights[jack] })

@@ -1,5 +1,4 @@
 // Says which plates to move, and waits until the crew has ticked off each stack.
-import ../rules/backup { shortage_below }
 import ../rules/job { Job, Proposal }
 import ../rules/log { Restack, restacks }
 import ../session
@@ -34,9 +33,7 @@ pub view PackStep(job: Job, proposal: Proposal) {
   <Title kicker="Packing">
     {if is_first { "Before the first lift" } else { headline(job, proposal, changes) }}
   </Title>
-  if job.direction == :down
-      and proposal.next is some(stroke)
-      and shortage_below(job.plan, proposal.packing, job.heights, stroke) is some(shortage) {
+  if job.descent_warning() is some(shortage) {
     <p class="alert warning">
       "{describe_shortage(job.plan, shortage)} Find more plates, or ask your engineer before you go on."
     </p>
