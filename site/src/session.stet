@@ -6,7 +6,6 @@ import ./rules/job { Job }
 import ./rules/length { Height, Positive }
 import ./rules/log { Release }
 import ./rules/plan { Plan }
-import ./rules/stack { Pile }
 import ./rules/stroke { Direction }
 
 // `shelved` is the last real job that was closed, which can be opened again.
@@ -26,7 +25,7 @@ pub type Report =
   | gauges_read(List<Height>)
   | released(Release)
   | turned(Direction)
-  | recounted(List<Pile>)
+  | recounted(Map<Positive, Size>)
 
 pub fn begin(plan: Plan, stock: Map<Positive, Size>, for_practice: Bool) {
   fresh = Job(plan, stock, Clock.now())
@@ -73,6 +72,6 @@ fn apply(edit latest: Job, news: Report, at: Moment) {
     :gauges_read(heights) => latest.record(heights, at)
     :released(release) => latest.release(release, at)
     :turned(direction) => latest.turn(direction, at)
-    :recounted(piles) => latest.recount(piles, at)
+    :recounted(counted) => latest.recount(counted, at)
   }
 }

@@ -33,12 +33,36 @@ pub data Problem { place: Place, message: Text }
 // What the form says. There's a plan only if there are no problems.
 pub data Outcome { plan: Plan?, stock: Map<Positive, Size>, problems: List<Problem> }
 
+// Each of the plan's figures is the one that was typed under its label.
+spec fn is_as_typed(plan: Plan, draft: Draft) -> Bool {
+  plan.unit == draft.unit
+    and plan.layout == (Layout { supports: draft.supports, girders: draft.girders })
+    and says(draft, :target, plan.target)
+    and says(draft, :max_stroke, plan.max_stroke)
+    and says(draft, :across, plan.limits.across)
+    and says(draft, :along, plan.limits.along)
+    and says(draft, :diagonal, plan.limits.diagonal)
+    and says(draft, :max_gap, plan.max_gap)
+    and says(draft, :tolerance, plan.tolerance)
+}
+
+spec fn says(draft: Draft, figure: Figure, length: Int) -> Bool {
+  draft.figures.get(figure) is some(typed) and draft.unit.read(typed) == length
+}
+
 pub fn Draft.typed(self, figure: Figure) -> Text { @figures.get(figure) else "" }
 
 pub fn Draft.read(self) -> Outcome {
+  claim (result.plan is none) != result.problems.is_empty()
+  claim if result.plan is some(plan) {
+    is_as_typed(plan, self) and is_as_listed(result.stock, @plates, @unit)
+  }
+
   var problems = List<Problem>()
   var values = Map<Figure, Length>()
   for figure in Figure.all {
+    invariant every known, value in values { says(self, known, value) }
+
     may_be_zero = figure is :max_gap | :tolerance
     values[figure] = read_length(@typed(figure), @unit, may_be_zero) catch mistake {
       problems.push(Problem { place: :figure(figure), message: mistake.message })
@@ -91,6 +115,8 @@ pub fn value_in(plan: Plan, figure: Figure) -> Length {
 data Mistake { message: Text }
 
 fn read_length(typed: Str, unit: Unit, may_be_zero: Bool) -> Length {
+  claim if succeeds { not typed.is_blank() and unit.read(typed) == result }
+
   if typed.is_blank() { fail Mistake { message: "Fill this in." } }
   value = unit.read(typed) else fail Mistake { message: advice(unit) }
   if value < 0 { fail Mistake { message: "Can't be negative." } }
@@ -103,12 +129,28 @@ pub fn advice(unit: Unit) -> Text {
   "Enter a number up to {unit.stamp(max_ticks)}, in steps of {unit.finest}."
 }
 
+// The stock has each row's count of its thickness, and nothing that no row lists.
+spec fn is_as_listed(stock: Map<Positive, Size>, rows: [PlateRow], unit: Unit) -> Bool {
+  (every row in rows {
+    (row.thickness.is_blank() and row.count.is_blank())
+      or (unit.read(row.thickness) is some(thickness)
+        and row.count.trim().to_int() is some(count)
+        and stock.get(thickness) == count)
+  })
+    and every thickness, _ in stock {
+      any row in rows { unit.read(row.thickness) == thickness }
+    }
+}
+
 // A row that's wholly blank is skipped.
 pub fn read_plates(
   rows: [PlateRow],
   unit: Unit,
   edit problems: List<Problem>,
 ) -> Map<Positive, Size> {
+  claim problems.size >= old problems.size
+  claim if problems.size == old problems.size { is_as_listed(result, rows, unit) }
+
   var stock = Map<Positive, Size>()
   for at, row in rows {
     if row.thickness.is_blank() and row.count.is_blank() { continue }

@@ -3,9 +3,9 @@ import json { Json }
 import ./backup { Shortage, can_back_up, is_backed_up, is_clear, is_real }
 import ./length { Height, Positive }
 import ./log { Breach, Entry, Reading, Release }
-import ./packing { Packing }
+import ./packing { Packing, spare }
 import ./plan { Plan }
-import ./stack { Pile, Stack }
+import ./stack { Stack }
 import ./stroke { Direction, Stroke, has_arrived, height_after, is_safe, next_stroke }
 import ./twist { excesses, is_within_limits }
 
@@ -104,6 +104,7 @@ spec fn is_sound(
 
 pub fn Job.new(take plan: Plan, take stock: Map<Positive, Size>, at: Moment) -> Job {
   claim result.plan == plan and result.packing.stock == stock and result.step is :pack(_)
+  claim every stack in result.packing.stacks { stack.plates.is_empty() }
 
   heights = List.filled(plan.layout.jack_count(), Height(0))
   packing = Packing(stock, heights.size)
@@ -309,11 +310,18 @@ pub fn Job.turn(edit self, direction: Direction, at: Moment) {
 }
 
 // Corrects the count of plates on the truck, and works the packing out again.
-pub fn Job.recount(edit self, take piles: List<Pile>, at: Moment) {
+pub fn Job.recount(edit self, counted: Map<Positive, Size>, at: Moment) {
+  claim succeeds == (old @step is :pack(_) | :find_plates(_))
+  claim if succeeds {
+    @step is :pack(_) and every thickness: Int {
+      spare(@packing, thickness) == (counted.get(thickness) else 0)
+    }
+  }
+
   if @step is not :pack(_) | :find_plates(_) { fail Refusal.out_of_turn }
   var packing = copy @packing
-  for pile in piles { packing.recount(pile) }
+  packing.recount(counted)
   @step = packing_step(@plan, packing, @heights, @direction)
   @packing = packing
-  @log.push(Entry { at, event: :recounted(piles) })
+  @log.push(Entry { at, event: :recounted(@packing.on_truck()) })
 }

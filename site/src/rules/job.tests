@@ -71,7 +71,7 @@ test "a lift that couldn't be packed waits for more plates" {
   var job = Job(four_jacks, stock_of([(300, 1)]), noon)
   follow(edit job)
   expect job.step == :find_plates(Shortage { jack: 1, height: 500, reach: 0 })
-  job.recount([Pile { thickness: 500, count: 1 }], noon)
+  job.recount(stock_of([(500, 1)]), noon)
   job.confirm_packing(noon)
   expect job.step == :move(Stroke { jack: 1, from: 0, to: 500 })
 }
@@ -108,4 +108,16 @@ test "a short lift off a stack that the deck has settled onto needs no more plat
   job.record([260, 300, 300, 300], noon)
   job.confirm_packing(noon)
   expect job.step == :move(Stroke { jack: 0, from: 260, to: 280 })
+}
+
+test "a recount leaves on the truck just what was counted" {
+  var job = first_lift()
+  expect job.recount(plenty, noon) fails :out_of_turn
+  job.record([300, 0, 0, 0], noon)
+  job.confirm_packing(noon)
+  job.record([300, 0, 0, 0], noon)
+  job.recount(stock_of([(200, 3), (50, 2)]), noon)
+  expect job.packing.on_truck().map(pile => (pile.thickness, pile.count))
+    == [(500, 0), (200, 3), (100, 0), (50, 2)]
+  expect job.packing.stacks[0].plates == [200, 100]
 }

@@ -27,6 +27,7 @@ pub Packing is Json
 
 pub fn Packing.new(take stock: Map<Positive, Size>, jack_count: Size) -> Packing {
   claim result.stock == stock and result.stacks.size == jack_count
+  claim every stack in result.stacks { stack.plates.is_empty() }
 
   Packing { stock, stacks: List.filled(jack_count, Stack.empty()) }
 }
@@ -91,10 +92,24 @@ pub fn Packing.restack(edit self, jack: Size, ceiling: Int) {
   @stacks[jack] = tallest_stack(free_plates(@stock, @stacks), ceiling)
 }
 
-// Corrects the count of what's on the truck. The plates under the deck stay on hand.
-pub fn Packing.recount(edit self, pile: Pile) {
+// Corrects the count of what's on the truck, which has none of a size that wasn't counted. The
+// plates under the deck stay on hand.
+pub fn Packing.recount(edit self, counted: Map<Positive, Size>) {
   claim @stacks == old @stacks
-  claim @stock.get(pile.thickness) == in_use(@stacks, pile.thickness) + pile.count
+  claim every thickness: Int { spare(self, thickness) == (counted.get(thickness) else 0) }
 
-  @stock[pile.thickness] = count_in_use(@stacks, pile.thickness) + pile.count
+  sizes = @stock.keys() + counted.keys()
+  for at, thickness in sizes {
+    invariant every size, _ in @stock { sizes.has(size) }
+    invariant every size in sizes[..at] {
+      @stock.get(size) == in_use(@stacks, size) + (counted.get(size) else 0)
+    }
+
+    @stock[thickness] = count_in_use(@stacks, thickness) + (counted.get(thickness) else 0)
+  }
+
+  prove every size: Positive {
+    sizes.has(size)
+      or (not counted.has(size) and not @stock.has(size) and in_use(@stacks, size) == 0)
+  }
 }

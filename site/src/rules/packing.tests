@@ -23,8 +23,7 @@ test "a jack reuses its own plates, and the rest go back on the truck" {
 test "a recount changes the truck and leaves the stacks" {
   var packing = Packing(stock_of([(5, 3)]), 2)
   packing.restack(0, 10)
-  packing.recount(Pile { thickness: 5, count: 0 })
-  packing.recount(Pile { thickness: 8, count: 4 })
+  packing.recount(each(stock_of([(5, 0), (8, 4)]), stock_of([(8, 4)])))
   expect packing.stacks[0].plates == [5, 5]
   expect truck_of(packing) == [(8, 4), (5, 0)]
 }

@@ -3,7 +3,6 @@ import icons { Icon }
 import widgets/dialog
 import ../rules/draft { PlateRow, Problem, read_plates }
 import ../rules/job { Job }
-import ../rules/stack { Pile }
 import ../rules/stroke { Direction }
 import ../session
 import ./fields { PlateRows }
@@ -74,13 +73,7 @@ view Recount(job: Job) {
     var found = List<Problem>()
     counted = read_plates(@rows, job.plan.unit, edit found)
     @problems = found
-    if not found.is_empty() { return }
-
-    // A size whose row was removed has no plates left on the truck.
-    gone = job.packing.stock.keys().filter(thickness => not counted.has(thickness))
-    piles = counted.map((thickness, count) => Pile { thickness, count })
-      + gone.map(thickness => Pile { thickness, count: 0 })
-    session.report(job, :recounted(piles))
+    if found.is_empty() { session.report(job, :recounted(counted)) }
   }
 
   <p>"Count every plate that isn't in a stack you've already confirmed."</p>
