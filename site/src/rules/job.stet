@@ -2,12 +2,12 @@
 import json { Json }
 import ./backup { Shortage, can_back_up, is_backed_up, is_clear, is_real }
 import ./length { Height, Positive }
-import ./log { Breach, Entry, Reading, Release }
+import ./log { Breach, Entry, Event, Reading, Release, are_the_changes }
 import ./packing { Packing, spare }
 import ./plan { Plan }
-import ./stack { Stack }
+import ./stack { Stack, count_in }
 import ./stroke { Direction, Stroke, has_arrived, height_after, is_safe, next_stroke }
-import ./twist { excesses, is_within_limits }
+import ./twist { excesses, is_excess, is_within_limits }
 
 // What the crew is being told to do now.
 pub type Step =
@@ -61,6 +61,13 @@ pub type Job {
   claim if @step is :pack(proposal) { is_sound(proposal, @plan, @packing, @heights, @direction) }
   // The engineer's figures never change, and nothing is ever taken out of the log.
   claim every pub method { @plan == old @plan and @log.starts_with(old @log) }
+  // Whatever changes the job is one new entry in the log.
+  claim every pub method { identical(self, old self) or @log.size == old @log.size + 1 }
+  // No reading, confirmation or release is logged that didn't happen.
+  claim every pub method except [record] { newest(@log, old @log) is not some(:gauges_read(_)) }
+  claim every pub method except [confirm_packing] { newest(@log, old @log) is not some(:packed(_)) }
+  claim every pub method except [release] { newest(@log, old @log) is not some(:released(_)) }
+  claim every pub method except [turn] { @direction == old @direction }
   // Heights come only from readings, stacks only from a confirmation, and plates only from a count.
   claim every pub method except [record] { @heights == old @heights }
   claim every pub method except [confirm_packing] { @packing.stacks == old @packing.stacks }
@@ -76,6 +83,14 @@ pub type Job {
 
 // Reading a saved job tests the claims above, so one that breaks them isn't loaded.
 pub Job is Json
+
+// The event that a log has gained, if it has gained one.
+spec fn newest(log: [Entry], earlier: [Entry]) -> Event? { log.get(earlier.size)?.event }
+
+// The log's one new entry has this time.
+spec fn was_logged_at(log: [Entry], earlier: [Entry], at: Moment) -> Bool {
+  log.size == earlier.size + 1 and log[earlier.size].at == at
+}
 
 // A proposal has the same plates on hand, asks for no stack that won't fit, and leads somewhere
 // safe.
@@ -105,6 +120,10 @@ spec fn is_sound(
 pub fn Job.new(take plan: Plan, take stock: Map<Positive, Size>, at: Moment) -> Job {
   claim result.plan == plan and result.packing.stock == stock and result.step is :pack(_)
   claim every stack in result.packing.stacks { stack.plates.is_empty() }
+  claim result.direction == :up and every height in result.heights { height == 0 }
+  claim was_logged_at(result.log, [], at)
+    and newest(result.log, []) is some(:started(piles))
+    and every thickness: Int { count_in(piles, thickness) == (stock.get(thickness) else 0) }
 
   heights = List.filled(plan.layout.jack_count(), Height(0))
   packing = Packing(stock, heights.size)
@@ -165,6 +184,14 @@ pub fn Job.confirm_packing(edit self, at: Moment) {
   claim succeeds == (old @step is :pack(_))
   claim if old @step is :pack(proposal) {
     @packing == proposal.packing and follows_packing(@step, @plan, proposal, @heights, @direction)
+  }
+
+  claim if succeeds {
+    was_logged_at(@log, old @log, at)
+      and newest(@log, old @log) is some(:packed(changes))
+      and are_the_changes(changes, old @packing.stacks, @packing.stacks)
+  } else {
+    identical(self, old self)
   }
 
   // A descent only leaves a gap too wide where no plates could close it, which is when it warns.
@@ -252,6 +279,18 @@ pub fn Job.record(edit self, take heights: List<Height>, at: Moment) {
     == (old @step is :halted or not is_in_order(@plan, @packing.stacks, heights))
   claim @step is :halted | :pack(_)
 
+  // The log has the readings as given, the stroke that they follow, and just what's wrong with
+  // them.
+  claim was_logged_at(@log, old @log, at)
+    and newest(@log, old @log) is some(:gauges_read(reading))
+    and reading.heights == heights
+    and (if old @step is :move(told) {
+      reading.stroke == some(told)
+    } else {
+      reading.stroke is none
+    })
+    and are_the_breaches(reading.breaches, @plan, @packing.stacks, heights)
+
   found = breaches(@plan, @packing.stacks, heights)
   stroke = @stroke()
   must_halt = @step is :halted or not found.is_empty()
@@ -267,12 +306,42 @@ spec fn is_in_order(plan: Plan, stacks: [Stack], heights: [Height]) -> Bool {
   }
 }
 
+spec fn is_breach(breach: Breach, plan: Plan, stacks: [Stack], heights: [Height]) -> Bool {
+  match breach {
+    :too_far_apart(spread) => is_excess(spread, plan, heights)
+    :below_packing(jack, packed_to) => jack < heights.size
+      and jack < stacks.size
+      and packed_to == stacks[jack].height
+      and packed_to > 0
+      and heights[jack] + plan.tolerance < packed_to
+  }
+}
+
+// The list has every reason to halt, and no false one. It's empty only if the readings are in
+// order.
+spec fn are_the_breaches(found: [Breach], plan: Plan, stacks: [Stack], heights: [Height]) -> Bool {
+  found.is_empty() == is_in_order(plan, stacks, heights) and every breach: Breach {
+    found.has(breach) == is_breach(breach, plan, stacks, heights)
+  }
+}
+
 fn breaches(plan: Plan, stacks: [Stack], heights: [Height]) -> List<Breach> {
   require stacks.size == heights.size
-  claim result.is_empty() == is_in_order(plan, stacks, heights)
+  claim are_the_breaches(result, plan, stacks, heights)
 
   var found = excesses(plan, heights).map(spread => Breach.too_far_apart(spread))
   for jack, stack in stacks {
+    invariant found.is_empty()
+      == (is_within_limits(plan, heights) and every seen in 0..jack {
+        stacks[seen].height <= 0 or heights[seen] + plan.tolerance >= stacks[seen].height
+      })
+
+    invariant every breach: Breach {
+      found.has(breach)
+        == (is_breach(breach, plan, stacks, heights)
+          and not (breach is :below_packing(later, _) and later >= jack))
+    }
+
     if stack.height > 0 and stack.height - heights[jack] > plan.tolerance {
       found.push(:below_packing(jack, stack.height))
     }
@@ -282,7 +351,11 @@ fn breaches(plan: Plan, stacks: [Stack], heights: [Height]) -> List<Breach> {
 }
 
 // What's wrong with the latest readings.
-pub fn Job.breaches(self) -> List<Breach> { breaches(@plan, @packing.stacks, @heights) }
+pub fn Job.breaches(self) -> List<Breach> {
+  claim are_the_breaches(result, @plan, @packing.stacks, @heights)
+
+  breaches(@plan, @packing.stacks, @heights)
+}
 
 // A good reading doesn't end a halt by itself. Somebody has to answer for going on.
 pub fn Job.release(edit self, take release: Release, at: Moment) {
@@ -291,6 +364,7 @@ pub fn Job.release(edit self, take release: Release, at: Moment) {
       and is_in_order(@plan, @packing.stacks, @heights)
       and not release.by.is_blank())
   claim if succeeds { @step is :pack(_) } else { identical(self, old self) }
+  claim if succeeds { @log == old @log + [Entry { at, event: :released(release) }] }
 
   if @step is not :halted { fail Refusal.out_of_turn }
   if not @breaches().is_empty() { fail Refusal.still_outside_limits }
@@ -302,6 +376,12 @@ pub fn Job.release(edit self, take release: Release, at: Moment) {
 // Hours may have gone by with the deck in the air, so a change of direction begins with a reading.
 pub fn Job.turn(edit self, direction: Direction, at: Moment) {
   claim if succeeds { @direction == direction and @step is :read_gauges }
+  claim succeeds == (old @step is not :halted and direction != old @direction)
+  claim if succeeds {
+    @log == old @log + [Entry { at, event: :turned(direction) }]
+  } else {
+    identical(self, old self)
+  }
 
   if @step is :halted or direction == @direction { fail Refusal.out_of_turn }
   @direction = direction
@@ -316,6 +396,16 @@ pub fn Job.recount(edit self, counted: Map<Positive, Size>, at: Moment) {
     @step is :pack(_) and every thickness: Int {
       spare(@packing, thickness) == (counted.get(thickness) else 0)
     }
+  }
+
+  claim if succeeds {
+    was_logged_at(@log, old @log, at)
+      and newest(@log, old @log) is some(:recounted(piles))
+      and every thickness: Int {
+        count_in(piles, thickness) == (counted.get(thickness) else 0)
+      }
+  } else {
+    identical(self, old self)
   }
 
   if @step is not :pack(_) | :find_plates(_) { fail Refusal.out_of_turn }

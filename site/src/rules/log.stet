@@ -32,8 +32,26 @@ pub type Event =
 
 pub data Entry { at: Moment, event: Event }
 
+// The changes name each stack that differs, once and in order, as it was and as it will be.
+pub spec fn are_the_changes(changes: [Restack], before: [Stack], after: [Stack]) -> Bool {
+  before.size == after.size
+    and (every change in changes {
+      change.jack < before.size
+        and change.before == before[change.jack]
+        and change.after == after[change.jack]
+        and change.before != change.after
+    })
+    and (every jack in 0..before.size {
+      before[jack] == after[jack] or any change in changes { change.jack == jack }
+    })
+    and every at in 1..changes.size { changes[at - 1].jack < changes[at].jack }
+}
+
 // The stacks that differ, in the order that the crew should rebuild them.
 pub fn restacks(before: [Stack], after: [Stack]) -> List<Restack> {
+  require before.size == after.size
+  claim are_the_changes(result, before, after)
+
   var found = List<Restack>()
   for jack, stack in before {
     if stack != after[jack] {
