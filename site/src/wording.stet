@@ -3,13 +3,10 @@ import ./rules/backup { Shortage }
 import ./rules/draft { Figure, value_in }
 import ./rules/length { Positive, Unit }
 import ./rules/log { Breach }
+import ./rules/order { verb_for }
 import ./rules/plan { Plan }
 import ./rules/stack { Stack }
 import ./rules/stroke { Stroke }
-
-pub fn verb_for(stroke: Stroke) -> Str {
-  if stroke.to > stroke.from { "Raise" } else { "Lower" }
-}
 
 pub fn describe_stroke(plan: Plan, stroke: Stroke) -> Text {
   "{verb_for(stroke)} {plan.layout.jack_name(stroke.jack)} to {plan.unit.show(stroke.to)}"

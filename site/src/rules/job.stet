@@ -7,7 +7,7 @@ import ./packing { Packing, spare }
 import ./plan { Plan }
 import ./stack { Stack, count_in }
 import ./stroke { Direction, Stroke, has_arrived, height_after, is_safe, next_stroke }
-import ./twist { excesses, is_excess, is_within_limits }
+import ./twist { excesses, is_excess, is_within_limits, permitted }
 
 // What the crew is being told to do now.
 pub type Step =
@@ -37,9 +37,9 @@ pub type Job {
   // Every jack has a gauge and a stack, so none is left out of the limits.
   claim @heights.size == @plan.layout.supports * @plan.layout.girders
   claim @packing.stacks.size == @heights.size
-  // A deck that's outside its limits is halted.
+  // A deck that's outside its limits, or lower than its packing, is halted.
   // allow(slow-guard): there are 20 jacks at most.
-  claim @step is :halted or is_within_limits(@plan, @heights)
+  claim @step is :halted or is_in_order(@plan, @packing.stacks, @heights)
   // An instructed stroke keeps the limits, and nothing has happened since packing was confirmed.
   claim if @step is :move(stroke) {
     is_safe(@plan, @heights, @direction, stroke)
@@ -151,8 +151,32 @@ pub fn Job.strokes_made(self) -> Size {
 
 // The highest that a jack can read without passing a limit, while the others stand still.
 pub fn Job.halting_height(self, jack: Size) -> Int {
+  require jack < @heights.size
+
+  // As the jack rises, `record` halts at every reading above this, and at no other.
+  claim if @step is not :halted {
+    every reading: Height {
+      reading < @heights[jack]
+        or is_in_order(@plan, @packing.stacks, @heights.with_item_at(jack, reading))
+          == (reading <= result)
+    }
+  }
+
+  // A crew that stops where it's told, give or take the tolerance, is never halted for it.
+  claim if @step is :move(stroke) and stroke.jack == jack and @direction == :up {
+    stroke.to + @plan.tolerance <= result
+  }
+
   var lowest = Int.max_value()
   for other, height in @heights {
+    invariant every seen in 0..other {
+      seen == jack or lowest <= @heights[seen] + permitted(@plan, jack, seen)
+    }
+
+    invariant lowest == Int.max_value() or any seen in 0..other {
+      seen != jack and lowest == @heights[seen] + permitted(@plan, jack, seen)
+    }
+
     if other != jack {
       lowest = min(lowest, height + @plan.limit_between(jack, other))
     }

@@ -2,9 +2,10 @@
 import locale
 import ../rules/backup { Shortage }
 import ../rules/job { Job }
+import ../rules/order { order_for }
 import ../rules/stroke { Stroke }
 import ../session
-import ../wording { describe_shortage, verb_for }
+import ../wording { describe_shortage }
 import ./detours { Detours }
 import ./halt { HaltStep }
 import ./pack { PackStep }
@@ -51,17 +52,18 @@ view OverTarget(job: Job) {
 }
 
 view MoveStep(job: Job, stroke: Stroke) {
-  (layout, unit) = (job.plan.layout, job.plan.unit)
+  order = order_for(job) else return
+  layout = job.plan.layout
   support = layout.support_name(layout.support_of(stroke.jack))
 
   <Title kicker="Stroke {job.strokes_made() + 1} · {support}, girder {layout.girder_of(stroke.jack) + 1}">
-    "{verb_for(stroke)} {layout.jack_name(stroke.jack)} by {unit.show(stroke.amount())}"
+    {order.headline}
   </Title>
   <dl class="dial">
-    <div><dt>"Gauge now"</dt><dd>{unit.number(stroke.from)}</dd></div>
-    <div class="stop"><dt>"Stop at"</dt><dd>{unit.number(stroke.to)}</dd></div>
-    if job.direction == :up {
-      <div><dt>"Halts above"</dt><dd>{unit.number(job.halting_height(stroke.jack))}</dd></div>
+    <div><dt>"Gauge now"</dt><dd>{order.gauge_now}</dd></div>
+    <div class="stop"><dt>"Stop at"</dt><dd>{order.stop_at}</dd></div>
+    if order.halts_above is some(height) {
+      <div><dt>"Halts above"</dt><dd>{height}</dd></div>
     }
   </dl>
   <p>
