@@ -20,6 +20,9 @@ const millionths = 1_000_000
 
 // Reads "12.5", "-0,2", "3/16" or "1 1/2". An entry that falls between two ticks is refused.
 pub fn Unit.read(self, typed: Str) -> Height? {
+  claim never panics
+  claim terminates
+
   text = typed.trim()
   if text.strip_prefix("-") is some(rest) { return Height.of(-(try @read_unsigned(rest))) }
   Height.of(try @read_unsigned(text))
@@ -54,12 +57,27 @@ fn read_decimal(text: Str) -> (Int, Int)? {
 
 // The limit on digits keeps all the arithmetic above far from overflow.
 fn read_digits(text: Str) -> Int? {
+  claim if result is some(number) { 0 <= number < 10_000_000 and text.size <= 7 }
+
   if text.size > 7 { return none }
+  proof digits_are_bounded(text)
   Int(try text.parse_digits(10))
 }
 
+proof fn digits_are_bounded(text: [u8]) {
+  claim if every digit in text { digit_of(digit) < 10 } {
+    value_of_digits(text, 10) < 10.power(text.size)
+  }
+
+  if text.size > 0 { digits_are_bounded(text[..text.size - 1]) }
+}
+
 // The exact value, with at least as many decimals as a gauge shows.
-pub fn Unit.number(self, ticks: Int) -> Text { @with_decimals(ticks, @decimals) }
+pub fn Unit.number(self, ticks: Int) -> Text {
+  claim is_written_exactly(result, ticks, self)
+
+  @with_decimals(ticks, @decimals)
+}
 
 pub fn Unit.show(self, ticks: Int) -> Text { "{@number(ticks)} {@symbol}" }
 
@@ -77,10 +95,34 @@ pub fn Unit.stamp(self, ticks: Length) -> Text {
   @with_decimals(ticks, 0)
 }
 
+// The text is this many ticks exactly, in decimal: a sign if it's negative, the whole units, and
+// any digits after a point.
+spec fn is_written_exactly(text: Str, ticks: Int, unit: Unit) -> Bool {
+  (whole, part) = (ticks.abs() / unit.ticks, ticks.abs() % unit.ticks)
+  sign = if ticks < 0 { "-" } else { "" }
+  (part == 0 and text == "{sign}{whole}") or any digits: Text {
+    text == "{sign}{whole}.{digits}"
+      and (every digit in digits.bytes { '0' <= digit <= '9' })
+      and value_of_digits(digits, 10) * unit.ticks == part * 10.power(digits.size)
+  }
+}
+
 fn Unit.with_decimals(self, ticks: Int, least: Int) -> Text {
+  claim is_written_exactly(result, ticks, self)
+
   sign = if ticks < 0 { "-" } else { "" }
   whole = ticks.abs() / @ticks
-  var decimals = (ticks.abs() % @ticks * millionths / @ticks).zero_pad(6)
-  while decimals.size > least and decimals.ends_with("0") { decimals.truncate(decimals.size - 1) }
+  part = ticks.abs() % @ticks
+  proof number_reads_back(part * millionths / @ticks, 6)
+  var decimals = (part * millionths / @ticks).zero_pad(6)
+  prove decimals.size == 6
+  prove value_of_digits(decimals, 10) == part * millionths / @ticks
+  while decimals.size > least and decimals.ends_with("0") {
+    invariant decimals.size <= 6 and every digit in decimals.bytes { '0' <= digit <= '9' }
+    invariant value_of_digits(decimals, 10) * @ticks == part * 10.power(decimals.size)
+
+    decimals.truncate(decimals.size - 1)
+  }
+
   if decimals.is_empty() { "{sign}{whole}" } else { "{sign}{whole}.{decimals}" }
 }
