@@ -7,7 +7,7 @@ import ./rules/log { Event, Reading, Restack }
 import ./rules/plan { Plan }
 import ./rules/stack { Pile }
 import ./rules/stroke { Stroke }
-import ./wording { describe_breach, describe_figures, describe_stack, describe_stroke }
+import ./wording { describe_breach, describe_figures, describe_stack, describe_stroke, list_piles }
 
 pub data Line { number: Int, at: Moment, kind: Text, details: Text, gauges: Text }
 pub Line is fields.Fields
@@ -76,8 +76,7 @@ fn describe(plan: Plan, event: Event) -> Text {
 }
 
 fn describe_truck(plan: Plan, piles: [Pile]) -> Text {
-  counts = piles.map(pile => "{pile.count} × {plan.unit.stamp(pile.thickness)} {plan.unit.symbol}")
-  "On the truck: {counts.join(", ")}."
+  "On the truck: {list_piles(plan.unit, piles)}."
 }
 
 fn describe_changes(plan: Plan, changes: [Restack]) -> Text {

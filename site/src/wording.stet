@@ -1,11 +1,11 @@
 // Sentences that more than one part of the page uses.
 import ./rules/backup { Shortage }
 import ./rules/draft { Figure, value_in }
-import ./rules/length { Positive, Unit }
+import ./rules/length { Unit }
 import ./rules/log { Breach }
 import ./rules/order { verb_for }
 import ./rules/plan { Plan }
-import ./rules/stack { Stack }
+import ./rules/stack { Pile, Stack }
 import ./rules/stroke { Stroke }
 
 pub fn describe_stroke(plan: Plan, stroke: Stroke) -> Text {
@@ -20,10 +20,8 @@ pub fn describe_shortage(plan: Plan, shortage: Shortage) -> Text {
 }
 
 // Such as "1 × 5 mm, 2 × 2 mm".
-pub fn list_plates(unit: Unit, plates: [Positive]) -> Text {
-  var counts = Map<Positive, Int>()
-  for plate in plates { counts.get_or_insert(plate, 0) += 1 }
-  counts.map((plate, count) => "{count} × {unit.stamp(plate)} {unit.symbol}").join(", ")
+pub fn list_piles(unit: Unit, piles: [Pile]) -> Text {
+  piles.map(pile => "{pile.count} × {unit.stamp(pile.thickness)} {unit.symbol}").join(", ")
 }
 
 // Such as "5 + 2 + 2 = 9.0 mm", from the bottom plate up.

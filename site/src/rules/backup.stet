@@ -1,6 +1,6 @@
 // Decides which stacks have to change before the next stroke, and whether the plates will do.
 import ./length { Height, Positive }
-import ./packing { Packing, can_build, is_tallest }
+import ./packing { Packing, can_build, can_build_in_order, in_use, is_tallest }
 import ./plan { Plan }
 import ./stack { Stack }
 import ./stroke { Direction, Stroke, height_after }
@@ -52,6 +52,7 @@ pub fn propose(
 
   claim result.stock == packing.stock and result.stacks.size == heights.size
   claim is_clear(result.stacks, direction, next)
+  claim can_build_in_order(packing, result.stacks)
 
   // The crew is never asked for a stack that's too tall to go under the deck.
   claim every jack in 0..heights.size {
@@ -78,6 +79,13 @@ pub fn propose(
   for jack in 0..heights.size {
     invariant identical(proposed.stock, packing.stock) and proposed.stacks.size == heights.size
     invariant every later in jack..heights.size { proposed.stacks[later] == packing.stacks[later] }
+    invariant every done in 0..jack {
+      every thickness, count in packing.stock {
+        in_use(proposed.stacks[..done], thickness) + in_use(packing.stacks[done..], thickness)
+          <= count
+      }
+    }
+
     invariant if proposed.stacks == packing.stacks and is_clear(packing.stacks, direction, next) {
       every done in 0..jack {
         is_settled(plan, packing, done, deck_height(heights, direction, next, done))
@@ -85,6 +93,13 @@ pub fn propose(
     }
 
     prove if proposed.stacks == packing.stacks { identical(proposed, packing) }
+    prove proposed.stacks == proposed.stacks[..jack] + packing.stacks[jack..]
+    prove every thickness, count in packing.stock {
+      in_use(proposed.stacks[..jack], thickness) + in_use(packing.stacks[jack..], thickness)
+        <= count
+    }
+
+    spec built = proposed.stacks
     cleared_to = clearance(jack, direction, next)
     ceiling = cleared_to else heights[jack]
     height = proposed.stacks[jack].height
@@ -93,6 +108,8 @@ pub fn propose(
     if is_in_the_way or (is_loose and reach(proposed, jack, ceiling) > height) {
       proposed.restack(jack, ceiling)
     }
+
+    prove every done in 0..=jack { proposed.stacks[..done] == built[..done] }
   }
 
   proposed

@@ -2,8 +2,8 @@
 import json { Json }
 import ./backup { Shortage, can_back_up, is_backed_up, is_clear, is_real }
 import ./length { Height, Positive }
-import ./log { Breach, Entry, Event, Reading, Release, are_the_changes }
-import ./packing { Packing, spare }
+import ./log { Breach, Entry, Event, Reading, Release, Restack, are_the_changes }
+import ./packing { Packing, can_build_in_order, spare }
 import ./plan { Plan }
 import ./stack { Stack, count_in }
 import ./stroke { Direction, Stroke, has_arrived, height_after, is_safe, next_stroke }
@@ -59,6 +59,9 @@ pub type Job {
     has_arrived(@plan, @heights, :down) and is_clear(@packing.stacks, :down, none)
   }
   claim if @step is :pack(proposal) { is_sound(proposal, @plan, @packing, @heights, @direction) }
+  // Each plate that the crew is told to put in is on the truck by then.
+  // allow(slow-guard): there are 20 jacks at most, and a few sizes of plate.
+  claim if @step is :pack(proposal) { can_build_in_order(@packing, proposal.packing.stacks) }
   // The engineer's figures never change, and nothing is ever taken out of the log.
   claim every pub method { @plan == old @plan and @log.starts_with(old @log) }
   // Whatever changes the job is one new entry in the log.
@@ -134,7 +137,9 @@ pub fn Job.new(take plan: Plan, take stock: Map<Positive, Size>, at: Moment) -> 
 
 fn packing_step(plan: Plan, packing: Packing, heights: [Height], direction: Direction) -> Step {
   proved require is_within_limits(plan, heights) and packing.stacks.size == heights.size
-  claim result is :pack(proposal) and is_sound(proposal, plan, packing, heights, direction)
+  claim result is :pack(proposal)
+    and is_sound(proposal, plan, packing, heights, direction)
+    and can_build_in_order(packing, proposal.packing.stacks)
 
   next = next_stroke(plan, heights, direction)
   :pack(Proposal { packing: backup.propose(plan, packing, heights, direction, next), next })
@@ -185,6 +190,18 @@ pub fn Job.halting_height(self, jack: Size) -> Int {
   lowest
 }
 
+// The stacks that the crew has been told to rebuild.
+pub fn Job.changes(self) -> List<Restack> {
+  claim if @step is :pack(proposal) {
+    are_the_changes(result, @packing.stacks, proposal.packing.stacks)
+  } else {
+    result.is_empty()
+  }
+
+  :pack(proposal) = @step else return []
+  log.restacks(@packing.stacks, proposal.packing.stacks)
+}
+
 // A want of plates doesn't stop a descent, but the crew hears of it before confirming the packing.
 pub fn Job.descent_warning(self) -> Shortage? {
   claim if @direction == :down and @step is :pack(proposal) and proposal.next is some(stroke) {
@@ -228,7 +245,7 @@ pub fn Job.confirm_packing(edit self, at: Moment) {
   }
 
   :pack(proposal) = copy @step else fail Refusal.out_of_turn
-  changes = log.restacks(@packing.stacks, proposal.packing.stacks)
+  changes = @changes()
   @step = step_after_packing(@plan, proposal, @heights, @direction)
   @packing = proposal.packing
   @log.push(Entry { at, event: :packed(changes) })

@@ -1,6 +1,6 @@
 // What a job writes down as it goes.
 import ./length { Height }
-import ./stack { Pile, Stack }
+import ./stack { Pile, Stack, copies_in, count_in, into_piles }
 import ./stroke { Direction, Stroke }
 import ./twist { Spread }
 
@@ -19,6 +19,25 @@ pub fn Breach.jacks(self) -> List<Size> {
 pub data Reading { stroke: Stroke?, heights: List<Height>, breaches: List<Breach> }
 
 pub data Restack { jack: Size, before: Stack, after: Stack }
+
+// What the crew is told to do with its hands.
+pub data Swap { take_out: List<Pile>, put_in: List<Pile> }
+
+pub fn Restack.swap(self) -> Swap {
+  claim every thickness: Int {
+    (out, into) = (count_in(result.take_out, thickness), count_in(result.put_in, thickness))
+    (had, needs) = (copies_in(@before.plates, thickness), copies_in(@after.plates, thickness))
+
+    // It leaves just the new stack's plates, takes out none that isn't there, and moves none in
+    // vain.
+    had - out + into == needs and out <= had and (out == 0 or into == 0)
+  }
+
+  Swap {
+    take_out: into_piles(@before.plates_not_in(@after)),
+    put_in: into_piles(@after.plates_not_in(@before)),
+  }
+}
 
 pub data Release { by: Text, reason: Text }
 

@@ -54,6 +54,16 @@ pub spec fn is_tallest(packing: Packing, jack: Size, ceiling: Int, height: Int) 
     }
 }
 
+// A crew that rebuilds the stacks one at a time, from the first, never needs a plate that's still
+// under a later jack.
+pub spec fn can_build_in_order(now: Packing, stacks: [Stack]) -> Bool {
+  stacks.size == now.stacks.size and every done in 0..stacks.size {
+    every thickness, count in now.stock {
+      in_use(stacks[..done], thickness) + in_use(now.stacks[done..], thickness) <= count
+    }
+  }
+}
+
 // The plates that aren't in any stack, thickest first.
 pub fn Packing.on_truck(self) -> List<Pile> {
   claim every thickness: Int { count_in(result, thickness) == spare(self, thickness) }

@@ -28,8 +28,18 @@ fn Stack.topped_with(self, plate: Positive) -> Stack {
 
 // The plates of this stack that the other has no match for.
 pub fn Stack.plates_not_in(self, other: Stack) -> List<Positive> {
+  claim every thickness: Int {
+    copies_in(result, thickness)
+      == max(0, copies_in(@plates, thickness) - copies_in(other.plates, thickness))
+  }
+
   var left = copy @plates
-  for plate in other.plates {
+  for done, plate in other.plates {
+    invariant every thickness: Int {
+      copies_in(left, thickness)
+        == max(0, copies_in(@plates, thickness) - copies_in(other.plates[..done], thickness))
+    }
+
     if left.find(plate) is some(at) { _ = left.remove(at) }
   }
 
@@ -41,6 +51,23 @@ pub data Pile { thickness: Positive, count: Size }
 
 pub spec fn count_in(piles: [Pile], thickness: Int) -> Int {
   piles.sum(pile => if pile.thickness == thickness { pile.count } else { 0 })
+}
+
+// Sorts plates into a pile for each thickness, in the order that they first come.
+pub fn into_piles(plates: [Positive]) -> List<Pile> {
+  claim every thickness: Int { count_in(result, thickness) == copies_in(plates, thickness) }
+  claim every pile in result { pile.count > 0 }
+
+  var piles = List<Pile>()
+  for plate in plates {
+    if piles.find_where(pile => pile.thickness == plate) is some(at) {
+      piles[at].count += 1
+    } else {
+      piles.push(Pile { thickness: plate, count: 1 })
+    }
+  }
+
+  piles
 }
 
 // The plates fit under the ceiling, and come from the piles and `extra` more plates of one kind.

@@ -45,3 +45,8 @@ test "no choice of plates is taller, or as tall with fewer" (drawn: [(Thin, Few)
   stack = tallest_stack(piles, gap)
   expect best == some((stack.height, stack.plates.size))
 }
+
+test "plates are sorted into one pile for each thickness" {
+  expect into_piles([5, 2, 2, 5, 1, 2]) == piles_of([(5, 2), (2, 3), (1, 1)])
+  expect into_piles([]).is_empty()
+}

@@ -1,8 +1,8 @@
 // Says which plates to move, and waits until the crew has ticked off each stack.
 import ../rules/job { Job, Proposal }
-import ../rules/log { Restack, restacks }
+import ../rules/log { Restack }
 import ../session
-import ../wording { describe_shortage, describe_stack, list_plates }
+import ../wording { describe_shortage, describe_stack, list_piles }
 import ./stacks { StackPicture }
 import ./step { Title }
 
@@ -20,7 +20,7 @@ pub view PackStep(job: Job, proposal: Proposal) {
     if is_done { @ticked.add(item) } else { _ = @ticked.swap_remove(item) }
   }
 
-  changes = restacks(job.packing.stacks, proposal.packing.stacks)
+  changes = job.changes()
   is_first = not job.log.any(entry => entry.event is :packed(_))
   checks = if is_first {
     first_checks[..]
@@ -81,16 +81,15 @@ view Check(name: Str, children: view(), on.tick: Bool) {
 
 view Change(job: Job, change: Restack) {
   unit = job.plan.unit
-  outgoing = change.before.plates_not_in(change.after)
-  incoming = change.after.plates_not_in(change.before)
+  swap = change.swap()
 
   <strong class="jack">{job.plan.layout.jack_name(change.jack)}</strong>
   <span class="moves">
-    if not outgoing.is_empty() {
-      <span class="move">"Take out " <b>{list_plates(unit, outgoing)}</b></span>
+    if not swap.take_out.is_empty() {
+      <span class="move">"Take out " <b>{list_piles(unit, swap.take_out)}</b></span>
     }
-    if not incoming.is_empty() {
-      <span class="move">"Put in " <b>{list_plates(unit, incoming)}</b></span>
+    if not swap.put_in.is_empty() {
+      <span class="move">"Put in " <b>{list_piles(unit, swap.put_in)}</b></span>
     }
     <span class="sum">{describe_stack(unit, change.after)}</span>
   </span>
