@@ -51,6 +51,22 @@ pub fn next_stroke(plan: Plan, heights: [Height], direction: Direction) -> Strok
   claim (result is none) == has_arrived(plan, heights, direction)
   claim if result is some(stroke) { is_safe(plan, heights, direction, stroke) }
 
+  // No other jack has further to go.
+  claim if result is some(stroke) {
+    every height in heights {
+      if direction == :up { stroke.from <= height } else { stroke.from >= height }
+    }
+  }
+
+  // Tiny strokes would be safe too. This one is within a gauge's last digit of the longest.
+  claim if result is some(stroke) {
+    every to: Height {
+      if is_safe(plan, heights, direction, Stroke { ..stroke, to }) {
+        (to - stroke.from).abs() < (stroke.to - stroke.from).abs() + plan.unit.gauge_step
+      }
+    }
+  }
+
   jack = try furthest_behind(heights, direction)
   from = progress(heights[jack], direction)
   goal = if direction == :up { plan.target } else { 0 }
@@ -62,6 +78,11 @@ pub fn next_stroke(plan: Plan, heights: [Height], direction: Direction) -> Strok
     invariant every seen in 0..other {
       seen == jack
         or to + plan.tolerance <= progress(heights[seen], direction) + permitted(plan, jack, seen)
+    }
+
+    invariant to == min(goal, from + plan.max_stroke) or any seen in 0..other {
+      seen != jack
+        and to + plan.tolerance == progress(heights[seen], direction) + permitted(plan, jack, seen)
     }
 
     if other == jack { continue }
