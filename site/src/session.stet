@@ -3,10 +3,9 @@ import json { Json }
 import storage
 import widgets/toasts
 import ./rules/job { Job }
-import ./rules/length { Height, Positive }
-import ./rules/log { Release }
+import ./rules/length { Positive }
 import ./rules/plan { Plan }
-import ./rules/stroke { Direction }
+import ./rules/report { Report, deliver }
 
 // `shelved` is the last real job that was closed, which can be opened again.
 data Saved { job: Job? = none, is_practice: Bool = false, shelved: Job? = none }
@@ -19,13 +18,6 @@ pub live current = @store.value.job
 pub live is_practice = @store.value.is_practice
 pub live shelved = @store.value.shelved
 pub live is_unreadable = @store.is_unreadable
-
-pub type Report =
-  | packed
-  | gauges_read(List<Height>)
-  | released(Release)
-  | turned(Direction)
-  | recounted(Map<Positive, Size>)
 
 pub fn begin(plan: Plan, stock: Map<Positive, Size>, for_practice: Bool) {
   fresh = Job(plan, stock, Clock.now())
@@ -48,30 +40,14 @@ pub fn reopen() {
   })
 }
 
-// `seen` is the job as the crew saw it. If another tab has moved it on since, the report is about
-// a step that's over, and taking it could confirm packing that nobody has built.
+// `seen` is the job as the crew saw it, which another tab may have moved on since.
 pub fn report(seen: Job, news: Report) {
   now = Clock.now()
   was_taken = @store.change(saved => {
-    if edit saved.job is some(latest) and latest.log == seen.log {
-      apply(edit latest, news, now) catch _ { return false }
-      return true
-    }
-
-    false
+    if edit saved.job is some(latest) { deliver(edit latest, seen.log, news, now) } else { false }
   })
 
   if not was_taken {
     toasts.show("The job has moved on, so that wasn't recorded.", kind: :warning)
-  }
-}
-
-fn apply(edit latest: Job, news: Report, at: Moment) {
-  match news {
-    :packed => latest.confirm_packing(at)
-    :gauges_read(heights) => latest.record(heights, at)
-    :released(release) => latest.release(release, at)
-    :turned(direction) => latest.turn(direction, at)
-    :recounted(counted) => latest.recount(counted, at)
   }
 }

@@ -1,0 +1,57 @@
+// What the crew tells the page, and how it reaches the job.
+import ./job { Job }
+import ./length { Height, Positive }
+import ./log { Entry, Event, Release }
+import ./stack { count_in }
+import ./stroke { Direction }
+
+pub type Report =
+  | packed
+  | gauges_read(List<Height>)
+  | released(Release)
+  | turned(Direction)
+  | recounted(Map<Positive, Size>)
+
+spec fn tells_of(event: Event, news: Report) -> Bool {
+  match news {
+    :packed => event is :packed(_)
+    :gauges_read(heights) => event is :gauges_read(reading) and reading.heights == heights
+    :released(release) => event == :released(release)
+    :turned(direction) => event == :turned(direction)
+    :recounted(counted) => event is :recounted(piles) and every thickness: Int {
+      count_in(piles, thickness) == (counted.get(thickness) else 0)
+    }
+  }
+}
+
+// `seen` is the log as the crew saw it. If another tab has moved the job on since, the report is
+// about a step that's over, and taking it could confirm packing that nobody has built.
+pub fn deliver(edit latest: Job, seen: [Entry], news: Report, at: Moment) -> Bool {
+  claim if seen != old latest.log { not result }
+  claim if not result { identical(latest, old latest) }
+  claim if result {
+    latest.log.size == seen.size + 1
+      and latest.log[seen.size].at == at
+      and tells_of(latest.log[seen.size].event, news)
+  }
+
+  // On a screen that's up to date, a reading is always taken, and so is a confirmation that's due.
+  claim if seen == old latest.log
+      and (news is :gauges_read(_) or (news is :packed and old latest.step is :pack(_))) {
+    result
+  }
+
+  if latest.log != seen { return false }
+  apply(edit latest, news, at) catch _ { return false }
+  true
+}
+
+fn apply(edit latest: Job, news: Report, at: Moment) {
+  match news {
+    :packed => latest.confirm_packing(at)
+    :gauges_read(heights) => latest.record(heights, at)
+    :released(release) => latest.release(release, at)
+    :turned(direction) => latest.turn(direction, at)
+    :recounted(counted) => latest.recount(counted, at)
+  }
+}

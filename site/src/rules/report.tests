@@ -1,0 +1,11 @@
+import ./samples { four_jacks, noon, plenty }
+
+test "a confirmation from an old screen isn't taken for the packing that's due now" {
+  var job = Job(four_jacks, plenty, noon)
+  old_screen = copy job.log
+  expect deliver(edit job, old_screen, :gauges_read([300, 0, 0, 0]), noon)
+  expect not deliver(edit job, old_screen, :packed, noon)
+  expect job.step is :pack(_) and job.packing.stacks[0].height == 0
+  expect deliver(edit job, copy job.log, :packed, noon)
+  expect job.packing.stacks[0].height == 300
+}
