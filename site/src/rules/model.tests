@@ -1,0 +1,207 @@
+// Whole jobs, set beside a plain model of the bridge and the truck. The proofs are about native
+// code, so this is what checks the same rules on the page's JavaScript. It's written from SPEC.md
+// and README.md, and does its own counting.
+import random
+import ./job { Job }
+import ./length { Height }
+import ./log { Release }
+import ./order { order_for }
+import ./plan { Layout, Plan }
+import ./samples { four_jacks, noon, stock_of }
+import ./stroke { Stroke }
+
+const sizes = [500, 300, 200]
+
+type Side = Int where 2 <= it <= 3
+type Count = Int where 0 <= it <= 9
+type Longest = Int where 20 <= it <= 600
+
+// `truck` and each of `stacks` have a count for each of `sizes`.
+data Site {
+  plan: Plan,
+  heights: List<Height>,
+  truck: List<Int>,
+  stacks: List<List<Int>>,
+  is_going_up: Bool = true,
+  is_halted: Bool = false,
+  is_packed: Bool = false,
+}
+
+fn Site.packed_to(self, jack: Int) -> Int {
+  List.filled_by(3, size => @stacks[jack][size] * sizes[size]).sum()
+}
+
+fn Site.would_halt(self, heights: [Height]) -> Bool {
+  girders = @plan.layout.girders
+  for a, height in heights {
+    if @packed_to(a) > 0 and height < @packed_to(a) - 50 { return true }
+    for b, other in heights {
+      limit = if a / girders == b / girders {
+        350
+      } else if a % girders == b % girders {
+        550
+      } else {
+        650
+      }
+
+      if height - other > limit { return true }
+    }
+  }
+
+  false
+}
+
+fn Site.with_jack_at(self, jack: Int, height: Height) -> List<Height> {
+  List.filled_by(@heights.size, other => if other == jack { height } else { @heights[other] })
+}
+
+// Tries every choice of the jack's own plates and the truck's.
+fn Site.tallest(self, jack: Int, ceiling: Int) -> Int {
+  have = List.filled_by(3, size => @truck[size] + @stacks[jack][size])
+  var best = 0
+  for thick in 0..=have[0] {
+    for middling in 0..=have[1] {
+      for thin in 0..=have[2] {
+        height = thick * sizes[0] + middling * sizes[1] + thin * sizes[2]
+        if height <= ceiling { best = max(best, height) }
+      }
+    }
+  }
+
+  best
+}
+
+fn Site.move_plates(edit self, jack: Int, thickness: Int, into_stack: Int) {
+  size = sizes.find(thickness) else panic("the truck never had that size")
+  @stacks[jack][size] += into_stack
+  @truck[size] -= into_stack
+  expect @stacks[jack][size] >= 0 and @truck[size] >= 0
+}
+
+fn pack(edit site: Site, edit job: Job) {
+  for change in job.changes() {
+    swap = change.swap()
+    for pile in swap.take_out { site.move_plates(change.jack, pile.thickness, -pile.count) }
+    for pile in swap.put_in { site.move_plates(change.jack, pile.thickness, pile.count) }
+    expect site.packed_to(change.jack) == change.after.height
+    expect change.after.height <= max(0, site.heights[change.jack])
+  }
+
+  was_warned = job.descent_warning() is not none
+  job.confirm_packing(noon)
+  site.is_packed = true
+  if job.stroke() is some(stroke) and not was_warned {
+    deck = if site.is_going_up { site.heights } else { site.with_jack_at(stroke.jack, stroke.to) }
+    for jack, height in deck { expect height - site.packed_to(jack) <= 100 }
+  }
+}
+
+fn read_gauges(edit site: Site, edit job: Job, heights: List<Height>) {
+  told = job.stroke()
+  is_bad = site.would_halt(heights)
+  job.record(heights, noon)
+  (site.heights, site.is_halted, site.is_packed) = (heights, site.is_halted or is_bad, false)
+  :gauges_read(logged) = job.log[job.log.size - 1].event else panic("the reading wasn't logged")
+  expect logged.heights == heights and logged.stroke == told
+  expect logged.breaches.is_empty() != is_bad
+}
+
+fn check_stroke(site: Site, job: Job, stroke: Stroke) {
+  order = order_for(job) else panic("a stroke has an order")
+  (verb, sign) = if site.is_going_up { ("Raise", 1) } else { ("Lower", -1) }
+  [said, _, "by", amount, "mm"] = order.headline.words().list() else panic("that isn't an order")
+  distance = ticks_in(amount)
+  expect site.is_packed and said == verb and 0 < distance <= site.plan.max_stroke
+  expect site.heights[stroke.jack] + sign * distance == ticks_in(order.stop_at)
+
+  if order.halts_above is some(figure) {
+    highest = ticks_in(figure)
+    expect not site.would_halt(site.with_jack_at(stroke.jack, highest))
+    expect site.would_halt(site.with_jack_at(stroke.jack, highest + 1))
+    expect ticks_in(order.stop_at) + 50 <= highest
+  } else {
+    expect not site.is_going_up and site.packed_to(stroke.jack) <= stroke.to
+    expect not site.would_halt(site.with_jack_at(stroke.jack, stroke.to - 50))
+  }
+}
+
+fn ticks_in(millimeters: Str) -> Int {
+  number = millimeters.to_float() else panic("that isn't a number")
+  (number * 100.0).round().to_int() else panic("that isn't a length")
+}
+
+fn check_agreement(site: Site, job: Job) {
+  expect (job.step is :halted) == site.is_halted
+  expect job.packing.on_truck().map(pile => Int(pile.count)) == site.truck
+  match job.step {
+    :move(stroke) => check_stroke(site, job, stroke)
+    :find_plates(shortage) => {
+      expect site.is_going_up and shortage.reach == site.tallest(shortage.jack, shortage.height)
+      expect shortage.height - max(shortage.reach, site.packed_to(shortage.jack)) > 100
+    }
+    :hold => for jack, height in site.heights {
+      expect height >= 950 and height - site.packed_to(jack) <= 100
+    }
+    :done => for jack, height in site.heights { expect height <= 50 and site.packed_to(jack) == 0 }
+    :pack(_) | :read_gauges | :halted => expect order_for(job) is none
+  }
+}
+
+fn recount(edit site: Site, edit job: Job, counts: [Count]) {
+  job.recount(stock_of([(500, counts[0]), (300, counts[1]), (200, counts[2])]), noon)
+  (site.truck, site.is_packed) = (counts.map(count => Int(count)), false)
+}
+
+fn turn(edit site: Site, edit job: Job) {
+  job.turn(if site.is_going_up { :down } else { :up }, noon)
+  (site.is_going_up, site.is_packed) = (not site.is_going_up, false)
+}
+
+test "a careless crew with too few plates is told nothing false" (
+  supports: Side,
+  girders: Side,
+  longest: Longest,
+  counts: [Count; 3],
+  seed: u16,
+) {
+  plan = Plan { ..four_jacks, layout: Layout { supports, girders }, max_stroke: longest }
+  jacks = supports * girders
+  var job = Job(plan, stock_of([(500, counts[0]), (300, counts[1]), (200, counts[2])]), noon)
+  var site = Site {
+    plan,
+    heights: List.filled(jacks, Height(0)),
+    truck: counts.map(count => Int(count)),
+    stacks: List.filled_by(jacks, _ => [0, 0, 0]),
+  }
+
+  var dice = random.new(seed), last_good = copy site.heights
+  for steps in 1..=80 {
+    expect job.log.size == steps
+    luck = dice.below(12)
+    match copy job.step {
+      // Every jack may have crept, which is what has several stacks rebuilt at once.
+      _ if luck == 0 => {
+        crept = List.filled_by(jacks, jack => Height(site.heights[jack] + dice.below(300) - 60))
+        read_gauges(edit site, edit job, crept)
+      }
+      :pack(_) => pack(edit site, edit job)
+      :move(stroke) => {
+        miss = if luck < 4 { dice.below(160) - 80 } else { 0 }
+        read_gauges(edit site, edit job, site.with_jack_at(stroke.jack, stroke.to + miss))
+      }
+      :halted if site.would_halt(site.heights) => read_gauges(edit site, edit job, last_good)
+      :halted => {
+        job.release(Release { by: "R. Okafor", reason: "" }, noon)
+        site.is_halted = false
+      }
+      :find_plates(_) if luck > 2 => {
+        recount(edit site, edit job, List.filled_by(3, _ => Count(dice.below(6))))
+      }
+      :read_gauges => read_gauges(edit site, edit job, copy site.heights)
+      :find_plates(_) | :hold | :done => turn(edit site, edit job)
+    }
+
+    if not site.would_halt(site.heights) { last_good = copy site.heights }
+    check_agreement(site, job)
+  }
+}
