@@ -86,3 +86,39 @@ test "a halt still shows when the browser can't save it" {
   record(tab, [("A1", "9")])
   expect heading(tab) == "Stop all jacks"
 }
+
+// The page's first version saved this, with a deck in the air and a halt behind it.
+const first_version: Str = embed "golden/first-version.json"
+
+test "a job that an earlier version saved goes on where it was" {
+  tab = open_tab("/")
+  tab.store(:unsent, "job", first_version)
+  tab.reload()
+  expect heading(tab) == "Pack under A2"
+  pack(tab)
+  pack(tab)
+  expect heading(tab) == "Raise B1 by 3.5 mm"
+}
+
+test "a saved job whose packing couldn't be so isn't followed" {
+  (honest, forged) = each(
+    // The stack doesn't add up.
+    (`{"plates":[500],"height":500}`, `{"plates":[500],"height":550}`),
+    // The truck has no such plate.
+    (`{"plates":[500],"height":500}`, `{"plates":[100,200,200],"height":500}`),
+    // The new stack is taller than the gap.
+    (`{"plates":[500],"height":500}`, `{"plates":[500,200],"height":700}`),
+    // A1 is to have a plate that's still under A2.
+    (`{"plates":[],"height":0},{"plates":[500]`, `{"plates":[200],"height":200},{"plates":[500]`),
+    // The deck is inside its packing.
+    (
+      `"stacks":[{"plates":[],"height":0},{"plates":[200,200],"height":400}`,
+      `"stacks":[{"plates":[],"height":0},{"plates":[500,200],"height":700}`,
+    ),
+  )
+  expect first_version.contains(honest)
+  tab = open_tab("/")
+  tab.store(:unsent, "job", first_version.replace(honest, forged))
+  tab.reload()
+  expect heading(tab) == "" and tab.has_text(css("main"), "The saved job couldn't be read.")
+}

@@ -69,3 +69,13 @@ test "a finished job adds up its strokes, halts and time" {
   tab.click("Download the finished log")
   expect tab.downloads().size == 1
 }
+
+test "the download names each kind of entry, and has every reading as it was typed" {
+  tab = eventful_job()
+  tab.click("Download the log")
+  rows = csv.rows(tab.downloads()[0].text(), ',')[1..]
+  expect rows.map(row => Text("{row[0]} {row[2]} {row[4..].join(" ")}".trim())).join("; ")
+    == "1 Start; 2 Packing; 3 Stroke 3.3 0.0 0.0 -0.1; 4 Packing; 5 Halt 3.3 6.2 0.0 -0.1; "
+      + "6 Reading 3.3 5.0 0.0 0.0; 7 Release; 8 Recount; 9 Turn; 10 Reading 3.3 5.0 0.0 0.0; "
+      + "11 Packing; 12 Stroke 3.3 0.0 0.0 0.0"
+}
