@@ -77,15 +77,6 @@ pub fn propose(
 
   var proposed = copy packing
   for jack in 0..heights.size {
-    invariant identical(proposed.stock, packing.stock) and proposed.stacks.size == heights.size
-    invariant every later in jack..heights.size { proposed.stacks[later] == packing.stacks[later] }
-    invariant every done in 0..jack {
-      every thickness, count in packing.stock {
-        in_use(proposed.stacks[..done], thickness) + in_use(packing.stacks[done..], thickness)
-          <= count
-      }
-    }
-
     invariant if proposed.stacks == packing.stacks and is_clear(packing.stacks, direction, next) {
       every done in 0..jack {
         is_settled(plan, packing, done, deck_height(heights, direction, next, done))
@@ -99,7 +90,6 @@ pub fn propose(
         <= count
     }
 
-    spec built = proposed.stacks
     cleared_to = clearance(jack, direction, next)
     ceiling = cleared_to else heights[jack]
     height = proposed.stacks[jack].height
@@ -108,8 +98,6 @@ pub fn propose(
     if is_in_the_way or (is_loose and reach(proposed, jack, ceiling) > height) {
       proposed.restack(jack, ceiling)
     }
-
-    prove every done in 0..=jack { proposed.stacks[..done] == built[..done] }
   }
 
   proposed

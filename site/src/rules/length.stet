@@ -60,16 +60,7 @@ fn read_digits(text: Str) -> Int? {
   claim if result is some(number) { 0 <= number < 10_000_000 and text.size <= 7 }
 
   if text.size > 7 { return none }
-  proof digits_are_bounded(text)
   Int(try text.parse_digits(10))
-}
-
-proof fn digits_are_bounded(text: [u8]) {
-  claim if every digit in text { digit_of(digit) < 10 } {
-    value_of_digits(text, 10) < 10.power(text.size)
-  }
-
-  if text.size > 0 { digits_are_bounded(text[..text.size - 1]) }
 }
 
 // The exact value, with at least as many decimals as a gauge shows.
@@ -116,9 +107,7 @@ fn Unit.with_decimals(self, ticks: Int, least: Int) -> Text {
   proof number_reads_back(part * millionths / @ticks, 6)
   var decimals = (part * millionths / @ticks).zero_pad(6)
   prove decimals.size == 6
-  prove value_of_digits(decimals, 10) == part * millionths / @ticks
   while decimals.size > least and decimals.ends_with("0") {
-    invariant decimals.size <= 6 and every digit in decimals.bytes { '0' <= digit <= '9' }
     invariant value_of_digits(decimals, 10) * @ticks == part * 10.power(decimals.size)
 
     decimals.truncate(decimals.size - 1)

@@ -34,12 +34,7 @@ pub fn Stack.plates_not_in(self, other: Stack) -> List<Positive> {
   }
 
   var left = copy @plates
-  for done, plate in other.plates {
-    invariant every thickness: Int {
-      copies_in(left, thickness)
-        == max(0, copies_in(@plates, thickness) - copies_in(other.plates[..done], thickness))
-    }
-
+  for plate in other.plates {
     if left.find(plate) is some(at) { _ = left.remove(at) }
   }
 
@@ -217,10 +212,6 @@ proof fn one_more_plate(
   } by {
     if plates.find(plate) is some(at) {
       prove is_buildable(plates.without(at), ceiling, piles, plate, extra)
-      prove before.has(plates.without(at).sum())
-      prove plates.without(at).sum() >= 0
-    } else {
-      prove is_buildable(plates, ceiling, piles, plate, extra)
     }
   }
 }

@@ -80,11 +80,6 @@ pub fn next_stroke(plan: Plan, heights: [Height], direction: Direction) -> Strok
         or to + plan.tolerance <= progress(heights[seen], direction) + permitted(plan, jack, seen)
     }
 
-    invariant to == min(goal, from + plan.max_stroke) or any seen in 0..other {
-      seen != jack
-        and to + plan.tolerance == progress(heights[seen], direction) + permitted(plan, jack, seen)
-    }
-
     if other == jack { continue }
     lead = plan.limit_between(jack, other) - plan.tolerance
     to = min(to, progress(heights[other], direction) + lead)

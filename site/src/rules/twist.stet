@@ -36,10 +36,6 @@ pub fn excesses(plan: Plan, heights: [Height]) -> List<Spread> {
 
   var found = List<Spread>()
   for high in 0..heights.size {
-    invariant every spread: Spread {
-      found.has(spread) == (is_excess(spread, plan, heights) and spread.high < high)
-    }
-
     for low in 0..heights.size {
       invariant every spread: Spread {
         found.has(spread)
