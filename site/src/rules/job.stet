@@ -6,7 +6,7 @@ import ./log { Breach, Entry, Event, Reading, Release, Restack, are_the_changes 
 import ./packing { Packing, can_build_in_order, spare }
 import ./plan { Plan }
 import ./stack { Stack, count_in }
-import ./stroke { Direction, Stroke, has_arrived, height_after, is_safe, next_stroke }
+import ./stroke { Direction, Stroke, gains_most, has_arrived, height_after, is_safe, next_stroke }
 import ./twist { excesses, is_excess, is_within_limits, permitted }
 
 // What the crew is being told to do now.
@@ -75,6 +75,8 @@ pub type Job {
   claim every pub method except [record] { @heights == old @heights }
   claim every pub method except [confirm_packing] { @packing.stacks == old @packing.stacks }
   claim every pub method except [recount] { @packing.stock == old @packing.stock }
+  // The stroke that's packed for is chosen afresh, and a confirmation keeps it.
+  claim every pub method except [confirm_packing] { identical(self, old self) or plans_well(self) }
   // Only a release ends a halt.
   claim every pub method except [release] {
     if old @step is :halted { @step is :halted }
@@ -86,6 +88,14 @@ pub type Job {
 
 // Reading a saved job tests the claims above, so one that breaks them isn't loaded.
 pub Job is Json
+
+spec fn plans_well(job: Job) -> Bool {
+  if job.step is :pack(proposal) and proposal.next is some(stroke) {
+    gains_most(job.plan, job.heights, job.direction, stroke)
+  } else {
+    true
+  }
+}
 
 // The event that a log has gained, if it has gained one.
 spec fn newest(log: [Entry], earlier: [Entry]) -> Event? { log.get(earlier.size)?.event }
@@ -123,6 +133,7 @@ spec fn is_sound(
 pub fn Job.new(take plan: Plan, take stock: Map<Positive, Size>, at: Moment) -> Job {
   claim result.plan == plan and result.packing.stock == stock and result.step is :pack(_)
   claim every stack in result.packing.stacks { stack.plates.is_empty() }
+  claim plans_well(result)
   claim result.direction == :up and every height in result.heights { height == 0 }
   claim was_logged_at(result.log, [], at)
     and newest(result.log, []) is some(:started(piles))
@@ -140,6 +151,7 @@ fn packing_step(plan: Plan, packing: Packing, heights: [Height], direction: Dire
   claim result is :pack(proposal)
     and is_sound(proposal, plan, packing, heights, direction)
     and can_build_in_order(packing, proposal.packing.stacks)
+    and (if proposal.next is some(stroke) { gains_most(plan, heights, direction, stroke) })
 
   next = next_stroke(plan, heights, direction)
   :pack(Proposal { packing: backup.propose(plan, packing, heights, direction, next), next })

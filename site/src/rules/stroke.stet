@@ -44,28 +44,31 @@ pub spec fn is_safe(plan: Plan, heights: [Height], direction: Direction, stroke:
     }
 }
 
+// Tiny strokes would be safe too. This one's jack has the furthest to go, and it comes within a
+// gauge's last digit of that jack's longest safe stroke.
+pub spec fn gains_most(
+  plan: Plan,
+  heights: [Height],
+  direction: Direction,
+  stroke: Stroke,
+) -> Bool {
+  (every height in heights {
+    if direction == :up { stroke.from <= height } else { stroke.from >= height }
+  })
+    and every to: Height {
+      if is_safe(plan, heights, direction, Stroke { ..stroke, to }) {
+        (to - stroke.from).abs() < (stroke.to - stroke.from).abs() + plan.unit.gauge_step
+      }
+    }
+}
+
 // Moves the jack that's furthest behind as far as the limits let it. That jack always has room, so
 // a deck that's within its limits is never left without a stroke.
 pub fn next_stroke(plan: Plan, heights: [Height], direction: Direction) -> Stroke? {
   proved require is_within_limits(plan, heights)
   claim (result is none) == has_arrived(plan, heights, direction)
   claim if result is some(stroke) { is_safe(plan, heights, direction, stroke) }
-
-  // No other jack has further to go.
-  claim if result is some(stroke) {
-    every height in heights {
-      if direction == :up { stroke.from <= height } else { stroke.from >= height }
-    }
-  }
-
-  // Tiny strokes would be safe too. This one is within a gauge's last digit of the longest.
-  claim if result is some(stroke) {
-    every to: Height {
-      if is_safe(plan, heights, direction, Stroke { ..stroke, to }) {
-        (to - stroke.from).abs() < (stroke.to - stroke.from).abs() + plan.unit.gauge_step
-      }
-    }
-  }
+  claim if result is some(stroke) { gains_most(plan, heights, direction, stroke) }
 
   jack = try furthest_behind(heights, direction)
   from = progress(heights[jack], direction)
