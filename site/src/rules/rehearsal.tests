@@ -36,3 +36,39 @@ test "figures that need thousands of strokes are turned down" {
   plan = Plan { ..four_jacks, limits: Limits { across: 51, along: 51, diagonal: 51 } }
   expect rehearse(plan, plenty).verdict is some(:too_many_strokes)
 }
+
+// Follows a job exactly, and returns the first shortage that the crew hears of, and its strokes.
+fn carry_out(plan: Plan, stock: Map<Positive, Size>) -> (Shortage?, Int) {
+  var job = Job(plan, stock, any_time), strokes = 0
+  loop {
+    warning = job.descent_warning()
+    job.confirm_packing(any_time)
+    match copy job.step {
+      :move(stroke) => {
+        if warning is not none { return (warning, strokes) }
+        strokes += 1
+        job.record(stroke.applied_to(job.heights), any_time)
+      }
+      :hold => {
+        job.turn(:down, any_time)
+        job.record(copy job.heights, any_time)
+      }
+      :find_plates(shortage) => return (shortage, strokes)
+      :done => return (none, strokes)
+      else => expect job.step is :pack(_)
+    }
+  }
+}
+
+type Count = Int where 0 <= it <= 9
+
+test "the verdict is what a crew that never misses would meet" (counts: [Count; 4]) {
+  stock = stock_of([(500, counts[0]), (300, counts[1]), (200, counts[2]), (100, counts[3])])
+  rehearsal = rehearse(four_jacks, stock)
+  (shortage, strokes) = carry_out(four_jacks, stock)
+  if rehearsal.verdict is some(:short_of_plates(foreseen, _)) {
+    expect shortage == foreseen
+  } else {
+    expect shortage is none and strokes == rehearsal.lifts + rehearsal.descents
+  }
+}
