@@ -41,6 +41,8 @@ pub fn Rehearsal.advance(edit self) {
   require @verdict is none
 
   @job.confirm_packing(any_time) catch _ { panic("each round begins with its packing") }
+
+  // A second round of packing is confirmed by the next call.
   if @job.step is :pack(_) { return }
   @scenes.push(scene_of(@job))
 
