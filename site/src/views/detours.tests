@@ -102,3 +102,16 @@ test "plates that come out of one stack are put in another, and aren't called mi
   pack(tab)
   expect heading(tab) == "Raise B1 by 3.5 mm"
 }
+
+test "plates that went in without a confirmation come out before the deck is lowered" {
+  tab = at_first_lift()
+  record(tab, [("A1", "3.5")])
+  tab.click("A1 is done")
+  tab.click("Come down early")
+  tab.click("Yes, go down")
+  record_all(tab, ["3.5", "0", "0", "0"])
+  expect heading(tab) == "Put the stacks back"
+  expect tab.texts(css(".as-confirmed")) == ["A1: No plates"]
+  pack(tab)
+  expect heading(tab) == "Lower A1 by 3.5 mm"
+}
