@@ -1,15 +1,28 @@
 // No claim says what a view draws, so here a crew goes by the words on the screen alone, and keeps
 // its own count of where the deck and the plates are.
 import test_tabs { BrowserTab, css, open_tab }
-import ../crew { heading, pack, start }
+import ../crew { heading, pack, recount, start }
 
 with test_tabs
 
 const jacks: List<Text> = ["A1", "A2", "B1", "B2", "C1", "C2"]
 const sizes = [10, 5, 2, 1]
 
-// Gauges are in tenths of a millimeter. `packed` is each stack's height, in whole millimeters.
-data Site { gauges: List<Int>, packed: List<Int>, truck: List<Int> }
+// Gauges are in tenths of a millimeter. `truck` and each of `stacks` have a count for each size.
+data Site { gauges: List<Int>, stacks: List<List<Int>>, truck: List<Int> }
+
+fn Site.new() -> Site {
+  Site {
+    gauges: List.filled(6, 0),
+    stacks: List.filled_by(6, _ => [0, 0, 0, 0]),
+    truck: [6, 8, 12, 8],
+  }
+}
+
+// A stack's height, in whole millimeters.
+fn Site.packed_to(self, jack: Int) -> Int {
+  List.filled_by(4, at => @stacks[jack][at] * sizes[at]).sum()
+}
 
 fn whole(text: Str) -> Int { text.to_int() else panic("{text} isn't a number") }
 fn tenths(text: Str) -> Int { whole(text.replace(".", "")) }
@@ -35,23 +48,47 @@ fn Site.move_plates(edit self, jack: Int, order: Str) {
 
   for pile in list.split_text(", ") {
     [count, "×", thickness, "mm"] = pile.words().list() else panic("{pile} isn't a pile")
-    (plates, size) = (sign * whole(count), whole(thickness))
-    @truck[sizes.find(size) else panic("the truck never had that size")] -= plates
-    @packed[jack] += plates * size
-    expect @packed[jack] >= 0 and @truck.all(left => left >= 0)
+    size = sizes.find(whole(thickness)) else panic("the truck never had that size")
+    @truck[size] -= sign * whole(count)
+    @stacks[jack][size] += sign * whole(count)
+    expect @stacks[jack][size] >= 0 and @truck.all(left => left >= 0)
+  }
+}
+
+// Does what the first so many lines of a packing step say.
+fn Site.follow_lines(edit self, tab: BrowserTab, lines: Int) {
+  for number in 1..=lines {
+    line = ".check:nth-child({number})"
+    for stack in tab.texts(css("{line} .as-confirmed")) { @put_back(stack) }
+    name = tab.texts(css("{line} .jack")).first() else continue
+    jack = jack_named(name)
+    for order in tab.texts(css("{line} .move")) { @move_plates(jack, order) }
+    total = if @packed_to(jack) == 0 { "No plates" } else { " {@packed_to(jack)}.0 mm" }
+    expect tab.texts(css("{line} .sum"))[0].ends_with(total)
+    expect @packed_to(jack) * 10 <= @gauges[jack]
+  }
+}
+
+// Makes a stack as it's described, such as "A1: 2 + 1 = 3.0 mm" or "A1: One plate, 2.0 mm".
+fn Site.put_back(edit self, words: Str) {
+  (name, some(stack)) = words.cut_text(": ") else panic("{words} isn't a stack")
+  jack = jack_named(name)
+  plates = stack.cut_text(" = ").0.replace(".0", "").words().list().filter_map(it => it.to_int())
+  for at, size in sizes {
+    count = plates.count(plate => plate == size)
+    @truck[at] += @stacks[jack][at] - count
+    @stacks[jack][at] = count
   }
 }
 
 fn Site.build_stacks(edit self, tab: BrowserTab) {
-  for index, name in tab.texts(css(".check .jack")) {
-    (jack, line) = (jack_named(name), ".check:nth-child({index + 1})")
-    for order in tab.texts(css("{line} .move")) { @move_plates(jack, order) }
-    total = if @packed[jack] == 0 { "No plates" } else { " {@packed[jack]}.0 mm" }
-    expect tab.texts(css("{line} .sum"))[0].ends_with(total) and @packed[jack] * 10 <= @gauges[jack]
-  }
-
+  @follow_lines(tab, tab.count(css(".check")))
   pack(tab)
   expect tab.texts(css(".pile")) == List.filled_by(4, at => "{@truck[at]} × {sizes[at]} mm")
+  for jack, total in tab.texts(css(".total")) {
+    height = @packed_to(jack)
+    expect total.ends_with(if height == 0 { "No plates" } else { " {height}.0 mm" })
+  }
 }
 
 // A long stroke stops 0.3 mm short, so that the gauge and the order differ.
@@ -62,7 +99,7 @@ fn Site.pump(edit self, tab: BrowserTab) {
   (now, stop) = (@gauges[jack], @gauges[jack] + sign * tenths(amount))
   dial: List<Int> = if verb == "Raise" { [now, stop, @first_limit(jack)] } else { [now, stop] }
   expect tab.texts(css(".dial dd")).map(figure => tenths(figure)) == dial
-  expect @packed[jack] * 10 <= stop <= @first_limit(jack) - 5
+  expect @packed_to(jack) * 10 <= stop <= @first_limit(jack) - 5
 
   @gauges[jack] = if tenths(amount) > 30 { stop - sign * 3 } else { stop }
   @record(tab)
@@ -77,21 +114,26 @@ fn Site.record(self, tab: BrowserTab) {
   tab.click("Record the readings")
 }
 
-test "a crew that does just what the screen says gets three supports up and down" {
-  set_time_limit(2m)
+fn three_supports() -> BrowserTab {
   tab = open_tab("/")
   tab.type("Supports", "3")
   tab.type("Jacks on each", "2")
   tab.type("Target lift", "9")
   start(tab)
+  tab
+}
 
-  var site = Site { gauges: List.filled(6, 0), packed: List.filled(6, 0), truck: [6, 8, 12, 8] }
+test "a crew that does just what the screen says gets three supports up and down" {
+  set_time_limit(2m)
+  tab = three_supports()
+  var site = Site()
   var was_up = false
   for _ in 0..120 {
     match heading(tab) {
       "The deck is down" => break
       "The deck is up and packed" => {
-        was_up = site.gauges.all(gauge => gauge >= 85) and site.packed.all(height => height >= 7)
+        was_up = site.gauges.all(gauge => gauge >= 85)
+          and jacks.all(name => site.packed_to(jack_named(name)) >= 7)
         tab.click("Begin the descent")
         site.record(tab)
       }
@@ -101,4 +143,56 @@ test "a crew that does just what the screen says gets three supports up and down
 
   expect was_up and heading(tab) == "The deck is down"
   expect site.gauges.all(gauge => 0 <= gauge <= 5) and site.truck == [6, 8, 12, 8]
+}
+
+type Detour = read_again | halt | recount | turn
+
+fn Site.take_detour(edit self, tab: BrowserTab, detour: Detour) {
+  match detour {
+    :read_again => {
+      tab.click("Read the gauges again")
+      @record(tab)
+    }
+    :halt => {
+      tab.click("Read the gauges again")
+      Site { ..self, gauges: [300, 0, 0, 0, 0, 0] }.record(tab)
+      @record(tab)
+      tab.type("Cleared by", "R. Okafor")
+      tab.click("Resume the sequence")
+    }
+    :recount => recount(tab, [])
+    :turn => {
+      is_going_up = tab.is_visible("Come down early")
+      tab.click(if is_going_up { "Come down early" } else { "Go back up" })
+      tab.click(if is_going_up { "Yes, go down" } else { "Yes, go up" })
+      @record(tab)
+    }
+  }
+}
+
+test "the stacks are as the page says, however a packing step is broken off" (detour: Detour) {
+  set_time_limit(2m)
+  (lines_done, is_descent) = each((0, false), (1, false), (2, false), (1, true))
+  tab = three_supports()
+  var site = Site()
+  site.build_stacks(tab)
+  site.gauges = [40, 40, 20, 20, 20, 20]
+  site.record(tab)
+  site.build_stacks(tab)
+  site.gauges = [72, 60, 40, 40, 20, 20]
+  site.record(tab)
+  if is_descent {
+    site.build_stacks(tab)
+    site.take_detour(tab, :turn)
+  }
+
+  expect tab.count(css(".check .jack")) >= max(1, lines_done)
+  site.follow_lines(tab, lines_done)
+  site.take_detour(tab, detour)
+
+  // A second detour, with no plate touched, mustn't make the page forget the first.
+  site.take_detour(tab, :read_again)
+  site.build_stacks(tab)
+  site.pump(tab)
+  expect tab.count(css(".as-confirmed")) == 0
 }
