@@ -31,6 +31,9 @@ pub type Job {
   pub readonly heights: List<Height>,
   // This is the packing that the crew last confirmed.
   pub readonly packing: Packing,
+  // The crew was told to rebuild these jacks' stacks, and left that step without confirming it. So
+  // they may not be as `packing` has them.
+  pub readonly disturbed: Set<Size> = Set(),
   pub readonly step: Step,
   pub readonly log: List<Entry>,
 }
@@ -75,6 +78,12 @@ pub type Job {
   claim every pub method except [record] { @heights == old @heights }
   claim every pub method except [confirm_packing] { @packing.stacks == old @packing.stacks }
   claim every pub method except [recount] { @packing.stock == old @packing.stock }
+  // A stack that the crew may have touched is remembered until the packing is confirmed.
+  claim every pub method except [confirm_packing] {
+    identical(self, old self) or every jack: Size {
+      @disturbed.has(jack) == (old @disturbed.has(jack) or is_being_rebuilt(old self, jack))
+    }
+  }
   // The stroke that's packed for is chosen afresh, and a confirmation keeps it.
   claim every pub method except [confirm_packing] { identical(self, old self) or plans_well(self) }
   // Only a release ends a halt.
@@ -95,6 +104,12 @@ spec fn plans_well(job: Job) -> Bool {
   } else {
     true
   }
+}
+
+spec fn is_being_rebuilt(job: Job, jack: Size) -> Bool {
+  job.step is :pack(proposal)
+    and jack < job.packing.stacks.size
+    and proposal.packing.stacks[jack] != job.packing.stacks[jack]
 }
 
 // The event that a log has gained, if it has gained one.
@@ -133,6 +148,7 @@ spec fn is_sound(
 pub fn Job.new(take plan: Plan, take stock: Map<Positive, Size>, at: Moment) -> Job {
   claim result.plan == plan and result.packing.stock == stock and result.step is :pack(_)
   claim every stack in result.packing.stacks { stack.plates.is_empty() }
+  claim result.disturbed.is_empty()
   claim plans_well(result)
   claim result.direction == :up and every height in result.heights { height == 0 }
   claim was_logged_at(result.log, [], at)
@@ -214,6 +230,17 @@ pub fn Job.changes(self) -> List<Restack> {
   log.restacks(@packing.stacks, proposal.packing.stacks)
 }
 
+// The stacks that are in doubt if the crew leaves this step without confirming it.
+fn Job.disturbed_by_leaving(self) -> Set<Size> {
+  claim every jack: Size {
+    result.has(jack) == (@disturbed.has(jack) or is_being_rebuilt(self, jack))
+  }
+
+  var jacks = copy @disturbed
+  for change in @changes() { jacks.add(change.jack) }
+  jacks
+}
+
 // A want of plates doesn't stop a descent, but the crew hears of it before confirming the packing.
 pub fn Job.descent_warning(self) -> Shortage? {
   claim if @direction == :down and @step is :pack(proposal) and proposal.next is some(stroke) {
@@ -243,6 +270,7 @@ pub fn Job.confirm_packing(edit self, at: Moment) {
     was_logged_at(@log, old @log, at)
       and newest(@log, old @log) is some(:packed(changes))
       and are_the_changes(changes, old @packing.stacks, @packing.stacks)
+      and @disturbed.is_empty()
   } else {
     identical(self, old self)
   }
@@ -260,6 +288,7 @@ pub fn Job.confirm_packing(edit self, at: Moment) {
   changes = @changes()
   @step = step_after_packing(@plan, proposal, @heights, @direction)
   @packing = proposal.packing
+  @disturbed = Set()
   @log.push(Entry { at, event: :packed(changes) })
 }
 
@@ -346,6 +375,7 @@ pub fn Job.record(edit self, take heights: List<Height>, at: Moment) {
 
   found = breaches(@plan, @packing.stacks, heights)
   stroke = @stroke()
+  @disturbed = @disturbed_by_leaving()
   must_halt = @step is :halted or not found.is_empty()
   @step = if must_halt { :halted } else { packing_step(@plan, @packing, heights, @direction) }
   @heights = heights
@@ -437,6 +467,7 @@ pub fn Job.turn(edit self, direction: Direction, at: Moment) {
   }
 
   if @step is :halted or direction == @direction { fail Refusal.out_of_turn }
+  @disturbed = @disturbed_by_leaving()
   @direction = direction
   @step = :read_gauges
   @log.push(Entry { at, event: :turned(direction) })
@@ -462,6 +493,7 @@ pub fn Job.recount(edit self, counted: Map<Positive, Size>, at: Moment) {
   }
 
   if @step is not :pack(_) | :find_plates(_) { fail Refusal.out_of_turn }
+  @disturbed = @disturbed_by_leaving()
   var packing = copy @packing
   packing.recount(counted)
   @step = packing_step(@plan, packing, @heights, @direction)

@@ -21,10 +21,11 @@ pub view PackStep(job: Job, proposal: Proposal) {
   }
 
   changes = job.changes()
+  is_disturbed = not job.disturbed.is_empty()
   is_first = not job.log.any(entry => entry.event is :packed(_))
   checks = if is_first {
     first_checks[..]
-  } else if changes.is_empty() {
+  } else if changes.is_empty() and not is_disturbed {
     usual_checks[..]
   } else {
     []
@@ -39,6 +40,12 @@ pub view PackStep(job: Job, proposal: Proposal) {
     </p>
   }
   <div class="checks">
+    // The lines below start from the confirmed stacks, so this one has to come first.
+    if is_disturbed {
+      <Check name="The stacks are back as they were" on.tick={tick("put back", value)}>
+        <PutBack job={job}/>
+      </Check>
+    }
     for change in changes key change.jack {
       name = job.plan.layout.jack_name(change.jack)
       <Check name="{name} is done" on.tick={tick(name, value)}>
@@ -51,7 +58,7 @@ pub view PackStep(job: Job, proposal: Proposal) {
   </div>
   <button
     class="primary large"
-    disabled={@ticked.size < changes.size + checks.size}
+    disabled={@ticked.size < changes.size + checks.size + (if is_disturbed { 1 } else { 0 })}
     on.click={session.report(job, :packed)}
   >
     "Confirm the packing"
@@ -62,7 +69,10 @@ pub view PackStep(job: Job, proposal: Proposal) {
 }
 
 fn headline(job: Job, proposal: Proposal, changes: [Restack]) -> Text {
-  if changes.is_empty() { return "No plates to change" }
+  if changes.is_empty() {
+    return if job.disturbed.is_empty() { "No plates to change" } else { "Put the stacks back" }
+  }
+
   if job.direction == :down and proposal.next is none { return "Take out the last plates" }
   if changes.size > 2 { return "Change {changes.size} stacks" }
   names = changes.map(change => job.plan.layout.jack_name(change.jack)).join(" and ")
@@ -77,6 +87,19 @@ view Check(name: Str, children: view(), on.tick: Bool) {
     <input type="checkbox" aria-label={name} checked={edit @is_done} on.change={on.tick(checked)}/>
     <span class="words">children()</span>
   </label>
+}
+
+view PutBack(job: Job) {
+  <span class="moves">
+    "The last packing step wasn't confirmed. If you moved any plates for it, put them back like this."
+    for jack, stack in job.packing.stacks key jack {
+      if job.disturbed.has(jack) {
+        <b class="as-confirmed">
+          "{job.plan.layout.jack_name(jack)}: {describe_stack(job.plan.unit, stack)}"
+        </b>
+      }
+    }
+  </span>
 }
 
 view Change(job: Job, change: Restack) {

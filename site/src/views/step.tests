@@ -170,8 +170,9 @@ fn Site.take_detour(edit self, tab: BrowserTab, detour: Detour) {
   }
 }
 
-test "the stacks are as the page says, however a packing step is broken off" (detour: Detour) {
+test "the stacks are as the page says, however a packing step is broken off" {
   set_time_limit(2m)
+  detour = each(Detour.read_again, :halt, :recount, :turn)
   (lines_done, is_descent) = each((0, false), (1, false), (2, false), (1, true))
   tab = three_supports()
   var site = Site()
