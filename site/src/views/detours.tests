@@ -1,5 +1,5 @@
 import test_tabs { css, open_tab }
-import ../crew { at_first_lift, follow, heading, pack, record, record_all, recount }
+import ../crew { at_first_lift, follow, heading, pack, record, record_all, recount, set_up, start }
 
 with test_tabs
 
@@ -114,4 +114,18 @@ test "plates that went in without a confirmation come out before the deck is low
   expect tab.texts(css(".as-confirmed")) == ["A1: No plates"]
   pack(tab)
   expect heading(tab) == "Lower A1 by 3.5 mm"
+}
+
+// If the crew zeroed its gauges to tick that line, A1 would be sent 5 mm above A2, and not 3.5.
+test "a crew isn't asked to say that its gauges read zero when it has recorded otherwise" {
+  tab = set_up()
+  start(tab)
+  expect tab.has_text(css(".checks"), "Every gauge reads zero")
+  tab.click("Read the gauges again")
+  record_all(tab, ["0", "1.5", "1.5", "2"])
+  expect tab.texts(css(".check .words"))[..2] == [
+    "The gauges were zeroed with the deck on its bearings, and still read as you last recorded.",
+    "Cribbing stands beside each jack, built up to where the deck sat on its bearings.",
+  ]
+  expect tab.texts(css(".check:nth-child(3) .move")) == ["Put in 1 × 2 mm"]
 }
