@@ -182,6 +182,10 @@ pub fn Job.strokes_made(self) -> Size {
   @log.count(entry => entry.event is :gauges_read(reading) and reading.stroke is not none)
 }
 
+pub fn Job.is_before_first_packing(self) -> Bool {
+  not @log.any(entry => entry.event is :packed(_))
+}
+
 // The highest that a jack can read without passing a limit, while the others stand still.
 pub fn Job.halting_height(self, jack: Size) -> Int {
   require jack < @heights.size

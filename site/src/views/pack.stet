@@ -1,4 +1,5 @@
 // Says which plates to move, and waits until the crew has ticked off each stack.
+import ../rules/checklist { Check, checks_for }
 import ../rules/job { Job, Proposal }
 import ../rules/log { Restack }
 import ../session
@@ -6,12 +7,12 @@ import ../wording { describe_shortage, describe_stack, list_piles }
 import ./stacks { StackPicture }
 import ./step { Title }
 
-const first_checks = [
-  "Every gauge reads zero, with the deck on its bearings.",
-  "Cribbing stands beside each jack, built snug to the deck.",
-]
-
-const usual_checks = ["Every stack is in place, and sits square."]
+table wording_of(check: Check) -> Str {
+  :gauges_at_zero => "Every gauge reads zero, with the deck on its bearings."
+  :cribbing_snug => "Cribbing stands beside each jack, built snug to the deck."
+  :stacks_put_back => "The last packing step wasn't confirmed. If you moved any plates for it, put them back like this."
+  :stacks_in_place => "Every stack is in place, and sits square."
+}
 
 pub view PackStep(job: Job, proposal: Proposal) {
   var ticked = Set<Text>()
@@ -21,44 +22,33 @@ pub view PackStep(job: Job, proposal: Proposal) {
   }
 
   changes = job.changes()
-  is_disturbed = not job.disturbed.is_empty()
-  is_first = not job.log.any(entry => entry.event is :packed(_))
-  checks = if is_first {
-    first_checks[..]
-  } else if changes.is_empty() and not is_disturbed {
-    usual_checks[..]
-  } else {
-    []
-  }
+  checks = checks_for(job)
 
-  <Title kicker="Packing">
-    {if is_first { "Before the first lift" } else { headline(job, proposal, changes) }}
-  </Title>
+  <Title kicker="Packing">{headline(job, proposal, changes)}</Title>
   if job.descent_warning() is some(shortage) {
     <p class="alert warning">
       "{describe_shortage(job.plan, shortage)} Find more plates, or ask your engineer before you go on."
     </p>
   }
   <div class="checks">
-    // The lines below start from the confirmed stacks, so this one has to come first.
-    if is_disturbed {
-      <Check name="The stacks are back as they were" on.tick={tick("put back", value)}>
-        <PutBack job={job}/>
-      </Check>
+    for check in checks {
+      <Line name={wording_of(check)} on.tick={tick(check.name, value)}>
+        <span class="moves">
+          {wording_of(check)}
+          if check == :stacks_put_back { <DisturbedStacks job={job}/> }
+        </span>
+      </Line>
     }
     for change in changes key change.jack {
       name = job.plan.layout.jack_name(change.jack)
-      <Check name="{name} is done" on.tick={tick(name, value)}>
+      <Line name="{name} is done" on.tick={tick(name, value)}>
         <Change job={job} change={change}/>
-      </Check>
-    }
-    for check in checks {
-      <Check name={check} on.tick={tick(check, value)}>{check}</Check>
+      </Line>
     }
   </div>
   <button
     class="primary large"
-    disabled={@ticked.size < changes.size + checks.size + (if is_disturbed { 1 } else { 0 })}
+    disabled={@ticked.size < changes.size + checks.size}
     on.click={session.report(job, :packed)}
   >
     "Confirm the packing"
@@ -69,6 +59,7 @@ pub view PackStep(job: Job, proposal: Proposal) {
 }
 
 fn headline(job: Job, proposal: Proposal, changes: [Restack]) -> Text {
+  if job.is_before_first_packing() { return "Before the first lift" }
   if changes.is_empty() {
     return if job.disturbed.is_empty() { "No plates to change" } else { "Put the stacks back" }
   }
@@ -80,7 +71,7 @@ fn headline(job: Job, proposal: Proposal, changes: [Restack]) -> Text {
   if is_making_room { "Make room under {names}" } else { "Pack under {names}" }
 }
 
-view Check(name: Str, children: view(), on.tick: Bool) {
+view Line(name: Str, children: view(), on.tick: Bool) {
   var is_done = false
 
   <label class="check">
@@ -89,17 +80,14 @@ view Check(name: Str, children: view(), on.tick: Bool) {
   </label>
 }
 
-view PutBack(job: Job) {
-  <span class="moves">
-    "The last packing step wasn't confirmed. If you moved any plates for it, put them back like this."
-    for jack, stack in job.packing.stacks key jack {
-      if job.disturbed.has(jack) {
-        <b class="as-confirmed">
-          "{job.plan.layout.jack_name(jack)}: {describe_stack(job.plan.unit, stack)}"
-        </b>
-      }
+view DisturbedStacks(job: Job) {
+  for jack, stack in job.packing.stacks key jack {
+    if job.disturbed.has(jack) {
+      <b class="as-confirmed">
+        "{job.plan.layout.jack_name(jack)}: {describe_stack(job.plan.unit, stack)}"
+      </b>
     }
-  </span>
+  }
 }
 
 view Change(job: Job, change: Restack) {
