@@ -4,6 +4,8 @@ import ./job { Job }
 pub type Check =
   | gauges_at_zero
   | cribbing_snug
+  | gauges_as_recorded
+  | cribbing_to_zero
   | stacks_put_back
   | stacks_in_place
 
@@ -13,12 +15,28 @@ pub fn checks_for(job: Job) -> List<Check> {
     every height in job.heights { height == 0 }
   }
 
+  // No job gets under way without a word on its gauges and its cribbing.
+  claim if job.is_before_first_packing() {
+    (result.has(:gauges_at_zero) and result.has(:cribbing_snug))
+      or (result.has(:gauges_as_recorded) and result.has(:cribbing_to_zero))
+  }
+
   // Stacks that are in doubt are put back before anything else is done.
   claim if not job.disturbed.is_empty() { result.size > 0 and result[0] is :stacks_put_back }
 
+  // There's always a line to tick.
+  claim not (result.is_empty() and job.changes().is_empty())
+
   var checks = List<Check>()
   if not job.disturbed.is_empty() { checks.push(:stacks_put_back) }
-  if job.is_before_first_packing() { checks.extend([:gauges_at_zero, :cribbing_snug]) }
+  if job.is_before_first_packing() {
+    if job.heights.all(height => height == 0) {
+      checks.extend([:gauges_at_zero, :cribbing_snug])
+    } else {
+      checks.extend([:gauges_as_recorded, :cribbing_to_zero])
+    }
+  }
+
   if checks.is_empty() and job.changes().is_empty() { checks.push(:stacks_in_place) }
   checks
 }

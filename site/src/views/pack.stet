@@ -8,10 +8,12 @@ import ./stacks { StackPicture }
 import ./step { Title }
 
 table wording_of(check: Check) -> Str {
-  :gauges_at_zero => "Every gauge reads zero, with the deck on its bearings."
-  :cribbing_snug => "Cribbing stands beside each jack, built snug to the deck."
-  :stacks_put_back => "The last packing step wasn't confirmed. If you moved any plates for it, put them back like this."
-  :stacks_in_place => "Every stack is in place, and sits square."
+  :gauges_at_zero     => "Every gauge reads zero, with the deck on its bearings."
+  :cribbing_snug      => "Cribbing stands beside each jack, built snug to the deck."
+  :gauges_as_recorded => "The gauges were zeroed with the deck on its bearings, and still read as you last recorded."
+  :cribbing_to_zero   => "Cribbing stands beside each jack, built up to where the deck sat on its bearings."
+  :stacks_put_back    => "The last packing step wasn't confirmed. If you moved any plates for it, put them back like this."
+  :stacks_in_place    => "Every stack is in place, and sits square."
 }
 
 pub view PackStep(job: Job, proposal: Proposal) {
