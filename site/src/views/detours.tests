@@ -129,3 +129,16 @@ test "a crew isn't asked to say that its gauges read zero when it has recorded o
   ]
   expect tab.texts(css(".check:nth-child(3) .move")) == ["Put in 1 × 2 mm"]
 }
+
+test "a descent's warning doesn't name a small gap and leave out a jack with no packing at all" {
+  tab = at_first_lift()
+  _ = follow(tab)
+  tab.click("Begin the descent")
+  record_all(tab, ["12", "10", "10", "13"])
+  recount(tab, ["2", "0", "0", "0"])
+  expect tab.texts(css(".step .alert")) == [
+    "With A1 at 12.0 mm, the plates only stack to 10.0 mm. "
+      + "With B2 at 8.0 mm, the plates only stack to 0.0 mm. The gap may be 1.5 mm at most. "
+      + "Find more plates, or ask your engineer before you go on.",
+  ]
+}
