@@ -259,6 +259,14 @@ pub fn Job.descent_warning(self) -> Shortage? {
     result is none
   }
 
+  // Whoever allows the stroke has heard of every gap that it leaves.
+  claim if @direction == :down and @step is :pack(proposal) and proposal.next is some(stroke) {
+    every jack in 0..@heights.size {
+      can_back_up(@plan, proposal.packing, jack, height_after(stroke, @heights, jack))
+        or (result is some(found) and found.jack == jack)
+    }
+  }
+
   if @direction == :up { return none }
   :pack(proposal) = @step else return none
   backup.shortage_below(@plan, proposal.packing, @heights, try proposal.next)
