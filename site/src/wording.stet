@@ -12,11 +12,14 @@ pub fn describe_stroke(plan: Plan, stroke: Stroke) -> Text {
   "{verb_for(stroke)} {plan.layout.jack_name(stroke.jack)} to {plan.unit.show(stroke.to)}"
 }
 
-pub fn describe_shortage(plan: Plan, shortage: Shortage) -> Text {
-  jack = plan.layout.jack_name(shortage.jack)
-  (height, reach) = (plan.unit.show(shortage.height), plan.unit.show(shortage.reach))
-  "With {jack} at {height}, the plates only stack to {reach}. "
-    + "The gap may be {plan.unit.show(plan.max_gap)} at most."
+pub fn describe_shortages(plan: Plan, shortages: [Shortage]) -> Text {
+  places = shortages.map(shortage => {
+    jack = plan.layout.jack_name(shortage.jack)
+    (height, reach) = (plan.unit.show(shortage.height), plan.unit.show(shortage.reach))
+    "With {jack} at {height}, the plates only stack to {reach}."
+  })
+
+  "{places.join(" ")} The gap may be {plan.unit.show(plan.max_gap)} at most."
 }
 
 // Such as "1 × 5 mm, 2 × 2 mm".

@@ -164,27 +164,40 @@ pub fn shortage_now(plan: Plan, packing: Packing, heights: [Height]) -> Shortage
   none
 }
 
-// Where the packing would be loose once this stroke had brought its jack down.
-pub fn shortage_below(
+// Each shortage is true of the deck after the stroke, and no jack that has one is left out.
+pub spec fn are_the_shortages(
+  found: [Shortage],
   plan: Plan,
   packing: Packing,
   heights: [Height],
   stroke: Stroke,
-) -> Shortage? {
-  require heights.size == packing.stacks.size
-  claim match result {
-    some(found) =>
-      is_real(found, plan, packing) and found.height == height_after(stroke, heights, found.jack)
-    none => every jack in 0..heights.size {
+) -> Bool {
+  (every shortage in found {
+    is_real(shortage, plan, packing)
+      and shortage.height == height_after(stroke, heights, shortage.jack)
+  })
+    and every jack in 0..heights.size {
       can_back_up(plan, packing, jack, height_after(stroke, heights, jack))
+        or any shortage in found { shortage.jack == jack }
     }
-  }
+}
 
+// Everywhere that the packing would be loose once this stroke had brought its jack down.
+pub fn shortages_below(
+  plan: Plan,
+  packing: Packing,
+  heights: [Height],
+  stroke: Stroke,
+) -> List<Shortage> {
+  require heights.size == packing.stacks.size
+  claim are_the_shortages(result, plan, packing, heights, stroke)
+
+  var found = List<Shortage>()
   for jack, height in stroke.applied_to(heights) {
-    if shortage_at(plan, packing, jack, height) is some(shortage) { return shortage }
+    if shortage_at(plan, packing, jack, height) is some(shortage) { found.push(shortage) }
   }
 
-  none
+  found
 }
 
 // Looks ahead, so that a jack isn't sent where the plates can't follow.

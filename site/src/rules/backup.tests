@@ -39,7 +39,7 @@ test "a shortage is seen before the lift that would cause it" {
 test "a descent isn't warned of a gap that the plates on the truck can close" {
   packing = packed_at([500, 0, 0, 0])
   stroke = Stroke { jack: 0, from: 700, to: 500 }
-  expect shortage_below(four_jacks, packing, [700, 500, 500, 500], stroke) is none
-  expect shortage_below(four_jacks, packing, [700, 500, 2700, 500], stroke)
-    == Shortage { jack: 2, height: 2700, reach: 2500 }
+  expect shortages_below(four_jacks, packing, [700, 500, 500, 500], stroke).is_empty()
+  expect shortages_below(four_jacks, packing, [700, 500, 2700, 500], stroke)
+    == [Shortage { jack: 2, height: 2700, reach: 2500 }]
 }

@@ -1,6 +1,6 @@
 // One jacking job. It goes round and round: confirm the packing, move one jack, read the gauges.
 import json { Json }
-import ./backup { Shortage, can_back_up, is_backed_up, is_clear, is_real }
+import ./backup { Shortage, are_the_shortages, can_back_up, is_backed_up, is_clear, is_real }
 import ./length { Height, Positive }
 import ./log { Breach, Entry, Event, Reading, Release, Restack, are_the_changes }
 import ./packing { Packing, can_build_in_order, spare }
@@ -246,30 +246,16 @@ fn Job.disturbed_by_leaving(self) -> Set<Size> {
 }
 
 // A want of plates doesn't stop a descent, but the crew hears of it before confirming the packing.
-pub fn Job.descent_warning(self) -> Shortage? {
+pub fn Job.descent_warnings(self) -> List<Shortage> {
   claim if @direction == :down and @step is :pack(proposal) and proposal.next is some(stroke) {
-    match result {
-      some(found) => is_real(found, @plan, proposal.packing)
-        and found.height == height_after(stroke, @heights, found.jack)
-      none => every jack in 0..@heights.size {
-        can_back_up(@plan, proposal.packing, jack, height_after(stroke, @heights, jack))
-      }
-    }
+    are_the_shortages(result, @plan, proposal.packing, @heights, stroke)
   } else {
-    result is none
+    result.is_empty()
   }
 
-  // Whoever allows the stroke has heard of every gap that it leaves.
-  claim if @direction == :down and @step is :pack(proposal) and proposal.next is some(stroke) {
-    every jack in 0..@heights.size {
-      can_back_up(@plan, proposal.packing, jack, height_after(stroke, @heights, jack))
-        or (result is some(found) and found.jack == jack)
-    }
-  }
-
-  if @direction == :up { return none }
-  :pack(proposal) = @step else return none
-  backup.shortage_below(@plan, proposal.packing, @heights, try proposal.next)
+  if @direction == :up { return [] }
+  :pack(proposal) = @step else return []
+  backup.shortages_below(@plan, proposal.packing, @heights, proposal.next else return [])
 }
 
 pub fn Job.confirm_packing(edit self, at: Moment) {

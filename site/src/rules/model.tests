@@ -87,12 +87,14 @@ fn pack(edit site: Site, edit job: Job) {
     expect change.after.height <= max(0, site.heights[change.jack])
   }
 
-  was_warned = job.descent_warning() is not none
+  warned_of = job.descent_warnings().map(shortage => shortage.jack)
   job.confirm_packing(noon)
   site.is_packed = true
-  if job.stroke() is some(stroke) and not was_warned {
+  if job.stroke() is some(stroke) {
     deck = if site.is_going_up { site.heights } else { site.with_jack_at(stroke.jack, stroke.to) }
-    for jack, height in deck { expect height - site.packed_to(jack) <= 100 }
+    for jack, height in deck {
+      expect (height - site.packed_to(jack) > 100) == warned_of.has(jack)
+    }
   }
 }
 

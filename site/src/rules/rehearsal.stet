@@ -60,9 +60,9 @@ fn Rehearsal.make(edit self, stroke: Stroke) {
   if @lifts + @descents > max_strokes { @verdict = :too_many_strokes }
 
   // A job lets a descent go on over loose packing, but it shouldn't be planned that way.
-  if @job.direction == :down
-      and backup.shortage_below(@job.plan, @job.packing, @job.heights, stroke) is some(shortage) {
-    @verdict = :short_of_plates(shortage, :down)
+  if @job.direction == :down {
+    shortages = backup.shortages_below(@job.plan, @job.packing, @job.heights, stroke)
+    if shortages.first() is some(shortage) { @verdict = :short_of_plates(shortage, :down) }
   }
 
   @job.record(stroke.applied_to(@job.heights), any_time)

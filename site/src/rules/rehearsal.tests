@@ -41,7 +41,7 @@ test "figures that need thousands of strokes are turned down" {
 fn carry_out(plan: Plan, stock: Map<Positive, Size>) -> (Shortage?, Int) {
   var job = Job(plan, stock, any_time), strokes = 0
   loop {
-    warning = job.descent_warning()
+    warning = job.descent_warnings().first()
     job.confirm_packing(any_time)
     match copy job.step {
       :move(stroke) => {

@@ -3,7 +3,7 @@ import ../rules/checklist { Check, checks_for }
 import ../rules/job { Job, Proposal }
 import ../rules/log { Restack }
 import ../session
-import ../wording { describe_shortage, describe_stack, list_piles }
+import ../wording { describe_shortages, describe_stack, list_piles }
 import ./stacks { StackPicture }
 import ./step { Title }
 
@@ -25,11 +25,12 @@ pub view PackStep(job: Job, proposal: Proposal) {
 
   changes = job.changes()
   checks = checks_for(job)
+  shortages = job.descent_warnings()
 
   <Title kicker="Packing">{headline(job, proposal, changes)}</Title>
-  if job.descent_warning() is some(shortage) {
+  if not shortages.is_empty() {
     <p class="alert warning">
-      "{describe_shortage(job.plan, shortage)} Find more plates, or ask your engineer before you go on."
+      "{describe_shortages(job.plan, shortages)} Find more plates, or ask your engineer before you go on."
     </p>
   }
   <div class="checks">

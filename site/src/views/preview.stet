@@ -3,7 +3,7 @@ import widgets/dialog
 import ../rules/draft { Outcome }
 import ../rules/rehearsal { Rehearsal, max_strokes }
 import ../session
-import ../wording { describe_figures, describe_shortage }
+import ../wording { describe_figures, describe_shortages }
 import ./player { Player }
 
 // A long rehearsal stops this often, to let the page take what's being typed.
@@ -105,7 +105,7 @@ view Verdict(rehearsal: Rehearsal) {
       "The plates will do. If every stroke lands true, it takes {rehearsal.lifts} strokes up and {rehearsal.descents} down."
     </p>
     :short_of_plates(shortage, direction) => <p class="alert danger">
-      "The plates run short on the way {direction.name}. {describe_shortage(rehearsal.plan(), shortage)}"
+      "The plates run short on the way {direction.name}. {describe_shortages(rehearsal.plan(), [shortage])}"
     </p>
     :too_many_strokes => <p class="alert danger">
       "That would take more than {max_strokes.with_commas()} strokes. Check the figures and their units."

@@ -5,7 +5,7 @@ import ../rules/job { Job }
 import ../rules/order { order_for }
 import ../rules/stroke { Stroke }
 import ../session
-import ../wording { describe_shortage }
+import ../wording { describe_shortages }
 import ./detours { Detours }
 import ./halt { HaltStep }
 import ./pack { PackStep }
@@ -84,7 +84,7 @@ view ReadStep(job: Job) {
 
 view ShortStep(job: Job, shortage: Shortage) {
   <Title kicker="Waiting">"More plates are needed"</Title>
-  <p class="alert warning">{describe_shortage(job.plan, shortage)}</p>
+  <p class="alert warning">{describe_shortages(job.plan, [shortage])}</p>
   <p>"Keep the jacks locked off. Fetch more plates and recount the truck, or come down early."</p>
 }
 
