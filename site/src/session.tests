@@ -122,3 +122,17 @@ test "a saved job whose packing couldn't be so isn't followed" {
   tab.reload()
   expect heading(tab) == "" and tab.has_text(css("main"), "The saved job couldn't be read.")
 }
+
+test "a reading outside the limits halts the job, even from a tab that has fallen behind" {
+  tab = at_first_lift()
+  earlier = tab.stored(:unsent, "job")
+  record(tab, [("A1", "3.5")])
+  pack(tab)
+  later = tab.stored(:unsent, "job")
+  tab.store(:unsent, "job", earlier)
+  wait(1s)
+  tab.store(:unsent, "job", later, is_heard: false)
+  expect heading(tab) == "Raise A1 by 3.5 mm"
+  record(tab, [("A1", "9")])
+  expect heading(tab) == "Stop all jacks"
+}
