@@ -4,6 +4,7 @@ import ./length { Height, Positive }
 import ./log { Entry, Event, Release }
 import ./stack { count_in }
 import ./stroke { Direction }
+import ./twist { is_within_limits }
 
 pub type Report =
   | packed
@@ -24,6 +25,13 @@ spec fn tells_of(event: Event, news: Report) -> Bool {
   }
 }
 
+// The news is of this job's deck, at this step or an earlier one, and has it outside its limits.
+spec fn shows_a_twist(news: Report, seen: [Entry], job: Job) -> Bool {
+  job.log.starts_with(seen)
+    and news is :gauges_read(heights)
+    and not is_within_limits(job.plan, heights)
+}
+
 // `seen` is the log as the crew saw it. If another tab has moved the job on since, the report is
 // about a step that's over, and taking it could confirm packing that nobody has built.
 pub fn deliver(edit latest: Job, seen: [Entry], news: Report, at: Moment) -> Bool {
@@ -40,6 +48,9 @@ pub fn deliver(edit latest: Job, seen: [Entry], news: Report, at: Moment) -> Boo
       and (news is :gauges_read(_) or (news is :packed and old latest.step is :pack(_))) {
     result
   }
+
+  // A reading outside the limits halts the job, however old the screen that it was typed on.
+  claim if shows_a_twist(news, seen, old latest) { latest.step is :halted }
 
   if latest.log != seen { return false }
   apply(edit latest, news, at) catch _ { return false }
