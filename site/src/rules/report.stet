@@ -4,7 +4,7 @@ import ./length { Height, Positive }
 import ./log { Entry, Event, Release }
 import ./stack { count_in }
 import ./stroke { Direction }
-import ./twist { is_within_limits }
+import ./twist { excesses, is_within_limits }
 
 pub type Report =
   | packed
@@ -35,12 +35,12 @@ spec fn shows_a_twist(news: Report, seen: [Entry], job: Job) -> Bool {
 // `seen` is the log as the crew saw it. If another tab has moved the job on since, the report is
 // about a step that's over, and taking it could confirm packing that nobody has built.
 pub fn deliver(edit latest: Job, seen: [Entry], news: Report, at: Moment) -> Bool {
-  claim if seen != old latest.log { not result }
+  claim if seen != old latest.log { result == shows_a_twist(news, seen, old latest) }
   claim if not result { identical(latest, old latest) }
   claim if result {
-    latest.log.size == seen.size + 1
-      and latest.log[seen.size].at == at
-      and tells_of(latest.log[seen.size].event, news)
+    latest.log.size == old latest.log.size + 1
+      and latest.log[old latest.log.size].at == at
+      and tells_of(latest.log[old latest.log.size].event, news)
   }
 
   // On a screen that's up to date, a reading is always taken, and so is a confirmation that's due.
@@ -52,7 +52,10 @@ pub fn deliver(edit latest: Job, seen: [Entry], news: Report, at: Moment) -> Boo
   // A reading outside the limits halts the job, however old the screen that it was typed on.
   claim if shows_a_twist(news, seen, old latest) { latest.step is :halted }
 
-  if latest.log != seen { return false }
+  is_alarm = news is :gauges_read(heights)
+    and latest.log.starts_with(seen)
+    and not excesses(latest.plan, heights).is_empty()
+  if latest.log != seen and not is_alarm { return false }
   apply(edit latest, news, at) catch _ { return false }
   true
 }

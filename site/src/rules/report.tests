@@ -9,3 +9,13 @@ test "a confirmation from an old screen isn't taken for the packing that's due n
   expect deliver(edit job, copy job.log, :packed, noon)
   expect job.packing.stacks[0].height == 300
 }
+
+test "an old screen's reading is taken only if it's outside the limits, and is of this job" {
+  var job = Job(four_jacks, plenty, noon)
+  old_screen = copy job.log
+  job.confirm_packing(noon)
+  expect not deliver(edit job, old_screen, :gauges_read([350, 0, 0, 0]), noon)
+  other_job = Job(four_jacks, plenty, noon - 1h)
+  expect not deliver(edit job, other_job.log, :gauges_read([351, 0, 0, 0]), noon)
+  expect deliver(edit job, old_screen, :gauges_read([351, 0, 0, 0]), noon) and job.step is :halted
+}
