@@ -136,3 +136,19 @@ test "a reading outside the limits halts the job, even from a tab that has falle
   record(tab, [("A1", "9")])
   expect heading(tab) == "Stop all jacks"
 }
+
+// A phone freezes a tab that's in the background, which then hears only of the newest job.
+test "a pretend bridge's readings aren't left in a real job's form" {
+  tab = at_first_lift()
+  real_job = tab.stored(:unsent, "job")
+  tab.click("Close the job")
+  tab.click("Close it")
+  wait(1s)
+  tab.click("Practice on a pretend bridge")
+  pack(tab)
+  tab.click("Work the jack")
+  expect tab.value("Gauge A1") != ""
+  tab.store(:unsent, "job", real_job)
+  wait(1s)
+  expect not tab.is_visible("Practice") and tab.value("Gauge A1") == ""
+}
