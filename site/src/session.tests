@@ -1,5 +1,5 @@
-import test_tabs { css, open_tab, wait }
-import ./crew { at_first_lift, heading, pack, record, set_up, start }
+import test_tabs { BrowserTab, css, open_tab, wait }
+import ./crew { at_first_lift, heading, pack, record, record_all, set_up, start }
 
 with test_tabs
 
@@ -151,4 +151,37 @@ test "a pretend bridge's readings aren't left in a real job's form" {
   tab.store(:unsent, "job", real_job)
   wait(1s)
   expect not tab.is_visible("Practice") and tab.value("Gauge A1") == ""
+}
+
+// Takes a job to a step, and does part of that step.
+fn get_part_way(tab: BrowserTab, step: Str) {
+  if step != "first packing" { pack(tab) }
+  match step {
+    "first packing" => tab.click(css(".check:first-child input"))
+    "stroke" => tab.type("Gauge A1", "3.3")
+    "recount" => {
+      record(tab, [("A1", "3.5")])
+      tab.click("Recount the truck")
+    }
+    else => {
+      record(tab, [("A1", "9")])
+      record_all(tab, ["3.5", "0", "0", "0"])
+      tab.type("Cleared by", "R. Okafor")
+    }
+  }
+}
+
+test "a tab that wakes to another job shows just what a new tab would" {
+  step = each("first packing", "stroke", "recount", "release")
+  tab = set_up()
+  start(tab)
+  get_part_way(tab, step)
+
+  elsewhere = open_tab("/", browser: "phone")
+  elsewhere.type("Jacks on each", "2")
+  start(elsewhere)
+  get_part_way(elsewhere, step)
+  tab.store(:unsent, "job", elsewhere.stored(:unsent, "job"))
+  wait(1s)
+  expect tab.screen() == open_tab("/").screen()
 }
