@@ -55,3 +55,14 @@ test "a truck with no plates is pointed out" {
   expect tab.texts(css(".problem")) == ["List the plates that are on the truck."]
   expect tab.is_disabled("Start the job") and tab.is_disabled("Practice on a pretend bridge")
 }
+
+test "a tab that was opened earlier doesn't put the example back over the engineer's figures" {
+  (first, second) = (open_tab("/"), open_tab("/"))
+  first.type("Across", "3")
+  wait(1s)
+  first.close()
+  second.type("Count 1", "7")
+  wait(1s)
+  second.reload()
+  expect second.value("Across") == "3" and second.value("Count 1") == "7"
+}
