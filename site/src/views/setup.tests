@@ -66,3 +66,16 @@ test "a tab that was opened earlier doesn't put the example back over the engine
   second.reload()
   expect second.value("Across") == "3" and second.value("Count 1") == "7"
 }
+
+test "whichever tabs the form is typed in, each has every entry, and so does a new one" {
+  entries = [("Name", "Ford Road"), ("Along", "5."), ("Supports", "3"), ("Thickness 2", "6")]
+  tabs = [open_tab("/"), open_tab("/")]
+  for (field, text) in entries {
+    tabs[each(0, 1)].type(field, text)
+    wait(100ms)
+  }
+
+  for tab in [tabs[0], tabs[1], open_tab("/")] {
+    for (field, text) in entries { expect tab.value(field) == text }
+  }
+}
