@@ -7,17 +7,20 @@ import ../session
 import ./fields { LengthField, PlateRows }
 import ./preview { Preview }
 
-live saved_draft = storage.slot("draft", example(:millimeters))
+live saved_draft = storage.slot("draft", example(:millimeters), on.outside_change: catch_up())
+var draft = @saved_draft.value
+
+fn catch_up() { @draft = @saved_draft.value }
+
+// A draft that came from another tab isn't saved again, since that tab may have typed more since.
+task keep_draft {
+  restart on @draft
+
+  if @draft != @saved_draft.value { @saved_draft.set(@draft) }
+}
 
 pub view Setup() {
-  var form = @saved_draft.value
-  live outcome = @form.read()
-
-  task keep_draft {
-    restart on @form
-
-    @saved_draft.set(@form)
-  }
+  live outcome = @draft.read()
 
   <main class="setup">
     <hgroup>
@@ -33,11 +36,11 @@ pub view Setup() {
       </p>
     }
     <div class="form">
-      <BridgeFields form={edit @form}/>
-      <Figures form={edit @form} problems={@outcome.problems}/>
+      <BridgeFields form={edit @draft}/>
+      <Figures form={edit @draft} problems={@outcome.problems}/>
       <section class="panel">
         <h2>"Plates on the truck"</h2>
-        <PlateRows rows={edit @form.plates} unit={@form.unit} problems={@outcome.problems}/>
+        <PlateRows rows={edit @draft.plates} unit={@draft.unit} problems={@outcome.problems}/>
       </section>
     </div>
     <Preview outcome={@outcome}/>
