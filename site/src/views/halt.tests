@@ -44,3 +44,13 @@ test "a gauge that reads lower than its packing halts the job" {
   record(tab, [("A1", "2"), ("A2", "5")])
   expect tab.texts(css(".breaches li")) == ["A1 reads lower than its 3.0 mm of packing."]
 }
+
+test "what the engineer found isn't erased by a last look at the gauges" {
+  tab = at_first_lift()
+  record(tab, [("A1", "9")])
+  record_all(tab, ["3.5", "0", "0", "0"])
+  tab.type("What was found", "The gauge's foot had slipped")
+  tab.click("Read the gauges again")
+  record_all(tab, ["3.5", "0", "0", "0"])
+  expect tab.value("What was found") == "The gauge's foot had slipped"
+}
