@@ -1,4 +1,4 @@
-import test_tabs { css }
+import test_tabs { css, open_tab }
 import ../crew { at_first_lift, heading, pack, record, record_all }
 
 with test_tabs
@@ -53,4 +53,26 @@ test "what the engineer found isn't erased by a last look at the gauges" {
   tab.click("Read the gauges again")
   record_all(tab, ["3.5", "0", "0", "0"])
   expect tab.value("What was found") == "The gauge's foot had slipped"
+}
+
+test "a release that's being written lasts as long as its halt, and is never in the next one" {
+  tab = at_first_lift()
+  other = open_tab("/")
+  record(tab, [("A1", "9")])
+  record_all(tab, ["3.5", "0", "0", "0"])
+  tab.type("Cleared by", "R. Okafor")
+  tab.type("What was found", "Gauge misread")
+
+  reader = if each(false, true) { other } else { tab }
+  reader.click("Read the gauges again")
+  if each(false, true) { record_all(reader, ["8", "0", "0", "0"]) }
+  record_all(reader, ["3.5", "0", "0", "0"])
+  expect tab.value("Cleared by") == "R. Okafor" and tab.value("What was found") == "Gauge misread"
+
+  reader.type("Cleared by", "R. Okafor")
+  reader.click("Resume the sequence")
+  pack(tab)
+  record(tab, [("A2", "9")])
+  record_all(tab, ["3.5", "5", "0", "0"])
+  expect tab.value("Cleared by") == "" and tab.value("What was found") == ""
 }
