@@ -182,6 +182,8 @@ pub fn Job.strokes_made(self) -> Size {
   @log.count(entry => entry.event is :gauges_read(reading) and reading.stroke is not none)
 }
 
+pub fn Job.halts_cleared(self) -> Size { @log.count(entry => entry.event is :released(_)) }
+
 pub fn Job.is_before_first_packing(self) -> Bool {
   not @log.any(entry => entry.event is :packed(_))
 }

@@ -10,7 +10,7 @@ import ./step { Title }
 // One knocked gauge can put its jack at odds with every other, and the log has them all.
 const breaches_shown = 4
 
-pub view HaltStep(job: Job) {
+pub view HaltStep(job: Job, edit release: Release) {
   breaches = job.breaches()
 
   if breaches.is_empty() {
@@ -18,7 +18,7 @@ pub view HaltStep(job: Job) {
     <p>
       "The latest readings are inside the limits. Nothing moves until someone answers for going on."
     </p>
-    <ReleaseForm job={job}/>
+    <ReleaseForm job={job} typed={edit @release}/>
   } else {
     <Title kicker="Halted">"Stop all jacks"</Title>
     <ul class="breaches" role="alert">
@@ -36,14 +36,14 @@ pub view HaltStep(job: Job) {
   }
 }
 
-view ReleaseForm(job: Job) {
-  var name = ""
-  var reason = ""
-  live release = Release { by: unicode.trim(@name), reason: unicode.trim(@reason) }
+view ReleaseForm(job: Job, edit typed: Release) {
+  live release = Release { by: unicode.trim(@typed.by), reason: unicode.trim(@typed.reason) }
 
   <form on.submit={if not @release.by.is_empty() { session.report(job, :released(@release)) }}>
-    <label>"Cleared by" <input autocomplete="off" maxlength="80" value={edit @name}/></label>
-    <label>"What was found" <input autocomplete="off" maxlength="300" value={edit @reason}/></label>
+    <label>"Cleared by" <input autocomplete="off" maxlength="80" value={edit @typed.by}/></label>
+    <label>
+      "What was found" <input autocomplete="off" maxlength="300" value={edit @typed.reason}/>
+    </label>
     <button class="primary large" disabled={@release.by.is_empty()}>"Resume the sequence"</button>
   </form>
 }

@@ -2,6 +2,7 @@
 import locale
 import ../rules/backup { Shortage }
 import ../rules/job { Job }
+import ../rules/log { Release }
 import ../rules/order { order_for }
 import ../rules/stroke { Stroke }
 import ../session
@@ -13,6 +14,14 @@ import ./readings { Readings }
 import ./records { download_log }
 
 pub view StepPanel(job: Job) {
+  // This outlasts any readings that are taken during a halt.
+  var release = Release { by: "", reason: "" }
+
+  // Each entry in the log begins a new step, so no tick or reading is carried over to it.
+  <CurrentStep job={job} release={edit @release} key={job.log.size}/>
+}
+
+view CurrentStep(job: Job, edit release: Release) {
   <section class="panel step" class.halted={job.step is :halted} aria-label="What to do now">
     match job.step {
       :pack(proposal) => <PackStep job={job} proposal={proposal}/>
@@ -21,7 +30,7 @@ pub view StepPanel(job: Job) {
       :find_plates(shortage) => <ShortStep job={job} shortage={shortage}/>
       :hold => <HoldStep job={job}/>
       :done => <DoneStep job={job}/>
-      :halted => <HaltStep job={job}/>
+      :halted => <HaltStep job={job} release={edit @release}/>
     }
     <OverTarget job={job}/>
     <Detours job={job}/>
@@ -97,14 +106,13 @@ view HoldStep(job: Job) {
 }
 
 view DoneStep(job: Job) {
-  halts = job.log.count(entry => entry.event is :released(_))
   took = job.log[job.log.size - 1].at - job.log[0].at
 
   <Title kicker="Finished">"The deck is down"</Title>
   <p>"{describe_heights(job)} Let the jacks off, and check that every bearing is seated."</p>
   <dl class="dial totals">
     <div><dt>"Strokes"</dt><dd>{job.strokes_made()}</dd></div>
-    <div><dt>"Halts"</dt><dd>{halts}</dd></div>
+    <div><dt>"Halts"</dt><dd>{job.halts_cleared()}</dd></div>
     <div><dt>"Time"</dt><dd>{locale.duration(took)}</dd></div>
   </dl>
   <button class="primary large" on.click={download_log(job)}>"Download the finished log"</button>

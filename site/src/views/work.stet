@@ -11,8 +11,8 @@ import ./step { StepPanel }
 pub view Work(job: Job) {
   <main class="work">
     <Heading job={job}/>
-    // Each entry in the log begins a new step, so no tick or reading is carried over to it.
-    <StepPanel job={job} key={job.log.size}/>
+    // No name is carried over from one halt to the next.
+    <StepPanel job={job} key={job.halts_cleared()}/>
     <section class="panel" aria-label="The deck">
       <Bridge
         plan={job.plan}
