@@ -51,3 +51,41 @@ test "whatever is written reads back the same" (unit: Unit, height: Height, leng
 }
 
 test "no text makes reading panic" (unit: Unit, typed: Text) { _ = unit.read(typed) }
+
+type Whole = Int where 0 <= it <= 12
+type Bottom = Int where 1 <= it <= 64
+
+// Reading back only tries the ways that the page writes a length, and a crew has others.
+test "a decimal is read as its value, or refused if that's between two ticks" (
+  unit: Unit,
+  whole: Whole,
+  digits: u16,
+  is_negative: Bool,
+) {
+  (places, point) = (each(1, 2, 3, 4), each(".", ","))
+  (bottom, per_unit) = (10.pow(places), if unit == mm { 100 } else { 8000 })
+  top = Int(digits) % bottom
+  (sign, factor) = if is_negative { ("-", -1) } else { ("", 1) }
+  read = unit.read("{sign}{whole}{point}{top.zero_pad(places)}")
+  ticks = whole * per_unit + top * per_unit / bottom
+  could_be_thousands = point == "," and places == 3 and whole > 0
+  if top * per_unit % bottom != 0 or ticks > 100_000 or could_be_thousands {
+    expect read is none
+  } else {
+    expect read == factor * ticks
+  }
+}
+
+test "so is a fraction, whether or not it's in its lowest terms" (
+  whole: Whole,
+  top: Bottom,
+  bottom: Bottom,
+) {
+  read = inch.read(if whole == 0 { "{top}/{bottom}" } else { "{whole} {top}/{bottom}" })
+  ticks = whole * 8000 + top * 8000 / bottom
+  if top * 8000 % bottom != 0 or ticks > 100_000 {
+    expect read is none
+  } else {
+    expect read == ticks
+  }
+}
