@@ -24,6 +24,17 @@ pub fn at_first_lift() -> BrowserTab {
   tab
 }
 
+// The millimeter example as it comes, with six jacks, at "Raise A1 by 3.5 mm".
+pub fn example_at_first_lift() -> BrowserTab {
+  tab = open_tab("/")
+  start(tab)
+  pack(tab)
+  tab
+}
+
+// The log's details, newest first.
+pub fn logged(tab: BrowserTab) -> List<Text> { tab.texts(css(".details")) }
+
 pub fn heading(tab: BrowserTab) -> Text { tab.texts(css(".step h2")).join(" | ") }
 
 pub fn pack(tab: BrowserTab) {
@@ -36,8 +47,12 @@ pub fn record(tab: BrowserTab, readings: [(Str, Str)]) {
   tab.click("Record the readings")
 }
 
+// The labels of the gauges' fields, in the order A1, A2 and so on.
+fn gauges(tab: BrowserTab) -> List<Text> { tab.texts(css(".gauges .caption")) }
+
 pub fn record_all(tab: BrowserTab, readings: [Str]) {
-  record(tab, [("A1", readings[0]), ("A2", readings[1]), ("B1", readings[2]), ("B2", readings[3])])
+  for jack, gauge in gauges(tab) { tab.type(gauge, readings[jack]) }
+  tab.click("Record the readings")
 }
 
 // The rows are the example's sizes, thickest first.

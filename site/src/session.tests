@@ -1,5 +1,5 @@
 import test_tabs { BrowserTab, css, open_tab, wait }
-import ./crew { at_first_lift, heading, pack, record, record_all, set_up, start }
+import ./crew { at_first_lift, heading, logged, pack, record, record_all, set_up, start }
 
 with test_tabs
 
@@ -184,4 +184,17 @@ test "a tab that wakes to another job shows just what a new tab would" {
   tab.store(:unsent, "job", elsewhere.stored(:unsent, "job"))
   wait(1s)
   expect tab.screen() == open_tab("/").screen()
+}
+
+// An earlier version took readings of -1, 2, 0 and 0, and saved these. The first is at "Pack under
+// A2", and the others are at each other step that it could reach with A1 at -1.
+const below_zero: Str = embed "golden/below-zero.jsonl"
+
+test "a job that was saved with a gauge below zero opens halted" {
+  tab = open_tab("/")
+  tab.store(:unsent, "job", below_zero.lines()[each(0..6)])
+  tab.reload()
+  expect heading(tab) == "Stop all jacks"
+  expect tab.texts(css(".breaches li")) == ["A1 reads below zero."]
+  expect logged(tab)[0].ends_with("A1 reads below zero.")
 }

@@ -1,5 +1,5 @@
 import test_tabs { css, open_tab }
-import ../crew { at_first_lift, heading, pack, record, record_all }
+import ../crew { at_first_lift, example_at_first_lift, heading, logged, pack, record, record_all }
 
 with test_tabs
 
@@ -75,4 +75,21 @@ test "a release that's being written lasts as long as its halt, and is never in 
   record(tab, [("A2", "9")])
   record_all(tab, ["3.5", "5", "0", "0"])
   expect tab.value("Cleared by") == "" and tab.value("What was found") == ""
+}
+
+test "a gauge that runs backward halts the job" {
+  reading = each("-3.5", "-0.6")
+  tab = example_at_first_lift()
+  record_all(tab, [reading, "0", "0", "0", "0", "0"])
+  expect heading(tab) == "Stop all jacks"
+  expect tab.texts(css(".breaches li")) == ["A1 reads below zero."]
+  expect logged(tab)[0].ends_with("mm low. A1 reads below zero.")
+  expect tab.texts(css(".tag.flagged")) == ["A1 {reading}"]
+}
+
+test "a gauge may read below zero by the tolerance" {
+  tab = example_at_first_lift()
+  record_all(tab, ["-0.5", "0", "0", "0", "0", "0"])
+  pack(tab)
+  expect heading(tab) == "Raise A1 by 4.0 mm"
 }
