@@ -34,7 +34,7 @@ fn Site.packed_to(self, jack: Int) -> Int {
 fn Site.would_halt(self, heights: [Height]) -> Bool {
   girders = @plan.layout.girders
   for a, height in heights {
-    if @packed_to(a) > 0 and height < @packed_to(a) - 50 { return true }
+    if height < @packed_to(a) - 50 { return true }
     for b, other in heights {
       limit = if a / girders == b / girders {
         350

@@ -1,6 +1,7 @@
 // The words and figures that the crew pumps by.
 import ./job { Job }
 import ./stroke { Stroke }
+import ./twist { is_above_bearings }
 
 // `headline` is such as "Raise A1 by 3.5 mm". The rest are heights on that jack's gauge.
 pub data Order { headline: Text, gauge_now: Text, stop_at: Text, halts_above: Text? }
@@ -30,6 +31,9 @@ pub fn order_for(job: Job) -> Order? {
   } else {
     result is none
   }
+
+  // However a job came to be, nobody pumps by a gauge that has the deck inside its bearings.
+  claim result is none or is_above_bearings(job.plan, job.heights)
 
   stroke = try job.stroke()
   (layout, unit) = (job.plan.layout, job.plan.unit)

@@ -4,7 +4,7 @@ import ./length { Height, Positive }
 import ./log { Entry, Event, Release }
 import ./stack { count_in }
 import ./stroke { Direction }
-import ./twist { excesses, is_within_limits }
+import ./twist { excesses, is_above_bearings, is_within_limits }
 
 pub type Report =
   | packed
@@ -25,17 +25,18 @@ spec fn tells_of(event: Event, news: Report) -> Bool {
   }
 }
 
-// The news is of this job's deck, at this step or an earlier one, and has it outside its limits.
-spec fn shows_a_twist(news: Report, seen: [Entry], job: Job) -> Bool {
+// The news is of this job's deck, at this step or an earlier one, and has it outside its limits or
+// below zero.
+spec fn shows_danger(news: Report, seen: [Entry], job: Job) -> Bool {
   job.log.starts_with(seen)
     and news is :gauges_read(heights)
-    and not is_within_limits(job.plan, heights)
+    and not (is_within_limits(job.plan, heights) and is_above_bearings(job.plan, heights))
 }
 
 // `seen` is the log as the crew saw it. If another tab has moved the job on since, the report is
 // about a step that's over, and taking it could confirm packing that nobody has built.
 pub fn deliver(edit latest: Job, seen: [Entry], news: Report, at: Moment) -> Bool {
-  claim if seen != old latest.log { result == shows_a_twist(news, seen, old latest) }
+  claim if seen != old latest.log { result == shows_danger(news, seen, old latest) }
   claim if not result { identical(latest, old latest) }
   claim if result {
     latest.log.size == old latest.log.size + 1
@@ -49,8 +50,8 @@ pub fn deliver(edit latest: Job, seen: [Entry], news: Report, at: Moment) -> Boo
     result
   }
 
-  // A reading outside the limits halts the job, however old the screen that it was typed on.
-  claim if shows_a_twist(news, seen, old latest) { latest.step is :halted }
+  // Such a reading halts the job, however old the screen that it was typed on.
+  claim if shows_danger(news, seen, old latest) { latest.step is :halted }
 
   is_alarm = news is :gauges_read(heights)
     and latest.log.starts_with(seen)

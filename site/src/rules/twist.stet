@@ -1,4 +1,4 @@
-// Compares the jacks' heights with the engineer's difference limits.
+// Compares the jacks' heights with the engineer's difference limits, and with the bearings.
 import ./length { Height }
 import ./plan { Plan, Relation }
 
@@ -13,6 +13,11 @@ pub spec fn is_within_limits(plan: Plan, heights: [Height]) -> Bool {
   every a in 0..heights.size {
     every b in 0..heights.size { heights[a] - heights[b] <= permitted(plan, a, b) }
   }
+}
+
+// The deck can't sink through its bearings, so a gauge that says it has is wrong.
+pub spec fn is_above_bearings(plan: Plan, heights: [Height]) -> Bool {
+  every jack in 0..heights.size { heights[jack] + plan.tolerance >= 0 }
 }
 
 // One jack stands `difference` above another.
