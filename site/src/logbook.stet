@@ -3,7 +3,7 @@ import csv
 import fields
 import ./rules/job { Job }
 import ./rules/length { Height }
-import ./rules/log { Event, Reading, Restack }
+import ./rules/log { Breach, Event, Reading, Restack }
 import ./rules/plan { Plan }
 import ./rules/stack { Pile }
 import ./rules/stroke { Stroke }
@@ -60,6 +60,7 @@ fn kind_of(event: Event) -> Str {
     :released(_) => "Release"
     :turned(_) => "Turn"
     :recounted(_) => "Recount"
+    :halted_on_opening(_) => "Halt"
   }
 }
 
@@ -72,6 +73,7 @@ fn describe(plan: Plan, event: Event) -> Text {
     :turned(:up) => "Going back up."
     :turned(:down) => "Beginning the descent."
     :recounted(piles) => describe_truck(plan, piles)
+    :halted_on_opening(found) => with_reasons(plan, "Halted when the saved job was opened.", found)
   }
 }
 
@@ -95,7 +97,11 @@ fn describe_reading(plan: Plan, reading: Reading) -> Text {
     none => "Gauges read."
   }
 
-  ([outcome] + reading.breaches.map(breach => describe_breach(plan, breach))).join(" ")
+  with_reasons(plan, outcome, reading.breaches)
+}
+
+fn with_reasons(plan: Plan, outcome: Text, breaches: [Breach]) -> Text {
+  ([outcome] + breaches.map(breach => describe_breach(plan, breach))).join(" ")
 }
 
 fn describe_landing(plan: Plan, stroke: Stroke, heights: [Height]) -> Text {

@@ -9,7 +9,7 @@ import ./rules/report { Report, deliver }
 
 // `shelved` is the last real job that was closed, which can be opened again.
 data Saved { job: Job? = none, is_practice: Bool = false, shelved: Job? = none }
-Saved is Json
+Saved is Json { is_saved = true }
 
 // The :unsent area outlasts a crash of the browser, which may happen with a deck in the air.
 live store = storage.slot("job", Saved {}, area: :unsent)

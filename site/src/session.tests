@@ -198,3 +198,19 @@ test "a job that was saved with a gauge below zero opens halted" {
   expect tab.texts(css(".breaches li")) == ["A1 reads below zero."]
   expect logged(tab)[0].ends_with("A1 reads below zero.")
 }
+
+test "such a job is halted once, even from the shelf, and remembers the stack that was in hand" {
+  tab = open_tab("/")
+  tab.store(:unsent, "job", below_zero.lines()[0].replace(`{"job":`, `{"shelved":`))
+  tab.reload()
+  tab.click("Reopen Mill Creek Bridge (example)")
+  tab.reload()
+  record_all(tab, ["1", "2", "0", "0"])
+  tab.type("Cleared by", "R. Okafor")
+  tab.click("Resume the sequence")
+  expect tab.texts(css(".as-confirmed")) == ["A2: No plates"]
+  expect logged(tab)[2..4] == [
+    "Halted when the saved job was opened. A1 reads below zero.",
+    "Raise A1 to 3.5 mm: 4.5 mm low.",
+  ]
+}

@@ -50,5 +50,6 @@ pub fn describe_breach(plan: Plan, breach: Breach) -> Text {
     :below_packing(jack, packed_to) => {
       "{layout.jack_name(jack)} reads lower than its {unit.show(packed_to)} of packing."
     }
+    :below_zero(jack) => "{layout.jack_name(jack)} reads below zero."
   }
 }

@@ -1,13 +1,14 @@
 // One jacking job. It goes round and round: confirm the packing, move one jack, read the gauges.
 import json { Json }
 import ./backup { Shortage, are_the_shortages, can_back_up, is_backed_up, is_clear, is_real }
+import ./job_v1 { JobV1 }
 import ./length { Height, Positive }
 import ./log { Breach, Entry, Event, Reading, Release, Restack, are_the_changes }
 import ./packing { Packing, can_build_in_order, spare }
 import ./plan { Plan }
 import ./stack { Stack, count_in }
 import ./stroke { Direction, Stroke, gains_most, has_arrived, height_after, is_safe, next_stroke }
-import ./twist { excesses, is_excess, is_within_limits, permitted }
+import ./twist { below_zero, excesses, is_above_bearings, is_excess, is_within_limits, permitted }
 
 // What the crew is being told to do now.
 pub type Step =
@@ -40,7 +41,7 @@ pub type Job {
   // Every jack has a gauge and a stack, so none is left out of the limits.
   claim @heights.size == @plan.layout.supports * @plan.layout.girders
   claim @packing.stacks.size == @heights.size
-  // A deck that's outside its limits, or lower than its packing, is halted.
+  // A deck that's outside its limits, or lower than its packing or its bearings, is halted.
   // allow(slow-guard): there are 20 jacks at most.
   claim @step is :halted or is_in_order(@plan, @packing.stacks, @heights)
   // An instructed stroke keeps the limits, and nothing has happened since packing was confirmed.
@@ -96,7 +97,40 @@ pub type Job {
   }
 
 // Reading a saved job tests the claims above, so one that breaks them isn't loaded.
-pub Job is Json
+pub Job is Json {
+  version = 2
+  fn upgrade(take saved: JobV1) -> Job { halted_if_below_zero(saved) }
+}
+
+// The halt is dated as the entry before it, so that every tab makes the same log of it.
+fn halted_if_below_zero(saved: JobV1) -> Job {
+  claim never panics
+  claim result.plan == saved.plan and result.direction == saved.direction
+  claim result.heights == saved.heights and result.packing == saved.packing
+  claim if is_above_bearings(saved.plan, saved.heights) {
+    result.step == saved.step and result.log == saved.log and result.disturbed == saved.disturbed
+  } else {
+    result.step is :halted and result.log.starts_with(saved.log)
+  }
+
+  JobV1 { plan, direction, heights, packing, .. } = saved
+  var disturbed = copy saved.disturbed, step = copy saved.step, entries = copy saved.log
+  if not below_zero(plan, heights).is_empty() {
+    if saved.step is :pack(proposal) {
+      for change in log.restacks(packing.stacks, proposal.packing.stacks) {
+        disturbed.add(change.jack)
+      }
+    }
+
+    step = :halted
+    if saved.log.last() is some(last) {
+      found = breaches(plan, packing.stacks, heights)
+      entries.push(Entry { at: last.at, event: :halted_on_opening(found) })
+    }
+  }
+
+  Job { plan, direction, heights, packing, disturbed, step, log: entries }
+}
 
 spec fn plans_well(job: Job) -> Bool {
   if job.step is :pack(proposal) and proposal.next is some(stroke) {
@@ -122,7 +156,7 @@ spec fn was_logged_at(log: [Entry], earlier: [Entry], at: Moment) -> Bool {
 
 // A proposal has the same plates on hand, asks for no stack that won't fit, and leads somewhere
 // safe.
-spec fn is_sound(
+pub spec fn is_sound(
   proposal: Proposal,
   plan: Plan,
   now: Packing,
@@ -382,11 +416,13 @@ pub fn Job.record(edit self, take heights: List<Height>, at: Moment) {
   @log.push(Entry { at, event: :gauges_read(Reading { stroke, heights, breaches: found }) })
 }
 
-// The readings keep the limits, and none puts the deck inside its packing.
+// The readings keep the limits, and none puts the deck inside its packing or its bearings.
 spec fn is_in_order(plan: Plan, stacks: [Stack], heights: [Height]) -> Bool {
-  is_within_limits(plan, heights) and every jack in 0..heights.size {
-    stacks[jack].height <= 0 or heights[jack] + plan.tolerance >= stacks[jack].height
-  }
+  is_within_limits(plan, heights)
+    and is_above_bearings(plan, heights)
+    and every jack in 0..heights.size {
+      stacks[jack].height <= 0 or heights[jack] + plan.tolerance >= stacks[jack].height
+    }
 }
 
 spec fn is_breach(breach: Breach, plan: Plan, stacks: [Stack], heights: [Height]) -> Bool {
@@ -397,6 +433,7 @@ spec fn is_breach(breach: Breach, plan: Plan, stacks: [Stack], heights: [Height]
       and packed_to == stacks[jack].height
       and packed_to > 0
       and heights[jack] + plan.tolerance < packed_to
+    :below_zero(jack) => jack < heights.size and heights[jack] + plan.tolerance < 0
   }
 }
 
@@ -422,15 +459,17 @@ fn breaches(plan: Plan, stacks: [Stack], heights: [Height]) -> List<Breach> {
     invariant every breach: Breach {
       found.has(breach)
         == (is_breach(breach, plan, stacks, heights)
+          and breach is not :below_zero(_)
           and not (breach is :below_packing(later, _) and later >= jack))
     }
 
-    if stack.height > 0 and stack.height - heights[jack] > plan.tolerance {
+    if stack.height > 0 and stack.height > heights[jack] + plan.tolerance {
       found.push(:below_packing(jack, stack.height))
     }
   }
 
-  found
+  // A gauge that's wrong may be the cause of all the rest, so it's named first.
+  below_zero(plan, heights).map(jack => Breach.below_zero(jack)) + found
 }
 
 // What's wrong with the latest readings.

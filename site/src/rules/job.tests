@@ -61,10 +61,22 @@ test "a reading from inside the packing halts the job" {
   var job = first_lift()
   job.record([300, 0, 0, 0], noon)
   job.confirm_packing(noon)
-  job.record([250, 0, 0, -60], noon)
+  job.record([250, 0, 0, -50], noon)
   expect job.step is :pack(_)
   job.record([249, 0, 0, 0], noon)
   expect job.step == :halted and job.breaches() == [Breach.below_packing(0, 300)]
+}
+
+test "any jack that reads below zero by more than the tolerance halts the job, up or down" {
+  jack = each(0..4)
+  var job = first_lift(), heights: List<Height> = [-50, -50, -50, -50]
+  if each(false, true) { job.turn(:down, noon) }
+  job.record(heights, noon)
+  expect job.step is :pack(_)
+  heights[jack] = -51
+  job.record(heights, noon)
+  expect job.step == :halted and job.breaches() == [Breach.below_zero(jack)]
+  expect job.release(signed, noon) fails :still_outside_limits
 }
 
 test "a lift that couldn't be packed waits for more plates" {

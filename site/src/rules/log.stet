@@ -4,14 +4,17 @@ import ./stack { Pile, Stack, copies_in, count_in, into_piles }
 import ./stroke { Direction, Stroke }
 import ./twist { Spread }
 
-// A reason to halt. A deck can't be lower than the plates under it, so a gauge that says so means
-// that the cribbing has sunk or the gauge has been knocked.
-pub type Breach = too_far_apart(Spread) | below_packing(jack: Size, packed_to: Int)
+// A reason to halt. A deck can't be lower than its plates or its bearings, so a gauge that says so
+// has been knocked or runs backward, or else the cribbing has sunk.
+pub type Breach =
+  | too_far_apart(Spread)
+  | below_packing(jack: Size, packed_to: Int)
+  | below_zero(jack: Size)
 
 pub fn Breach.jacks(self) -> List<Size> {
   match self {
     :too_far_apart(spread) => [spread.high, spread.low]
-    :below_packing(jack, _) => [jack]
+    :below_packing(jack, _) | :below_zero(jack) => [jack]
   }
 }
 
@@ -48,6 +51,8 @@ pub type Event =
   | released(Release)
   | turned(Direction)
   | recounted(List<Pile>)
+  // An earlier version of the page had let the latest readings pass.
+  | halted_on_opening(List<Breach>)
 
 pub data Entry { at: Moment, event: Event }
 

@@ -51,7 +51,10 @@ fn resting(job: Job, jack: Size, height: Int) -> Height {
 
 fn last_good_readings(job: Job) -> List<Height> {
   for entry in reverse job.log {
-    if entry.event is :gauges_read(reading) and reading.breaches.is_empty() {
+    if entry.event is :gauges_read(reading)
+        and reading.breaches.is_empty()
+        // An earlier version logged no reason for these.
+        and twist.below_zero(job.plan, reading.heights).is_empty() {
       return reading.heights
     }
   }

@@ -4,7 +4,7 @@ import ./length { Height, Positive }
 import ./log { Entry, Event, Release }
 import ./stack { count_in }
 import ./stroke { Direction }
-import ./twist { excesses, is_above_bearings, is_within_limits }
+import ./twist { below_zero, excesses, is_above_bearings, is_within_limits }
 
 pub type Report =
   | packed
@@ -55,7 +55,8 @@ pub fn deliver(edit latest: Job, seen: [Entry], news: Report, at: Moment) -> Boo
 
   is_alarm = news is :gauges_read(heights)
     and latest.log.starts_with(seen)
-    and not excesses(latest.plan, heights).is_empty()
+    and not (excesses(latest.plan, heights).is_empty()
+      and below_zero(latest.plan, heights).is_empty())
   if latest.log != seen and not is_alarm { return false }
   apply(edit latest, news, at) catch _ { return false }
   true

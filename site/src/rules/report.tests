@@ -19,3 +19,11 @@ test "an old screen's reading is taken only if it's outside the limits, and is o
   expect not deliver(edit job, other_job.log, :gauges_read([351, 0, 0, 0]), noon)
   expect deliver(edit job, old_screen, :gauges_read([351, 0, 0, 0]), noon) and job.step is :halted
 }
+
+test "an old screen's reading halts the job if it's below zero" {
+  var job = Job(four_jacks, plenty, noon)
+  old_screen = copy job.log
+  job.confirm_packing(noon)
+  expect not deliver(edit job, old_screen, :gauges_read([-50, 0, 0, 0]), noon)
+  expect deliver(edit job, old_screen, :gauges_read([-51, 0, 0, 0]), noon) and job.step is :halted
+}

@@ -20,6 +20,21 @@ pub spec fn is_above_bearings(plan: Plan, heights: [Height]) -> Bool {
   every jack in 0..heights.size { heights[jack] + plan.tolerance >= 0 }
 }
 
+// The jacks that read below zero by more than the tolerance.
+pub fn below_zero(plan: Plan, heights: [Height]) -> List<Size> {
+  claim result.is_empty() == is_above_bearings(plan, heights)
+  claim every jack: Size {
+    result.has(jack) == (jack < heights.size and heights[jack] + plan.tolerance < 0)
+  }
+
+  var found = List<Size>()
+  for jack, height in heights {
+    if height < -plan.tolerance { found.push(jack) }
+  }
+
+  found
+}
+
 // One jack stands `difference` above another.
 pub data Spread { high: Size, low: Size, difference: Int }
 
