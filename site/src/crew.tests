@@ -42,6 +42,9 @@ pub fn pack(tab: BrowserTab) {
   tab.click("Confirm the packing")
 }
 
+// The button that fills in this jack's last reading.
+pub fn same(jack: Str) -> Text { css("button[aria-label^=Same][aria-label$={jack}]") }
+
 pub fn record(tab: BrowserTab, readings: [(Str, Str)]) {
   for (jack, reading) in readings { tab.type("Gauge {jack}", reading) }
   tab.click("Record the readings")
