@@ -1,5 +1,5 @@
 import test_tabs { BrowserTab, css }
-import ../crew { example_at_first_lift, heading, logged, same }
+import ../crew { example_at_first_lift, heading, logged, pack, record_all, same }
 
 with test_tabs
 
@@ -23,4 +23,36 @@ test "every gauge starts blank, and Same fills in one" {
   expect logged(tab).size == 2
   tab.click("Record the readings")
   expect heading(tab) == "Pack under A1" and tab.texts(css(".sum")) == ["2 + 1 = 3.0 mm"]
+}
+
+// Opens each form that takes readings, with no two gauges alike.
+fn at_form(form: Str) -> BrowserTab {
+  heights = ["1.1", "1.2", "1.3", "1.4", "1.5", if form == "halt" { "9" } else { "1.6" }]
+  tab = example_at_first_lift()
+  record_all(tab, heights)
+  if form is "turn" | "descent" {
+    tab.click("Come down early")
+    tab.click("Yes, go down")
+  }
+
+  if form == "descent" { record_all(tab, heights) }
+  if form is "lift" | "descent" { pack(tab) }
+  if form == "again" { tab.click("Read the gauges again") }
+  tab
+}
+
+test "no form logs anything until the crew has entered every gauge, and then it logs just those" {
+  set_time_limit(2m)
+  tab = at_form(each("lift", "descent", "turn", "halt", "again"))
+  before = logged(tab).size
+  order = if each(false, true) { [0, 1, 2, 3, 4, 5] } else { [5, 4, 3, 2, 1, 0] }
+  for jack in order {
+    tab.click("Record the readings")
+    expect logged(tab).size == before and entries(tab)[jack] == ""
+    tab.type("Gauge {jacks[jack]}", "2.{jack}")
+  }
+
+  tab.click("Record the readings")
+  expect logged(tab).size == before + 1
+  expect tab.texts(css(".tag")) == ["A1 2.0", "A2 2.1", "A3 2.2", "B1 2.3", "B2 2.4", "B3 2.5"]
 }
