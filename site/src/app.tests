@@ -73,8 +73,8 @@ test "a swap names the plates that come out and go in" {
 
 test "readings that are missing or aren't numbers aren't recorded" {
   tab = at_first_lift()
-  expect tab.value("Gauge A1") == "" and tab.value("Gauge A2") == "0.0"
-  record(tab, [("B2", "o.1")])
+  expect tab.value("Gauge A1") == "" and tab.value("Gauge A2") == ""
+  record_all(tab, ["", "0", "0", "o.1"])
   expect tab.texts(css(".problem"))
     == ["Read this gauge.", "Enter a number up to 1000, in steps of 0.01."]
   expect heading(tab) == "Raise A1 by 3.5 mm"

@@ -45,8 +45,13 @@ pub fn pack(tab: BrowserTab) {
 // The button that fills in this jack's last reading.
 pub fn same(jack: Str) -> Text { css("button[aria-label^=Same][aria-label$={jack}]") }
 
+// Types these readings, and presses "Same" for any gauge that's still blank.
 pub fn record(tab: BrowserTab, readings: [(Str, Str)]) {
   for (jack, reading) in readings { tab.type("Gauge {jack}", reading) }
+  for gauge in gauges(tab) {
+    if tab.value(gauge) == "" { tab.click(same(gauge.replace("Gauge ", ""))) }
+  }
+
   tab.click("Record the readings")
 }
 

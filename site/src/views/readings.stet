@@ -7,7 +7,8 @@ import ../session
 import ./fields { LengthField }
 
 pub view Readings(job: Job) {
-  var typed = first_entries(job)
+  // Every gauge starts blank, so that none is logged as read unless the crew has entered it.
+  var typed = List.filled(job.heights.size, Text(""))
   var was_sent = false
   live heights = @typed.filter_map(text => job.plan.unit.read(text))
 
@@ -38,7 +39,7 @@ pub view Readings(job: Job) {
       >
         for girder in 0..layout.girders {
           jack = layout.jack_at(support, girder)
-          <div class.moved={job.stroke()?.jack == jack}>
+          <div class="gauge" class.moved={job.stroke()?.jack == jack}>
             <LengthField
               label="Gauge {layout.jack_name(jack)}"
               typed={@typed[jack]}
@@ -47,6 +48,17 @@ pub view Readings(job: Job) {
               may_be_negative={expected(job, jack) <= job.plan.tolerance}
               on.typed={@typed[jack] = value}
             />
+            if job.stroke() is some(stroke) and stroke.jack != jack {
+              last = job.plan.unit.number(job.heights[jack])
+              <button
+                type="button"
+                class="same"
+                aria-label="Same {last} for {layout.jack_name(jack)}"
+                on.click={@typed[jack] = last}
+              >
+                <span>"Same "</span><b>{last}</b>
+              </button>
+            }
           </div>
         }
       </div>
@@ -71,15 +83,6 @@ view PretendBridge(job: Job, on.read: List<Height>) {
       </button>
     }
   </div>
-}
-
-// After a stroke, the jacks that stood still keep their last reading. The one that moved is never
-// filled in, since that would invite the crew to record the instruction and not the gauge.
-fn first_entries(job: Job) -> List<Text> {
-  List.filled_by(job.heights.size, jack => {
-    is_still = job.stroke() is some(stroke) and stroke.jack != jack
-    if is_still { job.plan.unit.number(job.heights[jack]) } else { "" }
-  })
 }
 
 fn expected(job: Job, jack: Size) -> Height {

@@ -1,5 +1,5 @@
-import test_tabs { BrowserTab, css }
-import ../crew { example_at_first_lift, heading, logged, pack, record_all, same }
+import test_tabs { BrowserTab, css, open_tab }
+import ../crew { example_at_first_lift, heading, logged, pack, record_all, same, start }
 
 with test_tabs
 
@@ -55,4 +55,29 @@ test "no form logs anything until the crew has entered every gauge, and then it 
   tab.click("Record the readings")
   expect logged(tab).size == before + 1
   expect tab.texts(css(".tag")) == ["A1 2.0", "A2 2.1", "A3 2.2", "B1 2.3", "B2 2.4", "B3 2.5"]
+}
+
+test "each Same shows its own jack's last reading, and fills in no other" {
+  tab = at_form("descent")
+  expect heading(tab) == "Lower B3 by 1.6 mm"
+  expect tab.texts(css(".same")) == ["Same 1.1", "Same 1.2", "Same 1.3", "Same 1.4", "Same 1.5"]
+  var filled = List.filled(6, Text(""))
+  for jack in [3, 0, 4, 2, 1] {
+    tab.click(same(jacks[jack]))
+    filled[jack] = "1.{jack + 1}"
+    expect entries(tab) == filled
+  }
+}
+
+test "on a phone, each Same suits a gloved thumb, and stands clear of its field" {
+  set_time_limit(2m)
+  tab = open_tab("/")
+  tab.resize(360, 740)
+  tab.type("Jacks on each", each("3", "5"))
+  tab.type("Target lift", "2")
+  start(tab)
+  pack(tab)
+  expect tab.bounding_boxes(css(".same")).all(box => box.width >= 72.0 and box.height >= 52.0)
+  (field, button) = (tab.bounding_box("Gauge A2"), tab.bounding_box(same("A2")))
+  expect button.y - (field.y + field.height) >= 7.0
 }

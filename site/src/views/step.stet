@@ -76,7 +76,7 @@ view MoveStep(job: Job, stroke: Stroke) {
     }
   </dl>
   <p>
-    "Stop there, lock the jack off, and read every gauge. The others show their last reading, so change any that moved."
+    "Stop there, lock the jack off, and read every gauge. Press “Same” under each one that you can see hasn't moved."
   </p>
   <Readings job={job}/>
 }
