@@ -1,0 +1,66 @@
+// A stroke is only shown while its readings are fresh.
+import test_tabs { BrowserTab, css, wait }
+import ../crew { example_at_first_lift, heading, logged, pack, record_all }
+
+with test_tabs
+
+const zeros = ["0", "0", "0", "0", "0", "0"]
+
+// Nothing on the screen tells of the stroke, in words or in the picture.
+fn asks_for_readings(tab: BrowserTab) -> Bool {
+  heading(tab) == "Read every gauge"
+    and tab.count(css(".dial, .arrow, .moving, .moved, .same")) == 0
+}
+
+fn reopen(tab: BrowserTab) {
+  tab.click("Close the job")
+  tab.click("Close it")
+  tab.click("Reopen Mill Creek Bridge (example)")
+}
+
+test "a stroke gives way 30 minutes after its readings, and what's been typed stays" {
+  tab = example_at_first_lift()
+  record_all(tab, ["3.5", "0", "0", "0", "0", "0"])
+  wait(10m)
+  pack(tab)
+  wait(19m)
+  expect heading(tab) == "Raise A2 by 3.5 mm"
+  tab.type("Gauge A2", "1.0")
+  wait(2m)
+  expect asks_for_readings(tab) and tab.has_text(css(".step"), "more than 30 minutes old")
+  expect tab.value("Gauge A2") == "1.0" and tab.is_focused("Gauge A2")
+
+  record_all(tab, ["3.5", "1.0", "0", "0", "0", "0"])
+  expect logged(tab)[0] == "Raise A2 to 3.5 mm: 2.5 mm low."
+  pack(tab)
+  expect heading(tab) == "Raise A3 by 4.5 mm"
+}
+
+test "a packing step doesn't expire, but leads to no stroke once its readings have" {
+  tab = example_at_first_lift()
+  record_all(tab, ["3.5", "0", "0", "0", "0", "0"])
+  wait(45m)
+  always(() => tab.count(css(".dial")) == 0, () => pack(tab))
+  expect logged(tab)[0] == "A1: 2 + 1 = 3.0 mm." and asks_for_readings(tab)
+}
+
+test "a halt that couldn't be saved isn't followed by a stroke after a reload" {
+  tab = example_at_first_lift()
+  tab.set_storage_full(true)
+  record_all(tab, ["4.5", "0", "0", "0", "0", "0"])
+  expect heading(tab) == "Stop all jacks"
+  tab.reload()
+  expect asks_for_readings(tab)
+  record_all(tab, ["4.5", "0", "0", "0", "0", "0"])
+  expect heading(tab) == "Stop all jacks"
+}
+
+test "a reload or a reopening asks for new readings, and says why" {
+  why = each("this page was loaded", "the job was reopened")
+  tab = example_at_first_lift()
+  if why == "this page was loaded" { tab.reload() } else { reopen(tab) }
+  expect asks_for_readings(tab) and tab.has_text(css(".step"), why)
+  record_all(tab, zeros)
+  pack(tab)
+  expect heading(tab) == "Raise A1 by 3.5 mm"
+}
