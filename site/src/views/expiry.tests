@@ -1,5 +1,5 @@
 // A stroke is only shown while its readings are fresh.
-import test_tabs { BrowserTab, css, wait }
+import test_tabs { BrowserTab, css, open_tab, wait }
 import ../crew { example_at_first_lift, heading, logged, pack, record_all }
 
 with test_tabs
@@ -63,4 +63,51 @@ test "a reload or a reopening asks for new readings, and says why" {
   record_all(tab, zeros)
   pack(tab)
   expect heading(tab) == "Raise A1 by 3.5 mm"
+}
+
+type Happening = pause | reload | reopen | go_on
+type Which = Int where 0 <= it <= 1
+
+// The test keeps its own account of the readings' age, and of which tabs may go by them.
+test "whatever happens in two tabs, each shows a stroke just when its readings are fresh" (
+  happenings: [(Happening, Which); 6],
+) {
+  set_time_limit(4m)
+  tabs = [example_at_first_lift(), open_tab("/")]
+  var minutes = 0, has_heard = [true, false], is_packed = true
+  for (happening, which) in happenings {
+    tab = tabs[which]
+    match happening {
+      :pause => {
+        wait(16m)
+        minutes += 16
+      }
+      :reload => {
+        tab.reload()
+        has_heard[which] = false
+      }
+      :reopen => {
+        reopen(tab)
+        has_heard = [false, false]
+      }
+      :go_on if is_packed => {
+        record_all(tab, zeros)
+        (minutes, has_heard, is_packed) = (0, [true, true], false)
+      }
+      :go_on => {
+        pack(tab)
+        is_packed = true
+      }
+    }
+
+    for at, seen in tabs {
+      if not is_packed {
+        expect heading(seen) == "No plates to change"
+      } else if minutes <= 30 and has_heard[at] {
+        expect heading(seen) == "Raise A1 by 3.5 mm"
+      } else {
+        expect asks_for_readings(seen)
+      }
+    }
+  }
 }
