@@ -97,6 +97,10 @@ test "a job that an earlier version saved goes on where it was" {
   expect heading(tab) == "Pack under A2"
   pack(tab)
   pack(tab)
+  expect heading(tab) == "Read every gauge"
+  record_all(tab, ["2.5", "5.6", "1.5", "1.5"])
+  expect logged(tab)[0] == "Raise B1 to 5.0 mm: 3.5 mm low."
+  pack(tab)
   expect heading(tab) == "Raise B1 by 3.5 mm"
 }
 
@@ -171,11 +175,12 @@ fn get_part_way(tab: BrowserTab, step: Str) {
   }
 }
 
-test "a tab that wakes to another job shows just what a new tab would" {
+test "a tab that wakes to another job shows just what an untouched tab would" {
   step = each("first packing", "stroke", "recount", "release")
   tab = set_up()
   start(tab)
   get_part_way(tab, step)
+  untouched = open_tab("/")
 
   elsewhere = open_tab("/", browser: "phone")
   elsewhere.type("Jacks on each", "2")
@@ -183,7 +188,7 @@ test "a tab that wakes to another job shows just what a new tab would" {
   get_part_way(elsewhere, step)
   tab.store(:unsent, "job", elsewhere.stored(:unsent, "job"))
   wait(1s)
-  expect tab.screen() == open_tab("/").screen()
+  expect tab.screen() == untouched.screen()
 }
 
 // An earlier version took readings of -1, 2, 0 and 0, and saved these. The first is at "Pack under

@@ -1,4 +1,5 @@
 // The words and figures that the crew pumps by.
+import ./freshness { Doubt, Watch, doubt_about, is_fresh }
 import ./job { Job }
 import ./stroke { Stroke }
 import ./twist { is_above_bearings }
@@ -47,4 +48,22 @@ pub fn order_for(job: Job) -> Order? {
       none
     },
   }
+}
+
+// What one tab may say of the job's stroke. Views draw this, and not `Job.stroke`.
+pub type Showing = no_stroke | stroke(Stroke, Order) | withheld(Doubt)
+
+pub fn showing_for(job: Job, watch: Watch, reopened_after: Size) -> Showing {
+  claim match result {
+    :no_stroke => job.step is not :move(_)
+    :stroke(stroke, order) => job.step == :move(stroke)
+      and tells_of(order, job, stroke)
+      and is_fresh(job, watch, reopened_after)
+      and is_above_bearings(job.plan, job.heights)
+    :withheld(_) => job.step is :move(_) and not is_fresh(job, watch, reopened_after)
+  }
+
+  (some(stroke), some(order)) = (job.stroke(), order_for(job)) else return :no_stroke
+  if doubt_about(job, watch, reopened_after) is some(doubt) { return :withheld(doubt) }
+  :stroke(stroke, order)
 }

@@ -81,8 +81,8 @@ test "a descent warns of packing that the plates can't keep close" {
 
 test "an answer isn't applied to a job that another tab has moved on meanwhile" {
   first = at_first_lift()
-  record(first, [("A1", "3.5")])
   second = open_tab("/")
+  record(first, [("A1", "3.5")])
   second.click("Come down early")
   pack(first)
   second.click("Yes, go down")

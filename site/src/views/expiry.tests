@@ -1,6 +1,7 @@
 // A stroke is only shown while its readings are fresh.
+import random
 import test_tabs { BrowserTab, css, open_tab, wait }
-import ../crew { example_at_first_lift, heading, logged, pack, record_all }
+import ../crew { example_at_first_lift, heading, logged, pack, record_all, start }
 
 with test_tabs
 
@@ -65,19 +66,48 @@ test "a reload or a reopening asks for new readings, and says why" {
   expect heading(tab) == "Raise A1 by 3.5 mm"
 }
 
+test "a job goes on when the browser can't save it" {
+  tab = example_at_first_lift()
+  tab.set_storage_full(true)
+  tab.reload()
+  record_all(tab, ["3.5", "0", "0", "0", "0", "0"])
+  pack(tab)
+  expect heading(tab) == "Raise A2 by 3.5 mm"
+}
+
+test "the pretend bridge doesn't make a stroke that's withheld" {
+  tab = open_tab("/")
+  wait(1s)
+  tab.click("Practice on a pretend bridge")
+  pack(tab)
+  tab.reload()
+  expect tab.texts(css(".pretend button")) == ["Read the gauges"]
+  tab.click("Read the gauges")
+  expect tab.value("Gauge A1") == "0.0"
+}
+
+test "a new job isn't held back by the reopening of the last one" {
+  tab = example_at_first_lift()
+  reopen(tab)
+  tab.click("Close the job")
+  tab.click("Close it")
+  start(tab)
+  pack(tab)
+  expect heading(tab) == "Raise A1 by 3.5 mm"
+}
+
 type Happening = pause | reload | reopen | go_on
-type Which = Int where 0 <= it <= 1
 
 // The test keeps its own account of the readings' age, and of which tabs may go by them.
-test "whatever happens in two tabs, each shows a stroke just when its readings are fresh" (
-  happenings: [(Happening, Which); 6],
-) {
+test "whatever happens in two tabs, each shows a stroke just when its readings are fresh" {
   set_time_limit(4m)
+  var dice = random.new(each(1..=4))
   tabs = [example_at_first_lift(), open_tab("/")]
   var minutes = 0, has_heard = [true, false], is_packed = true
-  for (happening, which) in happenings {
+  for _ in 0..40 {
+    which = dice.below(2)
     tab = tabs[which]
-    match happening {
+    match if dice.below(3) == 0 { Happening.go_on } else { Happening.all[dice.below(4)] } {
       :pause => {
         wait(16m)
         minutes += 16

@@ -39,7 +39,7 @@ pub view Readings(job: Job) {
       >
         for girder in 0..layout.girders {
           jack = layout.jack_at(support, girder)
-          <div class="gauge" class.moved={job.stroke()?.jack == jack}>
+          <div class="gauge" class.moved={session.shown_stroke?.jack == jack}>
             <LengthField
               label="Gauge {layout.jack_name(jack)}"
               typed={@typed[jack]}
@@ -48,7 +48,7 @@ pub view Readings(job: Job) {
               may_be_negative={expected(job, jack) <= job.plan.tolerance}
               on.typed={@typed[jack] = value}
             />
-            if job.stroke() is some(stroke) and stroke.jack != jack {
+            if session.shown_stroke is some(stroke) and stroke.jack != jack {
               last = job.plan.unit.number(job.heights[jack])
               <button
                 type="button"
@@ -70,14 +70,18 @@ pub view Readings(job: Job) {
 view PretendBridge(job: Job, on.read: List<Height>) {
   <div class="pretend">
     <span>"Pretend bridge"</span>
-    <button type="button" on.click={on.read(practice.readings(job, Random.below(1_000_000)))}>
-      match job.step {
-        :move(_) => "Work the jack"
-        :halted => "Put it right"
-        else => "Read the gauges"
-      }
-    </button>
-    if job.stroke() is some(stroke) and job.direction == :up {
+    if session.showing is :withheld(_) {
+      <button type="button" on.click={on.read(job.heights)}>"Read the gauges"</button>
+    } else {
+      <button type="button" on.click={on.read(practice.readings(job, Random.below(1_000_000)))}>
+        match job.step {
+          :move(_) => "Work the jack"
+          :halted => "Put it right"
+          else => "Read the gauges"
+        }
+      </button>
+    }
+    if session.shown_stroke is some(stroke) and job.direction == :up {
       <button type="button" on.click={on.read(practice.overshoot(job, stroke))}>
         "Pump too far"
       </button>
@@ -85,6 +89,9 @@ view PretendBridge(job: Job, on.read: List<Height>) {
   </div>
 }
 
+// A stroke that's withheld may or may not have been made, so its lower end is taken.
 fn expected(job: Job, jack: Size) -> Height {
-  if job.stroke() is some(stroke) and stroke.jack == jack { stroke.to } else { job.heights[jack] }
+  stroke = job.stroke() else return job.heights[jack]
+  if stroke.jack != jack { return job.heights[jack] }
+  if session.showing is :withheld(_) { min(stroke.from, stroke.to) } else { stroke.to }
 }

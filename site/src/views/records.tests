@@ -63,6 +63,8 @@ test "the engineer's figures can be looked up during the job" {
 test "a finished job adds up its strokes, halts and time" {
   tab = eventful_job()
   wait(95m)
+  tab.click("Read the gauges again")
+  record_all(tab, ["3.3", "0", "0", "0"])
   pack(tab)
   expect follow(tab) == ["Lower A1 by 3.3 mm"]
   expect tab.texts(css(".totals dd")) == ["4", "1", "1h 35m"]

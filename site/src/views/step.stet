@@ -1,9 +1,9 @@
 // The one thing that the crew should do now.
 import locale
 import ../rules/backup { Shortage }
+import ../rules/freshness { Doubt, max_age_minutes }
 import ../rules/job { Job }
 import ../rules/log { Release }
-import ../rules/order { order_for }
 import ../rules/stroke { Stroke }
 import ../session
 import ../wording { describe_shortages }
@@ -25,7 +25,7 @@ view CurrentStep(job: Job, edit release: Release) {
   <section class="panel step" class.halted={job.step is :halted} aria-label="What to do now">
     match job.step {
       :pack(proposal) => <PackStep job={job} proposal={proposal}/>
-      :move(stroke) => <MoveStep job={job} stroke={stroke}/>
+      :move(_) => <MoveStep job={job}/>
       :read_gauges => <ReadStep job={job}/>
       :find_plates(shortage) => <ShortStep job={job} shortage={shortage}/>
       :hold => <HoldStep job={job}/>
@@ -60,25 +60,47 @@ view OverTarget(job: Job) {
   }
 }
 
-view MoveStep(job: Job, stroke: Stroke) {
-  order = order_for(job) else return
+// The title and the form stay in place when a stroke gives way, and so do the typing and the focus.
+view MoveStep(job: Job) {
+  (kicker, headline) = if session.showing is :stroke(stroke, order) {
+    (place_of(job, stroke), order.headline)
+  } else {
+    (Text("Before any more pumping"), Text("Read every gauge"))
+  }
+
+  <Title kicker={kicker}>{headline}</Title>
+  if session.showing is :stroke(_, order) {
+    <dl class="dial">
+      <div><dt>"Gauge now"</dt><dd>{order.gauge_now}</dd></div>
+      <div class="stop"><dt>"Stop at"</dt><dd>{order.stop_at}</dd></div>
+      if order.halts_above is some(height) {
+        <div><dt>"Halts above"</dt><dd>{height}</dd></div>
+      }
+    </dl>
+    <p>
+      "Stop there, lock the jack off, and read every gauge. Press “Same” under each one that you can see hasn't moved."
+    </p>
+  } else if session.showing is :withheld(doubt) {
+    <p class="alert warning" role="alert">
+      "{describe_doubt(doubt)} Lock the jacks off where they are, even part way through a stroke."
+    </p>
+  }
+  <Readings job={job}/>
+}
+
+fn place_of(job: Job, stroke: Stroke) -> Text {
   layout = job.plan.layout
   support = layout.support_name(layout.support_of(stroke.jack))
+  "Stroke {job.strokes_made() + 1} · {support}, girder {layout.girder_of(stroke.jack) + 1}"
+}
 
-  <Title kicker="Stroke {job.strokes_made() + 1} · {support}, girder {layout.girder_of(stroke.jack) + 1}">
-    {order.headline}
-  </Title>
-  <dl class="dial">
-    <div><dt>"Gauge now"</dt><dd>{order.gauge_now}</dd></div>
-    <div class="stop"><dt>"Stop at"</dt><dd>{order.stop_at}</dd></div>
-    if order.halts_above is some(height) {
-      <div><dt>"Halts above"</dt><dd>{height}</dd></div>
-    }
-  </dl>
-  <p>
-    "Stop there, lock the jack off, and read every gauge. Press “Same” under each one that you can see hasn't moved."
-  </p>
-  <Readings job={job}/>
+fn describe_doubt(doubt: Doubt) -> Text {
+  match doubt {
+    :too_old => "The latest readings are more than {max_age_minutes} minutes old."
+    :before_loading => "The gauges haven't been read since this page was loaded."
+    :before_reopening => "The gauges haven't been read since the job was reopened."
+    :clock_changed => "The clock has been set back, so the latest readings may be old."
+  }
 }
 
 view ReadStep(job: Job) {

@@ -1,6 +1,7 @@
 // The screen for a job that's under way.
 import ../rules/job { Job }
-import ../rules/rehearsal { scene_of }
+import ../rules/rehearsal { Scene, scene_of }
+import ../session
 import ./bridge { Bridge }
 import ./heading { Heading }
 import ./meters { Meters }
@@ -16,7 +17,7 @@ pub view Work(job: Job) {
     <section class="panel" aria-label="The deck">
       <Bridge
         plan={job.plan}
-        scene={scene_of(job)}
+        scene={Scene { ..scene_of(job), stroke: session.shown_stroke }}
         flagged={job.breaches().flat_map(breach => breach.jacks())}
       />
       <Meters job={job}/>
