@@ -70,6 +70,21 @@ pub fn recount(tab: BrowserTab, counts: [Str]) {
   tab.click("Save the count")
 }
 
+// Says that a jack's stack is so many plates of each thickness.
+pub fn restate(tab: BrowserTab, jack: Str, piles: [(Str, Str)]) {
+  tab.click("Restate a stack")
+  tab.type("Jack", jack)
+  if piles.is_empty() { return tab.click("No plates under {jack}") }
+  while tab.is_visible("Remove plate size 1") { tab.click("Remove plate size 1") }
+  for row, (thickness, count) in piles {
+    tab.click("Add a plate size")
+    tab.type("Thickness {row + 1}", thickness)
+    tab.type("Count {row + 1}", count)
+  }
+
+  tab.click("Save the stack")
+}
+
 // Makes every stroke exactly, for as long as there are any, and returns the instructions.
 pub fn follow(tab: BrowserTab) -> List<Text> {
   var told = List<Text>()

@@ -1,5 +1,7 @@
 import test_tabs { css, open_tab }
-import ../crew { at_first_lift, example_at_first_lift, heading, logged, pack, record, record_all }
+import ../crew {
+  at_first_lift, example_at_first_lift, heading, logged, pack, record, record_all, restate,
+}
 
 with test_tabs
 
@@ -92,4 +94,31 @@ test "a gauge may read below zero by the tolerance" {
   record_all(tab, ["-0.5", "0", "0", "0", "0", "0"])
   pack(tab)
   expect heading(tab) == "Raise A1 by 4.0 mm"
+}
+
+test "a halt can be cleared after the engineer takes the plates out and lets the deck down" {
+  tab = example_at_first_lift()
+  record_all(tab, ["3.5", "0", "0", "0", "0", "0"])
+  pack(tab)
+  record_all(tab, ["3.5", "4.5", "0", "0", "0", "0"])
+  restate(tab, "A2", [("5", "1")])
+  expect tab.texts(css(".problem")) == ["A stack of 5.0 mm is too tall, since A2 reads 4.5 mm."]
+  tab.click("Cancel")
+  restate(tab, "A2", [("3", "1")])
+  expect tab.texts(css(".problem")) == ["There's no 3 mm plate in A2's stack or on the truck."]
+  tab.click("Cancel")
+  expect logged(tab).size == 5
+
+  record_all(tab, ["0", "0", "0", "0", "0", "0"])
+  expect tab.texts(css(".breaches li")) == ["A1 reads lower than its 3.0 mm of packing."]
+  restate(tab, "A1", [])
+  expect logged(tab)[0] == "A1 restated: No plates. It was: 2 + 1 = 3.0 mm."
+  expect tab.texts(css(".pile")) == ["6 × 10 mm", "8 × 5 mm", "12 × 2 mm", "8 × 1 mm"]
+  expect heading(tab) == "Wait for the engineer"
+
+  tab.type("Cleared by", "R. Okafor")
+  tab.click("Resume the sequence")
+  expect not tab.is_visible("Restate a stack")
+  pack(tab)
+  expect heading(tab) == "Raise A1 by 3.5 mm"
 }
