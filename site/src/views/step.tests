@@ -1,7 +1,7 @@
 // No claim says what a view draws, so here a crew goes by the words on the screen alone, and keeps
 // its own count of where the deck and the plates are.
 import test_tabs { BrowserTab, css, open_tab }
-import ../crew { heading, pack, recount, start }
+import ../crew { heading, pack, recount, restate, start }
 
 with test_tabs
 
@@ -196,4 +196,38 @@ test "the stacks are as the page says, however a packing step is broken off" {
   site.build_stacks(tab)
   site.pump(tab)
   expect tab.count(css(".as-confirmed")) == 0
+}
+
+test "whatever stacks the engineer leaves in a halt, the job goes on from those" {
+  set_time_limit(2m)
+
+  // Every gauge ends up at `level`, over so many plates of 2 mm and of 1 mm.
+  (level, twos, ones) = each((0, 0, 0), (12, 0, 1), (30, 1, 1), (60, 2, 1))
+  tab = three_supports()
+  var site = Site()
+  site.build_stacks(tab)
+  site.gauges = [50, 40, 40, 40, 20, 0]
+  site.record(tab)
+  site.build_stacks(tab)
+  if each(false, true) {
+    site.take_detour(tab, :turn)
+    tab.click("Read the gauges again")
+  }
+
+  site.gauges = List.filled(6, level)
+  site.gauges[0] += 90
+  site.record(tab)
+  site.gauges[0] = level
+  site.record(tab)
+  for jack, name in jacks {
+    restate(tab, name, [("1", "{ones}"), ("2", "{twos}")])
+    site.stacks[jack] = [0, 0, twos, ones]
+    expect tab.count(css(".step.halted")) == 1
+  }
+
+  site.truck = [6, 8, 12 - 6 * twos, 8 - 6 * ones]
+  tab.type("Cleared by", "R. Okafor")
+  tab.click("Resume the sequence")
+  site.build_stacks(tab)
+  if heading(tab) == "The deck is down" { expect level == 0 } else { site.pump(tab) }
 }
