@@ -60,6 +60,7 @@ fn kind_of(event: Event) -> Str {
     :released(_) => "Release"
     :turned(_) => "Turn"
     :recounted(_) => "Recount"
+    :restated(_) => "Stack"
     :halted_on_opening(_) => "Halt"
   }
 }
@@ -73,6 +74,9 @@ fn describe(plan: Plan, event: Event) -> Text {
     :turned(:up) => "Going back up."
     :turned(:down) => "Beginning the descent."
     :recounted(piles) => describe_truck(plan, piles)
+    :restated(change) => "{plan.layout.jack_name(change.jack)} restated: "
+      + "{describe_stack(plan.unit, change.after)}. "
+      + "It was: {describe_stack(plan.unit, change.before)}."
     :halted_on_opening(found) => with_reasons(plan, "Halted when the saved job was opened.", found)
   }
 }

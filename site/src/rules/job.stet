@@ -4,9 +4,9 @@ import ./backup { Shortage, are_the_shortages, can_back_up, is_backed_up, is_cle
 import ./job_v1 { JobV1 }
 import ./length { Height, Positive }
 import ./log { Breach, Entry, Event, Reading, Release, Restack, are_the_changes }
-import ./packing { Packing, can_build_in_order, spare }
+import ./packing { Packing, can_build, can_build_in_order, spare }
 import ./plan { Plan }
-import ./stack { Stack, count_in }
+import ./stack { Pile, Stack, copies_in, count_in }
 import ./stroke { Direction, Stroke, gains_most, has_arrived, height_after, is_safe, next_stroke }
 import ./twist { below_zero, excesses, is_above_bearings, is_excess, is_within_limits, permitted }
 
@@ -23,7 +23,10 @@ pub type Step =
 // The packing to build, and the stroke that will follow it.
 pub data Proposal { packing: Packing, next: Stroke? }
 
-pub type Refusal = out_of_turn | still_outside_limits | unsigned
+pub type Refusal = out_of_turn | still_outside_limits | unsigned | impossible_stack
+
+// Why a stack can't be as the crew has restated it. The pile is all that there is of that size.
+pub type Objection = not_on_hand(Pile) | too_tall
 
 pub type Job {
   pub readonly plan: Plan,
@@ -70,14 +73,18 @@ pub type Job {
   claim every pub method { @plan == old @plan and @log.starts_with(old @log) }
   // Whatever changes the job is one new entry in the log.
   claim every pub method { identical(self, old self) or @log.size == old @log.size + 1 }
-  // No reading, confirmation or release is logged that didn't happen.
+  // No reading, confirmation, release or restatement is logged that didn't happen.
   claim every pub method except [record] { newest(@log, old @log) is not some(:gauges_read(_)) }
   claim every pub method except [confirm_packing] { newest(@log, old @log) is not some(:packed(_)) }
   claim every pub method except [release] { newest(@log, old @log) is not some(:released(_)) }
+  claim every pub method except [restate] { newest(@log, old @log) is not some(:restated(_)) }
   claim every pub method except [turn] { @direction == old @direction }
-  // Heights come only from readings, stacks only from a confirmation, and plates only from a count.
+  // Heights come only from readings, stacks only from the crew's word, and plates only from a
+  // count.
   claim every pub method except [record] { @heights == old @heights }
-  claim every pub method except [confirm_packing] { @packing.stacks == old @packing.stacks }
+  claim every pub method except [confirm_packing, restate] {
+    @packing.stacks == old @packing.stacks
+  }
   claim every pub method except [recount] { @packing.stock == old @packing.stock }
   // A stack that the crew may have touched is remembered until the packing is confirmed.
   claim every pub method except [confirm_packing] {
@@ -477,6 +484,49 @@ pub fn Job.breaches(self) -> List<Breach> {
   claim are_the_breaches(result, @plan, @packing.stacks, @heights)
 
   breaches(@plan, @packing.stacks, @heights)
+}
+
+// The crew has those plates, and they fit under the deck. "No plates" always does.
+spec fn could_stand(job: Job, jack: Size, stack: Stack) -> Bool {
+  stack.plates.is_empty()
+    or (can_build(job.packing, jack, stack.plates) and stack.plates.sum() <= job.heights[jack])
+}
+
+pub fn Job.objection_to(self, jack: Size, stack: Stack) -> Objection? {
+  require jack < @heights.size
+  claim (result is none) == could_stand(self, jack, stack)
+
+  if @packing.too_few_for(jack, stack) is some(pile) { return :not_on_hand(pile) }
+  if not stack.plates.is_empty() and stack.height > @heights[jack] { return :too_tall }
+  none
+}
+
+// During a halt, the engineer may have a stack changed. The crew then says what it holds.
+pub fn Job.restate(edit self, jack: Size, stack: Stack, at: Moment) {
+  require jack < @heights.size
+  claim succeeds == (old @step is :halted and could_stand(old self, jack, stack))
+  claim if succeeds {
+    @step is :halted
+      and @packing.stacks == (old @packing.stacks).with_item_at(jack, stack)
+      and was_logged_at(@log, old @log, at)
+      and newest(@log, old @log) is some(:restated(change))
+      and change == (Restack { jack, before: (old @packing.stacks)[jack], after: stack })
+  } else {
+    identical(self, old self)
+  }
+
+  // No plate is made or lost. The truck gains just what the stack gives up, and is never in debt.
+  claim every thickness: Int {
+    spare(@packing, thickness) >= 0
+      and spare(@packing, thickness) + copies_in(@packing.stacks[jack].plates, thickness)
+        == spare(old @packing, thickness) + copies_in((old @packing.stacks)[jack].plates, thickness)
+  }
+
+  if @step is not :halted { fail Refusal.out_of_turn }
+  if @objection_to(jack, stack) is not none { fail Refusal.impossible_stack }
+  change = Restack { jack, before: @packing.stacks[jack], after: stack }
+  @packing.restate(jack, stack)
+  @log.push(Entry { at, event: :restated(change) })
 }
 
 // A good reading doesn't end a halt by itself. Somebody has to answer for going on.

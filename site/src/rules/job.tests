@@ -133,3 +133,24 @@ test "a recount leaves on the truck just what was counted" {
     == [(500, 0), (200, 3), (100, 0), (50, 2)]
   expect job.packing.stacks[0].plates == [200, 100]
 }
+
+fn stack_of(pairs: [(Positive, Size)]) -> Stack { Stack.from_counts(stock_of(pairs)) }
+
+test "a stack is restated in a halt, from its own plates and the truck's, up to its reading" {
+  var job = Job(four_jacks, stock_of([(200, 3), (100, 1)]), noon)
+  job.record([200, 200, 0, 0], noon)
+  job.confirm_packing(noon)
+  expect job.restate(0, Stack.empty(), noon) fails :out_of_turn
+
+  // The third thick plate is under A2.
+  job.record([900, 200, 0, 0], noon)
+  expect job.objection_to(0, stack_of([(200, 3)])) is some(:not_on_hand(pile)) and pile.count == 2
+  job.record([499, -60, 0, 0], noon)
+  stack = stack_of([(100, 1), (200, 2)])
+  expect job.restate(0, stack, noon) fails :impossible_stack
+  job.record([500, -60, 0, 0], noon)
+  job.restate(0, stack, noon)
+  job.restate(1, Stack.empty(), noon)
+  expect job.packing.stacks[0].plates == [200, 200, 100] and job.step == :halted
+  expect job.packing.on_truck().map(pile => pile.count) == [1, 0]
+}

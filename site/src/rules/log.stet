@@ -51,6 +51,7 @@ pub type Event =
   | released(Release)
   | turned(Direction)
   | recounted(List<Pile>)
+  | restated(Restack)
   // An earlier version of the page had let the latest readings pass.
   | halted_on_opening(List<Breach>)
 

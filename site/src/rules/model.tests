@@ -8,6 +8,7 @@ import ./log { Release }
 import ./order { order_for }
 import ./plan { Layout, Plan }
 import ./samples { four_jacks, noon, stock_of }
+import ./stack { Stack }
 import ./stroke { Stroke }
 
 const sizes = [500, 300, 200]
@@ -154,6 +155,24 @@ fn recount(edit site: Site, edit job: Job, counts: [Count]) {
   (site.truck, site.is_packed) = (counts.map(count => Int(count)), false)
 }
 
+fn restate(edit site: Site, edit job: Job, jack: Size, counts: [Count]) -> Bool {
+  var after = copy site
+  for size, count in counts {
+    after.truck[size] += after.stacks[jack][size] - count
+    after.stacks[jack][size] = count
+  }
+
+  stack = Stack.from_counts(stock_of([(500, counts[0]), (300, counts[1]), (200, counts[2])]))
+  if after.truck.any(left => left < 0) or after.packed_to(jack) > max(0, site.heights[jack]) {
+    expect job.restate(jack, stack, noon) fails :impossible_stack
+    return false
+  }
+
+  job.restate(jack, stack, noon)
+  site = after
+  true
+}
+
 fn turn(edit site: Site, edit job: Job) {
   job.turn(if site.is_going_up { :down } else { :up }, noon)
   (site.is_going_up, site.is_packed) = (not site.is_going_up, false)
@@ -190,6 +209,12 @@ test "a careless crew with too few plates is told nothing false" (
       :move(stroke) => {
         miss = if luck < 4 { dice.below(160) - 80 } else { 0 }
         read_gauges(edit site, edit job, site.with_jack_at(stroke.jack, stroke.to + miss))
+      }
+      :halted if luck < 5 => {
+        (jack, stated) = (dice.below(jacks), List.filled_by(3, _ => Count(dice.below(2))))
+        if not restate(edit site, edit job, jack, stated) {
+          expect restate(edit site, edit job, jack, [0, 0, 0])
+        }
       }
       :halted if site.would_halt(site.heights) => read_gauges(edit site, edit job, last_good)
       :halted => {

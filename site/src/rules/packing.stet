@@ -1,7 +1,7 @@
 // Where the crew's plates are: in a stack beside some jack, or on the truck.
 import json { Json }
 import ./length { Positive }
-import ./stack { Pile, Stack, copies_in, count_in, tallest_stack }
+import ./stack { Pile, Stack, copies_in, count_in, into_piles, tallest_stack }
 
 // How many plates of this thickness are in all the stacks together.
 pub spec fn in_use(stacks: [Stack], thickness: Int) -> Int {
@@ -100,6 +100,33 @@ pub fn Packing.restack(edit self, jack: Size, ceiling: Int) {
 
   @stacks[jack] = Stack.empty()
   @stacks[jack] = tallest_stack(free_plates(@stock, @stacks), ceiling)
+}
+
+// A size that this stack has too many of, and how many the jack's own stack and the truck have.
+pub fn Packing.too_few_for(self, jack: Size, stack: Stack) -> Pile? {
+  require jack < @stacks.size
+  claim (result is none) == can_build(self, jack, stack.plates)
+  claim if result is some(pile) {
+    pile.count == spare(self, pile.thickness) + copies_in(@stacks[jack].plates, pile.thickness)
+      and pile.count < copies_in(stack.plates, pile.thickness)
+  }
+
+  for pile in into_piles(stack.plates) {
+    thickness = pile.thickness
+    on_truck = (@stock.get(thickness) else 0) - count_in_use(@stacks, thickness)
+    count = on_truck + @stacks[jack].count_of(thickness)
+    if count < stack.count_of(thickness) { return Pile { thickness, count } }
+  }
+
+  none
+}
+
+// The plates that the old stack had, and the new one hasn't, go back on the truck.
+pub fn Packing.restate(edit self, jack: Size, take stack: Stack) {
+  proved require jack < @stacks.size and can_build(self, jack, stack.plates)
+  claim identical(@stock, old @stock) and @stacks == (old @stacks).with_item_at(jack, stack)
+
+  @stacks[jack] = stack
 }
 
 // Corrects the count of what's on the truck, which has none of a size that wasn't counted. The

@@ -2,7 +2,7 @@
 import ./job { Job }
 import ./length { Height, Positive }
 import ./log { Entry, Event, Release }
-import ./stack { count_in }
+import ./stack { Stack, count_in }
 import ./stroke { Direction }
 import ./twist { below_zero, excesses, is_above_bearings, is_within_limits }
 
@@ -12,6 +12,7 @@ pub type Report =
   | released(Release)
   | turned(Direction)
   | recounted(Map<Positive, Size>)
+  | restated(jack: Size, stack: Stack)
 
 spec fn tells_of(event: Event, news: Report) -> Bool {
   match news {
@@ -22,6 +23,8 @@ spec fn tells_of(event: Event, news: Report) -> Bool {
     :recounted(counted) => event is :recounted(piles) and every thickness: Int {
       count_in(piles, thickness) == (counted.get(thickness) else 0)
     }
+    :restated(jack, stack) =>
+      event is :restated(change) and change.jack == jack and change.after == stack
   }
 }
 
@@ -69,5 +72,6 @@ fn apply(edit latest: Job, news: Report, at: Moment) {
     :released(release) => latest.release(release, at)
     :turned(direction) => latest.turn(direction, at)
     :recounted(counted) => latest.recount(counted, at)
+    :restated(jack, stack) => latest.restate(jack, stack, at)
   }
 }

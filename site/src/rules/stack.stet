@@ -11,6 +11,18 @@ pub Stack is Json
 
 pub fn Stack.empty() -> Stack { Stack { plates: [], height: 0 } }
 
+// A stack of so many plates of each thickness, with the thickest at the bottom.
+pub fn Stack.from_counts(counts: Map<Positive, Size>) -> Stack {
+  claim every thickness: Int {
+    copies_in(result.plates, thickness) == (counts.get(thickness) else 0)
+  }
+
+  var plates = List<Positive>()
+  for thickness, count in counts { plates.grow_by(count, thickness) }
+  plates.sort_by(plate => -plate)
+  Stack { plates, height: plates.sum() }
+}
+
 // Claims count plates with this, and the code with `count_of`, so that one slip can't fool both.
 pub spec fn copies_in(plates: [Positive], thickness: Int) -> Int {
   plates.count(plate => plate == thickness)

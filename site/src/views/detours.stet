@@ -1,14 +1,19 @@
 // The things that a crew may need to do out of the usual order.
 import icons { Icon }
 import widgets/dialog
-import ../rules/draft { PlateRow, Problem, read_plates }
+import ../rules/draft { Problem, read_plates }
 import ../rules/job { Job }
 import ../rules/stroke { Direction }
 import ../session
-import ./fields { PlateRows }
+import ./fields { PlateRows, rows_of }
 import ./readings { Readings }
+import ./restate { Restate }
 
-type Form = readings | recount
+table Form | title: Str {
+  readings | "Read the gauges again"
+  recount  | "Recount the truck"
+  restate  | "Restate a stack"
+}
 
 pub view Detours(job: Job) {
   var open: Form? = none
@@ -40,6 +45,11 @@ pub view Detours(job: Job) {
         <Icon name={icons.truck}/>"Recount the truck"
       </button>
     }
+    if job.step is :halted {
+      <button class="ghost" on.click={@open = :restate}>
+        <Icon name={icons.layers}/>"Restate a stack"
+      </button>
+    }
     if job.step is not :halted | :hold {
       if job.direction == :down {
         <button class="ghost" on.click={turn(:up)}>
@@ -53,11 +63,14 @@ pub view Detours(job: Job) {
     }
   </div>
   if @open is some(form) {
-    title = if form == :readings { "Read the gauges again" } else { "Recount the truck" }
     <dialog.AlertDialog aria-labelledby="detour" on.close={@open = none}>
       <div class="sheet">
-        <h2 id="detour">{title}</h2>
-        if form == :readings { <Readings job={job}/> } else { <Recount job={job}/> }
+        <h2 id="detour">{form.title}</h2>
+        match form {
+          :readings => <Readings job={job}/>
+          :recount => <Recount job={job}/>
+          :restate => <Restate job={job}/>
+        }
         <button class="ghost" on.click={@open = none}>"Cancel"</button>
       </div>
     </dialog.AlertDialog>
@@ -65,8 +78,7 @@ pub view Detours(job: Job) {
 }
 
 view Recount(job: Job) {
-  var rows = job.packing.on_truck()
-    .map(pile => PlateRow { thickness: job.plan.unit.stamp(pile.thickness), count: "{pile.count}" })
+  var rows = rows_of(job.plan.unit, job.packing.on_truck())
   var problems = List<Problem>()
 
   fn submit() {

@@ -2,6 +2,7 @@
 import icons { Icon }
 import ../rules/draft { PlateRow, Problem, problem_at }
 import ../rules/length { Unit }
+import ../rules/stack { Pile }
 
 // A phone's number pad has no slash, so inches get the whole keyboard.
 pub view LengthField(
@@ -34,6 +35,10 @@ pub view LengthField(
       <small>{hint}</small>
     }
   </label>
+}
+
+pub fn rows_of(unit: Unit, piles: [Pile]) -> List<PlateRow> {
+  piles.map(pile => PlateRow { thickness: unit.stamp(pile.thickness), count: "{pile.count}" })
 }
 
 pub view PlateRows(edit rows: List<PlateRow>, unit: Unit, problems: List<Problem>) {

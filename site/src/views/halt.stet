@@ -30,7 +30,7 @@ pub view HaltStep(job: Job, edit release: Release) {
       }
     </ul>
     <p>
-      "Lock the jacks off, leave the packing, and call your engineer. When it's been put right, or if a number was mistyped, read every gauge again."
+      "Lock the jacks off, leave the packing, and call your engineer. When it's been put right, or if a number was mistyped, read every gauge again. If the engineer has a stack changed, restate it."
     </p>
     <Readings job={job}/>
   }

@@ -122,3 +122,26 @@ test "a halt can be cleared after the engineer takes the plates out and lets the
   pack(tab)
   expect heading(tab) == "Raise A1 by 3.5 mm"
 }
+
+test "a restatement starts from the chosen jack's stack, and says how many plates there are" {
+  tab = at_first_lift()
+  record_all(tab, ["2", "3", "0", "0"])
+  pack(tab)
+  record_all(tab, ["2", "30", "0", "0"])
+  tab.click("Restate a stack")
+  tab.type("Count 1", "7")
+  tab.type("Jack", "A2")
+  expect ["Thickness 1", "Count 1", "Thickness 2", "Count 2"].map(field => tab.value(field))
+    == ["2", "1", "1", "1"]
+  tab.type("Count 1", "12")
+  tab.click("Save the stack")
+  expect tab.texts(css(".problem"))
+    == ["A2's stack and the truck only have 11 × 2 mm between them."]
+  tab.type("Count 1", "two")
+  tab.click("Save the stack")
+  expect tab.texts(css(".problem")) == ["Enter a whole number up to 9999."]
+  tab.type("Count 1", "2")
+  tab.click("Save the stack")
+  tab.reload()
+  expect tab.texts(css(".total"))[..2] == ["One plate, 2.0 mm", "2 + 2 + 1 = 5.0 mm"]
+}
