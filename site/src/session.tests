@@ -219,3 +219,17 @@ test "such a job is halted once, even from the shelf, and remembers the stack th
     "Raise A1 to 3.5 mm: 4.5 mm low.",
   ]
 }
+
+// An earlier version started this with a tolerance of 2 mm and a gap of 1.5.
+const wide_tolerance: Str = embed "golden/wide-tolerance.json"
+
+test "a job that was saved with a tolerance wider than its gap goes on as before" {
+  tab = open_tab("/")
+  tab.store(:unsent, "job", wide_tolerance)
+  tab.reload()
+  expect heading(tab) == "Pack under A1"
+  pack(tab)
+  record_all(tab, ["2", "0", "0", "0"])
+  pack(tab)
+  expect heading(tab) == "Raise A2 by 4.0 mm"
+}

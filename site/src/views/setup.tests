@@ -79,3 +79,19 @@ test "whichever tabs the form is typed in, each has every entry, and so does a n
     for (field, text) in entries { expect tab.value(field) == text }
   }
 }
+
+test "a tolerance may equal the gap over the packing, but not pass it" {
+  tab = open_tab("/")
+  wait(1s)
+  tab.type("Tolerance", "1.6")
+  wait(1s)
+  expect tab.texts(css(".problem")) == ["Can't be more than “Gap over packing”."]
+  expect tab.attribute("Tolerance", "aria-invalid") == "true"
+  expect tab.is_disabled("Start the job") and tab.is_disabled("Practice on a pretend bridge")
+
+  tab.type("Tolerance", "1.5")
+  wait(1s)
+  expect tab.texts(css(".verdict"))
+    == ["The plates will do. If every stroke lands true, it takes 26 strokes up and 26 down."]
+  expect tab.is_enabled("Start the job") and tab.is_enabled("Practice on a pretend bridge")
+}
