@@ -1,8 +1,9 @@
 // The setup form as it's typed, and how it's read into a plan and a stock of plates.
 import json { Json }
 import unicode
-import ./length { Length, Positive, Unit, max_ticks }
+import ./length { Height, Length, Positive, Unit, max_ticks }
 import ./plan { Girders, Layout, Limits, Plan, Supports }
+import ./stroke { has_arrived }
 
 pub table Figure | label: Str         | hint: Str {
   target         | "Target lift"      | "Above the old bearings"
@@ -56,6 +57,15 @@ pub fn Draft.read(self) -> Outcome {
   claim (result.plan is none) != result.problems.is_empty()
   claim if result.plan is some(plan) {
     is_as_typed(plan, self) and is_as_listed(result.stock, @plates, @unit)
+  }
+
+  // The last plates come out once the deck is down. That never leaves a gap wider than allowed.
+  claim if result.plan is some(plan) {
+    every heights: List<Height> {
+      if has_arrived(plan, heights, :down) {
+        every height in heights { height <= plan.max_gap }
+      }
+    }
   }
 
   var problems = List<Problem>()
