@@ -90,10 +90,18 @@ pub fn Draft.read(self) -> Outcome {
 }
 
 fn tolerance_problem(values: Map<Figure, Length>) -> Problem? {
-  figure = try [Figure.across, :along, :diagonal, :target].first_where(
-    it => values[it] <= values[:tolerance]
-  )
-  Problem { place: :figure(:tolerance), message: "Must be less than “{figure.label}”." }
+  (place, tolerance) = (Place.figure(:tolerance), values[:tolerance])
+  if [Figure.across, :along, :diagonal, :target].first_where(it => values[it] <= tolerance)
+      is some(figure) {
+    return Problem { place, message: "Must be less than “{figure.label}”." }
+  }
+
+  // Plan itself allows this, since jobs that were saved with it go on.
+  if tolerance > values[:max_gap] {
+    return Problem { place, message: "Can't be more than “{Figure.max_gap.label}”." }
+  }
+
+  none
 }
 
 fn Draft.plan_with(self, values: Map<Figure, Length>) -> Plan {
