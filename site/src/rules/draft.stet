@@ -34,17 +34,22 @@ pub data Problem { place: Place, message: Text }
 // What the form says. There's a plan only if there are no problems.
 pub data Outcome { plan: Plan?, stock: Map<Positive, Size>, problems: List<Problem> }
 
-// Each of the plan's figures is the one that was typed under its label.
+// Each of the plan's figures is the one that was typed under its label. The labels are written out
+// again here, so that a slip in `Figure` can't fool the claim.
 spec fn is_as_typed(plan: Plan, draft: Draft) -> Bool {
   plan.unit == draft.unit
     and plan.layout == (Layout { supports: draft.supports, girders: draft.girders })
-    and says(draft, :target, plan.target)
-    and says(draft, :max_stroke, plan.max_stroke)
-    and says(draft, :across, plan.limits.across)
-    and says(draft, :along, plan.limits.along)
-    and says(draft, :diagonal, plan.limits.diagonal)
-    and says(draft, :max_gap, plan.max_gap)
-    and says(draft, :tolerance, plan.tolerance)
+    and says_under(draft, "Target lift", plan.target)
+    and says_under(draft, "Longest stroke", plan.max_stroke)
+    and says_under(draft, "Across", plan.limits.across)
+    and says_under(draft, "Along", plan.limits.along)
+    and says_under(draft, "Diagonal", plan.limits.diagonal)
+    and says_under(draft, "Gap over packing", plan.max_gap)
+    and says_under(draft, "Tolerance", plan.tolerance)
+}
+
+spec fn says_under(draft: Draft, label: Str, length: Int) -> Bool {
+  any figure: Figure { figure.label == label and says(draft, figure, length) }
 }
 
 spec fn says(draft: Draft, figure: Figure, length: Int) -> Bool {

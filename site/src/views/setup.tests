@@ -1,4 +1,5 @@
 import test_tabs { css, open_tab, wait }
+import ../crew { heading, pack, record_all, start }
 
 with test_tabs
 
@@ -94,4 +95,24 @@ test "a tolerance may equal the gap over the packing, but not pass it" {
   expect tab.texts(css(".verdict"))
     == ["The plates will do. If every stroke lands true, it takes 26 strokes up and 26 down."]
   expect tab.is_enabled("Start the job") and tab.is_enabled("Practice on a pretend bridge")
+}
+
+test "each limit is the one that the engineer entered under its name" {
+  (readings, reason) = each(
+    (["3.5", "1", "1", "0", "1", "1"], "A1 is 3.5 mm above B1. The along limit is 3.0 mm."),
+    (["4.5", "0", "1", "2", "2", "2"], "A1 is 4.5 mm above A2. The across limit is 4.0 mm."),
+  )
+  tab = open_tab("/")
+  tab.type("Along", "3")
+  tab.type("Diagonal", "7")
+  start(tab)
+  pack(tab)
+  expect heading(tab) == "Raise A1 by 2.5 mm"
+  record_all(tab, readings)
+  expect heading(tab) == "Stop all jacks" and tab.texts(css(".breaches li")) == [reason]
+}
+
+test "each limit's field says which jacks it's for" {
+  expect open_tab("/").texts(css(".fields .caption, .fields small"))[4..10]
+    == ["Across", "On one support", "Along", "Under one girder", "Diagonal", "Any other two jacks"]
 }
