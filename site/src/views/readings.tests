@@ -81,3 +81,27 @@ test "on a phone, each Same suits a gloved thumb, and stands clear of its field"
   (field, button) = (tab.bounding_box("Gauge A2"), tab.bounding_box(same("A2")))
   expect button.y - (field.y + field.height) >= 7.0
 }
+
+// A phone's decimal keypad has no minus sign.
+fn keyboards(tab: BrowserTab) -> Text {
+  jacks.map(jack => tab.attribute("Gauge {jack}", "inputmode") else "").join(" ")
+}
+
+test "a phone can type a minus sign for each gauge that's expected near zero" {
+  tab = example_at_first_lift()
+  expect keyboards(tab) == "decimal text text text text text"
+
+  // With the stroke withheld, A1 may not have moved.
+  tab.reload()
+  expect keyboards(tab) == "text text text text text text"
+
+  heights = ["3", "0.6", "0.5", "0", "-0.5", "1"]
+  record_all(tab, heights)
+  tab.click("Come down early")
+  tab.click("Yes, go down")
+  expect keyboards(tab) == "decimal decimal text text text decimal"
+  record_all(tab, heights)
+  pack(tab)
+  expect heading(tab) == "Lower A1 by 3.0 mm"
+  expect keyboards(tab) == "text decimal text text text decimal"
+}
