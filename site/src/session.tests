@@ -1,5 +1,5 @@
 import test_tabs { BrowserTab, css, open_tab, wait }
-import ./crew { at_first_lift, heading, logged, pack, record, record_all, set_up, start }
+import ./crew { at_first_lift, follow, heading, logged, pack, record, record_all, set_up, start }
 
 with test_tabs
 
@@ -232,4 +232,42 @@ test "a job that was saved with a tolerance wider than its gap goes on as before
   record_all(tab, ["2", "0", "0", "0"])
   pack(tab)
   expect heading(tab) == "Raise A2 by 4.0 mm"
+}
+
+// The page saved these before it had seats. The first is the example, up and packed. The others are
+// a job of four jacks, at one step of each kind.
+const at_the_top: Str = embed "golden/at-the-top.json"
+const second_version: Str = embed "golden/second-version.jsonl"
+
+fn opened_with(saved: Str) -> BrowserTab {
+  tab = open_tab("/")
+  tab.store(:unsent, "job", saved)
+  tab.reload()
+  tab
+}
+
+test "a job that was saved before there were seats comes down as it would have" {
+  set_time_limit(2m)
+  tab = opened_with(at_the_top)
+  tab.click("Begin the descent")
+  record_all(tab, ["15", "15", "15", "15", "15", "15"])
+  pack(tab)
+  expect follow(tab).join(", ").replace("Lower ", "").replace(" mm", "")
+    == "A1 by 3.5, A2 by 3.5, A3 by 5.5, B1 by 3.5, B2 by 3.5, B3 by 6.0, A1 by 3.5, A2 by 5.5, "
+      + "B1 by 3.5, B2 by 6.0, A3 by 5.0, B3 by 4.5, A1 by 5.5, B1 by 6.0, A2 by 5.0, B2 by 4.5, "
+      + "A3 by 4.5, B3 by 4.5, A1 by 2.5, B1 by 2.0, A2 by 1.0, B2 by 1.0"
+  expect heading(tab) == "The deck is down"
+}
+
+test "such a job opens at the step where it was saved" {
+  (line, title) = each(
+    (0, "Change 4 stacks"),
+    (1, "Stop all jacks"),
+    (2, "Read every gauge"),
+    (3, "Make room under A1"),
+    // This is a stroke, which is withheld after the reload.
+    (4, "Read every gauge"),
+    (5, "The deck is down"),
+  )
+  expect heading(opened_with(second_version.lines()[line])) == title
 }
