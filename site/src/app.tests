@@ -1,5 +1,8 @@
 import test_tabs { css, open_tab, wait }
-import ./crew { at_first_lift, follow, heading, pack, record, record_all, set_up, start }
+import ./crew {
+  at_first_lift, example_with_clearance, follow, heading, logged, pack, record, record_all, restate,
+  set_up, start,
+}
 
 with test_tabs
 
@@ -127,6 +130,45 @@ test "a job in inches takes fractions, and names plates by their stamps" {
   expect heading(tab) == "Raise A1 by 0.130 in"
   record(tab, [("A1", "9/64")])
   expect tab.texts(css(".move, .sum")) == ["Put in 1 × 1/8 in", "One plate, 0.125 in"]
+}
+
+test "a clearance is in the checklist, the figures and the log, and the first packing fills it" {
+  tab = example_with_clearance("2")
+  expect tab.texts(css(".check .words"))[1]
+    == "Cribbing stands beside each jack, built 2.0 mm short of the deck."
+  expect tab.texts(css(".sum")) == List.filled(6, Text("One plate, 2.0 mm"))
+  expect logged(tab)[0].contains("Cribbing clearance 2.0 mm.")
+  tab.click("Figures")
+  expect tab.texts(css(".figures dt"))[7] == "Cribbing clearance"
+  expect tab.texts(css(".figures .value"))[7] == "2.0 mm"
+
+  tab.click("Read the gauges again")
+  record_all(tab, ["0.2", "0", "0", "0", "0", "0"])
+  expect tab.has_text(css(".checks"), "built 2.0 mm short of where the deck sat on its bearings.")
+}
+
+test "gaps, halts and restating go by a stack's top, which is its height less the clearance" {
+  tab = example_with_clearance("2")
+  pack(tab)
+  expect heading(tab) == "Raise A1 by 3.5 mm"
+  record(tab, [("A1", "3.5")])
+  pack(tab)
+  expect tab.texts(css(".total"))[0] == "One plate, 5.0 mm"
+  expect tab.texts(css(".gap"))[..2] == ["Gap 0.5 mm", "Gap 0.0 mm"]
+
+  record_all(tab, ["2.5", "0", "0", "0", "0", "0"])
+  pack(tab)
+  record_all(tab, ["2.4", "0", "0", "0", "0", "0"])
+  expect tab.texts(css(".breaches li"))
+    == ["A1 reads lower than its 5.0 mm of packing. That stack's top is 3.0 mm on the gauge."]
+
+  restate(tab, "A1", [("5", "1")])
+  expect tab.texts(css(".problem")) == [
+    "A stack of 5.0 mm is too tall, since A1 reads 2.4 mm. That stack's top is 3.0 mm on the gauge.",
+  ]
+  tab.click("Cancel")
+  restate(tab, "A1", [("2", "2")])
+  expect heading(tab) == "Wait for the engineer"
 }
 
 test "the largest bridge fits a phone" {

@@ -32,6 +32,14 @@ pub fn example_at_first_lift() -> BrowserTab {
   tab
 }
 
+// The millimeter example with room for shorter bearings, at "Before the first lift".
+pub fn example_with_clearance(clearance: Str) -> BrowserTab {
+  tab = open_tab("/")
+  tab.type("Cribbing clearance", clearance)
+  start(tab)
+  tab
+}
+
 // The log's details, newest first.
 pub fn logged(tab: BrowserTab) -> List<Text> { tab.texts(css(".details")) }
 

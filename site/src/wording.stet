@@ -34,6 +34,11 @@ pub fn describe_stack(unit: Unit, stack: Stack) -> Text {
   "{stack.plates.map(plate => unit.stamp(plate)).join(" + ")} = {unit.show(stack.height)}"
 }
 
+// A sentence to follow a stack's height. With no clearance, that height says where its top is.
+pub fn describe_top(plan: Plan, top: Int) -> Text {
+  if plan.clearance == 0 { "" } else { " That stack's top is {plan.unit.show(top)} on the gauge." }
+}
+
 pub fn describe_figures(plan: Plan) -> Text {
   Figure.all.map(figure => "{figure.label} {plan.unit.show(value_in(plan, figure))}.").join(" ")
 }
@@ -48,7 +53,8 @@ pub fn describe_breach(plan: Plan, breach: Breach) -> Text {
         + "The {relation.name} limit is {unit.show(plan.limits.of(relation))}."
     }
     :below_packing(jack, packed_to) => {
-      "{layout.jack_name(jack)} reads lower than its {unit.show(packed_to)} of packing."
+      (name, height) = (layout.jack_name(jack), unit.show(packed_to + plan.clearance))
+      "{name} reads lower than its {height} of packing.{describe_top(plan, packed_to)}"
     }
     :below_zero(jack) => "{layout.jack_name(jack)} reads below zero."
   }

@@ -5,19 +5,27 @@ import ./plan { Plan }
 import ./stack { Stack }
 import ./stroke { Direction, Stroke, height_after }
 
-// The height that a jack's stack has to come down to, so that it's out of the deck's way. Once the
-// deck is down, and no stroke is left, every plate comes out.
-fn clearance(jack: Int, direction: Direction, next: Stroke?) -> Int? {
+// The height that the top of a jack's stack has to come down to, so that it's out of the deck's
+// way. Once the deck is down, and no stroke is left, every plate comes out.
+fn landing(plan: Plan, jack: Int, direction: Direction, next: Stroke?) -> Int? {
   if direction == :up { return none }
-  stroke = next else return 0
-  if stroke.jack == jack { max(0, stroke.to) } else { none }
+  stroke = next else return -plan.clearance
+  if stroke.jack == jack { max(-plan.clearance, stroke.to) } else { none }
+}
+
+// Where a stack comes up to, on the gauge. Claims use this, and the code uses `Plan.top_of`.
+pub spec fn top(plan: Plan, stack: Stack) -> Int { stack.height - plan.clearance }
+
+// The stack goes under a deck at this height. One with no plates always does.
+pub spec fn fits(plan: Plan, stack: Stack, deck: Int) -> Bool {
+  stack.height <= 0 or top(plan, stack) <= deck
 }
 
 // No plate stands where the deck is about to go.
-pub spec fn is_clear(stacks: [Stack], direction: Direction, next: Stroke?) -> Bool {
+pub spec fn is_clear(plan: Plan, stacks: [Stack], direction: Direction, next: Stroke?) -> Bool {
   direction == :up or every jack in 0..stacks.size {
     match next {
-      some(stroke) => stroke.jack != jack or stacks[jack].height <= max(0, stroke.to)
+      some(stroke) => stroke.jack != jack or fits(plan, stacks[jack], stroke.to)
       none => stacks[jack].height <= 0
     }
   }
@@ -32,8 +40,8 @@ pub spec fn deck_height(heights: [Height], direction: Direction, next: Stroke?, 
 
 // The stack is near enough to the deck, or as near as the plates can get.
 pub spec fn is_settled(plan: Plan, packing: Packing, jack: Size, deck: Int) -> Bool {
-  deck - packing.stacks[jack].height <= plan.max_gap
-    or is_tallest(packing, jack, deck, packing.stacks[jack].height)
+  deck - top(plan, packing.stacks[jack]) <= plan.max_gap
+    or is_tallest(packing, jack, deck + plan.clearance, packing.stacks[jack].height)
 }
 
 // The packing that the crew should build before the next stroke. A stack that's near enough to the
@@ -51,17 +59,16 @@ pub fn propose(
   }
 
   claim result.stock == packing.stock and result.stacks.size == heights.size
-  claim is_clear(result.stacks, direction, next)
+  claim is_clear(plan, result.stacks, direction, next)
   claim can_build_in_order(packing, result.stacks)
 
   // The crew is never asked for a stack that's too tall to go under the deck.
   claim every jack in 0..heights.size {
-    result.stacks[jack] == packing.stacks[jack]
-      or result.stacks[jack].height <= max(0, heights[jack])
+    result.stacks[jack] == packing.stacks[jack] or fits(plan, result.stacks[jack], heights[jack])
   }
 
   // Apart from a stack that's in the way, a change only ever brings the packing closer to the deck.
-  claim if is_clear(packing.stacks, direction, next) {
+  claim if is_clear(plan, packing.stacks, direction, next) {
     every jack in 0..heights.size {
       result.stacks[jack] == packing.stacks[jack]
         or result.stacks[jack].height > packing.stacks[jack].height
@@ -69,7 +76,7 @@ pub fn propose(
   }
 
   // If nothing changes, no gap that's too wide could be made any narrower.
-  claim if result.stacks == packing.stacks and is_clear(packing.stacks, direction, next) {
+  claim if result.stacks == packing.stacks and is_clear(plan, packing.stacks, direction, next) {
     every jack in 0..heights.size {
       is_settled(plan, packing, jack, deck_height(heights, direction, next, jack))
     }
@@ -77,7 +84,8 @@ pub fn propose(
 
   var proposed = copy packing
   for jack in 0..heights.size {
-    invariant if proposed.stacks == packing.stacks and is_clear(packing.stacks, direction, next) {
+    invariant if proposed.stacks == packing.stacks
+        and is_clear(plan, packing.stacks, direction, next) {
       every done in 0..jack {
         is_settled(plan, packing, done, deck_height(heights, direction, next, done))
       }
@@ -90,45 +98,51 @@ pub fn propose(
         <= count
     }
 
-    cleared_to = clearance(jack, direction, next)
+    cleared_to = landing(plan, jack, direction, next)
     ceiling = cleared_to else heights[jack]
-    height = proposed.stacks[jack].height
+    height = plan.top_of(proposed.stacks[jack])
     is_in_the_way = cleared_to is not none and height > ceiling
     is_loose = ceiling - height > plan.max_gap
-    if is_in_the_way or (is_loose and reach(proposed, jack, ceiling) > height) {
-      proposed.restack(jack, ceiling)
+    if is_in_the_way or (is_loose and reach(plan, proposed, jack, ceiling) > height) {
+      proposed.restack(jack, ceiling + plan.clearance)
     }
   }
 
   proposed
 }
 
-// How tall a jack's stack could be made.
-fn reach(packing: Packing, jack: Size, ceiling: Int) -> Int {
+// How high the top of a jack's stack could be brought.
+fn reach(plan: Plan, packing: Packing, jack: Size, ceiling: Int) -> Int {
   require jack < packing.stacks.size
-  claim is_tallest(packing, jack, ceiling, result)
+  claim is_tallest(packing, jack, ceiling + plan.clearance, result + plan.clearance)
 
   var trial = copy packing
-  trial.restack(jack, ceiling)
-  trial.stacks[jack].height
+  trial.restack(jack, ceiling + plan.clearance)
+  plan.top_of(trial.stacks[jack])
 }
 
 // With the deck at `height`, this jack's packing only comes up to `reach`, which isn't near enough.
 pub data Shortage { jack: Size, height: Height, reach: Int }
 
-// What "the plates only stack to" says is so. `reach` is the tallest stack that fits, and neither
-// it nor the one that stands there now is near enough.
+// What "the plates only stack to" says is so. `reach` is the top of the tallest stack that fits,
+// and neither it nor the one that stands there now is near enough.
 pub spec fn is_real(shortage: Shortage, plan: Plan, packing: Packing) -> Bool {
   shortage.jack < packing.stacks.size
-    and is_tallest(packing, shortage.jack, shortage.height, shortage.reach)
+    and is_tallest(
+      packing,
+      shortage.jack,
+      shortage.height + plan.clearance,
+      shortage.reach + plan.clearance,
+    )
     and shortage.height - shortage.reach > plan.max_gap
-    and shortage.height - packing.stacks[shortage.jack].height > plan.max_gap
+    and shortage.height - top(plan, packing.stacks[shortage.jack]) > plan.max_gap
 }
 
 // With the deck at `height`, the stack will do as it stands, or the plates make one that will.
 pub spec fn can_back_up(plan: Plan, packing: Packing, jack: Size, height: Int) -> Bool {
-  height - packing.stacks[jack].height <= plan.max_gap or any plates: List<Positive> {
-    can_build(packing, jack, plates) and 0 <= height - plates.sum() <= plan.max_gap
+  height - top(plan, packing.stacks[jack]) <= plan.max_gap or any plates: List<Positive> {
+    can_build(packing, jack, plates)
+      and 0 <= height - (plates.sum() - plan.clearance) <= plan.max_gap
   }
 }
 
@@ -140,7 +154,7 @@ pub proof fn a_real_shortage_has_no_way_out(shortage: Shortage, plan: Plan, pack
 
 pub spec fn is_backed_up(plan: Plan, stacks: [Stack], heights: [Height]) -> Bool {
   stacks.size == heights.size
-    and every jack in 0..heights.size { heights[jack] - stacks[jack].height <= plan.max_gap }
+    and every jack in 0..heights.size { heights[jack] - top(plan, stacks[jack]) <= plan.max_gap }
 }
 
 // The first jack where the deck stands too far above its packing.
@@ -150,15 +164,13 @@ pub fn shortage_now(plan: Plan, packing: Packing, heights: [Height]) -> Shortage
   claim if result is some(found) {
     found.jack < heights.size
       and found.height == heights[found.jack]
-      and found.reach == packing.stacks[found.jack].height
+      and found.reach == top(plan, packing.stacks[found.jack])
       and found.height - found.reach > plan.max_gap
   }
 
   for jack, height in heights {
-    stack = packing.stacks[jack]
-    if height - stack.height > plan.max_gap {
-      return Shortage { jack, height, reach: stack.height }
-    }
+    packed_to = plan.top_of(packing.stacks[jack])
+    if height - packed_to > plan.max_gap { return Shortage { jack, height, reach: packed_to } }
   }
 
   none
@@ -213,8 +225,8 @@ fn shortage_at(plan: Plan, packing: Packing, jack: Size, height: Height) -> Shor
     none => can_back_up(plan, packing, jack, height)
   }
 
-  if height - packing.stacks[jack].height <= plan.max_gap { return none }
-  best = reach(packing, jack, height)
+  if height - plan.top_of(packing.stacks[jack]) <= plan.max_gap { return none }
+  best = reach(plan, packing, jack, height)
   if height - best <= plan.max_gap { return none }
   Shortage { jack, height, reach: best }
 }

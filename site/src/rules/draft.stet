@@ -5,14 +5,15 @@ import ./length { Height, Length, Positive, Unit, max_ticks }
 import ./plan { Girders, Layout, Limits, Plan, Supports }
 import ./stroke { has_arrived }
 
-pub table Figure | label: Str         | hint: Str {
-  target         | "Target lift"      | "Above the old bearings"
-  max_stroke     | "Longest stroke"   | "One jack, in one go"
-  across         | "Across"           | "On one support"
-  along          | "Along"            | "Under one girder"
-  diagonal       | "Diagonal"         | "Any other two jacks"
-  max_gap        | "Gap over packing" | "The most that may be left"
-  tolerance      | "Tolerance"        | "Strokes stop this far inside each limit"
+pub table Figure | label: Str           | hint: Str {
+  target         | "Target lift"        | "Above the old bearings"
+  max_stroke     | "Longest stroke"     | "One jack, in one go"
+  across         | "Across"             | "On one support"
+  along          | "Along"              | "Under one girder"
+  diagonal       | "Diagonal"           | "Any other two jacks"
+  max_gap        | "Gap over packing"   | "The most that may be left"
+  tolerance      | "Tolerance"          | "Strokes stop this far inside each limit"
+  clearance      | "Cribbing clearance" | "How far short of the deck it's built, at zero"
 }
 
 pub data PlateRow { thickness: Text = "", count: Text = "" }
@@ -46,14 +47,19 @@ spec fn is_as_typed(plan: Plan, draft: Draft) -> Bool {
     and says_under(draft, "Diagonal", plan.limits.diagonal)
     and says_under(draft, "Gap over packing", plan.max_gap)
     and says_under(draft, "Tolerance", plan.tolerance)
+    and says_under(draft, "Cribbing clearance", plan.clearance)
 }
 
 spec fn says_under(draft: Draft, label: Str, length: Int) -> Bool {
   any figure: Figure { figure.label == label and says(draft, figure, length) }
 }
 
+// Only the clearance may be left blank, which means zero.
 spec fn says(draft: Draft, figure: Figure, length: Int) -> Bool {
-  draft.figures.get(figure) is some(typed) and draft.unit.read(typed) == length
+  match draft.figures.get(figure) {
+    some(typed) if not typed.is_blank() => draft.unit.read(typed) == length
+    else => figure.label == "Cribbing clearance" and length == 0
+  }
 }
 
 pub fn Draft.typed(self, figure: Figure) -> Text { @figures.get(figure) else "" }
@@ -78,7 +84,12 @@ pub fn Draft.read(self) -> Outcome {
   for figure in Figure.all {
     invariant every known, value in values { says(self, known, value) }
 
-    may_be_zero = figure is :max_gap | :tolerance
+    if figure is :clearance and @typed(figure).is_blank() {
+      values[figure] = 0
+      continue
+    }
+
+    may_be_zero = figure is :max_gap | :tolerance | :clearance
     values[figure] = read_length(@typed(figure), @unit, may_be_zero) catch mistake {
       problems.push(Problem { place: :figure(figure), message: mistake.message })
       continue
@@ -120,6 +131,7 @@ fn Draft.plan_with(self, values: Map<Figure, Length>) -> Plan {
     max_stroke: values[:max_stroke],
     max_gap: values[:max_gap],
     tolerance: values[:tolerance],
+    clearance: values[:clearance],
   }
 }
 
@@ -132,6 +144,7 @@ pub fn value_in(plan: Plan, figure: Figure) -> Length {
     :diagonal => plan.limits.diagonal
     :max_gap => plan.max_gap
     :tolerance => plan.tolerance
+    :clearance => plan.clearance
   }
 }
 
@@ -198,7 +211,7 @@ pub fn problem_at(problems: [Problem], place: Place) -> Text? {
   problems.first_where(problem => problem.place == place)?.message
 }
 
-// Made-up figures for the first visit. They're in the order of `Figure`.
+// Made-up figures for the first visit. They're in the order of `Figure`, with no clearance.
 pub fn example(unit: Unit) -> Draft {
   figures = match unit {
     :millimeters => ["15", "6", "4", "6", "7", "1.5", "0.5"]
@@ -214,7 +227,7 @@ pub fn example(unit: Unit) -> Draft {
     name: "Mill Creek Bridge (example)",
     unit,
     girders: 3,
-    figures: Map.of(Figure.all, figure => (figure, Text(figures[Int(figure)]))),
+    figures: Map.of(Figure.all[..figures.size], figure => (figure, Text(figures[Int(figure)]))),
     plates: plates.map(((thickness, count)) => PlateRow { thickness, count }),
   }
 }

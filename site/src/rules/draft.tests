@@ -21,7 +21,7 @@ test "each figure lands in its own place in the plan" {
   plan = with_figure(:max_stroke, "5").read().plan else panic("the example is valid")
   expect plan.limits == Limits { across: 400, along: 600, diagonal: 700 }
   expect (plan.target, plan.max_stroke, plan.max_gap, plan.tolerance) == (1500, 500, 150, 50)
-  expect Figure.all.map(figure => value_in(plan, figure)) == [1500, 500, 400, 600, 700, 150, 50]
+  expect Figure.all.map(figure => value_in(plan, figure)) == [1500, 500, 400, 600, 700, 150, 50, 0]
 }
 
 test "both examples can be carried out" (unit: Unit) {
@@ -55,4 +55,13 @@ test "plates are read row by row" {
 test "any form has either a plan or a problem" (draft: Draft) {
   outcome = draft.read()
   expect (outcome.plan is none) != outcome.problems.is_empty()
+}
+
+test "a blank clearance is zero, as in both examples, and a negative one is refused" {
+  expect example(each(Unit.millimeters, :inches)).read().plan?.clearance == 0
+  expect with_figure(:clearance, each("", " ", "0")).read().plan?.clearance == 0
+  expect with_figure(:clearance, "2.5").read().plan?.clearance == 250
+  expect complaints(with_figure(:clearance, "-0.1"))
+    == [(:figure(:clearance), "Can't be negative.")]
+  expect complaints(with_figure(:clearance, "two")) == [(:figure(:clearance), advice(:millimeters))]
 }

@@ -1,6 +1,8 @@
 // One jacking job. It goes round and round: confirm the packing, move one jack, read the gauges.
 import json { Json }
-import ./backup { Shortage, are_the_shortages, can_back_up, is_backed_up, is_clear, is_real }
+import ./backup {
+  Shortage, are_the_shortages, can_back_up, fits, is_backed_up, is_clear, is_real, top,
+}
 import ./job_v1 { JobV1 }
 import ./length { Height, Positive }
 import ./log { Breach, Entry, Event, Reading, Release, Restack, are_the_changes }
@@ -55,7 +57,7 @@ pub type Job {
   }
   // The deck is never lifted off loose packing, nor lowered onto plates.
   claim if @step is :move(stroke) {
-    is_clear(@packing.stacks, @direction, some(stroke))
+    is_clear(@plan, @packing.stacks, @direction, some(stroke))
       and (@direction == :down or is_backed_up(@plan, @packing.stacks, @heights))
   }
   // Nobody is told to work under the deck until it's up and packed.
@@ -63,7 +65,7 @@ pub type Job {
     has_arrived(@plan, @heights, :up) and is_backed_up(@plan, @packing.stacks, @heights)
   }
   claim if @step is :done {
-    has_arrived(@plan, @heights, :down) and is_clear(@packing.stacks, :down, none)
+    has_arrived(@plan, @heights, :down) and is_clear(@plan, @packing.stacks, :down, none)
   }
   claim if @step is :pack(proposal) { is_sound(proposal, @plan, @packing, @heights, @direction) }
   // Each plate that the crew is told to put in is on the truck by then.
@@ -180,9 +182,9 @@ pub spec fn is_sound(
     and proposal.packing.stock == now.stock
     and stacks.size == heights.size
     and now.stacks.size == heights.size
-    and is_clear(stacks, direction, proposal.next)
+    and is_clear(plan, stacks, direction, proposal.next)
     and every jack in 0..heights.size {
-      stacks[jack] == now.stacks[jack] or stacks[jack].height <= max(0, heights[jack])
+      stacks[jack] == now.stacks[jack] or fits(plan, stacks[jack], heights[jack])
     }
 }
 
@@ -320,7 +322,7 @@ pub fn Job.confirm_packing(edit self, at: Moment) {
   claim if succeeds and @step is :move(stroke) and @direction == :down {
     every jack in 0..@heights.size {
       deck = height_after(stroke, @heights, jack)
-      deck - @packing.stacks[jack].height <= @plan.max_gap
+      deck - top(@plan, @packing.stacks[jack]) <= @plan.max_gap
         or not can_back_up(@plan, @packing, jack, deck)
     }
   }
@@ -427,9 +429,7 @@ pub fn Job.record(edit self, take heights: List<Height>, at: Moment) {
 spec fn is_in_order(plan: Plan, stacks: [Stack], heights: [Height]) -> Bool {
   is_within_limits(plan, heights)
     and is_above_bearings(plan, heights)
-    and every jack in 0..heights.size {
-      stacks[jack].height <= 0 or heights[jack] + plan.tolerance >= stacks[jack].height
-    }
+    and every jack in 0..heights.size { fits(plan, stacks[jack], heights[jack] + plan.tolerance) }
 }
 
 spec fn is_breach(breach: Breach, plan: Plan, stacks: [Stack], heights: [Height]) -> Bool {
@@ -437,8 +437,8 @@ spec fn is_breach(breach: Breach, plan: Plan, stacks: [Stack], heights: [Height]
     :too_far_apart(spread) => is_excess(spread, plan, heights)
     :below_packing(jack, packed_to) => jack < heights.size
       and jack < stacks.size
-      and packed_to == stacks[jack].height
-      and packed_to > 0
+      and packed_to == top(plan, stacks[jack])
+      and stacks[jack].height > 0
       and heights[jack] + plan.tolerance < packed_to
     :below_zero(jack) => jack < heights.size and heights[jack] + plan.tolerance < 0
   }
@@ -459,9 +459,8 @@ fn breaches(plan: Plan, stacks: [Stack], heights: [Height]) -> List<Breach> {
   var found = excesses(plan, heights).map(spread => Breach.too_far_apart(spread))
   for jack, stack in stacks {
     invariant found.is_empty()
-      == (is_within_limits(plan, heights) and every seen in 0..jack {
-        stacks[seen].height <= 0 or heights[seen] + plan.tolerance >= stacks[seen].height
-      })
+      == (is_within_limits(plan, heights)
+        and every seen in 0..jack { fits(plan, stacks[seen], heights[seen] + plan.tolerance) })
 
     invariant every breach: Breach {
       found.has(breach)
@@ -470,8 +469,8 @@ fn breaches(plan: Plan, stacks: [Stack], heights: [Height]) -> List<Breach> {
           and not (breach is :below_packing(later, _) and later >= jack))
     }
 
-    if stack.height > 0 and stack.height > heights[jack] + plan.tolerance {
-      found.push(:below_packing(jack, stack.height))
+    if stack.height > 0 and plan.top_of(stack) > heights[jack] + plan.tolerance {
+      found.push(:below_packing(jack, plan.top_of(stack)))
     }
   }
 
@@ -489,7 +488,8 @@ pub fn Job.breaches(self) -> List<Breach> {
 // The crew has those plates, and they fit under the deck. "No plates" always does.
 spec fn could_stand(job: Job, jack: Size, stack: Stack) -> Bool {
   stack.plates.is_empty()
-    or (can_build(job.packing, jack, stack.plates) and stack.plates.sum() <= job.heights[jack])
+    or (can_build(job.packing, jack, stack.plates)
+      and stack.plates.sum() - job.plan.clearance <= job.heights[jack])
 }
 
 pub fn Job.objection_to(self, jack: Size, stack: Stack) -> Objection? {
@@ -497,7 +497,7 @@ pub fn Job.objection_to(self, jack: Size, stack: Stack) -> Objection? {
   claim (result is none) == could_stand(self, jack, stack)
 
   if @packing.too_few_for(jack, stack) is some(pile) { return :not_on_hand(pile) }
-  if not stack.plates.is_empty() and stack.height > @heights[jack] { return :too_tall }
+  if not stack.plates.is_empty() and @plan.top_of(stack) > @heights[jack] { return :too_tall }
   none
 }
 

@@ -21,6 +21,7 @@ pub type JobV1 {
 }
   claim @heights.size == @plan.layout.supports * @plan.layout.girders
   claim @packing.stacks.size == @heights.size
+  claim @plan.clearance == 0
   // allow(slow-guard): there are 20 jacks at most.
   claim @step is :halted or is_in_order(@plan, @packing.stacks, @heights)
   claim if @step is :move(stroke) {
@@ -29,14 +30,14 @@ pub type JobV1 {
       and @log[@log.size - 1].event is :packed(_)
   }
   claim if @step is :move(stroke) {
-    is_clear(@packing.stacks, @direction, some(stroke))
+    is_clear(@plan, @packing.stacks, @direction, some(stroke))
       and (@direction == :down or is_backed_up(@plan, @packing.stacks, @heights))
   }
   claim if @step is :hold {
     has_arrived(@plan, @heights, :up) and is_backed_up(@plan, @packing.stacks, @heights)
   }
   claim if @step is :done {
-    has_arrived(@plan, @heights, :down) and is_clear(@packing.stacks, :down, none)
+    has_arrived(@plan, @heights, :down) and is_clear(@plan, @packing.stacks, :down, none)
   }
   claim if @step is :pack(proposal) { is_sound(proposal, @plan, @packing, @heights, @direction) }
   // allow(slow-guard): there are 20 jacks at most, and a few sizes of plate.

@@ -5,7 +5,7 @@ import ./stroke { Direction, Stroke }
 import ./twist { Spread }
 
 // A reason to halt. A deck can't be lower than its plates or its bearings, so a gauge that says so
-// has been knocked or runs backward, or else the cribbing has sunk.
+// has been knocked or runs backward, or else the cribbing has sunk. `packed_to` is the stack's top.
 pub type Breach =
   | too_far_apart(Spread)
   | below_packing(jack: Size, packed_to: Int)

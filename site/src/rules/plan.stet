@@ -1,5 +1,6 @@
 // The bridge's jacks, and the figures that the engineer gave for lifting it.
 import ./length { Length, Positive, Unit }
+import ./stack { Stack }
 
 pub const max_supports = 4
 pub const max_girders = 5
@@ -78,6 +79,11 @@ pub data Plan {
   // How closely a jack can be stopped. Strokes keep this far inside each limit, and a jack that's
   // this near its goal has arrived.
   tolerance: Length,
+  // How far short of the deck the cribbing is built, at zero.
+  clearance: Length = 0,
 } where tolerance < limits.tightest() and tolerance < target
 
 pub fn Plan.limit_between(self, a: Int, b: Int) -> Positive { @limits.of(@layout.relation(a, b)) }
+
+// What a gauge reads with the deck resting on this stack, or on the cribbing if it has no plates.
+pub fn Plan.top_of(self, stack: Stack) -> Int { stack.height - @clearance }

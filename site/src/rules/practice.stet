@@ -46,7 +46,7 @@ fn after_stroke(job: Job, stroke: Stroke, seed: Int) -> List<Height> {
 
 // The deck can't sink through its packing or its bearings.
 fn resting(job: Job, jack: Size, height: Int) -> Height {
-  height.clamp(min(job.heights[jack], job.packing.stacks[jack].height), max_ticks)
+  height.clamp(min(job.heights[jack], job.plan.top_of(job.packing.stacks[jack])), max_ticks)
 }
 
 fn last_good_readings(job: Job) -> List<Height> {

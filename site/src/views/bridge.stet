@@ -3,7 +3,7 @@ import ../rules/plan { Plan }
 import ../rules/rehearsal { Scene }
 import ./perspective { Point, across_of, along_of, face, line, magnified, project, shape }
 
-// These are rises in the picture, with the deck at rest.
+// These are rises in the picture, with the deck resting on its cribbing.
 const ground = -78.0
 const soffit = 34.0
 const road = 47.0
@@ -21,7 +21,7 @@ pub view Bridge(plan: Plan, scene: Scene, flagged: List<Size> = []) {
     role="img"
     aria-label="The deck on its {layout.jack_count()} jacks"
   >
-    <Landscape/>
+    <Landscape level={road + magnified(plan, 0)}/>
     for support in 0..layout.supports {
       <Support along={F64(support) / F64(layout.supports - 1)} name={layout.support_name(support)}/>
     }
@@ -33,7 +33,8 @@ pub view Bridge(plan: Plan, scene: Scene, flagged: List<Size> = []) {
   </svg>
 }
 
-view Landscape() {
+// `level` is the rise of the road on either side.
+view Landscape(level: F64) {
   <rect class="sky" width="760" height="460"/>
   <path class="hills" d="M0 96Q90 52 190 84T400 78T590 70T760 88V140H0Z"/>
   <path class="field" d="M0 118Q190 98 380 114T760 108V460H0Z"/>
@@ -45,14 +46,14 @@ view Landscape() {
   for i, (x, y) in trees key i {
     <path class="tree" d="M{x} {y - 34}l13 34h-26Z"/>
   }
-  <Approach from={-0.075} to={-0.6}/>
-  <Approach from={1.075} to={1.6}/>
+  <Approach from={-0.075} to={-0.6} level={level}/>
+  <Approach from={1.075} to={1.6} level={level}/>
 }
 
 // The road stays where it is, so the step up to the deck shows the lift.
-view Approach(from: F64, to: F64) {
-  <Block from={from} to={to} near={-0.12} top={road} class="approach"/>
-  <path class="centerline" d={line([project(from, 0.5, road), project(to, 0.5, road)])}/>
+view Approach(from: F64, to: F64, level: F64) {
+  <Block from={from} to={to} near={-0.12} top={level} class="approach"/>
+  <path class="centerline" d={line([project(from, 0.5, level), project(to, 0.5, level)])}/>
 }
 
 view Support(along: F64, name: Text) {
@@ -95,7 +96,7 @@ view Jack(plan: Plan, scene: Scene, jack: Size) {
   side = if along < 0.5 { 1.0 } else { -1.0 }
   (inner, outer) = (along + 0.024 * side, along + 0.066 * side)
   reach = soffit + magnified(plan, scene.heights[jack])
-  packed = soffit + magnified(plan, scene.stacks[jack].height)
+  packed = soffit + magnified(plan, plan.top_of(scene.stacks[jack]))
 
   <g class="jack" class.moving={scene.stroke?.jack == jack}>
     <path class="cribbing" d={face(inner, outer, across, 0.0, soffit)}/>

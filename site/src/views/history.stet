@@ -70,5 +70,6 @@ fn x_of(at: Int, count: Int) -> F64 { 100.0 * F64(at + 1) / F64(count) }
 
 // A wild reading runs to the chart's edge, and doesn't squash the rest.
 fn y_of(job: Job, height: Int) -> F64 {
-  (95.0 - 80.0 * F64(height) / F64(job.plan.target)).clamp(0.0, 100.0)
+  clearance = job.plan.clearance
+  (95.0 - 80.0 * F64(height + clearance) / F64(job.plan.target + clearance)).clamp(0.0, 100.0)
 }

@@ -2,18 +2,27 @@
 import ../rules/checklist { Check, checks_for }
 import ../rules/job { Job, Proposal }
 import ../rules/log { Restack }
+import ../rules/plan { Plan }
 import ../session
 import ../wording { describe_shortages, describe_stack, list_piles }
 import ./stacks { StackPicture }
 import ./step { Title }
 
-table wording_of(check: Check) -> Str {
-  :gauges_at_zero     => "Every gauge reads zero, with the deck on its bearings."
-  :cribbing_snug      => "Cribbing stands beside each jack, built snug to the deck."
-  :gauges_as_recorded => "The gauges were zeroed with the deck on its bearings, and still read as you last recorded."
-  :cribbing_to_zero   => "Cribbing stands beside each jack, built up to where the deck sat on its bearings."
-  :stacks_put_back    => "The last packing step wasn't confirmed. If you moved any plates for it, put them back like this."
-  :stacks_in_place    => "Every stack is in place, and sits square."
+fn wording_of(check: Check, plan: Plan) -> Text {
+  short = "{plan.unit.show(plan.clearance)} short of"
+  match check {
+    :gauges_at_zero => "Every gauge reads zero, with the deck on its bearings."
+    :cribbing_snug => {
+      "Cribbing stands beside each jack, built {if plan.clearance == 0 { "snug to" } else { short }} the deck."
+    }
+    :gauges_as_recorded =>
+      "The gauges were zeroed with the deck on its bearings, and still read as you last recorded."
+    :cribbing_to_zero => {
+      "Cribbing stands beside each jack, built {if plan.clearance == 0 { "up to" } else { short }} where the deck sat on its bearings."
+    }
+    :stacks_put_back => "The last packing step wasn't confirmed. If you moved any plates for it, put them back like this."
+    :stacks_in_place => "Every stack is in place, and sits square."
+  }
 }
 
 pub view PackStep(job: Job, proposal: Proposal) {
@@ -35,9 +44,9 @@ pub view PackStep(job: Job, proposal: Proposal) {
   }
   <div class="checks">
     for check in checks {
-      <Line name={wording_of(check)} on.tick={tick(check.name, value)}>
+      <Line name={wording_of(check, job.plan)} on.tick={tick(check.name, value)}>
         <span class="moves">
-          {wording_of(check)}
+          {wording_of(check, job.plan)}
           if check == :stacks_put_back { <DisturbedStacks job={job}/> }
         </span>
       </Line>

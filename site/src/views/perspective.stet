@@ -18,11 +18,11 @@ pub fn across_of(layout: Layout, jack: Int) -> F64 {
 }
 
 // A real lift would be too small to see, so it's magnified as far as it can be without one girder's
-// tags covering the next one's.
+// tags covering the next one's. This is a reading's rise above the cribbing.
 pub fn magnified(plan: Plan, height: Int) -> F64 {
   room = min(24.0, 150.0 / F64(plan.layout.girders - 1) - 27.0)
-  scale = min(56.0 / F64(plan.target), room / F64(plan.limits.across))
-  (F64(height) * scale).clamp(-10.0, 76.0)
+  scale = min(56.0 / F64(plan.target + plan.clearance), room / F64(plan.limits.across))
+  (F64(height + plan.clearance) * scale).clamp(-10.0, 76.0)
 }
 
 // SVG's path data for a line through the points.

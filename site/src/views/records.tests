@@ -57,7 +57,7 @@ test "the engineer's figures can be looked up during the job" {
   tab = at_first_lift()
   tab.click("Figures")
   expect tab.texts(css(".figures .value"))
-    == ["10.0 mm", "5.0 mm", "4.0 mm", "6.0 mm", "7.0 mm", "1.5 mm", "0.5 mm"]
+    == ["10.0 mm", "5.0 mm", "4.0 mm", "6.0 mm", "7.0 mm", "1.5 mm", "0.5 mm", "0.0 mm"]
 }
 
 test "a finished job adds up its strokes, halts and time" {

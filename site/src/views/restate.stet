@@ -3,6 +3,7 @@ import ../rules/draft { PlateRow, Problem, read_plates }
 import ../rules/job { Job, Objection }
 import ../rules/stack { Stack, into_piles }
 import ../session
+import ../wording { describe_top }
 import ./fields { PlateRows, rows_of }
 
 pub view Restate(job: Job) {
@@ -61,6 +62,7 @@ fn explain(job: Job, jack: Size, stack: Stack, objection: Objection) -> Text {
   (name, unit) = (job.plan.layout.jack_name(jack), job.plan.unit)
   match objection {
     :too_tall => "A stack of {unit.show(stack.height)} is too tall, since {name} reads {unit.show(job.heights[jack])}."
+      + describe_top(job.plan, job.plan.top_of(stack))
     :not_on_hand(pile) => {
       size = "{unit.stamp(pile.thickness)} {unit.symbol}"
       if pile.count == 0 {

@@ -96,6 +96,8 @@ view Figures(edit form: Draft, problems: List<Problem>) {
     <FigureRow figures={[Figure.across, :along, :diagonal]} form={edit @form} problems={problems}/>
     <h3>"Margins"</h3>
     <FigureRow figures={[Figure.max_gap, :tolerance]} form={edit @form} problems={problems}/>
+    <h3>"Room for shorter bearings"</h3>
+    <FigureRow figures={[Figure.clearance]} form={edit @form} problems={problems}/>
   </section>
 }
 

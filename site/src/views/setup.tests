@@ -1,5 +1,5 @@
 import test_tabs { css, open_tab, wait }
-import ../crew { heading, pack, record_all, start }
+import ../crew { heading, logged, pack, record_all, start }
 
 with test_tabs
 
@@ -115,4 +115,32 @@ test "each limit is the one that the engineer entered under its name" {
 test "each limit's field says which jacks it's for" {
   expect open_tab("/").texts(css(".fields .caption, .fields small"))[4..10]
     == ["Across", "On one support", "Along", "Under one girder", "Diagonal", "Any other two jacks"]
+}
+
+test "the rehearsal counts the plates that fill the cribbing's clearance" {
+  tab = open_tab("/")
+  expect tab.value("Cribbing clearance") == ""
+  tab.type("Cribbing clearance", "2")
+  wait(1s)
+  expect tab.texts(css(".verdict"))
+    == ["The plates will do. If every stroke lands true, it takes 22 strokes up and 22 down."]
+
+  tab.type("Count 3", "5")
+  tab.type("Count 4", "0")
+  wait(1s)
+  expect tab.has_text(css(".verdict"), "With B3 at 0.0 mm, the plates only stack to -2.0 mm.")
+}
+
+test "a form that was saved before there was a clearance opens with none" {
+  tab = open_tab("/")
+  tab.store(
+    :local,
+    "draft",
+    `{"name":"Ford Road","unit":"millimeters","supports":2,"girders":2,"figures":[["target","10"],["max_stroke","5"],["across","4"],["along","6"],["diagonal","7"],["max_gap","1.5"],["tolerance","0.5"]],"plates":[{"thickness":"5","count":"8"},{"thickness":"1","count":"20"}]}`,
+  )
+  tab.reload()
+  expect tab.value("Name") == "Ford Road" and tab.value("Cribbing clearance") == ""
+  start(tab)
+  expect logged(tab)[0].contains("Tolerance 0.5 mm. Cribbing clearance 0.0 mm.")
+  expect tab.has_text(css(".checks"), "Cribbing stands beside each jack, built snug to the deck.")
 }

@@ -24,7 +24,7 @@ pub view Stacks(job: Job) {
     </header>
     <ul>
       for jack, stack in job.packing.stacks key jack {
-        gap = job.heights[jack] - stack.height
+        gap = job.heights[jack] - job.plan.top_of(stack)
         <li>
           <div class="title">
             <b>{job.plan.layout.jack_name(jack)}</b>
@@ -53,12 +53,14 @@ fn color_of(job: Job, thickness: Positive) -> Int {
 const floor = 96.0
 const headroom = 84.0
 
-// `full_scale` is the height that fills the picture, unless the deck or the stack is higher.
+// `full_scale` is the reading that fills the picture, unless the deck or the stack is higher.
 pub view StackPicture(job: Job, stack: Stack, deck: Int, full_scale: Int) {
-  scale = headroom / F64(max(1, max(full_scale, max(deck, stack.height))))
+  highest = max(full_scale, max(deck, job.plan.top_of(stack)))
+  scale = headroom / F64(max(1, highest + job.plan.clearance))
+  opening = max(0, deck + job.plan.clearance)
 
   <svg class="stack-picture" viewBox="0 0 140 106" aria-hidden="true">
-    <rect class="deck" y={floor - F64(max(0, deck)) * scale - 12.0} width="140" height="12" rx="2"/>
+    <rect class="deck" y={floor - F64(opening) * scale - 12.0} width="140" height="12" rx="2"/>
     <rect class="cribbing" x="12" y={floor} width="116" height="10" rx="2"/>
     for at, plate in stack.plates key at {
       top = floor - F64(stack.plates[..=at].sum()) * scale

@@ -1,5 +1,5 @@
 import test_tabs { BrowserTab, css }
-import ../crew { at_first_lift, follow, pack, record_all }
+import ../crew { at_first_lift, example_with_clearance, follow, pack, record_all }
 
 with test_tabs
 
@@ -96,4 +96,25 @@ test "a deck that's up says how its gauges stand" {
   record_all(tab, ["10.2", "9.6", "10", "10.4"])
   pack(tab)
   expect tab.has_text(css(".step"), "The gauges read from 9.6 to 10.4 mm.")
+}
+
+test "with a clearance, the pictures stand each stack on the lower cribbing" {
+  tab = example_with_clearance("5")
+  pack(tab)
+  record_all(tab, ["2.5", "0", "0", "0", "0", "0"])
+  pack(tab)
+
+  // From the cribbing to the target is 20 mm, which fills 84 units. A1 has 5 + 2 under 7.5 mm.
+  expect number(tab, ".stacks li:nth-child(1) .plate-2", "y").to_fixed(1) == "66.6"
+  expect number(tab, ".stacks li:nth-child(1) .deck", "y").to_fixed(1) == "52.5"
+
+  // On the bridge it fills 56. B1's plate of 5 mm comes up to the girder's underside, at 287.
+  expect tab.attribute(css(":nth-child(4 of g.jack) .packing"), "d")
+    == "M627.5 301.0L605.7 301.0L605.7 287.0L627.5 287.0Z"
+  expect tab.attribute(css(".girder:nth-last-of-type(2)"), "d")
+    == "M88.8 267.0L671.2 274.0L671.2 287.0L88.8 280.0Z"
+
+  // The chart has the cribbing at 95, and the target at 15.
+  tab.click("Chart")
+  expect tab.attribute(css("path.series-0"), "d") == "M0.0 75.0L100.0 65.0"
 }
