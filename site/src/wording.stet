@@ -57,5 +57,6 @@ pub fn describe_breach(plan: Plan, breach: Breach) -> Text {
       "{name} reads lower than its {height} of packing.{describe_top(plan, packed_to)}"
     }
     :below_zero(jack) => "{layout.jack_name(jack)} reads below zero."
+    :below_seat(jack, seat) => "{layout.jack_name(jack)} reads below its seat of {unit.show(seat)}."
   }
 }

@@ -5,12 +5,23 @@ import ./plan { Plan }
 import ./stack { Stack }
 import ./stroke { Direction, Stroke, height_after }
 
-// The height that the top of a jack's stack has to come down to, so that it's out of the deck's
-// way. Once the deck is down, and no stroke is left, every plate comes out.
-fn landing(plan: Plan, jack: Int, direction: Direction, next: Stroke?) -> Int? {
+// Where the deck is about to come down over this jack, if it is. Once no stroke is left, it settles
+// on every seat.
+fn landing(seats: [Height], jack: Size, direction: Direction, next: Stroke?) -> Int? {
   if direction == :up { return none }
-  stroke = next else return -plan.clearance
-  if stroke.jack == jack { max(-plan.clearance, stroke.to) } else { none }
+  stroke = next else return seats[jack]
+  if stroke.jack == jack { stroke.to } else { none }
+}
+
+// What would catch the deck with no plates under it. Going up, that's the cribbing, since the
+// bearing may come out.
+fn floor_under(plan: Plan, seat: Height, direction: Direction) -> Int {
+  if direction == :up { -plan.clearance } else { seat }
+}
+
+// Where the gap under the deck is measured to.
+pub fn backed_to(plan: Plan, stack: Stack, seat: Height, direction: Direction) -> Int {
+  max(plan.top_of(stack), floor_under(plan, seat, direction))
 }
 
 // Where a stack comes up to, on the gauge. Claims use this, and the code uses `Plan.top_of`.
@@ -21,21 +32,48 @@ pub spec fn fits(plan: Plan, stack: Stack, deck: Int) -> Bool {
   stack.height <= 0 or top(plan, stack) <= deck
 }
 
-// No plate stands where the deck is about to go.
-pub spec fn is_clear(plan: Plan, stacks: [Stack], direction: Direction, next: Stroke?) -> Bool {
-  direction == :up or every jack in 0..stacks.size {
-    match next {
-      some(stroke) => stroke.jack != jack or fits(plan, stacks[jack], stroke.to)
-      none => stacks[jack].height <= 0
-    }
-  }
+// No plate stands where the deck is about to go, and none at all under a jack that's going to its
+// seat.
+pub spec fn is_clear(
+  plan: Plan,
+  seats: [Height],
+  stacks: [Stack],
+  direction: Direction,
+  next: Stroke?,
+) -> Bool {
+  seats.size == stacks.size
+    and (direction == :up or every jack in 0..stacks.size {
+      stacks[jack].height <= 0 or match next {
+        some(stroke) =>
+          stroke.jack != jack or (top(plan, stacks[jack]) <= stroke.to and stroke.to > seats[jack])
+        none => false
+      }
+    })
+}
+
+// The stack fits under the deck. On a descent, it also has no plates unless its top is above the
+// seat.
+pub spec fn may_build(
+  plan: Plan,
+  stack: Stack,
+  seat: Height,
+  deck: Int,
+  direction: Direction,
+) -> Bool {
+  fits(plan, stack, deck) and (direction == :up or stack.height <= 0 or top(plan, stack) > seat)
 }
 
 // The height that a jack's stack is built for. On a descent, that's where the deck is going.
-pub spec fn deck_height(heights: [Height], direction: Direction, next: Stroke?, jack: Size) -> Int {
+pub spec fn deck_height(
+  seats: [Height],
+  heights: [Height],
+  direction: Direction,
+  next: Stroke?,
+  jack: Size,
+) -> Int {
   if direction == :up { return heights[jack] }
-  stroke = next else return 0
-  if stroke.jack == jack { max(0, stroke.to) } else { heights[jack] }
+  stroke = next else return seats[jack]
+  if stroke.jack == jack { stroke.to } else { heights[jack] }
 }
 
 // The stack is near enough to the deck, or as near as the plates can get.
@@ -44,31 +82,47 @@ pub spec fn is_settled(plan: Plan, packing: Packing, jack: Size, deck: Int) -> B
     or is_tallest(packing, jack, deck + plan.clearance, packing.stacks[jack].height)
 }
 
+// The bearing is near enough to the deck, or nearer than the plates can get.
+spec fn is_left_to_bearing(
+  plan: Plan,
+  packing: Packing,
+  jack: Size,
+  seat: Height,
+  deck: Int,
+) -> Bool {
+  deck - seat <= plan.max_gap or every plates: List<Positive> {
+    not (can_build(packing, jack, plates) and seat < plates.sum() - plan.clearance <= deck)
+  }
+}
+
 // The packing that the crew should build before the next stroke. A stack that's near enough to the
 // deck is left alone, since every swap takes the backup away for a moment.
 pub fn propose(
   plan: Plan,
+  seats: [Height],
   packing: Packing,
   heights: [Height],
   direction: Direction,
   next: Stroke?,
 ) -> Packing {
-  require heights.size == packing.stacks.size
+  require heights.size == packing.stacks.size and seats.size == heights.size
+  proved require every seat in seats { seat >= -plan.clearance }
   proved require if next is some(stroke) and direction == :down {
-    stroke.jack < heights.size and stroke.to <= heights[stroke.jack]
+    stroke.jack < heights.size and seats[stroke.jack] <= stroke.to <= heights[stroke.jack]
   }
 
   claim result.stock == packing.stock and result.stacks.size == heights.size
-  claim is_clear(plan, result.stacks, direction, next)
+  claim is_clear(plan, seats, result.stacks, direction, next)
   claim can_build_in_order(packing, result.stacks)
 
-  // The crew is never asked for a stack that's too tall to go under the deck.
+  // The crew is never asked for a stack that's too tall to go under the deck, or that's of no use.
   claim every jack in 0..heights.size {
-    result.stacks[jack] == packing.stacks[jack] or fits(plan, result.stacks[jack], heights[jack])
+    result.stacks[jack] == packing.stacks[jack]
+      or may_build(plan, result.stacks[jack], seats[jack], heights[jack], direction)
   }
 
   // Apart from a stack that's in the way, a change only ever brings the packing closer to the deck.
-  claim if is_clear(plan, packing.stacks, direction, next) {
+  claim if is_clear(plan, seats, packing.stacks, direction, next) {
     every jack in 0..heights.size {
       result.stacks[jack] == packing.stacks[jack]
         or result.stacks[jack].height > packing.stacks[jack].height
@@ -76,18 +130,23 @@ pub fn propose(
   }
 
   // If nothing changes, no gap that's too wide could be made any narrower.
-  claim if result.stacks == packing.stacks and is_clear(plan, packing.stacks, direction, next) {
+  claim if result.stacks == packing.stacks
+      and is_clear(plan, seats, packing.stacks, direction, next) {
     every jack in 0..heights.size {
-      is_settled(plan, packing, jack, deck_height(heights, direction, next, jack))
+      deck = deck_height(seats, heights, direction, next, jack)
+      is_settled(plan, packing, jack, deck)
+        or (direction == :down and is_left_to_bearing(plan, packing, jack, seats[jack], deck))
     }
   }
 
   var proposed = copy packing
   for jack in 0..heights.size {
     invariant if proposed.stacks == packing.stacks
-        and is_clear(plan, packing.stacks, direction, next) {
+        and is_clear(plan, seats, packing.stacks, direction, next) {
       every done in 0..jack {
-        is_settled(plan, packing, done, deck_height(heights, direction, next, done))
+        deck = deck_height(seats, heights, direction, next, done)
+        is_settled(plan, packing, done, deck)
+          or (direction == :down and is_left_to_bearing(plan, packing, done, seats[done], deck))
       }
     }
 
@@ -98,13 +157,14 @@ pub fn propose(
         <= count
     }
 
-    cleared_to = landing(plan, jack, direction, next)
-    ceiling = cleared_to else heights[jack]
-    height = plan.top_of(proposed.stacks[jack])
-    is_in_the_way = cleared_to is not none and height > ceiling
+    cleared_to = landing(seats, jack, direction, next)
+    (floor, ceiling) = (floor_under(plan, seats[jack], direction), cleared_to else heights[jack])
+    height = backed_to(plan, proposed.stacks[jack], seats[jack], direction)
+    is_in_the_way = cleared_to is not none and (height > ceiling or ceiling == floor)
     is_loose = ceiling - height > plan.max_gap
     if is_in_the_way or (is_loose and reach(plan, proposed, jack, ceiling) > height) {
       proposed.restack(jack, ceiling + plan.clearance)
+      if plan.top_of(proposed.stacks[jack]) <= floor { proposed.restack(jack, 0) }
     }
   }
 
@@ -176,10 +236,12 @@ pub fn shortage_now(plan: Plan, packing: Packing, heights: [Height]) -> Shortage
   none
 }
 
-// Each shortage is true of the deck after the stroke, and no jack that has one is left out.
+// Each shortage is true of the deck after the stroke, and no jack that has one is left out. A jack
+// that's near enough to its seat has none.
 pub spec fn are_the_shortages(
   found: [Shortage],
   plan: Plan,
+  seats: [Height],
   packing: Packing,
   heights: [Height],
   stroke: Stroke,
@@ -187,9 +249,11 @@ pub spec fn are_the_shortages(
   (every shortage in found {
     is_real(shortage, plan, packing)
       and shortage.height == height_after(stroke, heights, shortage.jack)
+      and shortage.height - seats[shortage.jack] > plan.max_gap
   })
     and every jack in 0..heights.size {
       can_back_up(plan, packing, jack, height_after(stroke, heights, jack))
+        or height_after(stroke, heights, jack) - seats[jack] <= plan.max_gap
         or any shortage in found { shortage.jack == jack }
     }
 }
@@ -197,15 +261,17 @@ pub spec fn are_the_shortages(
 // Everywhere that the packing would be loose once this stroke had brought its jack down.
 pub fn shortages_below(
   plan: Plan,
+  seats: [Height],
   packing: Packing,
   heights: [Height],
   stroke: Stroke,
 ) -> List<Shortage> {
-  require heights.size == packing.stacks.size
-  claim are_the_shortages(result, plan, packing, heights, stroke)
+  require heights.size == packing.stacks.size and seats.size == heights.size
+  claim are_the_shortages(result, plan, seats, packing, heights, stroke)
 
   var found = List<Shortage>()
   for jack, height in stroke.applied_to(heights) {
+    if height - seats[jack] <= plan.max_gap { continue }
     if shortage_at(plan, packing, jack, height) is some(shortage) { found.push(shortage) }
   }
 

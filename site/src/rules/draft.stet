@@ -72,9 +72,11 @@ pub fn Draft.read(self) -> Outcome {
 
   // The last plates come out once the deck is down. That never leaves a gap wider than allowed.
   claim if result.plan is some(plan) {
-    every heights: List<Height> {
-      if has_arrived(plan, heights, :down) {
-        every height in heights { height <= plan.max_gap }
+    every seats: List<Height> {
+      every heights: List<Height> {
+        if has_arrived(plan, seats, heights, :down) {
+          every jack, height in heights { height - seats[jack] <= plan.max_gap }
+        }
       }
     }
   }

@@ -1,16 +1,17 @@
 // One jacking job. It goes round and round: confirm the packing, move one jack, read the gauges.
 import json { Json }
 import ./backup {
-  Shortage, are_the_shortages, can_back_up, fits, is_backed_up, is_clear, is_real, top,
+  Shortage, are_the_shortages, can_back_up, fits, is_backed_up, is_clear, is_real, may_build, top,
 }
-import ./job_v1 { JobV1 }
+import ./job_v2 { JobV2 }
 import ./length { Height, Positive }
 import ./log { Breach, Entry, Event, Reading, Release, Restack, are_the_changes }
 import ./packing { Packing, can_build, can_build_in_order, spare }
 import ./plan { Plan }
+import ./seats { below_seats, can_land_on, is_above_bearings, zero_seats }
 import ./stack { Pile, Stack, copies_in, count_in }
 import ./stroke { Direction, Stroke, gains_most, has_arrived, height_after, is_safe, next_stroke }
-import ./twist { below_zero, excesses, is_above_bearings, is_excess, is_within_limits, permitted }
+import ./twist { excesses, is_excess, is_within_limits, permitted }
 
 // What the crew is being told to do now.
 pub type Step =
@@ -33,6 +34,8 @@ pub type Objection = not_on_hand(Pile) | too_tall
 pub type Job {
   pub readonly plan: Plan,
   pub readonly direction: Direction,
+  // This is what each gauge reads with the deck on its bearing.
+  pub readonly seats: List<Height>,
   // These are the latest gauge readings.
   pub readonly heights: List<Height>,
   // This is the packing that the crew last confirmed.
@@ -43,31 +46,36 @@ pub type Job {
   pub readonly step: Step,
   pub readonly log: List<Entry>,
 }
-  // Every jack has a gauge and a stack, so none is left out of the limits.
+  // Every jack has a gauge, a stack and a seat, so none is left out of the limits.
   claim @heights.size == @plan.layout.supports * @plan.layout.girders
-  claim @packing.stacks.size == @heights.size
+  claim @packing.stacks.size == @heights.size and @seats.size == @heights.size
+  // allow(slow-guard): there are 20 jacks at most.
+  claim can_land_on(@plan, @seats)
   // A deck that's outside its limits, or lower than its packing or its bearings, is halted.
   // allow(slow-guard): there are 20 jacks at most.
-  claim @step is :halted or is_in_order(@plan, @packing.stacks, @heights)
+  claim @step is :halted or is_in_order(@plan, @seats, @packing.stacks, @heights)
   // An instructed stroke keeps the limits, and nothing has happened since packing was confirmed.
   claim if @step is :move(stroke) {
-    is_safe(@plan, @heights, @direction, stroke)
+    is_safe(@plan, @seats, @heights, @direction, stroke)
       and @log.size > 0
       and @log[@log.size - 1].event is :packed(_)
   }
   // The deck is never lifted off loose packing, nor lowered onto plates.
   claim if @step is :move(stroke) {
-    is_clear(@plan, @packing.stacks, @direction, some(stroke))
+    is_clear(@plan, @seats, @packing.stacks, @direction, some(stroke))
       and (@direction == :down or is_backed_up(@plan, @packing.stacks, @heights))
   }
   // Nobody is told to work under the deck until it's up and packed.
   claim if @step is :hold {
-    has_arrived(@plan, @heights, :up) and is_backed_up(@plan, @packing.stacks, @heights)
+    has_arrived(@plan, @seats, @heights, :up) and is_backed_up(@plan, @packing.stacks, @heights)
   }
   claim if @step is :done {
-    has_arrived(@plan, @heights, :down) and is_clear(@plan, @packing.stacks, :down, none)
+    has_arrived(@plan, @seats, @heights, :down)
+      and is_clear(@plan, @seats, @packing.stacks, :down, none)
   }
-  claim if @step is :pack(proposal) { is_sound(proposal, @plan, @packing, @heights, @direction) }
+  claim if @step is :pack(proposal) {
+    is_sound(proposal, @plan, @seats, @packing, @heights, @direction)
+  }
   // Each plate that the crew is told to put in is on the truck by then.
   // allow(slow-guard): there are 20 jacks at most, and a few sizes of plate.
   claim if @step is :pack(proposal) { can_build_in_order(@packing, proposal.packing.stacks) }
@@ -88,6 +96,7 @@ pub type Job {
     @packing.stacks == old @packing.stacks
   }
   claim every pub method except [recount] { @packing.stock == old @packing.stock }
+  claim every pub method { @seats == old @seats }
   // A stack that the crew may have touched is remembered until the packing is confirmed.
   claim every pub method except [confirm_packing] {
     identical(self, old self) or every jack: Size {
@@ -107,43 +116,35 @@ pub type Job {
 
 // Reading a saved job tests the claims above, so one that breaks them isn't loaded.
 pub Job is Json {
-  version = 2
-  fn upgrade(take saved: JobV1) -> Job { halted_if_below_zero(saved) }
+  version = 3
+  fn upgrade(take saved: JobV2) -> Job { with_zero_seats(saved) }
 }
 
-// The halt is dated as the entry before it, so that every tab makes the same log of it.
-fn halted_if_below_zero(saved: JobV1) -> Job {
+fn with_zero_seats(saved: JobV2) -> Job {
   claim never panics
+  claim every seat in result.seats { seat == 0 }
   claim result.plan == saved.plan and result.direction == saved.direction
   claim result.heights == saved.heights and result.packing == saved.packing
-  claim if is_above_bearings(saved.plan, saved.heights) {
-    result.step == saved.step and result.log == saved.log and result.disturbed == saved.disturbed
-  } else {
-    result.step is :halted and result.log.starts_with(saved.log)
+  claim result.step == saved.step
+    and result.log == saved.log
+    and result.disturbed == saved.disturbed
+
+  JobV2 { plan, direction, heights, packing, disturbed, step, .. } = saved
+  Job {
+    plan,
+    direction,
+    seats: zero_seats(plan),
+    heights,
+    packing,
+    disturbed,
+    step,
+    log: saved.log,
   }
-
-  JobV1 { plan, direction, heights, packing, .. } = saved
-  var disturbed = copy saved.disturbed, step = copy saved.step, entries = copy saved.log
-  if not below_zero(plan, heights).is_empty() {
-    if saved.step is :pack(proposal) {
-      for change in log.restacks(packing.stacks, proposal.packing.stacks) {
-        disturbed.add(change.jack)
-      }
-    }
-
-    step = :halted
-    if saved.log.last() is some(last) {
-      found = breaches(plan, packing.stacks, heights)
-      entries.push(Entry { at: last.at, event: :halted_on_opening(found) })
-    }
-  }
-
-  Job { plan, direction, heights, packing, disturbed, step, log: entries }
 }
 
 spec fn plans_well(job: Job) -> Bool {
   if job.step is :pack(proposal) and proposal.next is some(stroke) {
-    gains_most(job.plan, job.heights, job.direction, stroke)
+    gains_most(job.plan, job.seats, job.heights, job.direction, stroke)
   } else {
     true
   }
@@ -168,23 +169,25 @@ spec fn was_logged_at(log: [Entry], earlier: [Entry], at: Moment) -> Bool {
 pub spec fn is_sound(
   proposal: Proposal,
   plan: Plan,
+  seats: [Height],
   now: Packing,
   heights: [Height],
   direction: Direction,
 ) -> Bool {
   stacks = proposal.packing.stacks
   leads_on = match proposal.next {
-    some(stroke) => is_safe(plan, heights, direction, stroke)
-    none => has_arrived(plan, heights, direction)
+    some(stroke) => is_safe(plan, seats, heights, direction, stroke)
+    none => has_arrived(plan, seats, heights, direction)
   }
 
   leads_on
     and proposal.packing.stock == now.stock
     and stacks.size == heights.size
     and now.stacks.size == heights.size
-    and is_clear(plan, stacks, direction, proposal.next)
+    and is_clear(plan, seats, stacks, direction, proposal.next)
     and every jack in 0..heights.size {
-      stacks[jack] == now.stacks[jack] or fits(plan, stacks[jack], heights[jack])
+      stacks[jack] == now.stacks[jack]
+        or may_build(plan, stacks[jack], seats[jack], heights[jack], direction)
     }
 }
 
@@ -194,26 +197,35 @@ pub fn Job.new(take plan: Plan, take stock: Map<Positive, Size>, at: Moment) -> 
   claim result.disturbed.is_empty()
   claim plans_well(result)
   claim result.direction == :up and every height in result.heights { height == 0 }
+  claim every seat in result.seats { seat == 0 }
   claim was_logged_at(result.log, [], at)
     and newest(result.log, []) is some(:started(piles))
     and every thickness: Int { count_in(piles, thickness) == (stock.get(thickness) else 0) }
 
   heights = List.filled(plan.layout.jack_count(), Height(0))
+  seats = zero_seats(plan)
   packing = Packing(stock, heights.size)
-  step = packing_step(plan, packing, heights, :up)
+  step = packing_step(plan, seats, packing, heights, :up)
   first = Entry { at, event: :started(packing.on_truck()) }
-  Job { plan, direction: :up, heights, packing, step, log: [first] }
+  Job { plan, direction: :up, seats, heights, packing, step, log: [first] }
 }
 
-fn packing_step(plan: Plan, packing: Packing, heights: [Height], direction: Direction) -> Step {
+fn packing_step(
+  plan: Plan,
+  seats: [Height],
+  packing: Packing,
+  heights: [Height],
+  direction: Direction,
+) -> Step {
   proved require is_within_limits(plan, heights) and packing.stacks.size == heights.size
+  proved require seats.size == heights.size and can_land_on(plan, seats)
   claim result is :pack(proposal)
-    and is_sound(proposal, plan, packing, heights, direction)
+    and is_sound(proposal, plan, seats, packing, heights, direction)
     and can_build_in_order(packing, proposal.packing.stacks)
-    and (if proposal.next is some(stroke) { gains_most(plan, heights, direction, stroke) })
+    and (if proposal.next is some(stroke) { gains_most(plan, seats, heights, direction, stroke) })
 
-  next = next_stroke(plan, heights, direction)
-  :pack(Proposal { packing: backup.propose(plan, packing, heights, direction, next), next })
+  next = next_stroke(plan, seats, heights, direction)
+  :pack(Proposal { packing: backup.propose(plan, seats, packing, heights, direction, next), next })
 }
 
 // The stroke that the crew has been told to make, if there is one.
@@ -239,7 +251,7 @@ pub fn Job.halting_height(self, jack: Size) -> Int {
   claim if @step is not :halted {
     every reading: Height {
       reading < @heights[jack]
-        or is_in_order(@plan, @packing.stacks, @heights.with_item_at(jack, reading))
+        or is_in_order(@plan, @seats, @packing.stacks, @heights.with_item_at(jack, reading))
           == (reading <= result)
     }
   }
@@ -293,14 +305,14 @@ fn Job.disturbed_by_leaving(self) -> Set<Size> {
 // A want of plates doesn't stop a descent, but the crew hears of it before confirming the packing.
 pub fn Job.descent_warnings(self) -> List<Shortage> {
   claim if @direction == :down and @step is :pack(proposal) and proposal.next is some(stroke) {
-    are_the_shortages(result, @plan, proposal.packing, @heights, stroke)
+    are_the_shortages(result, @plan, @seats, proposal.packing, @heights, stroke)
   } else {
     result.is_empty()
   }
 
   if @direction == :up { return [] }
   :pack(proposal) = @step else return []
-  backup.shortages_below(@plan, proposal.packing, @heights, proposal.next else return [])
+  backup.shortages_below(@plan, @seats, proposal.packing, @heights, proposal.next else return [])
 }
 
 pub fn Job.confirm_packing(edit self, at: Moment) {
@@ -322,14 +334,14 @@ pub fn Job.confirm_packing(edit self, at: Moment) {
   claim if succeeds and @step is :move(stroke) and @direction == :down {
     every jack in 0..@heights.size {
       deck = height_after(stroke, @heights, jack)
-      deck - top(@plan, @packing.stacks[jack]) <= @plan.max_gap
+      deck - max(top(@plan, @packing.stacks[jack]), @seats[jack]) <= @plan.max_gap
         or not can_back_up(@plan, @packing, jack, deck)
     }
   }
 
   :pack(proposal) = copy @step else fail Refusal.out_of_turn
   changes = @changes()
-  @step = step_after_packing(@plan, proposal, @heights, @direction)
+  @step = step_after_packing(@plan, @seats, proposal, @heights, @direction)
   @packing = proposal.packing
   @disturbed = Set()
   @log.push(Entry { at, event: :packed(changes) })
@@ -371,14 +383,16 @@ spec fn follows_packing(
 // A want of plates stops a lift. It doesn't stop a descent, which is the way out of trouble.
 fn step_after_packing(
   plan: Plan,
+  seats: [Height],
   proposal: Proposal,
   heights: [Height],
   direction: Direction,
 ) -> Step {
-  proved require is_sound(proposal, plan, proposal.packing, heights, direction)
+  proved require is_sound(proposal, plan, seats, proposal.packing, heights, direction)
+  proved require can_land_on(plan, seats)
 
   // Stacks are rebuilt in order, so a later one may have freed plates that an earlier one needs.
-  tighter = backup.propose(plan, proposal.packing, heights, direction, proposal.next)
+  tighter = backup.propose(plan, seats, proposal.packing, heights, direction, proposal.next)
   if tighter.stacks != proposal.packing.stacks {
     return :pack(Proposal { packing: tighter, next: proposal.next })
   }
@@ -401,7 +415,7 @@ pub fn Job.record(edit self, take heights: List<Height>, at: Moment) {
   require heights.size == @heights.size
   claim @heights == heights
   claim (@step is :halted)
-    == (old @step is :halted or not is_in_order(@plan, @packing.stacks, heights))
+    == (old @step is :halted or not is_in_order(@plan, @seats, @packing.stacks, heights))
   claim @step is :halted | :pack(_)
 
   // The log has the readings as given, the stroke that they follow, and just what's wrong with
@@ -414,25 +428,36 @@ pub fn Job.record(edit self, take heights: List<Height>, at: Moment) {
     } else {
       reading.stroke is none
     })
-    and are_the_breaches(reading.breaches, @plan, @packing.stacks, heights)
+    and are_the_breaches(reading.breaches, @plan, @seats, @packing.stacks, heights)
 
-  found = breaches(@plan, @packing.stacks, heights)
+  found = find_breaches(@plan, @seats, @packing.stacks, heights)
   stroke = @stroke()
   @disturbed = @disturbed_by_leaving()
   must_halt = @step is :halted or not found.is_empty()
-  @step = if must_halt { :halted } else { packing_step(@plan, @packing, heights, @direction) }
+  @step = if must_halt {
+    :halted
+  } else {
+    packing_step(@plan, @seats, @packing, heights, @direction)
+  }
+
   @heights = heights
   @log.push(Entry { at, event: :gauges_read(Reading { stroke, heights, breaches: found }) })
 }
 
 // The readings keep the limits, and none puts the deck inside its packing or its bearings.
-spec fn is_in_order(plan: Plan, stacks: [Stack], heights: [Height]) -> Bool {
+pub spec fn is_in_order(plan: Plan, seats: [Height], stacks: [Stack], heights: [Height]) -> Bool {
   is_within_limits(plan, heights)
-    and is_above_bearings(plan, heights)
+    and is_above_bearings(plan, seats, heights)
     and every jack in 0..heights.size { fits(plan, stacks[jack], heights[jack] + plan.tolerance) }
 }
 
-spec fn is_breach(breach: Breach, plan: Plan, stacks: [Stack], heights: [Height]) -> Bool {
+spec fn is_breach(
+  breach: Breach,
+  plan: Plan,
+  seats: [Height],
+  stacks: [Stack],
+  heights: [Height],
+) -> Bool {
   match breach {
     :too_far_apart(spread) => is_excess(spread, plan, heights)
     :below_packing(jack, packed_to) => jack < heights.size
@@ -440,21 +465,37 @@ spec fn is_breach(breach: Breach, plan: Plan, stacks: [Stack], heights: [Height]
       and packed_to == top(plan, stacks[jack])
       and stacks[jack].height > 0
       and heights[jack] + plan.tolerance < packed_to
-    :below_zero(jack) => jack < heights.size and heights[jack] + plan.tolerance < 0
+    :below_zero(jack) =>
+      jack < heights.size and seats[jack] == 0 and heights[jack] + plan.tolerance < 0
+    :below_seat(jack, seat) => jack < heights.size
+      and seats[jack] == seat
+      and seat != 0
+      and heights[jack] + plan.tolerance < seat
   }
 }
 
 // The list has every reason to halt, and no false one. It's empty only if the readings are in
 // order.
-spec fn are_the_breaches(found: [Breach], plan: Plan, stacks: [Stack], heights: [Height]) -> Bool {
-  found.is_empty() == is_in_order(plan, stacks, heights) and every breach: Breach {
-    found.has(breach) == is_breach(breach, plan, stacks, heights)
+spec fn are_the_breaches(
+  found: [Breach],
+  plan: Plan,
+  seats: [Height],
+  stacks: [Stack],
+  heights: [Height],
+) -> Bool {
+  found.is_empty() == is_in_order(plan, seats, stacks, heights) and every breach: Breach {
+    found.has(breach) == is_breach(breach, plan, seats, stacks, heights)
   }
 }
 
-fn breaches(plan: Plan, stacks: [Stack], heights: [Height]) -> List<Breach> {
-  require stacks.size == heights.size
-  claim are_the_breaches(result, plan, stacks, heights)
+pub fn find_breaches(
+  plan: Plan,
+  seats: [Height],
+  stacks: [Stack],
+  heights: [Height],
+) -> List<Breach> {
+  require stacks.size == heights.size and seats.size == heights.size
+  claim are_the_breaches(result, plan, seats, stacks, heights)
 
   var found = excesses(plan, heights).map(spread => Breach.too_far_apart(spread))
   for jack, stack in stacks {
@@ -464,8 +505,8 @@ fn breaches(plan: Plan, stacks: [Stack], heights: [Height]) -> List<Breach> {
 
     invariant every breach: Breach {
       found.has(breach)
-        == (is_breach(breach, plan, stacks, heights)
-          and breach is not :below_zero(_)
+        == (is_breach(breach, plan, seats, stacks, heights)
+          and breach is not :below_zero(_) | :below_seat(_, _)
           and not (breach is :below_packing(later, _) and later >= jack))
     }
 
@@ -475,14 +516,18 @@ fn breaches(plan: Plan, stacks: [Stack], heights: [Height]) -> List<Breach> {
   }
 
   // A gauge that's wrong may be the cause of all the rest, so it's named first.
-  below_zero(plan, heights).map(jack => Breach.below_zero(jack)) + found
+  sunk = below_seats(plan, seats, heights).map(jack => {
+    if seats[jack] == 0 { Breach.below_zero(jack) } else { Breach.below_seat(jack, seats[jack]) }
+  })
+
+  sunk + found
 }
 
 // What's wrong with the latest readings.
 pub fn Job.breaches(self) -> List<Breach> {
-  claim are_the_breaches(result, @plan, @packing.stacks, @heights)
+  claim are_the_breaches(result, @plan, @seats, @packing.stacks, @heights)
 
-  breaches(@plan, @packing.stacks, @heights)
+  find_breaches(@plan, @seats, @packing.stacks, @heights)
 }
 
 // The crew has those plates, and they fit under the deck. "No plates" always does.
@@ -533,7 +578,7 @@ pub fn Job.restate(edit self, jack: Size, stack: Stack, at: Moment) {
 pub fn Job.release(edit self, take release: Release, at: Moment) {
   claim succeeds
     == (old @step is :halted
-      and is_in_order(@plan, @packing.stacks, @heights)
+      and is_in_order(@plan, @seats, @packing.stacks, @heights)
       and not release.by.is_blank())
   claim if succeeds { @step is :pack(_) } else { identical(self, old self) }
   claim if succeeds { @log == old @log + [Entry { at, event: :released(release) }] }
@@ -541,7 +586,7 @@ pub fn Job.release(edit self, take release: Release, at: Moment) {
   if @step is not :halted { fail Refusal.out_of_turn }
   if not @breaches().is_empty() { fail Refusal.still_outside_limits }
   if release.by.is_blank() { fail Refusal.unsigned }
-  @step = packing_step(@plan, @packing, @heights, @direction)
+  @step = packing_step(@plan, @seats, @packing, @heights, @direction)
   @log.push(Entry { at, event: :released(release) })
 }
 
@@ -585,7 +630,7 @@ pub fn Job.recount(edit self, counted: Map<Positive, Size>, at: Moment) {
   @disturbed = @disturbed_by_leaving()
   var packing = copy @packing
   packing.recount(counted)
-  @step = packing_step(@plan, packing, @heights, @direction)
+  @step = packing_step(@plan, @seats, packing, @heights, @direction)
   @packing = packing
   @log.push(Entry { at, event: :recounted(@packing.on_truck()) })
 }

@@ -6,6 +6,7 @@ import ./length { Height }
 import ./log { Entry }
 import ./packing { Packing, can_build_in_order }
 import ./plan { Plan }
+import ./seats { zero_seats }
 import ./stack { Stack }
 import ./stroke { Direction, has_arrived, is_safe }
 import ./twist { is_within_limits }
@@ -25,21 +26,25 @@ pub type JobV1 {
   // allow(slow-guard): there are 20 jacks at most.
   claim @step is :halted or is_in_order(@plan, @packing.stacks, @heights)
   claim if @step is :move(stroke) {
-    is_safe(@plan, @heights, @direction, stroke)
+    is_safe(@plan, zero_seats(@plan), @heights, @direction, stroke)
       and @log.size > 0
       and @log[@log.size - 1].event is :packed(_)
   }
   claim if @step is :move(stroke) {
-    is_clear(@plan, @packing.stacks, @direction, some(stroke))
+    is_clear(@plan, zero_seats(@plan), @packing.stacks, @direction, some(stroke))
       and (@direction == :down or is_backed_up(@plan, @packing.stacks, @heights))
   }
   claim if @step is :hold {
-    has_arrived(@plan, @heights, :up) and is_backed_up(@plan, @packing.stacks, @heights)
+    has_arrived(@plan, zero_seats(@plan), @heights, :up)
+      and is_backed_up(@plan, @packing.stacks, @heights)
   }
   claim if @step is :done {
-    has_arrived(@plan, @heights, :down) and is_clear(@plan, @packing.stacks, :down, none)
+    has_arrived(@plan, zero_seats(@plan), @heights, :down)
+      and is_clear(@plan, zero_seats(@plan), @packing.stacks, :down, none)
   }
-  claim if @step is :pack(proposal) { is_sound(proposal, @plan, @packing, @heights, @direction) }
+  claim if @step is :pack(proposal) {
+    is_sound(proposal, @plan, zero_seats(@plan), @packing, @heights, @direction)
+  }
   // allow(slow-guard): there are 20 jacks at most, and a few sizes of plate.
   claim if @step is :pack(proposal) { can_build_in_order(@packing, proposal.packing.stacks) }
 

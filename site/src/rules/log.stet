@@ -10,11 +10,13 @@ pub type Breach =
   | too_far_apart(Spread)
   | below_packing(jack: Size, packed_to: Int)
   | below_zero(jack: Size)
+  // This is for a seat other than zero.
+  | below_seat(jack: Size, seat: Height)
 
 pub fn Breach.jacks(self) -> List<Size> {
   match self {
     :too_far_apart(spread) => [spread.high, spread.low]
-    :below_packing(jack, _) | :below_zero(jack) => [jack]
+    :below_packing(jack, _) | :below_zero(jack) | :below_seat(jack, _) => [jack]
   }
 }
 

@@ -1,8 +1,8 @@
 // The words and figures that the crew pumps by.
 import ./freshness { Doubt, Watch, doubt_about, is_fresh }
 import ./job { Job }
+import ./seats { is_above_bearings }
 import ./stroke { Stroke }
-import ./twist { is_above_bearings }
 
 // `headline` is such as "Raise A1 by 3.5 mm". The rest are heights on that jack's gauge.
 pub data Order { headline: Text, gauge_now: Text, stop_at: Text, halts_above: Text? }
@@ -34,7 +34,7 @@ pub fn order_for(job: Job) -> Order? {
   }
 
   // However a job came to be, nobody pumps by a gauge that has the deck inside its bearings.
-  claim result is none or is_above_bearings(job.plan, job.heights)
+  claim result is none or is_above_bearings(job.plan, job.seats, job.heights)
 
   stroke = try job.stroke()
   (layout, unit) = (job.plan.layout, job.plan.unit)
@@ -59,7 +59,7 @@ pub fn showing_for(job: Job, watch: Watch, reopened_after: Size) -> Showing {
     :stroke(stroke, order) => job.step == :move(stroke)
       and tells_of(order, job, stroke)
       and is_fresh(job, watch, reopened_after)
-      and is_above_bearings(job.plan, job.heights)
+      and is_above_bearings(job.plan, job.seats, job.heights)
     :withheld(_) => job.step is :move(_) and not is_fresh(job, watch, reopened_after)
   }
 

@@ -2,6 +2,7 @@
 import random
 import ./job { Job }
 import ./length { Height, max_ticks }
+import ./seats { below_seats }
 import ./stroke { Stroke }
 import ./twist
 
@@ -54,7 +55,7 @@ fn last_good_readings(job: Job) -> List<Height> {
     if entry.event is :gauges_read(reading)
         and reading.breaches.is_empty()
         // An earlier version logged no reason for these.
-        and twist.below_zero(job.plan, reading.heights).is_empty() {
+        and below_seats(job.plan, job.seats, reading.heights).is_empty() {
       return reading.heights
     }
   }

@@ -61,7 +61,7 @@ fn Rehearsal.make(edit self, stroke: Stroke) {
 
   // A job lets a descent go on over loose packing, but it shouldn't be planned that way.
   if @job.direction == :down {
-    shortages = backup.shortages_below(@job.plan, @job.packing, @job.heights, stroke)
+    shortages = backup.shortages_below(@job.plan, @job.seats, @job.packing, @job.heights, stroke)
     if shortages.first() is some(shortage) { @verdict = :short_of_plates(shortage, :down) }
   }
 

@@ -2,9 +2,10 @@
 import ./job { Job }
 import ./length { Height, Positive }
 import ./log { Entry, Event, Release }
+import ./seats { below_seats, is_above_bearings }
 import ./stack { Stack, count_in }
 import ./stroke { Direction }
-import ./twist { below_zero, excesses, is_above_bearings, is_within_limits }
+import ./twist { excesses, is_within_limits }
 
 pub type Report =
   | packed
@@ -29,11 +30,12 @@ spec fn tells_of(event: Event, news: Report) -> Bool {
 }
 
 // The news is of this job's deck, at this step or an earlier one, and has it outside its limits or
-// below zero.
+// below a seat.
 spec fn shows_danger(news: Report, seen: [Entry], job: Job) -> Bool {
   job.log.starts_with(seen)
     and news is :gauges_read(heights)
-    and not (is_within_limits(job.plan, heights) and is_above_bearings(job.plan, heights))
+    and not (is_within_limits(job.plan, heights)
+      and is_above_bearings(job.plan, job.seats, heights))
 }
 
 // `seen` is the log as the crew saw it. If another tab has moved the job on since, the report is
@@ -59,7 +61,7 @@ pub fn deliver(edit latest: Job, seen: [Entry], news: Report, at: Moment) -> Boo
   is_alarm = news is :gauges_read(heights)
     and latest.log.starts_with(seen)
     and not (excesses(latest.plan, heights).is_empty()
-      and below_zero(latest.plan, heights).is_empty())
+      and below_seats(latest.plan, latest.seats, heights).is_empty())
   if latest.log != seen and not is_alarm { return false }
   apply(edit latest, news, at) catch _ { return false }
   true

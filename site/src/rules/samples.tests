@@ -1,5 +1,5 @@
 // A small bridge for the rules' tests. Lengths are in hundredths of a millimeter.
-import ./length { Positive }
+import ./length { Height, Positive }
 import ./plan { Layout, Limits, Plan }
 
 // The three limits differ, so that a test notices if one is used in place of another.
@@ -13,6 +13,8 @@ pub const four_jacks = Plan {
   max_gap: 100,
   tolerance: 50,
 }
+
+pub const at_zero: List<Height> = [0, 0, 0, 0]
 
 pub fn stock_of(pairs: [(Positive, Size)]) -> Map<Positive, Size> { Map.of(pairs, pair => pair) }
 

@@ -1,6 +1,7 @@
-// Chooses the next jack to move, and how far, from the measured heights alone.
+// Chooses the next jack to move, and how far, from the measured heights and the seats.
 import ./length { Height }
 import ./plan { Plan }
+import ./seats { can_land_on }
 import ./twist { is_within_limits, permitted }
 
 pub type Direction = up | down
@@ -17,16 +18,34 @@ pub fn Stroke.applied_to(self, heights: [Height]) -> List<Height> {
   List.filled_by(heights.size, jack => if jack == @jack { @to } else { heights[jack] })
 }
 
-// Whether every jack is within the tolerance of its goal, or past it.
-pub spec fn has_arrived(plan: Plan, heights: [Height], direction: Direction) -> Bool {
-  every height in heights {
-    if direction == :up { height >= plan.target - plan.tolerance } else { height <= plan.tolerance }
+// Whether the jack is within the tolerance of its goal, or past it.
+spec fn is_there(plan: Plan, seat: Height, height: Height, direction: Direction) -> Bool {
+  if direction == :up {
+    height >= plan.target - plan.tolerance
+  } else {
+    height <= seat + plan.tolerance
   }
+}
+
+pub spec fn has_arrived(
+  plan: Plan,
+  seats: [Height],
+  heights: [Height],
+  direction: Direction,
+) -> Bool {
+  seats.size == heights.size
+    and every jack in 0..heights.size { is_there(plan, seats[jack], heights[jack], direction) }
 }
 
 // The stroke starts from the jack's reading, moves it toward the goal and no further, and isn't too
 // long. It keeps every limit all the way, and still does if the crew overshoots by the tolerance.
-pub spec fn is_safe(plan: Plan, heights: [Height], direction: Direction, stroke: Stroke) -> Bool {
+pub spec fn is_safe(
+  plan: Plan,
+  seats: [Height],
+  heights: [Height],
+  direction: Direction,
+  stroke: Stroke,
+) -> Bool {
   (jack, from, to) = (stroke.jack, stroke.from, stroke.to)
   (lowest, highest) = match direction {
     :up => (from, to + plan.tolerance)
@@ -34,8 +53,9 @@ pub spec fn is_safe(plan: Plan, heights: [Height], direction: Direction, stroke:
   }
 
   jack < heights.size
+    and jack < seats.size
     and from == heights[jack]
-    and (if direction == :up { from < to <= plan.target } else { 0 <= to < from })
+    and (if direction == :up { from < to <= plan.target } else { seats[jack] <= to < from })
     and (to - from).abs() <= plan.max_stroke
     and every other in 0..heights.size {
       other == jack
@@ -44,36 +64,50 @@ pub spec fn is_safe(plan: Plan, heights: [Height], direction: Direction, stroke:
     }
 }
 
-// Tiny strokes would be safe too. This one's jack has the furthest to go, and it comes within a
-// gauge's last digit of that jack's longest safe stroke.
+// Tiny strokes would be safe too. This one's jack is the furthest behind of those that haven't
+// arrived, and the first of any tie. It comes within a gauge's last digit of that jack's longest
+// safe stroke, and goes right to the seat if that's safe.
 pub spec fn gains_most(
   plan: Plan,
+  seats: [Height],
   heights: [Height],
   direction: Direction,
   stroke: Stroke,
 ) -> Bool {
-  (every height in heights {
-    if direction == :up { stroke.from <= height } else { stroke.from >= height }
-  })
+  seats.size == heights.size
+    and stroke.jack < seats.size
+    and not is_there(plan, seats[stroke.jack], stroke.from, direction)
+    and (every jack, height in heights {
+      is_there(plan, seats[jack], height, direction)
+        or (if direction == :up { stroke.from < height } else { stroke.from > height })
+        or (stroke.from == height and stroke.jack <= jack)
+    })
     and every to: Height {
-      if is_safe(plan, heights, direction, Stroke { ..stroke, to }) {
+      if is_safe(plan, seats, heights, direction, Stroke { ..stroke, to }) {
         (to - stroke.from).abs() < (stroke.to - stroke.from).abs() + plan.unit.gauge_step
+          and (direction == :up or to != seats[stroke.jack] or stroke.to == to)
       }
     }
 }
 
-// Moves the jack that's furthest behind as far as the limits let it. That jack always has room, so
-// a deck that's within its limits is never left without a stroke.
-pub fn next_stroke(plan: Plan, heights: [Height], direction: Direction) -> Stroke? {
+// Moves the jack that's furthest behind as far as the limits let it. That jack always has room,
+// even beside one that has arrived on a higher seat, so a deck that's within its limits is never
+// left without a stroke.
+pub fn next_stroke(
+  plan: Plan,
+  seats: [Height],
+  heights: [Height],
+  direction: Direction,
+) -> Stroke? {
   proved require is_within_limits(plan, heights)
-  claim (result is none) == has_arrived(plan, heights, direction)
-  claim if result is some(stroke) { is_safe(plan, heights, direction, stroke) }
-  claim if result is some(stroke) { gains_most(plan, heights, direction, stroke) }
+  proved require seats.size == heights.size and can_land_on(plan, seats)
+  claim (result is none) == has_arrived(plan, seats, heights, direction)
+  claim if result is some(stroke) { is_safe(plan, seats, heights, direction, stroke) }
+  claim if result is some(stroke) { gains_most(plan, seats, heights, direction, stroke) }
 
-  jack = try furthest_behind(heights, direction)
+  jack = try furthest_behind(plan, seats, heights, direction)
   from = progress(heights[jack], direction)
-  goal = if direction == :up { plan.target } else { 0 }
-  if from >= goal - plan.tolerance { return none }
+  goal = goal_of(plan, seats[jack], direction)
 
   var to = min(goal, from + plan.max_stroke)
   for other in 0..heights.size {
@@ -99,19 +133,31 @@ fn progress(height: Int, direction: Direction) -> Int {
   if direction == :up { height } else { -height }
 }
 
-// Of jacks that are level, the first goes first.
-fn furthest_behind(heights: [Height], direction: Direction) -> Size? {
-  claim (result is none) == heights.is_empty()
+// The progress at which a jack's travel ends.
+fn goal_of(plan: Plan, seat: Height, direction: Direction) -> Int {
+  if direction == :up { plan.target } else { -seat }
+}
+
+// Jacks that have arrived are passed over. Of those that are level, the first goes first.
+fn furthest_behind(plan: Plan, seats: [Height], heights: [Height], direction: Direction) -> Size? {
+  require seats.size == heights.size
+  claim (result is none) == has_arrived(plan, seats, heights, direction)
   claim if result is some(last) {
-    last < heights.size and every height in heights {
-      progress(heights[last], direction) <= progress(height, direction)
-    }
+    last < heights.size
+      and not is_there(plan, seats[last], heights[last], direction)
+      and every jack, height in heights {
+        is_there(plan, seats[jack], height, direction)
+          or progress(heights[last], direction) < progress(height, direction)
+          or (heights[last] == height and last <= jack)
+      }
   }
 
-  if heights.is_empty() { return none }
-  var found = 0
-  for jack in 1..heights.size {
-    if progress(heights[jack], direction) < progress(heights[found], direction) { found = jack }
+  var found: Size? = none
+  for jack, height in heights {
+    reached = progress(height, direction)
+    if reached >= goal_of(plan, seats[jack], direction) - plan.tolerance { continue }
+    if found is some(last) and progress(heights[last], direction) <= reached { continue }
+    found = jack
   }
 
   found
@@ -121,12 +167,13 @@ fn furthest_behind(heights: [Height], direction: Direction) -> Size? {
 // by the tolerance, are any two jacks too far apart.
 pub proof fn a_stroke_never_twists_the_deck(
   plan: Plan,
+  seats: [Height],
   before: [Height],
   direction: Direction,
   stroke: Stroke,
   during: [Height],
 ) {
-  require is_within_limits(plan, before) and is_safe(plan, before, direction, stroke)
+  require is_within_limits(plan, before) and is_safe(plan, seats, before, direction, stroke)
   require during.size == before.size
   require every jack in 0..before.size { jack == stroke.jack or during[jack] == before[jack] }
   require match direction {

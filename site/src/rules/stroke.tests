@@ -1,7 +1,7 @@
-import ./samples { four_jacks }
+import ./samples { at_zero, four_jacks }
 
-fn lift(heights: List<Height>) -> Stroke? { next_stroke(four_jacks, heights, :up) }
-fn drop(heights: List<Height>) -> Stroke? { next_stroke(four_jacks, heights, :down) }
+fn lift(heights: List<Height>) -> Stroke? { next_stroke(four_jacks, at_zero, heights, :up) }
+fn drop(heights: List<Height>) -> Stroke? { next_stroke(four_jacks, at_zero, heights, :down) }
 
 test "the lowest jack rises until it's a tolerance short of the nearest limit" {
   expect lift([0, 0, 0, 0]) == Stroke { jack: 0, from: 0, to: 300 }
@@ -35,4 +35,19 @@ test "a stroke stops early, at a height that a gauge can show" {
   expect lift([137, 0, 0, 0]) == Stroke { jack: 1, from: 0, to: 430 }
   expect drop([1000, 1020, 1003, 980]) == Stroke { jack: 1, from: 1020, to: 700 }
   expect drop([1003, 1020, 1000, 980]) == Stroke { jack: 1, from: 1020, to: 710 }
+}
+
+fn drop_onto(seats: List<Height>, heights: List<Height>) -> Stroke? {
+  next_stroke(four_jacks, seats, heights, :down)
+}
+
+test "a stroke stops at its seat, even one that a gauge can't show" {
+  expect drop_onto([203, 0, 0, 0], [400, 300, 300, 300]) == Stroke { jack: 0, from: 400, to: 203 }
+  expect drop_onto([-157, 0, 0, 0], [0, 0, 0, 0]) == Stroke { jack: 0, from: 0, to: -157 }
+}
+
+test "a jack that has arrived on a higher seat is passed over, and still limits the rest" {
+  expect drop_onto([300, 0, 0, 0], [350, 51, 50, 50]) == Stroke { jack: 1, from: 51, to: 50 }
+  expect drop_onto([300, 0, 0, 0], [350, 50, 50, 50]) is none
+  expect drop_onto([300, 0, 0, 0], [351, 50, 50, 50]) == Stroke { jack: 0, from: 351, to: 300 }
 }

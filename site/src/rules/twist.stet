@@ -1,4 +1,4 @@
-// Compares the jacks' heights with the engineer's difference limits, and with the bearings.
+// Compares the jacks' heights with the engineer's difference limits.
 import ./length { Height }
 import ./plan { Plan, Relation }
 
@@ -13,26 +13,6 @@ pub spec fn is_within_limits(plan: Plan, heights: [Height]) -> Bool {
   every a in 0..heights.size {
     every b in 0..heights.size { heights[a] - heights[b] <= permitted(plan, a, b) }
   }
-}
-
-// The deck can't sink through its bearings, so a gauge that says it has is wrong.
-pub spec fn is_above_bearings(plan: Plan, heights: [Height]) -> Bool {
-  every jack in 0..heights.size { heights[jack] + plan.tolerance >= 0 }
-}
-
-// The jacks that read below zero by more than the tolerance.
-pub fn below_zero(plan: Plan, heights: [Height]) -> List<Size> {
-  claim result.is_empty() == is_above_bearings(plan, heights)
-  claim every jack: Size {
-    result.has(jack) == (jack < heights.size and heights[jack] + plan.tolerance < 0)
-  }
-
-  var found = List<Size>()
-  for jack, height in heights {
-    if height < -plan.tolerance { found.push(jack) }
-  }
-
-  found
 }
 
 // One jack stands `difference` above another.

@@ -1,4 +1,5 @@
 // The packing under each jack, drawn to scale, and what's left on the truck.
+import ../rules/backup { backed_to }
 import ../rules/job { Job }
 import ../rules/length { Positive }
 import ../rules/stack { Stack }
@@ -24,7 +25,7 @@ pub view Stacks(job: Job) {
     </header>
     <ul>
       for jack, stack in job.packing.stacks key jack {
-        gap = job.heights[jack] - job.plan.top_of(stack)
+        gap = job.heights[jack] - backed_to(job.plan, stack, job.seats[jack], job.direction)
         <li>
           <div class="title">
             <b>{job.plan.layout.jack_name(jack)}</b>
