@@ -61,6 +61,7 @@ fn kind_of(event: Event) -> Str {
     :turned(_) => "Turn"
     :recounted(_) => "Recount"
     :restated(_) => "Stack"
+    :seats_set(_) => "Seats"
     :halted_on_opening(_) => "Halt"
   }
 }
@@ -77,12 +78,21 @@ fn describe(plan: Plan, event: Event) -> Text {
     :restated(change) => "{plan.layout.jack_name(change.jack)} restated: "
       + "{describe_stack(plan.unit, change.after)}. "
       + "It was: {describe_stack(plan.unit, change.before)}."
+    :seats_set(seats) => describe_seats(plan, seats)
     :halted_on_opening(found) => with_reasons(plan, "Halted when the saved job was opened.", found)
   }
 }
 
 fn describe_truck(plan: Plan, piles: [Pile]) -> Text {
   "On the truck: {list_piles(plan.unit, piles)}."
+}
+
+fn describe_seats(plan: Plan, seats: [Height]) -> Text {
+  named = List.filled_by(seats.size, jack => {
+    "{plan.layout.jack_name(jack)} {plan.unit.show(seats[jack])}"
+  })
+
+  "Seats set: {named.join(", ")}."
 }
 
 fn describe_changes(plan: Plan, changes: [Restack]) -> Text {

@@ -8,7 +8,7 @@ import ./length { Height, Positive }
 import ./log { Breach, Entry, Event, Reading, Release, Restack, are_the_changes }
 import ./packing { Packing, can_build, can_build_in_order, spare }
 import ./plan { Plan }
-import ./seats { below_seats, can_land_on, is_above_bearings, zero_seats }
+import ./seats { below_seats, can_land_on, faults_in, is_above_bearings, zero_seats }
 import ./stack { Pile, Stack, copies_in, count_in }
 import ./stroke { Direction, Stroke, gains_most, has_arrived, height_after, is_safe, next_stroke }
 import ./twist { excesses, is_excess, is_within_limits, permitted }
@@ -26,7 +26,12 @@ pub type Step =
 // The packing to build, and the stroke that will follow it.
 pub data Proposal { packing: Packing, next: Stroke? }
 
-pub type Refusal = out_of_turn | still_outside_limits | unsigned | impossible_stack
+pub type Refusal =
+  | out_of_turn
+  | still_outside_limits
+  | unsigned
+  | impossible_stack
+  | impossible_seats
 
 // Why a stack can't be as the crew has restated it. The pile is all that there is of that size.
 pub type Objection = not_on_hand(Pile) | too_tall
@@ -83,20 +88,21 @@ pub type Job {
   claim every pub method { @plan == old @plan and @log.starts_with(old @log) }
   // Whatever changes the job is one new entry in the log.
   claim every pub method { identical(self, old self) or @log.size == old @log.size + 1 }
-  // No reading, confirmation, release or restatement is logged that didn't happen.
+  // No reading, confirmation, release, restatement or seat is logged that didn't happen.
   claim every pub method except [record] { newest(@log, old @log) is not some(:gauges_read(_)) }
   claim every pub method except [confirm_packing] { newest(@log, old @log) is not some(:packed(_)) }
   claim every pub method except [release] { newest(@log, old @log) is not some(:released(_)) }
   claim every pub method except [restate] { newest(@log, old @log) is not some(:restated(_)) }
+  claim every pub method except [set_seats] { newest(@log, old @log) is not some(:seats_set(_)) }
   claim every pub method except [turn] { @direction == old @direction }
-  // Heights come only from readings, stacks only from the crew's word, and plates only from a
-  // count.
+  // Heights come only from readings, stacks and seats only from the crew's word, and plates only
+  // from a count.
   claim every pub method except [record] { @heights == old @heights }
   claim every pub method except [confirm_packing, restate] {
     @packing.stacks == old @packing.stacks
   }
   claim every pub method except [recount] { @packing.stock == old @packing.stock }
-  claim every pub method { @seats == old @seats }
+  claim every pub method except [set_seats] { @seats == old @seats }
   // A stack that the crew may have touched is remembered until the packing is confirmed.
   claim every pub method except [confirm_packing] {
     identical(self, old self) or every jack: Size {
@@ -605,6 +611,59 @@ pub fn Job.turn(edit self, direction: Direction, at: Moment) {
   @direction = direction
   @step = :read_gauges
   @log.push(Entry { at, event: :turned(direction) })
+}
+
+// Seats can be set from when the deck is first up and packed, or a descent first begins.
+pub fn Job.offers_seats(self) -> Bool {
+  claim if @step is :hold or @direction == :down { result }
+
+  @step is :hold or @direction == :down or has_held_or_turned(@plan, @log)
+}
+
+// The log has no entry for reaching the top, so this follows the readings and the stacks through
+// it.
+fn has_held_or_turned(plan: Plan, entries: [Entry]) -> Bool {
+  var heights = List.filled(plan.layout.jack_count(), Height(0))
+  var tops = List.filled(heights.size, plan.top_of(Stack.empty()))
+  for entry in entries {
+    match entry.event {
+      :turned(:down) => return true
+      :gauges_read(reading) => heights = reading.heights
+      :restated(change) => tops[change.jack] = plan.top_of(change.after)
+      :packed(changes) => {
+        for change in changes { tops[change.jack] = plan.top_of(change.after) }
+        is_up = heights.all(height => height >= plan.target - plan.tolerance)
+        gaps = List.filled_by(heights.size, jack => heights[jack] - tops[jack])
+        if is_up and gaps.all(gap => gap <= plan.max_gap) { return true }
+      }
+      else => continue
+    }
+  }
+
+  false
+}
+
+// Whatever stroke or packing was due was for the old seats, so the crew starts from a reading.
+pub fn Job.set_seats(edit self, take seats: List<Height>, at: Moment) {
+  require seats.size == @heights.size
+  claim succeeds
+    == (old @offers_seats()
+      and can_land_on(@plan, seats)
+      and is_above_bearings(@plan, seats, @heights))
+  claim if succeeds {
+    @seats == seats
+      and @log == old @log + [Entry { at, event: :seats_set(seats) }]
+      and (if old @step is :hold | :halted { @step == old @step } else { @step is :read_gauges })
+  } else {
+    identical(self, old self)
+  }
+
+  if not @offers_seats() { fail Refusal.out_of_turn }
+  if not faults_in(@plan, seats, @heights).is_empty() { fail Refusal.impossible_seats }
+  @disturbed = @disturbed_by_leaving()
+  if @step is not :hold | :halted { @step = :read_gauges }
+  @seats = seats
+  @log.push(Entry { at, event: :seats_set(seats) })
 }
 
 // Corrects the count of plates on the truck, and works the packing out again.

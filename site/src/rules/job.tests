@@ -154,3 +154,64 @@ test "a stack is restated in a halt, from its own plates and the truck's, up to 
   expect job.packing.stacks[0].plates == [200, 200, 100] and job.step == :halted
   expect job.packing.on_truck().map(pile => pile.count) == [1, 0]
 }
+
+fn at_the_top(clearance: Positive) -> Job {
+  var job = Job(Plan { ..four_jacks, clearance }, stock_of([(500, 8), (200, 12), (100, 8)]), noon)
+  follow(edit job)
+  job
+}
+
+test "seats are offered from when the deck is first up and packed, whatever happens next" {
+  var job = Job(four_jacks, stock_of([(500, 7)]), noon)
+  job.record([1000, 1000, 1000, 1000], noon)
+  job.confirm_packing(noon)
+  expect job.step is :find_plates(_) and not job.offers_seats()
+  expect job.set_seats([0, 0, 0, 0], noon) fails :out_of_turn
+
+  job.recount(stock_of([(500, 1)]), noon)
+  expect not job.offers_seats()
+  job.confirm_packing(noon)
+  expect job.step == :hold and job.offers_seats()
+  job.record([900, 900, 900, 900], noon)
+  expect job.step == :halted and job.offers_seats()
+}
+
+test "seats are offered from when a descent first begins, even once it's called off" {
+  var job = first_lift()
+  job.turn(:down, noon)
+  expect job.offers_seats()
+  job.turn(:up, noon)
+  expect job.offers_seats()
+}
+
+test "the deck comes down on seats that are above and below zero" {
+  var job = at_the_top(200)
+  expect job.set_seats([-201, 0, 0, 0], noon) fails :impossible_seats
+  job.set_seats([-200, 100, 0, 255], noon)
+  expect job.step == :hold
+  job.turn(:down, noon)
+  job.record(copy job.heights, noon)
+  follow(edit job)
+  expect job.step == :done and job.heights == [-200, 100, 0, 255]
+  expect job.packing.stacks.all(stack => stack.plates.is_empty())
+}
+
+test "a reading below its seat halts the job, up or down, in place of one below zero" {
+  var job = Job(Plan { ..four_jacks, clearance: 100 }, plenty, noon)
+  job.turn(:down, noon)
+  job.record([200, 200, 200, 200], noon)
+  job.set_seats([-100, 0, 200, 200], noon)
+  if each(false, true) { job.turn(:up, noon) }
+  job.record([-150, -50, 150, 200], noon)
+  expect job.step is :pack(_)
+  job.record([-151, -51, 149, 200], noon)
+  expect job.breaches() == [Breach.below_seat(0, -100), :below_zero(1), :below_seat(2, 200)]
+}
+
+test "setting the seats part way through a packing step leaves its stacks in doubt" {
+  var job = at_the_top(100)
+  job.turn(:down, noon)
+  job.record(copy job.heights, noon)
+  job.set_seats([100, 100, 100, 100], noon)
+  expect job.step == :read_gauges and job.disturbed == Set.of([Size(0)])
+}

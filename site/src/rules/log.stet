@@ -54,6 +54,7 @@ pub type Event =
   | turned(Direction)
   | recounted(List<Pile>)
   | restated(Restack)
+  | seats_set(List<Height>)
   // An earlier version of the page had let the latest readings pass.
   | halted_on_opening(List<Breach>)
 

@@ -14,6 +14,7 @@ pub type Report =
   | turned(Direction)
   | recounted(Map<Positive, Size>)
   | restated(jack: Size, stack: Stack)
+  | seats_set(List<Height>)
 
 spec fn tells_of(event: Event, news: Report) -> Bool {
   match news {
@@ -26,6 +27,7 @@ spec fn tells_of(event: Event, news: Report) -> Bool {
     }
     :restated(jack, stack) =>
       event is :restated(change) and change.jack == jack and change.after == stack
+    :seats_set(seats) => event == :seats_set(seats)
   }
 }
 
@@ -75,5 +77,6 @@ fn apply(edit latest: Job, news: Report, at: Moment) {
     :turned(direction) => latest.turn(direction, at)
     :recounted(counted) => latest.recount(counted, at)
     :restated(jack, stack) => latest.restate(jack, stack, at)
+    :seats_set(seats) => latest.set_seats(seats, at)
   }
 }

@@ -27,3 +27,14 @@ test "an old screen's reading halts the job if it's below zero" {
   expect not deliver(edit job, old_screen, :gauges_read([-50, 0, 0, 0]), noon)
   expect deliver(edit job, old_screen, :gauges_read([-51, 0, 0, 0]), noon) and job.step is :halted
 }
+
+test "an old screen sets no seats, and its reading halts the job if it's below the latest ones" {
+  var job = Job(four_jacks, plenty, noon)
+  job.turn(:down, noon)
+  job.record([300, 300, 300, 300], noon)
+  old_screen = copy job.log
+  expect deliver(edit job, old_screen, :seats_set([200, 0, 0, 0]), noon)
+  expect not deliver(edit job, old_screen, :seats_set([0, 0, 0, 0]), noon)
+  expect not deliver(edit job, old_screen, :gauges_read([150, 0, 0, 0]), noon)
+  expect deliver(edit job, old_screen, :gauges_read([149, 0, 0, 0]), noon) and job.step is :halted
+}

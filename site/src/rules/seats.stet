@@ -1,7 +1,7 @@
 // A jack's seat is what its gauge reads with the deck on its bearing.
 import ./length { Height }
 import ./plan { Plan }
-import ./twist { permitted }
+import ./twist { Spread, permitted }
 
 pub fn zero_seats(plan: Plan) -> List<Height> { List.filled(plan.layout.jack_count(), Height(0)) }
 
@@ -32,6 +32,43 @@ pub fn below_seats(plan: Plan, seats: [Height], heights: [Height]) -> List<Size>
   var found = List<Size>()
   for jack, height in heights {
     if height < seats[jack] - plan.tolerance { found.push(jack) }
+  }
+
+  found
+}
+
+// Why seats can't be as the crew has entered them.
+pub type Fault = below_cribbing(jack: Size) | above_deck(jack: Size) | too_far_apart(Spread)
+
+spec fn is_fault(fault: Fault, plan: Plan, seats: [Height], heights: [Height]) -> Bool {
+  match fault {
+    :below_cribbing(jack) => jack < seats.size and seats[jack] + plan.clearance < 0
+    :above_deck(jack) => jack < seats.size and seats[jack] - heights[jack] > plan.tolerance
+    :too_far_apart(spread) => spread.high < seats.size
+      and spread.low < seats.size
+      and spread.difference == seats[spread.high] - seats[spread.low]
+      and spread.difference + plan.tolerance > permitted(plan, spread.high, spread.low)
+  }
+}
+
+// Every reason to refuse these seats, with the deck at these heights.
+pub fn faults_in(plan: Plan, seats: [Height], heights: [Height]) -> List<Fault> {
+  require seats.size == heights.size
+  claim result.is_empty() == (can_land_on(plan, seats) and is_above_bearings(plan, seats, heights))
+  claim every fault: Fault { result.has(fault) == is_fault(fault, plan, seats, heights) }
+
+  var found = below_seats(plan, seats, heights).map(jack => Fault.above_deck(jack))
+  for jack, seat in seats {
+    if seat < -plan.clearance { found.push(:below_cribbing(jack)) }
+  }
+
+  for high in 0..seats.size {
+    for low in 0..seats.size {
+      difference = seats[high] - seats[low]
+      if difference > plan.limit_between(high, low) - plan.tolerance {
+        found.push(:too_far_apart(Spread { high, low, difference }))
+      }
+    }
   }
 
   found
