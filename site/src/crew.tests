@@ -93,14 +93,33 @@ pub fn restate(tab: BrowserTab, jack: Str, piles: [(Str, Str)]) {
   tab.click("Save the stack")
 }
 
+// The seats are in the order A1, A2 and so on.
+pub fn set_seats(tab: BrowserTab, seats: [Str]) {
+  tab.click("Set the seats")
+  for jack, field in tab.texts(css("dialog .caption")) { tab.type(field, seats[jack]) }
+  tab.click("Save the seats")
+}
+
+fn land_true(tab: BrowserTab) {
+  jack = heading(tab).words().list()[1]
+  record(tab, [(jack, tab.texts(css(".stop dd"))[0])])
+}
+
+// Makes so many strokes exactly, with no halt or warning, and confirms the packing after each.
+pub fn make_strokes(tab: BrowserTab, count: Int) {
+  for _ in 0..count {
+    land_true(tab)
+    expect tab.count(css(".step .alert")) == 0
+    pack(tab)
+  }
+}
+
 // Makes every stroke exactly, for as long as there are any, and returns the instructions.
 pub fn follow(tab: BrowserTab) -> List<Text> {
   var told = List<Text>()
   while tab.count(css(".stop")) == 1 {
-    instruction = heading(tab)
-    told.push(instruction)
-    jack = instruction.words().list()[1]
-    record(tab, [(jack, tab.texts(css(".stop dd"))[0])])
+    told.push(heading(tab))
+    land_true(tab)
     pack(tab)
   }
 

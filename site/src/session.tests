@@ -1,5 +1,7 @@
 import test_tabs { BrowserTab, css, open_tab, wait }
-import ./crew { at_first_lift, follow, heading, logged, pack, record, record_all, set_up, start }
+import ./crew {
+  at_first_lift, follow, heading, logged, pack, record, record_all, set_seats, set_up, start,
+}
 
 with test_tabs
 
@@ -270,4 +272,47 @@ test "such a job opens at the step where it was saved" {
     (5, "The deck is down"),
   )
   expect heading(opened_with(second_version.lines()[line])) == title
+}
+
+test "such a job takes seats, which outlast a reload, and closing and reopening it" {
+  set_time_limit(2m)
+  tab = opened_with(at_the_top)
+  seats = css(".seats td:last-child")
+  expect tab.texts(seats) == ["0.0", "0.0", "0.0", "0.0", "0.0", "0.0"]
+  set_seats(tab, ["2", "2", "2", "2", "2", "2"])
+  tab.reload()
+  tab.click("Close the job")
+  tab.click("Close it")
+  tab.click("Reopen Mill Creek Bridge (example)")
+  expect tab.texts(seats) == ["2.0", "2.0", "2.0", "2.0", "2.0", "2.0"]
+
+  tab.click("Begin the descent")
+  record_all(tab, ["15", "15", "15", "15", "15", "15"])
+  pack(tab)
+  expect follow(tab).size == 18 and heading(tab) == "The deck is down"
+}
+
+test "such a job offers seats if it had been up and packed, even one that has halted since" {
+  line = each(0..6)
+  expect opened_with(second_version.lines()[line]).is_visible("Set the seats") == (line > 0)
+}
+
+test "a saved job whose seats couldn't be so isn't followed" {
+  tab = opened_with(at_the_top)
+  set_seats(tab, ["1", "0", "0", "0", "0", "0"])
+  saved = tab.stored(:unsent, "job") else ""
+  forged = each("-1,0,0,0,0,0", "351,0,0,0,0,0", "0,0,0,0,0", "1551,1551,1551,1551,1551,1551")
+  tab.store(:unsent, "job", saved.replace(`"seats":[100,0,0,0,0,0]`, `"seats":[` + forged + "]"))
+  tab.reload()
+  expect heading(tab) == "" and tab.has_text(css("main"), "The saved job couldn't be read.")
+}
+
+test "seats that are being typed aren't set over those from another tab" {
+  first = opened_with(at_the_top)
+  second = open_tab("/")
+  second.click("Set the seats")
+  second.type("Seat A1", "1")
+  set_seats(first, ["0", "3", "0", "0", "0", "0"])
+  expect second.count(css("dialog")) == 0
+  expect second.texts(css(".seats td:last-child"))[..2] == ["0.0", "3.0"]
 }

@@ -8,11 +8,13 @@ import ../session
 import ./fields { PlateRows, rows_of }
 import ./readings { Readings }
 import ./restate { Restate }
+import ./seats { SetSeats }
 
 table Form | title: Str {
   readings | "Read the gauges again"
   recount  | "Recount the truck"
   restate  | "Restate a stack"
+  seats    | "Set the seats"
 }
 
 pub view Detours(job: Job) {
@@ -32,7 +34,9 @@ pub view Detours(job: Job) {
 
   // The other steps already have the form for readings.
   is_reading = job.step is :move(_) | :read_gauges or not job.breaches().is_empty()
-  is_off_bearings = job.heights.any(height => height > job.plan.tolerance)
+  is_off_bearings = List
+    .filled_by(job.seats.size, jack => job.heights[jack] - job.seats[jack])
+    .any(lift => lift > job.plan.tolerance)
 
   <div class="detours">
     if not is_reading {
@@ -48,6 +52,11 @@ pub view Detours(job: Job) {
     if job.step is :halted {
       <button class="ghost" on.click={@open = :restate}>
         <Icon name={icons.layers}/>"Restate a stack"
+      </button>
+    }
+    if job.offers_seats() {
+      <button class="ghost" on.click={@open = :seats}>
+        <Icon name={icons.arrow_down_to_line}/>"Set the seats"
       </button>
     }
     if job.step is not :halted | :hold {
@@ -70,6 +79,7 @@ pub view Detours(job: Job) {
           :readings => <Readings job={job}/>
           :recount => <Recount job={job}/>
           :restate => <Restate job={job}/>
+          :seats => <SetSeats job={job}/>
         }
         <button class="ghost" on.click={@open = none}>"Cancel"</button>
       </div>

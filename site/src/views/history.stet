@@ -24,7 +24,9 @@ view Chart(job: Job, readings: List<Reading>) {
     <span class="level" style.top="{y_of(job, plan.target)}%">
       "Target"<br/>{plan.unit.show(plan.target)}
     </span>
-    <span class="level" style.top="{y_of(job, 0)}%">"Bearings"</span>
+    <span class="level" style.top="{y_of(job, 0)}%">
+      if job.seats.all(seat => seat == 0) { "Bearings" } else { "Old bearings" }
+    </span>
     <svg
       viewBox="0 0 100 100"
       preserveAspectRatio="none"

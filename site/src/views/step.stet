@@ -12,6 +12,7 @@ import ./halt { HaltStep }
 import ./pack { PackStep }
 import ./readings { Readings }
 import ./records { download_log }
+import ./seats { SeatTable }
 
 pub view StepPanel(job: Job) {
   // This outlasts any readings that are taken during a halt.
@@ -122,6 +123,10 @@ view ShortStep(job: Job, shortage: Shortage) {
 view HoldStep(job: Job) {
   <Title kicker="Holding">"The deck is up and packed"</Title>
   <p>"{describe_heights(job)} Keep the jacks locked off while the bearings are changed."</p>
+  <p>
+    "It will come down on these seats. If the new bearings are of another height, set them first."
+  </p>
+  <SeatTable job={job}/>
   <button class="primary large" on.click={session.report(job, :turned(:down))}>
     "Begin the descent"
   </button>
@@ -132,6 +137,7 @@ view DoneStep(job: Job) {
 
   <Title kicker="Finished">"The deck is down"</Title>
   <p>"{describe_heights(job)} Let the jacks off, and check that every bearing is seated."</p>
+  <SeatTable job={job}/>
   <dl class="dial totals">
     <div><dt>"Strokes"</dt><dd>{job.strokes_made()}</dd></div>
     <div><dt>"Halts"</dt><dd>{job.halts_cleared()}</dd></div>

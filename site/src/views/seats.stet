@@ -1,0 +1,96 @@
+// The seats that the deck comes down on, and the form that sets them.
+import fields as table_fields
+import extra/data_table
+import ../rules/draft { advice }
+import ../rules/job { Job }
+import ../rules/seats { Fault, faults_in }
+import ../session
+import ./fields { LengthField }
+
+data Row { jack: Text, reading: Text, seat: Text }
+Row is table_fields.Fields
+
+// Each jack's latest reading, beside its seat.
+pub view SeatTable(job: Job) {
+  live unit = job.plan.unit
+  live columns = [
+    data_table.column("jack", "Jack", sortable: false),
+    data_table.column("reading", "Gauge ({@unit.symbol})", sortable: false, numeric: true),
+    data_table.column("seat", "Seat ({@unit.symbol})", sortable: false, numeric: true),
+  ]
+  live rows = List.filled_by(job.seats.size, jack => Row {
+    jack: job.plan.layout.jack_name(jack),
+    reading: @unit.number(job.heights[jack]),
+    seat: @unit.number(job.seats[jack]),
+  })
+
+  live table = data_table.table(@rows, row => row.jack, @columns)
+
+  <div class="seats"><data_table.Table table={@table} label="Seats" cards={false}/></div>
+}
+
+pub view SetSeats(job: Job) {
+  var typed = job.seats.map(seat => job.plan.unit.number(seat))
+  var was_sent = false
+  live entered = @typed.filter_map(text => job.plan.unit.read(text))
+  live is_readable = @entered.size == @typed.size
+  live faults = if @is_readable { faults_in(job.plan, @entered, job.heights) } else { [] }
+
+  fn submit() {
+    @was_sent = true
+    if @is_readable and @faults.is_empty() { session.report(job, :seats_set(@entered)) }
+  }
+
+  fn problem(jack: Size) -> Text? {
+    if not @was_sent or job.plan.unit.read(@typed[jack]) is not none { return none }
+    name = job.plan.layout.jack_name(jack)
+    if @typed[jack].is_blank() { return "{name}'s seat is blank." }
+    "{name}'s seat can't be read. {advice(job.plan.unit)}"
+  }
+
+  layout = job.plan.layout
+
+  <p>"A jack's seat is what its gauge reads with the deck on its bearing."</p>
+  <form on.submit={submit()}>
+    for support in 0..layout.supports {
+      <div class="support" role="group" aria-label={layout.support_name(support)}>
+        for girder in 0..layout.girders {
+          jack = layout.jack_at(support, girder)
+          <LengthField
+            label="Seat {layout.jack_name(jack)}"
+            typed={@typed[jack]}
+            unit={job.plan.unit}
+            problem={problem(jack)}
+            may_be_negative={true}
+            on.typed={@typed[jack] = value}
+          />
+        }
+      </div>
+    }
+    if @was_sent and not @faults.is_empty() {
+      <ul class="faults" role="alert">
+        for at, fault in @faults key at { <li class="problem">{explain(job, fault)}</li> }
+      </ul>
+    }
+    <button class="primary large">"Save the seats"</button>
+  </form>
+}
+
+fn explain(job: Job, fault: Fault) -> Text {
+  (plan, layout, unit) = (job.plan, job.plan.layout, job.plan.unit)
+  match fault {
+    :below_cribbing(jack) => {
+      "{layout.jack_name(jack)}'s seat is lower than the cribbing, which is at {unit.show(-plan.clearance)}."
+    }
+    :above_deck(jack) => {
+      "{layout.jack_name(jack)}'s seat is above its latest reading of {unit.show(job.heights[jack])} "
+        + "by more than the tolerance."
+    }
+    :too_far_apart(spread) => {
+      (high, low) = (layout.jack_name(spread.high), layout.jack_name(spread.low))
+      relation = layout.relation(spread.high, spread.low)
+      "The seats of {high} and {low} are too far apart, at {unit.show(spread.difference)}. "
+        + "The {relation.name} limit less the tolerance is {unit.show(plan.limits.of(relation) - plan.tolerance)}."
+    }
+  }
+}
