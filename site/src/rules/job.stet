@@ -321,6 +321,20 @@ pub fn Job.descent_warnings(self) -> List<Shortage> {
   backup.shortages_below(@plan, @seats, proposal.packing, @heights, proposal.next else return [])
 }
 
+// The jack that was last told to come down, if it didn't move and still hasn't. It may be on its
+// bearing. A turn or new seats put an end to the question.
+pub fn Job.stuck_jack(self) -> Size? {
+  latest = try @log.last_where(entry => match entry.event {
+    :gauges_read(reading) => reading.stroke is not none
+    :turned(_) | :seats_set(_) => true
+    else => false
+  })
+
+  :gauges_read(reading) = latest.event else return none
+  Stroke { jack, from, to } = try reading.stroke
+  if to < from and reading.heights[jack] == from and @heights[jack] == from { jack } else { none }
+}
+
 pub fn Job.confirm_packing(edit self, at: Moment) {
   claim succeeds == (old @step is :pack(_))
   claim if old @step is :pack(proposal) {

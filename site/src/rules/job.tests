@@ -215,3 +215,27 @@ test "setting the seats part way through a packing step leaves its stacks in dou
   job.set_seats([100, 100, 100, 100], noon)
   expect job.step == :read_gauges and job.disturbed == Set.of([Size(0)])
 }
+
+test "a jack is only stuck while it stands where a stroke down found it" {
+  var job = first_lift()
+  job.record([0, 0, 0, 0], noon)
+  expect job.stuck_jack() is none
+
+  job.turn(:down, noon)
+  job.record([200, 300, 0, 0], noon)
+  job.confirm_packing(noon)
+  landed = each(300, 299, 301)
+  job.record([160, landed, 0, 0], noon)
+  expect job.step is :pack(_) and (job.stuck_jack() == 1) == (landed == 300)
+  job.record([160, 300, 0, 0], noon)
+  job.recount(plenty, noon)
+  expect (job.stuck_jack() == 1) == (landed == 300)
+
+  match each("moves", "turn", "seats") {
+    "moves" => job.record([160, 290, 0, 0], noon)
+    "turn" => job.turn(:up, noon)
+    else => job.set_seats([0, 100, 0, 0], noon)
+  }
+
+  expect job.stuck_jack() is none
+}

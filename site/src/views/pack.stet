@@ -6,7 +6,7 @@ import ../rules/plan { Plan }
 import ../session
 import ../wording { describe_shortages, describe_stack, list_piles }
 import ./stacks { StackPicture }
-import ./step { Title }
+import ./step { StuckWarning, Title }
 
 fn wording_of(check: Check, plan: Plan) -> Text {
   short = "{plan.unit.show(plan.clearance)} short of"
@@ -37,6 +37,7 @@ pub view PackStep(job: Job, proposal: Proposal) {
   shortages = job.descent_warnings()
 
   <Title kicker="Packing">{headline(job, proposal, changes)}</Title>
+  <StuckWarning job={job}/>
   if not shortages.is_empty() {
     <p class="alert warning">
       "{describe_shortages(job.plan, shortages)} Find more plates, or ask your engineer before you go on."

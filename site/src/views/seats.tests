@@ -103,6 +103,29 @@ test "seats that the deck can't land on are refused, and one that stands high is
   expect heading(tab) == "The deck is down" and column(tab, 2) == "3.5 0.0 0.0 0.0 0.0 0.0"
 }
 
+test "a jack that didn't come down gets a warning, until its seat is set" {
+  set_time_limit(2m)
+  tab = at_the_top()
+  begin_descent(tab)
+  make_strokes(tab, 18)
+  expect heading(tab) == "Lower A1 by 2.5 mm"
+  expect tab.texts(css(".tag")) == ["A1 2.5", "A2 1.0", "A3 0.0", "B1 2.0", "B2 1.0", "B3 0.0"]
+
+  readings = ["2.5", "1", "0", "2", "1", "0"]
+  warning = "A1 didn't come down. If it's on its bearing, set its seat."
+  record_all(tab, readings)
+  expect heading(tab) == "No plates to change" and tab.texts(css(".step .alert")) == [warning]
+  pack(tab)
+  expect heading(tab) == "Lower A1 by 2.5 mm" and tab.texts(css(".step .alert")) == [warning]
+
+  set_seats(tab, ["2.5", "0", "0", "0", "0", "0"])
+  expect heading(tab) == "Read every gauge"
+  record_all(tab, readings)
+  expect tab.count(css(".step .alert")) == 0
+  pack(tab)
+  expect heading(tab) == "Lower B1 by 2.0 mm" and tab.count(css(".step .alert")) == 0
+}
+
 test "a reading below its seat halts the job, until the seat is put right and someone clears it" {
   set_time_limit(2m)
   tab = at_the_top()
@@ -162,6 +185,15 @@ fn coming_down_early() -> BrowserTab {
   tab.click("Come down early")
   tab.click("Yes, go down")
   tab
+}
+
+test "a stroke down that was withheld gets that warning too, since it's logged as made" {
+  tab = coming_down_early()
+  record_all(tab, ["3", "3", "3", "3", "3", "3"])
+  pack(tab)
+  tab.reload()
+  record_all(tab, ["3", "3", "3", "3", "3", "3"])
+  expect tab.has_text(css(".step .alert"), "A1 didn't come down.")
 }
 
 test "from any other step, setting the seats is followed by a reading" {

@@ -61,6 +61,14 @@ view OverTarget(job: Job) {
   }
 }
 
+pub view StuckWarning(job: Job) {
+  if job.stuck_jack() is some(jack) {
+    <p class="alert warning">
+      "{job.plan.layout.jack_name(jack)} didn't come down. If it's on its bearing, set its seat."
+    </p>
+  }
+}
+
 // The title and the form stay in place when a stroke gives way, and so do the typing and the focus.
 view MoveStep(job: Job) {
   (kicker, headline) = if session.showing is :stroke(stroke, order) {
@@ -71,6 +79,7 @@ view MoveStep(job: Job) {
 
   <Title kicker={kicker}>{headline}</Title>
   if session.showing is :stroke(_, order) {
+    <StuckWarning job={job}/>
     <dl class="dial">
       <div><dt>"Gauge now"</dt><dd>{order.gauge_now}</dd></div>
       <div class="stop"><dt>"Stop at"</dt><dd>{order.stop_at}</dd></div>
