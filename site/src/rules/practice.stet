@@ -2,7 +2,6 @@
 import random
 import ./job { Job }
 import ./length { Height, max_ticks }
-import ./seats { below_seats }
 import ./stroke { Stroke }
 import ./twist
 
@@ -47,18 +46,24 @@ fn after_stroke(job: Job, stroke: Stroke, seed: Int) -> List<Height> {
 
 // The deck can't sink through its packing or its bearings.
 fn resting(job: Job, jack: Size, height: Int) -> Height {
-  height.clamp(min(job.heights[jack], job.plan.top_of(job.packing.stacks[jack])), max_ticks)
+  support = max(job.plan.top_of(job.packing.stacks[jack]), job.seats[jack])
+  height.clamp(min(job.heights[jack], support), max_ticks)
 }
 
 fn last_good_readings(job: Job) -> List<Height> {
+  tolerance = job.plan.tolerance
   for entry in reverse job.log {
     if entry.event is :gauges_read(reading)
         and reading.breaches.is_empty()
-        // An earlier version logged no reason for these.
-        and below_seats(job.plan, job.seats, reading.heights).is_empty() {
-      return reading.heights
+        // An earlier version logged no reason for a gauge that was below any seat.
+        and reading.heights.all(height => height + tolerance >= -job.plan.clearance) {
+      // A seat may have been raised since.
+      return List.filled_by(job.seats.size, jack => {
+        (height, seat) = (reading.heights[jack], job.seats[jack])
+        if height + tolerance < seat { seat } else { height }
+      })
     }
   }
 
-  job.heights.map(_ => 0)
+  job.seats
 }
