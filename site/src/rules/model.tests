@@ -16,54 +16,90 @@ const sizes = [500, 300, 200]
 type Side = Int where 2 <= it <= 3
 type Count = Int where 0 <= it <= 9
 type Longest = Int where 20 <= it <= 600
+type Clearance = Int where 0 <= it <= 300
 
 // `truck` and each of `stacks` have a count for each of `sizes`.
 data Site {
   plan: Plan,
   heights: List<Height>,
+  seats: List<Height>,
   truck: List<Int>,
   stacks: List<List<Int>>,
   is_going_up: Bool = true,
   is_halted: Bool = false,
   is_packed: Bool = false,
+  offers_seats: Bool = false,
+  // This was the last stroke, if it was down and its jack didn't move.
+  stuck: Stroke? = none,
 }
 
-fn Site.packed_to(self, jack: Int) -> Int {
+fn Site.stacked(self, jack: Int) -> Int {
   List.filled_by(3, size => @stacks[jack][size] * sizes[size]).sum()
 }
 
-fn Site.would_halt(self, heights: [Height]) -> Bool {
-  girders = @plan.layout.girders
-  for a, height in heights {
-    if height < @packed_to(a) - 50 { return true }
-    for b, other in heights {
-      limit = if a / girders == b / girders {
-        350
-      } else if a % girders == b % girders {
-        550
-      } else {
-        650
-      }
+fn Site.packed_to(self, jack: Int) -> Int { @stacked(jack) - @plan.clearance }
 
-      if height - other > limit { return true }
+// Where the gap is measured to.
+fn Site.backed_to(self, jack: Int) -> Int {
+  if @is_going_up { @packed_to(jack) } else { max(@packed_to(jack), @seats[jack]) }
+}
+
+fn Site.limit(self, a: Int, b: Int) -> Int {
+  girders = @plan.layout.girders
+  if a / girders == b / girders { 350 } else if a % girders == b % girders { 550 } else { 650 }
+}
+
+fn Site.would_halt(self, heights: [Height]) -> Bool {
+  for a, height in heights {
+    if height < @packed_to(a) - 50 or height < @seats[a] - 50 { return true }
+    for b, other in heights {
+      if height - other > @limit(a, b) { return true }
     }
   }
 
   false
 }
 
+fn Site.would_refuse(self, seats: [Height]) -> Bool {
+  for a, seat in seats {
+    if seat < -@plan.clearance or seat > @heights[a] + 50 { return true }
+    for b, other in seats {
+      if seat - other > @limit(a, b) - 50 { return true }
+    }
+  }
+
+  false
+}
+
+// Lowers the highest jack that hasn't arrived a tick at a time, until something stops it.
+fn Site.stroke_down(self) -> Stroke? {
+  jacks = List.filled_by(@heights.size, jack => jack)
+  waiting = jacks.filter(jack => @heights[jack] > @seats[jack] + 50)
+  jack = try waiting.sorted_by(it => (-@heights[it], it)).first()
+  from = @heights[jack]
+  var to: Int = from
+  while to > @seats[jack]
+      and from - to < @plan.max_stroke
+      and jacks.all(other => other == jack or @heights[other] - to < @limit(jack, other) - 50) {
+    to -= 1
+  }
+
+  readable = to.ceil_div(10) * 10
+  Stroke { jack, from, to: if to > @seats[jack] and readable < from { readable } else { to } }
+}
+
 fn Site.with_jack_at(self, jack: Int, height: Height) -> List<Height> {
   List.filled_by(@heights.size, other => if other == jack { height } else { @heights[other] })
 }
 
-// Tries every choice of the jack's own plates and the truck's.
+// Tries every choice of the jack's own plates and the truck's, and gives the highest top that fits.
 fn Site.tallest(self, jack: Int, ceiling: Int) -> Int {
   have = List.filled_by(3, size => @truck[size] + @stacks[jack][size])
-  var best = 0
+  var best = -@plan.clearance
   for thick in 0..=have[0] {
     for middling in 0..=have[1] {
       for thin in 0..=have[2] {
-        height = thick * sizes[0] + middling * sizes[1] + thin * sizes[2]
+        height = thick * sizes[0] + middling * sizes[1] + thin * sizes[2] - @plan.clearance
         if height <= ceiling { best = max(best, height) }
       }
     }
@@ -84,17 +120,21 @@ fn pack(edit site: Site, edit job: Job) {
     swap = change.swap()
     for pile in swap.take_out { site.move_plates(change.jack, pile.thickness, -pile.count) }
     for pile in swap.put_in { site.move_plates(change.jack, pile.thickness, pile.count) }
-    expect site.packed_to(change.jack) == change.after.height
-    expect change.after.height <= max(0, site.heights[change.jack])
+    expect site.stacked(change.jack) == change.after.height
+    if change.after.height > 0 {
+      expect site.packed_to(change.jack) <= site.heights[change.jack]
+      expect site.is_going_up or site.packed_to(change.jack) > site.seats[change.jack]
+    }
   }
 
   warned_of = job.descent_warnings().map(shortage => shortage.jack)
   job.confirm_packing(noon)
   site.is_packed = true
+  if job.step is :hold { site.offers_seats = true }
   if job.stroke() is some(stroke) {
     deck = if site.is_going_up { site.heights } else { site.with_jack_at(stroke.jack, stroke.to) }
     for jack, height in deck {
-      expect (height - site.packed_to(jack) > 100) == warned_of.has(jack)
+      expect (height - site.backed_to(jack) > 100) == warned_of.has(jack)
     }
   }
 }
@@ -103,6 +143,14 @@ fn read_gauges(edit site: Site, edit job: Job, heights: List<Height>) {
   told = job.stroke()
   is_bad = site.would_halt(heights)
   job.record(heights, noon)
+  if told is some(stroke) {
+    site.stuck = if not site.is_going_up and heights[stroke.jack] == stroke.from {
+      told
+    } else {
+      none
+    }
+  }
+
   (site.heights, site.is_halted, site.is_packed) = (heights, site.is_halted or is_bad, false)
   :gauges_read(logged) = job.log[job.log.size - 1].event else panic("the reading wasn't logged")
   expect logged.heights == heights and logged.stroke == told
@@ -123,7 +171,9 @@ fn check_stroke(site: Site, job: Job, stroke: Stroke) {
     expect site.would_halt(site.with_jack_at(stroke.jack, highest + 1))
     expect ticks_in(order.stop_at) + 50 <= highest
   } else {
-    expect not site.is_going_up and site.packed_to(stroke.jack) <= stroke.to
+    expect not site.is_going_up and site.backed_to(stroke.jack) <= stroke.to
+    expect site.stroke_down() == stroke
+    expect stroke.to > site.seats[stroke.jack] or site.stacked(stroke.jack) == 0
     expect not site.would_halt(site.with_jack_at(stroke.jack, stroke.to - 50))
   }
 }
@@ -136,6 +186,10 @@ fn ticks_in(millimeters: Str) -> Int {
 fn check_agreement(site: Site, job: Job) {
   expect (job.step is :halted) == site.is_halted
   expect job.packing.on_truck().map(pile => Int(pile.count)) == site.truck
+  expect job.offers_seats() == site.offers_seats
+  is_stuck = site.stuck is some(last) and site.heights[last.jack] == last.from
+  expect job.stuck_jack() == if is_stuck { site.stuck?.jack } else { none }
+  expect job.breaches().is_empty() != site.would_halt(site.heights)
   match job.step {
     :move(stroke) => check_stroke(site, job, stroke)
     :find_plates(shortage) => {
@@ -145,7 +199,9 @@ fn check_agreement(site: Site, job: Job) {
     :hold => for jack, height in site.heights {
       expect height >= 950 and height - site.packed_to(jack) <= 100
     }
-    :done => for jack, height in site.heights { expect height <= 50 and site.packed_to(jack) == 0 }
+    :done => for jack, height in site.heights {
+      expect (height - site.seats[jack]).abs() <= 50 and site.stacked(jack) == 0
+    }
     :pack(_) | :read_gauges | :halted => expect order_for(job) is none
   }
 }
@@ -163,7 +219,8 @@ fn restate(edit site: Site, edit job: Job, jack: Size, counts: [Count]) -> Bool 
   }
 
   stack = Stack.from_counts(stock_of([(500, counts[0]), (300, counts[1]), (200, counts[2])]))
-  if after.truck.any(left => left < 0) or after.packed_to(jack) > max(0, site.heights[jack]) {
+  is_too_tall = after.stacked(jack) > 0 and after.packed_to(jack) > site.heights[jack]
+  if after.truck.any(left => left < 0) or is_too_tall {
     expect job.restate(jack, stack, noon) fails :impossible_stack
     return false
   }
@@ -176,30 +233,54 @@ fn restate(edit site: Site, edit job: Job, jack: Size, counts: [Count]) -> Bool 
 fn turn(edit site: Site, edit job: Job) {
   job.turn(if site.is_going_up { :down } else { :up }, noon)
   (site.is_going_up, site.is_packed) = (not site.is_going_up, false)
+  (site.offers_seats, site.stuck) = (true, none)
+}
+
+fn set_seats(edit site: Site, edit job: Job, seats: List<Height>) -> Bool {
+  if not site.offers_seats or site.would_refuse(seats) {
+    expect job.set_seats(seats, noon) fails _
+    return false
+  }
+
+  was_up = job.step is :hold
+  job.set_seats(seats, noon)
+  (site.seats, site.is_packed, site.stuck) = (seats, false, none)
+  expect if was_up { job.step is :hold } else { site.is_halted or job.step is :read_gauges }
+  true
 }
 
 test "a careless crew with too few plates is told nothing false" (
   supports: Side,
   girders: Side,
   longest: Longest,
+  clearance: Clearance,
   counts: [Count; 3],
   seed: u16,
 ) {
-  plan = Plan { ..four_jacks, layout: Layout { supports, girders }, max_stroke: longest }
+  plan = Plan { ..four_jacks, layout: Layout { supports, girders }, max_stroke: longest, clearance }
   jacks = supports * girders
   var job = Job(plan, stock_of([(500, counts[0]), (300, counts[1]), (200, counts[2])]), noon)
   var site = Site {
     plan,
     heights: List.filled(jacks, Height(0)),
+    seats: List.filled(jacks, Height(0)),
     truck: counts.map(count => Int(count)),
     stacks: List.filled_by(jacks, _ => [0, 0, 0]),
   }
 
   var dice = random.new(seed), last_good = copy site.heights
-  for steps in 1..=80 {
+  for steps in 1..=120 {
     expect job.log.size == steps
     luck = dice.below(12)
+    seats = List.filled_by(jacks, _ => Height(dice.below(330) - clearance - 10))
+    if dice.below(12) == 0 and set_seats(edit site, edit job, seats) {
+      last_good = List.filled_by(jacks, jack => max(last_good[jack], seats[jack]))
+      check_agreement(site, job)
+      continue
+    }
+
     match copy job.step {
+      :pack(_) | :move(_) if dice.below(40) == 0 => turn(edit site, edit job)
       // Every jack may have crept, which is what has several stacks rebuilt at once.
       _ if luck == 0 => {
         crept = List.filled_by(jacks, jack => Height(site.heights[jack] + dice.below(300) - 60))
@@ -208,7 +289,8 @@ test "a careless crew with too few plates is told nothing false" (
       :pack(_) => pack(edit site, edit job)
       :move(stroke) => {
         miss = if luck < 4 { dice.below(160) - 80 } else { 0 }
-        read_gauges(edit site, edit job, site.with_jack_at(stroke.jack, stroke.to + miss))
+        landed = if luck == 4 { stroke.from } else { Height(stroke.to + miss) }
+        read_gauges(edit site, edit job, site.with_jack_at(stroke.jack, landed))
       }
       :halted if luck < 5 => {
         (jack, stated) = (dice.below(jacks), List.filled_by(3, _ => Count(dice.below(2))))
