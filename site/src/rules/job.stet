@@ -148,6 +148,24 @@ fn with_zero_seats(saved: JobV2) -> Job {
   }
 }
 
+// The harms of a landing, in any job: a jack that's let down into its bearing, its plates or its
+// cribbing, and a crew that lets the jacks off before the deck is on its bearings.
+pub proof fn the_deck_lands_on_its_bearings(job: Job) {
+  claim if job.step is :move(stroke) and stroke.to < stroke.from {
+    plates = job.packing.stacks[stroke.jack].plates
+    stroke.to >= job.seats[stroke.jack]
+      and stroke.to >= plates.sum() - job.plan.clearance
+      and (stroke.to > job.seats[stroke.jack] or plates.is_empty())
+  }
+
+  claim if job.step is :done {
+    every jack, seat in job.seats {
+      (job.heights[jack] - seat).abs() <= job.plan.tolerance
+        and job.packing.stacks[jack].plates.is_empty()
+    }
+  }
+}
+
 spec fn plans_well(job: Job) -> Bool {
   if job.step is :pack(proposal) and proposal.next is some(stroke) {
     gains_most(job.plan, job.seats, job.heights, job.direction, stroke)

@@ -1,14 +1,14 @@
 // A job as it was saved before it had seats. Don't change this to follow Job.
 import json { Json }
-import ./backup { is_backed_up, is_clear }
-import ./job { Step, find_breaches, is_in_order, is_sound }
-import ./job_v1 { JobV1 }
+import ./backup { is_backed_up }
+import ./job { Step, find_breaches, is_in_order }
+import ./job_v1 { JobV1, had_arrived, was_clear, was_safe, was_sound }
 import ./length { Height }
 import ./log { Entry }
 import ./packing { Packing, can_build_in_order }
 import ./plan { Plan }
 import ./seats { below_seats, is_above_bearings, zero_seats }
-import ./stroke { Direction, has_arrived, is_safe }
+import ./stroke { Direction }
 
 pub type JobV2 {
   pub readonly plan: Plan,
@@ -25,25 +25,21 @@ pub type JobV2 {
   // allow(slow-guard): there are 20 jacks at most.
   claim @step is :halted or is_in_order(@plan, zero_seats(@plan), @packing.stacks, @heights)
   claim if @step is :move(stroke) {
-    is_safe(@plan, zero_seats(@plan), @heights, @direction, stroke)
+    was_safe(@plan, @heights, @direction, stroke)
       and @log.size > 0
       and @log[@log.size - 1].event is :packed(_)
   }
   claim if @step is :move(stroke) {
-    is_clear(@plan, zero_seats(@plan), @packing.stacks, @direction, some(stroke))
+    was_clear(@packing.stacks, @direction, some(stroke))
       and (@direction == :down or is_backed_up(@plan, @packing.stacks, @heights))
   }
   claim if @step is :hold {
-    has_arrived(@plan, zero_seats(@plan), @heights, :up)
-      and is_backed_up(@plan, @packing.stacks, @heights)
+    had_arrived(@plan, @heights, :up) and is_backed_up(@plan, @packing.stacks, @heights)
   }
   claim if @step is :done {
-    has_arrived(@plan, zero_seats(@plan), @heights, :down)
-      and is_clear(@plan, zero_seats(@plan), @packing.stacks, :down, none)
+    had_arrived(@plan, @heights, :down) and was_clear(@packing.stacks, :down, none)
   }
-  claim if @step is :pack(proposal) {
-    is_sound(proposal, @plan, zero_seats(@plan), @packing, @heights, @direction)
-  }
+  claim if @step is :pack(proposal) { was_sound(proposal, @plan, @packing, @heights, @direction) }
   // allow(slow-guard): there are 20 jacks at most, and a few sizes of plate.
   claim if @step is :pack(proposal) { can_build_in_order(@packing, proposal.packing.stacks) }
 

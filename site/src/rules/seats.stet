@@ -1,7 +1,7 @@
 // A jack's seat is what its gauge reads with the deck on its bearing.
 import ./length { Height }
-import ./plan { Plan }
-import ./twist { Spread, permitted }
+import ./plan { Limits, Plan }
+import ./twist { Spread, excesses, permitted }
 
 pub fn zero_seats(plan: Plan) -> List<Height> { List.filled(plan.layout.jack_count(), Height(0)) }
 
@@ -59,17 +59,31 @@ pub fn faults_in(plan: Plan, seats: [Height], heights: [Height]) -> List<Fault> 
 
   var found = below_seats(plan, seats, heights).map(jack => Fault.above_deck(jack))
   for jack, seat in seats {
+    invariant found.is_empty()
+      == (is_above_bearings(plan, seats, heights)
+        and every seen in 0..jack { seats[seen] >= -plan.clearance })
+
+    invariant every fault: Fault {
+      found.has(fault)
+        == (is_fault(fault, plan, seats, heights)
+          and fault is not :too_far_apart(_)
+          and not (fault is :below_cribbing(later) and later >= jack))
+    }
+
     if seat < -plan.clearance { found.push(:below_cribbing(jack)) }
   }
 
-  for high in 0..seats.size {
-    for low in 0..seats.size {
-      difference = seats[high] - seats[low]
-      if difference > plan.limit_between(high, low) - plan.tolerance {
-        found.push(:too_far_apart(Spread { high, low, difference }))
-      }
-    }
+  found + excesses(less_tolerance(plan), seats).map(spread => Fault.too_far_apart(spread))
+}
+
+// The plan with each difference limit as tight as a stroke keeps it.
+fn less_tolerance(plan: Plan) -> Plan {
+  (limits, margin) = (plan.limits, plan.tolerance)
+  tighter = Limits {
+    across: limits.across - margin,
+    along: limits.along - margin,
+    diagonal: limits.diagonal - margin,
   }
 
-  found
+  Plan { ..plan, limits: tighter, tolerance: 0 }
 }
