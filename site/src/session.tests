@@ -316,3 +316,29 @@ test "seats that are being typed aren't set over those from another tab" {
   expect second.count(css("dialog")) == 0
   expect second.texts(css(".seats td:last-child"))[..2] == ["0.0", "3.0"]
 }
+
+// The page saved these before a jack could be picked. The first is the example at stroke 4. The
+// second is at "Lower A1 by 3.5 mm", with a clearance of 2 and seats of -1 at A and 1 at B.
+const third_version: Str = embed "golden/third-version.jsonl"
+
+test "a lift that was saved before there were picks goes on as it would have" {
+  set_time_limit(2m)
+  tab = opened_with(third_version.lines()[0])
+  record_all(tab, ["3.5", "3.5", "5.5", "3.5", "0", "0"])
+  expect logged(tab)[0] == "Raise B1 to 3.5 mm: on the mark."
+  pack(tab)
+  expect follow(tab).join(", ").replace("Raise ", "").replace(" mm", "")
+    == "B2 by 3.5, B3 by 6.0, A1 by 3.5, A2 by 5.5, B1 by 3.5, B2 by 6.0, A3 by 5.0, B3 by 4.5, "
+      + "A1 by 5.5, B1 by 6.0, A2 by 5.0, B2 by 4.5, A3 by 4.5, B3 by 4.5, A1 by 2.5, B1 by 2.0, "
+      + "A2 by 1.0, B2 by 1.0"
+  expect heading(tab) == "The deck is up and packed"
+}
+
+test "so does a descent" {
+  tab = opened_with(third_version.lines()[1])
+  record_all(tab, ["1.5", "5", "5", "5", "5", "5"])
+  pack(tab)
+  expect follow(tab).join(", ").replace("Lower ", "").replace(" mm", "")
+    == "A2 by 3.5, A3 by 5.5, B1 by 3.5, B2 by 3.5, B3 by 4.0, A1 by 2.5, A2 by 2.5"
+  expect heading(tab) == "The deck is down"
+}
