@@ -64,9 +64,41 @@ pub spec fn is_safe(
     }
 }
 
-// Tiny strokes would be safe too. This one's jack is the furthest behind of those that haven't
-// arrived, and the first of any tie. It comes within a gauge's last digit of that jack's longest
+// The jack hasn't arrived, and could move a little and still be a tolerance inside every limit.
+pub spec fn has_room(
+  plan: Plan,
+  seats: [Height],
+  heights: [Height],
+  direction: Direction,
+  jack: Size,
+) -> Bool {
+  jack < heights.size
+    and jack < seats.size
+    and not is_there(plan, seats[jack], heights[jack], direction)
+    and every other, height in heights {
+      lead = if direction == :up { heights[jack] - height } else { height - heights[jack] }
+      other == jack or lead + plan.tolerance < permitted(plan, jack, other)
+    }
+}
+
+// Tiny strokes would be safe too. This one comes within a gauge's last digit of its jack's longest
 // safe stroke, and goes right to the seat if that's safe.
+pub spec fn goes_furthest(
+  plan: Plan,
+  seats: [Height],
+  heights: [Height],
+  direction: Direction,
+  stroke: Stroke,
+) -> Bool {
+  every to: Height {
+    if is_safe(plan, seats, heights, direction, Stroke { ..stroke, to }) {
+      (to - stroke.from).abs() < (stroke.to - stroke.from).abs() + plan.unit.gauge_step
+        and (direction == :up or to != seats[stroke.jack] or stroke.to == to)
+    }
+  }
+}
+
+// The stroke's jack is the furthest behind of those that haven't arrived, and the first of any tie.
 pub spec fn gains_most(
   plan: Plan,
   seats: [Height],
@@ -82,17 +114,11 @@ pub spec fn gains_most(
         or (if direction == :up { stroke.from < height } else { stroke.from > height })
         or (stroke.from == height and stroke.jack <= jack)
     })
-    and every to: Height {
-      if is_safe(plan, seats, heights, direction, Stroke { ..stroke, to }) {
-        (to - stroke.from).abs() < (stroke.to - stroke.from).abs() + plan.unit.gauge_step
-          and (direction == :up or to != seats[stroke.jack] or stroke.to == to)
-      }
-    }
+    and goes_furthest(plan, seats, heights, direction, stroke)
 }
 
-// Moves the jack that's furthest behind as far as the limits let it. That jack always has room,
-// even beside one that has arrived on a higher seat, so a deck that's within its limits is never
-// left without a stroke.
+// Moves the jack that's furthest behind. That jack always has room, even beside one that has
+// arrived on a higher seat, so a deck that's within its limits is never left without a stroke.
 pub fn next_stroke(
   plan: Plan,
   seats: [Height],
@@ -105,9 +131,29 @@ pub fn next_stroke(
   claim if result is some(stroke) { is_safe(plan, seats, heights, direction, stroke) }
   claim if result is some(stroke) { gains_most(plan, seats, heights, direction, stroke) }
 
-  jack = try furthest_behind(plan, seats, heights, direction)
+  stroke_for(plan, seats, heights, direction, try furthest_behind(plan, seats, heights, direction))
+}
+
+// Moves this jack as far as the limits let it.
+pub fn stroke_for(
+  plan: Plan,
+  seats: [Height],
+  heights: [Height],
+  direction: Direction,
+  jack: Size,
+) -> Stroke? {
+  proved require is_within_limits(plan, heights)
+  proved require seats.size == heights.size and jack < heights.size
+  claim (result is not none) == has_room(plan, seats, heights, direction, jack)
+  claim if result is some(stroke) {
+    stroke.jack == jack
+      and is_safe(plan, seats, heights, direction, stroke)
+      and goes_furthest(plan, seats, heights, direction, stroke)
+  }
+
   from = progress(heights[jack], direction)
   goal = goal_of(plan, seats[jack], direction)
+  if from >= goal - plan.tolerance { return none }
 
   var to = min(goal, from + plan.max_stroke)
   for other in 0..heights.size {
@@ -120,6 +166,7 @@ pub fn next_stroke(
     if other == jack { continue }
     lead = plan.limit_between(jack, other) - plan.tolerance
     to = min(to, progress(heights[other], direction) + lead)
+    if to <= from { return none }
   }
 
   // A limit of 5/32 would otherwise name a height that no gauge shows.

@@ -51,3 +51,22 @@ test "a jack that has arrived on a higher seat is passed over, and still limits 
   expect drop_onto([300, 0, 0, 0], [350, 50, 50, 50]) is none
   expect drop_onto([300, 0, 0, 0], [351, 50, 50, 50]) == Stroke { jack: 0, from: 351, to: 300 }
 }
+
+// Where each jack would stop, if it were the one to move.
+fn stops(heights: List<Height>, direction: Direction) -> List<Height?> {
+  List.filled_by(4, jack => stroke_for(four_jacks, at_zero, heights, direction, jack)?.to)
+}
+
+test "any jack goes as far as its own limits let it, with the same rounding" {
+  expect stops([137, 0, 0, 0], :up) == [300, 430, 300, 300]
+  expect stops([863, 1000, 1000, 1000], :down) == [700, 570, 700, 700]
+}
+
+test "a jack has no stroke once it's a tolerance short of a limit, or has arrived" {
+  expect stops([299, 0, 0, 0], :up)[0] == 300
+  expect stops([Height(each(300, 350)), 0, 0, 0], :up)[0] is none
+  expect stops([701, 1000, 1000, 1000], :down)[0] == 700
+  expect stops([Height(each(700, 650)), 1000, 1000, 1000], :down)[0] is none
+  expect stops([949, 950, 1000, 1100], :up) == [1000, none, none, none]
+  expect stops([51, 50, 0, -50], :down) == [0, none, none, none]
+}
