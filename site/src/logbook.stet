@@ -62,6 +62,7 @@ fn kind_of(event: Event) -> Str {
     :recounted(_) => "Recount"
     :restated(_) => "Stack"
     :seats_set(_) => "Seats"
+    :picked(_, _) => "Pick"
     :halted_on_opening(_) => "Halt"
   }
 }
@@ -79,6 +80,8 @@ fn describe(plan: Plan, event: Event) -> Text {
       + "{describe_stack(plan.unit, change.after)}. "
       + "It was: {describe_stack(plan.unit, change.before)}."
     :seats_set(seats) => describe_seats(plan, seats)
+    :picked(jack, dropped) =>
+      "Picked {plan.layout.jack_name(jack)} in place of {plan.layout.jack_name(dropped)}."
     :halted_on_opening(found) => with_reasons(plan, "Halted when the saved job was opened.", found)
   }
 }

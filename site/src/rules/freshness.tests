@@ -15,6 +15,7 @@ test "readings last for exactly 30 minutes, and no other entry renews them" {
   job.release(Release { by: "R. Okafor", reason: "" }, noon + 10m)
   job.recount(plenty, noon + 15m)
   job.confirm_packing(noon + 20m)
+  if each(false, true) { job.pick(1, noon + 25m) }
   expect doubt_at(job, noon + 35m) is none
   expect doubt_at(job, noon + 35m + 1ms) is some(:too_old)
 }

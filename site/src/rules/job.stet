@@ -10,7 +10,10 @@ import ./packing { Packing, can_build, can_build_in_order, spare }
 import ./plan { Plan }
 import ./seats { below_seats, can_land_on, faults_in, is_above_bearings, zero_seats }
 import ./stack { Pile, Stack, copies_in, count_in }
-import ./stroke { Direction, Stroke, gains_most, has_arrived, height_after, is_safe, next_stroke }
+import ./stroke {
+  Direction, Stroke, gains_most, goes_furthest, has_arrived, has_room, height_after, is_safe,
+  next_stroke, stroke_for,
+}
 import ./twist { excesses, is_excess, is_within_limits, permitted }
 
 // What the crew is being told to do now.
@@ -32,6 +35,7 @@ pub type Refusal =
   | unsigned
   | impossible_stack
   | impossible_seats
+  | impossible_pick
 
 // Why a stack can't be as the crew has restated it. The pile is all that there is of that size.
 pub type Objection = not_on_hand(Pile) | too_tall
@@ -48,6 +52,8 @@ pub type Job {
   // The crew was told to rebuild these jacks' stacks, and left that step without confirming it. So
   // they may not be as `packing` has them.
   pub readonly disturbed: Set<Size> = Set(),
+  // The crew has picked this jack to move next, in place of the one that the page chose.
+  pub readonly picked: Size? = none,
   pub readonly step: Step,
   pub readonly log: List<Entry>,
 }
@@ -59,11 +65,15 @@ pub type Job {
   // A deck that's outside its limits, or lower than its packing or its bearings, is halted.
   // allow(slow-guard): there are 20 jacks at most.
   claim @step is :halted or is_in_order(@plan, @seats, @packing.stacks, @heights)
-  // An instructed stroke keeps the limits, and nothing has happened since packing was confirmed.
+  // An instructed stroke keeps the limits, and only picks have come since packing was confirmed.
   claim if @step is :move(stroke) {
     is_safe(@plan, @seats, @heights, @direction, stroke)
-      and @log.size > 0
-      and @log[@log.size - 1].event is :packed(_)
+      and @log.last_where(entry => entry.event is not :picked(_, _))?.event is some(:packed(_))
+  }
+  // While there's a pick, no other jack is moved or has its way cleared.
+  // allow(slow-guard): there are 20 jacks at most.
+  claim if @picked is some(jack) {
+    has_room(@plan, @seats, @heights, @direction, jack) and leads_to(@step, jack)
   }
   // The deck is never lifted off loose packing, nor lowered onto plates.
   claim if @step is :move(stroke) {
@@ -88,12 +98,13 @@ pub type Job {
   claim every pub method { @plan == old @plan and @log.starts_with(old @log) }
   // Whatever changes the job is one new entry in the log.
   claim every pub method { identical(self, old self) or @log.size == old @log.size + 1 }
-  // No reading, confirmation, release, restatement or seat is logged that didn't happen.
+  // No reading, confirmation, release, restatement, seat or pick is logged that didn't happen.
   claim every pub method except [record] { newest(@log, old @log) is not some(:gauges_read(_)) }
   claim every pub method except [confirm_packing] { newest(@log, old @log) is not some(:packed(_)) }
   claim every pub method except [release] { newest(@log, old @log) is not some(:released(_)) }
   claim every pub method except [restate] { newest(@log, old @log) is not some(:restated(_)) }
   claim every pub method except [set_seats] { newest(@log, old @log) is not some(:seats_set(_)) }
+  claim every pub method except [pick] { newest(@log, old @log) is not some(:picked(_, _)) }
   claim every pub method except [turn] { @direction == old @direction }
   // Heights come only from readings, stacks and seats only from the crew's word, and plates only
   // from a count.
@@ -103,6 +114,15 @@ pub type Job {
   }
   claim every pub method except [recount] { @packing.stock == old @packing.stock }
   claim every pub method except [set_seats] { @seats == old @seats }
+  // A pick lasts through packing and recounts. Whatever else happens ends it, and only the crew
+  // makes one.
+  claim every pub method except [pick] {
+    if newest(@log, old @log) is none | some(:packed(_) | :recounted(_)) {
+      @picked == old @picked
+    } else {
+      @picked is none
+    }
+  }
   // A stack that the crew may have touched is remembered until the packing is confirmed.
   claim every pub method except [confirm_packing] {
     identical(self, old self) or every jack: Size {
@@ -115,8 +135,9 @@ pub type Job {
   claim every pub method except [release] {
     if old @step is :halted { @step is :halted }
   }
-  // Only confirming the packing leads to a stroke, or to a call for more plates.
-  claim every pub method except [confirm_packing] {
+  // Only confirming the packing leads to a stroke, or to a call for more plates. A pick just takes
+  // the place of a stroke that a confirmation led to.
+  claim every pub method except [confirm_packing, pick] {
     if @step is :move(_) | :find_plates(_) { identical(self, old self) }
   }
 
@@ -128,7 +149,7 @@ pub Job is Json {
 
 fn with_zero_seats(saved: JobV2) -> Job {
   claim never panics
-  claim every seat in result.seats { seat == 0 }
+  claim result.picked is none and every seat in result.seats { seat == 0 }
   claim result.plan == saved.plan and result.direction == saved.direction
   claim result.heights == saved.heights and result.packing == saved.packing
   claim result.step == saved.step
@@ -168,9 +189,21 @@ pub proof fn the_deck_lands_on_its_bearings(job: Job) {
 
 spec fn plans_well(job: Job) -> Bool {
   if job.step is :pack(proposal) and proposal.next is some(stroke) {
-    gains_most(job.plan, job.seats, job.heights, job.direction, stroke)
+    goes_furthest(job.plan, job.seats, job.heights, job.direction, stroke)
+      and (job.picked is not none
+        or gains_most(job.plan, job.seats, job.heights, job.direction, stroke))
   } else {
     true
+  }
+}
+
+// The step is this jack's stroke, or what has to be done before it.
+spec fn leads_to(step: Step, jack: Size) -> Bool {
+  match step {
+    :move(stroke) => stroke.jack == jack
+    :pack(proposal) => proposal.next is some(stroke) and stroke.jack == jack
+    :find_plates(_) => true
+    :read_gauges | :hold | :done | :halted => false
   }
 }
 
@@ -218,7 +251,7 @@ pub spec fn is_sound(
 pub fn Job.new(take plan: Plan, take stock: Map<Positive, Size>, at: Moment) -> Job {
   claim result.plan == plan and result.packing.stock == stock and result.step is :pack(_)
   claim every stack in result.packing.stacks { stack.plates.is_empty() }
-  claim result.disturbed.is_empty()
+  claim result.disturbed.is_empty() and result.picked is none
   claim plans_well(result)
   claim result.direction == :up and every height in result.heights { height == 0 }
   claim every seat in result.seats { seat == 0 }
@@ -240,15 +273,25 @@ fn packing_step(
   packing: Packing,
   heights: [Height],
   direction: Direction,
+  picked: Size? = none,
 ) -> Step {
   proved require is_within_limits(plan, heights) and packing.stacks.size == heights.size
   proved require seats.size == heights.size and can_land_on(plan, seats)
+  proved require if picked is some(jack) { has_room(plan, seats, heights, direction, jack) }
   claim result is :pack(proposal)
     and is_sound(proposal, plan, seats, packing, heights, direction)
     and can_build_in_order(packing, proposal.packing.stacks)
-    and (if proposal.next is some(stroke) { gains_most(plan, seats, heights, direction, stroke) })
+    and (if picked is some(jack) { leads_to(result, jack) })
+    and (if proposal.next is some(stroke) {
+      goes_furthest(plan, seats, heights, direction, stroke)
+        and (picked is not none or gains_most(plan, seats, heights, direction, stroke))
+    })
 
-  next = next_stroke(plan, seats, heights, direction)
+  next = match picked {
+    some(jack) => stroke_for(plan, seats, heights, direction, jack)
+    none => next_stroke(plan, seats, heights, direction)
+  }
+
   :pack(Proposal { packing: backup.propose(plan, seats, packing, heights, direction, next), next })
 }
 
@@ -440,12 +483,106 @@ fn step_after_packing(
     return :find_plates(shortage)
   }
 
-  stroke = proposal.next else return :hold
-  if backup.shortage_after(plan, proposal.packing, stroke) is some(shortage) {
+  lift_step(plan, proposal.packing, proposal.next else return :hold)
+}
+
+fn lift_step(plan: Plan, packing: Packing, stroke: Stroke) -> Step {
+  if backup.shortage_after(plan, packing, stroke) is some(shortage) {
     return :find_plates(shortage)
   }
 
   :move(stroke)
+}
+
+// The jacks that the crew may pick in place of the one that it's been told to move.
+pub fn Job.other_jacks(self) -> List<Size> {
+  claim every jack: Size { result.has(jack) == may_pick(self, jack) }
+  claim every at in 1..result.size { result[at - 1] < result[at] }
+
+  :move(told) = @step else return []
+  var found = List<Size>()
+  for jack in 0..@heights.size {
+    if jack != told.jack and stroke_for(@plan, @seats, @heights, @direction, jack) is not none {
+      found.push(jack)
+    }
+  }
+
+  found
+}
+
+spec fn may_pick(job: Job, jack: Size) -> Bool {
+  job.step is :move(told)
+    and jack != told.jack
+    and has_room(job.plan, job.seats, job.heights, job.direction, jack)
+}
+
+// Drops the stroke that was due, which the crew says it hasn't begun, and makes this jack the next.
+pub fn Job.pick(edit self, jack: Size, at: Moment) {
+  require jack < @heights.size
+  claim succeeds == may_pick(old self, jack)
+  claim if succeeds {
+    old @step is :move(dropped)
+      and @picked == some(jack)
+      and @log == old @log + [Entry { at, event: :picked(jack, dropped.jack) }]
+  } else {
+    identical(self, old self)
+  }
+
+  claim if succeeds { follows_pick(self, jack) }
+
+  :move(dropped) = copy @step else fail Refusal.out_of_turn
+  if jack == dropped.jack { fail Refusal.impossible_pick }
+  stroke = stroke_for(@plan, @seats, @heights, @direction, jack) else fail Refusal.impossible_pick
+  @step = step_after_pick(@plan, @seats, @packing, @heights, @direction, stroke)
+  @picked = jack
+  @log.push(Entry { at, event: :picked(jack, dropped.jack) })
+}
+
+// All that the crew can be told once it has picked a jack, and when.
+spec fn follows_pick(job: Job, picked: Size) -> Bool {
+  (plan, seats, heights, packing) = (job.plan, job.seats, job.heights, job.packing)
+  match job.step {
+    // The plates can follow a lift. A stroke down has had no warning, so it leaves no gap too wide.
+    :move(stroke) => goes_furthest(plan, seats, heights, job.direction, stroke)
+      and if job.direction == :up {
+        can_back_up(plan, packing, picked, stroke.to)
+      } else {
+        every jack in 0..heights.size {
+          height_after(stroke, heights, jack) - max(top(plan, packing.stacks[jack]), seats[jack])
+            <= plan.max_gap
+        }
+      }
+    :find_plates(shortage) => job.direction == :up
+      and is_real(shortage, plan, packing)
+      and any stroke: Stroke {
+        stroke.jack == picked
+          and is_safe(plan, seats, heights, :up, stroke)
+          and goes_furthest(plan, seats, heights, :up, stroke)
+          and shortage.jack == picked
+          and shortage.height == stroke.to
+      }
+    :pack(_) => job.direction == :down
+    :read_gauges | :hold | :done | :halted => false
+  }
+}
+
+// The confirmed packing suits any lift. On the way down it was built for the dropped stroke, so it
+// may be in this one's way, and too low under the jack that now stays up.
+fn step_after_pick(
+  plan: Plan,
+  seats: [Height],
+  packing: Packing,
+  heights: [Height],
+  direction: Direction,
+  stroke: Stroke,
+) -> Step {
+  proved require is_safe(plan, seats, heights, direction, stroke) and can_land_on(plan, seats)
+
+  if direction == :up { return lift_step(plan, packing, stroke) }
+  needed = backup.propose(plan, seats, packing, heights, :down, stroke)
+  is_ready = needed.stacks == packing.stacks
+    and backup.shortages_below(plan, seats, packing, heights, stroke).is_empty()
+  if is_ready { :move(stroke) } else { :pack(Proposal { packing: needed, next: stroke }) }
 }
 
 // The gauges may be read at any step, and a reading is never turned down for what it says.
@@ -479,6 +616,7 @@ pub fn Job.record(edit self, take heights: List<Height>, at: Moment) {
   }
 
   @heights = heights
+  @picked = none
   @log.push(Entry { at, event: :gauges_read(Reading { stroke, heights, breaches: found }) })
 }
 
@@ -641,6 +779,7 @@ pub fn Job.turn(edit self, direction: Direction, at: Moment) {
   if @step is :halted or direction == @direction { fail Refusal.out_of_turn }
   @disturbed = @disturbed_by_leaving()
   @direction = direction
+  @picked = none
   @step = :read_gauges
   @log.push(Entry { at, event: :turned(direction) })
 }
@@ -695,6 +834,7 @@ pub fn Job.set_seats(edit self, take seats: List<Height>, at: Moment) {
   @disturbed = @disturbed_by_leaving()
   if @step is not :hold | :halted { @step = :read_gauges }
   @seats = seats
+  @picked = none
   @log.push(Entry { at, event: :seats_set(seats) })
 }
 
@@ -721,7 +861,7 @@ pub fn Job.recount(edit self, counted: Map<Positive, Size>, at: Moment) {
   @disturbed = @disturbed_by_leaving()
   var packing = copy @packing
   packing.recount(counted)
-  @step = packing_step(@plan, @seats, packing, @heights, @direction)
+  @step = packing_step(@plan, @seats, packing, @heights, @direction, picked: @picked)
   @packing = packing
   @log.push(Entry { at, event: :recounted(@packing.on_truck()) })
 }

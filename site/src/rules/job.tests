@@ -239,3 +239,120 @@ test "a jack is only stuck while it stands where a stroke down found it" {
 
   expect job.stuck_jack() is none
 }
+
+test "a pick takes the place of the stroke that was due, and only its own stroke is logged" {
+  var job = first_lift()
+  expect job.other_jacks() == [1, 2, 3]
+  job.pick(3, noon)
+  lift = Stroke { jack: 3, from: 0, to: 300 }
+  expect job.step == :move(lift) and job.other_jacks() == [0, 1, 2] and job.strokes_made() == 0
+  expect job.log[2..] == [Entry { at: noon, event: :picked(3, 0) }]
+
+  job.record([0, 0, 0, 300], noon)
+  expect job.log[3].event is :gauges_read(reading) and reading.stroke == lift
+  job.confirm_packing(noon)
+  expect job.strokes_made() == 1 and job.stroke() == Stroke { jack: 0, from: 0, to: 300 }
+}
+
+test "a pick is only of another jack that has room, and only in place of a stroke" {
+  var job = first_lift()
+  job.record([300, 0, 0, 0], noon)
+  expect job.other_jacks().is_empty()
+  expect job.pick(2, noon) fails :out_of_turn
+  job.confirm_packing(noon)
+  expect job.other_jacks() == [2, 3]
+  expect job.pick(each(0, 1), noon) fails :impossible_pick
+}
+
+// A1 is up on the only plate of 3 mm, and the one of 5 mm would do for A2, which is next.
+fn short_for_a_pick() -> Job {
+  var job = Job(four_jacks, stock_of([(500, 1), (300, 1)]), noon)
+  job.record([300, 0, 0, 0], noon)
+  job.confirm_packing(noon)
+  job.pick(2, noon)
+  job
+}
+
+test "a picked lift that couldn't be packed waits for plates, and is still next after a recount" {
+  var job = short_for_a_pick()
+  expect job.step == :find_plates(Shortage { jack: 2, height: 300, reach: 0 })
+  job.recount(plenty, noon)
+  job.confirm_packing(noon)
+  expect job.step == :move(Stroke { jack: 2, from: 0, to: 300 })
+}
+
+test "reading the gauges is the way out of such a pick" {
+  var job = short_for_a_pick()
+  job.record([300, 0, 0, 0], noon)
+  job.confirm_packing(noon)
+  expect job.step == :move(Stroke { jack: 1, from: 0, to: 500 }) and job.strokes_made() == 0
+}
+
+// Every jack is at 10 mm, and room has been made for A1 to come down to 7.
+fn first_drop() -> Job {
+  var job = Job(four_jacks, plenty, noon)
+  job.record([1000, 1000, 1000, 1000], noon)
+  job.confirm_packing(noon)
+  job.turn(:down, noon)
+  job.record([1000, 1000, 1000, 1000], noon)
+  job.confirm_packing(noon)
+  job
+}
+
+test "a pick on the way down makes room under its jack, and packs the dropped one again" {
+  var job = first_drop()
+  job.pick(3, noon)
+  expect job.stroke() is none
+  expect job.changes().map(it => (it.jack, it.before.height, it.after.height))
+    == [(0, 700, 1000), (3, 1000, 700)]
+  if each(false, true) { job.recount(plenty, noon) }
+  job.confirm_packing(noon)
+  expect job.step == :move(Stroke { jack: 3, from: 1000, to: 700 })
+}
+
+// The deck is 1 mm up with no plates under it, apart from A1, which is at `first`.
+fn nearly_down(first: Height) -> Job {
+  var job = Job(four_jacks, stock_of([(500, 1)]), noon)
+  job.turn(:down, noon)
+  job.record([first, 100, 100, 100], noon)
+  job.confirm_packing(noon)
+  job
+}
+
+test "a pick on the way down leads straight to its stroke, unless there's a gap to warn of" {
+  var job = nearly_down(100)
+  job.pick(2, noon)
+  expect job.step == :move(Stroke { jack: 2, from: 100, to: 0 })
+
+  job = nearly_down(101)
+  job.pick(2, noon)
+  expect job.changes().is_empty()
+  expect job.descent_warnings() == [Shortage { jack: 0, height: 101, reach: 0 }]
+}
+
+test "a pick ends with a reading, a halt, a turn or new seats" {
+  var job = first_drop()
+  job.pick(3, noon)
+  if each(false, true) { job.confirm_packing(noon) }
+  match each("reading", "halt", "turn", "seats") {
+    "reading" => job.record([1000, 1000, 1000, 1000], noon)
+    "halt" => job.record([1000, 1000, 1000, 2000], noon)
+    "turn" => job.turn(:up, noon)
+    else => job.set_seats([0, 0, 0, 0], noon)
+  }
+
+  expect job.picked is none
+  if job.direction == :up { job.turn(:down, noon) }
+  job.record([1000, 1000, 1000, 1000], noon)
+  if job.step is :halted { job.release(signed, noon) }
+  job.confirm_packing(noon)
+  expect job.stroke()?.jack == 0
+}
+
+test "a pick doesn't end the warning that a jack didn't come down" {
+  var job = nearly_down(100)
+  job.record([100, 100, 100, 100], noon)
+  job.confirm_packing(noon)
+  job.pick(1, noon)
+  expect job.stuck_jack() == 0
+}

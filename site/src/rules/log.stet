@@ -55,6 +55,7 @@ pub type Event =
   | recounted(List<Pile>)
   | restated(Restack)
   | seats_set(List<Height>)
+  | picked(jack: Size, in_place_of: Size)
   // An earlier version of the page had let the latest readings pass.
   | halted_on_opening(List<Breach>)
 

@@ -15,6 +15,7 @@ pub type Report =
   | recounted(Map<Positive, Size>)
   | restated(jack: Size, stack: Stack)
   | seats_set(List<Height>)
+  | picked(jack: Size)
 
 spec fn tells_of(event: Event, news: Report) -> Bool {
   match news {
@@ -28,6 +29,7 @@ spec fn tells_of(event: Event, news: Report) -> Bool {
     :restated(jack, stack) =>
       event is :restated(change) and change.jack == jack and change.after == stack
     :seats_set(seats) => event == :seats_set(seats)
+    :picked(jack) => event is :picked(logged, _) and logged == jack
   }
 }
 
@@ -78,5 +80,6 @@ fn apply(edit latest: Job, news: Report, at: Moment) {
     :recounted(counted) => latest.recount(counted, at)
     :restated(jack, stack) => latest.restate(jack, stack, at)
     :seats_set(seats) => latest.set_seats(seats, at)
+    :picked(jack) => latest.pick(jack, at)
   }
 }

@@ -38,3 +38,13 @@ test "an old screen sets no seats, and its reading halts the job if it's below t
   expect not deliver(edit job, old_screen, :gauges_read([150, 0, 0, 0]), noon)
   expect deliver(edit job, old_screen, :gauges_read([149, 0, 0, 0]), noon) and job.step is :halted
 }
+
+test "a screen from before a pick neither picks nor has its readings taken for the picked stroke" {
+  var job = Job(four_jacks, plenty, noon)
+  job.confirm_packing(noon)
+  old_screen = copy job.log
+  expect deliver(edit job, old_screen, :picked(3), noon)
+  expect not deliver(edit job, old_screen, :picked(1), noon)
+  expect not deliver(edit job, old_screen, :gauges_read([300, 0, 0, 0]), noon)
+  expect job.stroke()?.jack == 3 and job.strokes_made() == 0
+}
