@@ -100,6 +100,11 @@ pub fn set_seats(tab: BrowserTab, seats: [Str]) {
   tab.click("Save the seats")
 }
 
+pub fn pick(tab: BrowserTab, jack: Str) {
+  tab.click("Use another jack")
+  tab.click(jack)
+}
+
 fn land_true(tab: BrowserTab) {
   jack = heading(tab).words().list()[1]
   record(tab, [(jack, tab.texts(css(".stop dd"))[0])])

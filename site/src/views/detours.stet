@@ -6,11 +6,13 @@ import ../rules/job { Job }
 import ../rules/stroke { Direction }
 import ../session
 import ./fields { PlateRows, rows_of }
+import ./pick { PickJack }
 import ./readings { Readings }
 import ./restate { Restate }
 import ./seats { SetSeats }
 
 table Form | title: Str {
+  pick     | "Use another jack"
   readings | "Read the gauges again"
   recount  | "Recount the truck"
   restate  | "Restate a stack"
@@ -32,6 +34,9 @@ pub view Detours(job: Job) {
     }
   }
 
+  // A stroke that's withheld may have been made, so it can't be dropped.
+  may_pick = session.shown_stroke is not none and not job.other_jacks().is_empty()
+
   // The other steps already have the form for readings.
   is_reading = job.step is :move(_) | :read_gauges or not job.breaches().is_empty()
   is_off_bearings = List
@@ -39,6 +44,11 @@ pub view Detours(job: Job) {
     .any(lift => lift > job.plan.tolerance)
 
   <div class="detours">
+    if may_pick {
+      <button class="ghost" on.click={@open = :pick}>
+        <Icon name={icons.arrow_left_right}/>"Use another jack"
+      </button>
+    }
     if not is_reading {
       <button class="ghost" on.click={@open = :readings}>
         <Icon name={icons.gauge}/>"Read the gauges again"
@@ -71,11 +81,12 @@ pub view Detours(job: Job) {
       }
     }
   </div>
-  if @open is some(form) {
+  if @open is some(form) and (form is not :pick or may_pick) {
     <dialog.AlertDialog aria-labelledby="detour" on.close={@open = none}>
       <div class="sheet">
         <h2 id="detour">{form.title}</h2>
         match form {
+          :pick => <PickJack job={job}/>
           :readings => <Readings job={job}/>
           :recount => <Recount job={job}/>
           :restate => <Restate job={job}/>

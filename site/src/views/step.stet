@@ -127,6 +127,9 @@ view ShortStep(job: Job, shortage: Shortage) {
   <Title kicker="Waiting">"More plates are needed"</Title>
   <p class="alert warning">{describe_shortages(job.plan, [shortage])}</p>
   <p>"Keep the jacks locked off. Fetch more plates and recount the truck, or come down early."</p>
+  if job.picked is some(jack) {
+    <p>"To go on without picking {job.plan.layout.jack_name(jack)}, read the gauges again."</p>
+  }
 }
 
 view HoldStep(job: Job) {
