@@ -42,6 +42,7 @@ pub view Detours(job: Job) {
   is_off_bearings = List
     .filled_by(job.seats.size, jack => job.heights[jack] - job.seats[jack])
     .any(lift => lift > job.plan.tolerance)
+  has_plates_in = job.packing.stacks.any(stack => not stack.plates.is_empty())
 
   <div class="detours">
     if may_pick {
@@ -74,7 +75,7 @@ pub view Detours(job: Job) {
         <button class="ghost" on.click={turn(:up)}>
           <Icon name={icons.arrow_up}/>"Go back up"
         </button>
-      } else if is_off_bearings {
+      } else if is_off_bearings or has_plates_in {
         <button class="ghost" on.click={turn(:down)}>
           <Icon name={icons.arrow_down}/>"Come down early"
         </button>

@@ -1,5 +1,8 @@
 import test_tabs { css, open_tab }
-import ../crew { at_first_lift, follow, heading, pack, record, record_all, recount, set_up, start }
+import ../crew {
+  at_first_lift, example_at_first_lift, example_with_clearance, follow, heading, pack, record,
+  record_all, recount, set_up, start,
+}
 
 with test_tabs
 
@@ -67,6 +70,33 @@ test "the deck can come down early, and go back up" {
   record_all(tab, ["0", "0", "0", "0"])
   pack(tab)
   expect heading(tab) == "Raise A1 by 3.5 mm"
+}
+
+test "a crew that gives up before lifting is told to take out the plates that it has confirmed" {
+  tab = example_with_clearance("2")
+  expect not tab.is_visible("Come down early")
+  pack(tab)
+  expect heading(tab) == "Raise A1 by 3.5 mm"
+  tab.click("Come down early")
+  tab.click("Yes, go down")
+  record_all(tab, ["0", "0", "0", "0", "0", "0"])
+  expect heading(tab) == "Take out the last plates"
+  pack(tab)
+  expect heading(tab) == "The deck is down" and tab.texts(css(".totals dd"))[0] == "0"
+  expect tab.texts(css(".pile")) == ["6 × 10 mm", "8 × 5 mm", "12 × 2 mm", "8 × 1 mm"]
+}
+
+test "there's no coming down early with nothing lifted or packed, from a halt or from the top" {
+  expect not example_at_first_lift().is_visible("Come down early")
+
+  (reading, title) = each(("-1", "Stop all jacks"), ("15", "The deck is up and packed"))
+  tab = open_tab("/", browser: "phone")
+  tab.type("Cribbing clearance", "2")
+  start(tab)
+  pack(tab)
+  record_all(tab, List.filled(6, reading))
+  if reading == "15" { pack(tab) }
+  expect heading(tab) == title and not tab.is_visible("Come down early")
 }
 
 test "a descent warns of packing that the plates can't keep close" {

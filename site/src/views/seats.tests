@@ -65,6 +65,7 @@ test "the deck lands on taller bearings, and is packed again if it goes back up"
   expect tab.texts(css(".move")) == List.filled(6, Text("Put in 1 × 2 mm"))
   pack(tab)
   expect heading(tab) == "Raise A2 by 3.5 mm" and tab.is_visible("Set the seats")
+  expect tab.is_visible("Come down early")
 }
 
 test "seats that the deck can't land on are refused, and one that stands high is passed over" {
