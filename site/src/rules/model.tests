@@ -31,6 +31,8 @@ data Site {
   offers_seats: Bool = false,
   // This was the last stroke, if it was down and its jack didn't move.
   stuck: Stroke? = none,
+  picked: Size? = none,
+  strokes: Int = 0,
 }
 
 fn Site.stacked(self, jack: Int) -> Int {
@@ -71,21 +73,41 @@ fn Site.would_refuse(self, seats: [Height]) -> Bool {
   false
 }
 
-// Lowers the highest jack that hasn't arrived a tick at a time, until something stops it.
-fn Site.stroke_down(self) -> Stroke? {
-  jacks = List.filled_by(@heights.size, jack => jack)
-  waiting = jacks.filter(jack => @heights[jack] > @seats[jack] + 50)
-  jack = try waiting.sorted_by(it => (-@heights[it], it)).first()
-  from = @heights[jack]
+fn Site.sign(self) -> Int {
+  if @is_going_up { 1 } else { -1 }
+}
+
+fn Site.goal(self, jack: Int) -> Int {
+  if @is_going_up { 1000 } else { @seats[jack] }
+}
+
+// The jacks that haven't arrived.
+fn Site.waiting(self) -> List<Size> {
+  List
+    .filled_by(@heights.size, jack => Size(jack))
+    .filter(jack => @sign() * (@goal(jack) - @heights[jack]) > 50)
+}
+
+// Moves a jack a tick at a time, until something stops it. It may not get anywhere.
+fn Site.stroke_of(self, jack: Size) -> Stroke {
+  (from, sign) = (@heights[jack], @sign())
+  others = List.filled_by(@heights.size, other => other).filter(other => other != jack)
   var to: Int = from
-  while to > @seats[jack]
-      and from - to < @plan.max_stroke
-      and jacks.all(other => other == jack or @heights[other] - to < @limit(jack, other) - 50) {
-    to -= 1
+  while to != @goal(jack)
+      and (to - from).abs() < @plan.max_stroke
+      and others.all(other => sign * (to - @heights[other]) < @limit(jack, other) - 50) {
+    to += sign
   }
 
-  readable = to.ceil_div(10) * 10
-  Stroke { jack, from, to: if to > @seats[jack] and readable < from { readable } else { to } }
+  readable = if @is_going_up { to.floor_div(10) * 10 } else { to.ceil_div(10) * 10 }
+  is_rounded = to != @goal(jack) and sign * (readable - from) > 0
+  Stroke { jack, from, to: if is_rounded { readable } else { to } }
+}
+
+// With no pick, that's the stroke of the lowest jack going up, and the highest going down.
+fn Site.stroke_due(self) -> Stroke? {
+  behind = @waiting().sorted_by(it => (@sign() * @heights[it], it))
+  @stroke_of(@picked else try behind.first())
 }
 
 fn Site.with_jack_at(self, jack: Int, height: Height) -> List<Height> {
@@ -143,7 +165,9 @@ fn read_gauges(edit site: Site, edit job: Job, heights: List<Height>) {
   told = job.stroke()
   is_bad = site.would_halt(heights)
   job.record(heights, noon)
+  site.picked = none
   if told is some(stroke) {
+    site.strokes += 1
     site.stuck = if not site.is_going_up and heights[stroke.jack] == stroke.from {
       told
     } else {
@@ -164,6 +188,9 @@ fn check_stroke(site: Site, job: Job, stroke: Stroke) {
   distance = ticks_in(amount)
   expect site.is_packed and said == verb and 0 < distance <= site.plan.max_stroke
   expect site.heights[stroke.jack] + sign * distance == ticks_in(order.stop_at)
+  expect site.stroke_due() == stroke
+  expect job.other_jacks()
+    == site.waiting().filter(jack => jack != stroke.jack and site.stroke_of(jack).amount() > 0)
 
   if order.halts_above is some(figure) {
     highest = ticks_in(figure)
@@ -172,7 +199,6 @@ fn check_stroke(site: Site, job: Job, stroke: Stroke) {
     expect ticks_in(order.stop_at) + 50 <= highest
   } else {
     expect not site.is_going_up and site.backed_to(stroke.jack) <= stroke.to
-    expect site.stroke_down() == stroke
     expect stroke.to > site.seats[stroke.jack] or site.stacked(stroke.jack) == 0
     expect not site.would_halt(site.with_jack_at(stroke.jack, stroke.to - 50))
   }
@@ -186,7 +212,8 @@ fn ticks_in(millimeters: Str) -> Int {
 fn check_agreement(site: Site, job: Job) {
   expect (job.step is :halted) == site.is_halted
   expect job.packing.on_truck().map(pile => Int(pile.count)) == site.truck
-  expect job.offers_seats() == site.offers_seats
+  expect job.offers_seats() == site.offers_seats and job.strokes_made() == site.strokes
+  expect job.step is :move(_) or job.other_jacks().is_empty()
   is_stuck = site.stuck is some(last) and site.heights[last.jack] == last.from
   expect job.stuck_jack() == if is_stuck { site.stuck?.jack } else { none }
   expect job.breaches().is_empty() != site.would_halt(site.heights)
@@ -233,7 +260,7 @@ fn restate(edit site: Site, edit job: Job, jack: Size, counts: [Count]) -> Bool 
 fn turn(edit site: Site, edit job: Job) {
   job.turn(if site.is_going_up { :down } else { :up }, noon)
   (site.is_going_up, site.is_packed) = (not site.is_going_up, false)
-  (site.offers_seats, site.stuck) = (true, none)
+  (site.offers_seats, site.stuck, site.picked) = (true, none, none)
 }
 
 fn set_seats(edit site: Site, edit job: Job, seats: List<Height>) -> Bool {
@@ -244,9 +271,26 @@ fn set_seats(edit site: Site, edit job: Job, seats: List<Height>) -> Bool {
 
   was_up = job.step is :hold
   job.set_seats(seats, noon)
-  (site.seats, site.is_packed, site.stuck) = (seats, false, none)
+  (site.seats, site.is_packed, site.stuck, site.picked) = (seats, false, none, none)
   expect if was_up { job.step is :hold } else { site.is_halted or job.step is :read_gauges }
   true
+}
+
+// The stroke only comes at once if the plates can follow a lift, or already suit a stroke down.
+fn pick(edit site: Site, edit job: Job, jack: Size) {
+  job.pick(jack, noon)
+  site.picked = jack
+  to = site.stroke_of(jack).to
+  if site.is_going_up {
+    can_follow = to - max(site.packed_to(jack), site.tallest(jack, to)) <= 100
+    expect if can_follow { job.step is :move(_) } else { job.step is :find_plates(_) }
+  } else {
+    is_clear = site.stacked(jack) == 0 or (site.packed_to(jack) <= to and to > site.seats[jack])
+    deck = site.with_jack_at(jack, to)
+    gaps = List.filled_by(deck.size, other => deck[other] - site.backed_to(other))
+    site.is_packed = is_clear and gaps.all(gap => gap <= 100)
+    expect if site.is_packed { job.step is :move(_) } else { job.step is :pack(_) }
+  }
 }
 
 test "a careless crew with too few plates is told nothing false" (
@@ -268,6 +312,7 @@ test "a careless crew with too few plates is told nothing false" (
     stacks: List.filled_by(jacks, _ => [0, 0, 0]),
   }
 
+  makes_picks = each(false, true)
   var dice = random.new(seed), last_good = copy site.heights
   for steps in 1..=120 {
     expect job.log.size == steps
@@ -286,7 +331,14 @@ test "a careless crew with too few plates is told nothing false" (
         crept = List.filled_by(jacks, jack => Height(site.heights[jack] + dice.below(300) - 60))
         read_gauges(edit site, edit job, crept)
       }
+      :pack(_) if luck == 1 and site.picked is not none => {
+        recount(edit site, edit job, List.filled_by(3, _ => Count(dice.below(6))))
+      }
       :pack(_) => pack(edit site, edit job)
+      :move(_) if makes_picks and not job.other_jacks().is_empty() and dice.below(3) == 0 => {
+        others = job.other_jacks()
+        pick(edit site, edit job, others[dice.below(others.size)])
+      }
       :move(stroke) => {
         miss = if luck < 4 { dice.below(160) - 80 } else { 0 }
         landed = if luck == 4 { stroke.from } else { Height(stroke.to + miss) }

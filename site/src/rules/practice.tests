@@ -21,10 +21,13 @@ test "an uneven bridge of any shape gets up and down without a halt" (
 
   var job = Job(plan, stock_of([(500, 40), (200, 40), (100, 20)]), noon)
   var has_held = false
+  makes_picks = each(false, true)
   while job.step != :done {
     expect job.log.size < 2000
+    others = if makes_picks and job.picked is none { job.other_jacks() } else { [] }
     match copy job.step {
       :pack(_) => job.confirm_packing(noon)
+      :move(_) if others.size > 0 => job.pick(others[(seed + job.log.size) % others.size], noon)
       :move(_) | :read_gauges => job.record(readings(job, seed + job.log.size), noon)
       else => {
         expect job.step == :hold and job.heights.all(height => height >= target - 50)
