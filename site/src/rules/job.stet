@@ -530,6 +530,12 @@ pub fn Job.pick(edit self, jack: Size, at: Moment) {
 
   claim if succeeds { follows_pick(self, jack) }
 
+  // The dropped stroke isn't counted, and isn't left for the next readings to be logged with.
+  claim @strokes_made() == old @strokes_made()
+  claim if succeeds and @step is :move(told) and old @step is :move(dropped) {
+    told.jack != dropped.jack
+  }
+
   :move(dropped) = copy @step else fail Refusal.out_of_turn
   if jack == dropped.jack { fail Refusal.impossible_pick }
   stroke = stroke_for(@plan, @seats, @heights, @direction, jack) else fail Refusal.impossible_pick

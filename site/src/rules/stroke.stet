@@ -210,6 +210,19 @@ fn furthest_behind(plan: Plan, seats: [Height], heights: [Height], direction: Di
   found
 }
 
+// The harm of a short list: a crew is never kept from a jack that could safely make a stroke.
+pub proof fn a_jack_with_a_safe_stroke_has_room(
+  plan: Plan,
+  seats: [Height],
+  heights: [Height],
+  direction: Direction,
+  stroke: Stroke,
+) {
+  require is_safe(plan, seats, heights, direction, stroke)
+  require not is_there(plan, seats[stroke.jack], stroke.from, direction)
+  claim has_room(plan, seats, heights, direction, stroke.jack)
+}
+
 // The harm that the limits guard against: at no moment of a safe stroke, even one that's overshot
 // by the tolerance, are any two jacks too far apart.
 pub proof fn a_stroke_never_twists_the_deck(
