@@ -61,3 +61,74 @@ begin from the millimeter example.
    stroke 12. "More plates are needed" follows, with the deck in the air.
 10. **A practice replaces a saved job that can't be read,** without asking, and the warning about it goes.
     README.md says that an older tab can't read any job that has a pick.
+
+## 2027-01-09, second review, of 82734ec
+
+I found two more bugs: a stack that can't fit, and a closed job that can't be got back. The code is the
+same as for the review above, so its findings still stand.
+
+### What I tried
+
+All of it was on the released site, in Chromium.
+
+- Packing steps that are broken off, with a deck that settles meanwhile, and closing one job for another.
+- About 840 saves from builds of five earlier versions, from both units and all through a job. Each
+  opened with the same gauges, stacks and truck. The only changes were those that README.md describes.
+- About 14,000 random actions in 30 practices, with the largest and smallest figures, wild readings,
+  restated stacks, seats and odd text in names. Nothing panicked, and every reload had the job.
+- Double taps and clicks on Confirm, Record and "Use another jack", at four sizes of screen. The second
+  never pressed anything. Also 20 jacks on a screen 360 pixels wide, blocked storage, and Back to a
+  ticked packing step that another tab had moved on from.
+
+I didn't manage to leave a second tab out of date, so I haven't seen what it does with a reading that's
+below its plates.
+
+### Bugs
+
+**1. The crew is told to put back a stack that's taller than the gap.**
+
+- Input: the millimeter example, with true strokes, as far as the descent's first "Make room under A1".
+  Swap the 5 mm plate for a 1 as told, which leaves 11.0 mm, but don't confirm. A1 settles a little.
+  Press "Go back up", and record 14.6, 15, 15, 15, 15, 15.
+- Right answer: a stack that goes under a deck at 14.6, or a way to say what's there. README.md says
+  that no new stack is taller than its gap, and the step itself says "never force a plate".
+- What it did: "Put the stacks back", with "A1: 10 + 5 = 15.0 mm". The picture has the plate inside the
+  deck. There's no warning and no "Restate a stack", and the packing can't be confirmed until that line
+  is ticked. A crew that ticks it to get on is told "The deck is up and packed", with "Gap 0.0 mm" at
+  A1. The real gap is 3.6 mm, where 1.5 is allowed.
+- It needs no turn. At the same step, "Read the gauges again" with A1 at 14.9 asks for the same 15.0 mm,
+  and "Lower A2 by 3.5 mm" follows.
+
+**2. A closed job is lost once another is started, though the page said that it could be reopened.**
+
+- Input: name the millimeter example "North bridge", raise it to "The deck is up and packed", and press
+  "Close the job". The page says "You can reopen it until another job is closed." Close it, and start a
+  job named "South bridge". Then try to get North bridge back.
+- Right answer: it can be reopened, since no other job has been closed. README.md also says that "the
+  last one that was closed can be reopened". Failing that, Start should have warned that it couldn't be.
+- What it did: Start gave no warning. After that, nothing offers North bridge or its log, even in a new
+  tab. "Reopen" is only on the setup screen, and the only way there is to close South bridge, which
+  says that North bridge "will be erased with its log", and erases it. That deck is still on its jacks,
+  with no guide for its descent and its 46 log entries gone. Starting a job by mistake is enough.
+
+### For the owner to decide
+
+These are new, and begin from the millimeter example.
+
+1. **"The plates will do" can fail at the first stroke that's 0.1 mm off.** List 99 each of 10, 5 and 2 mm
+   plates, and no 1s. They "will do". Record 3.6 for the first stroke, well within the tolerance, and
+   confirm. It's "More plates are needed", though no number of those sizes would help. Ten practices
+   out of ten ended that way. With either example's own plates, all ten finished.
+2. **With no signal, a reload leaves the crew with no page.** Go offline during a job and reload, and
+   there's only the browser's error. The job is still saved, but can't be seen until there's a signal.
+3. **The wrong jack, or the wrong way, gets no warning.** At "Raise A1 by 3.5 mm", record 3.5 for B1 and 0
+   for A1, as with crossed hoses or gauges. It's just "Pack under B1". At the first "Lower A1 by 3.5 mm",
+   record 16.5, which is 1.5 above where it began and above the target. It's "No plates to change".
+4. **A reload part way through a packing step asks for the same moves again.** The ticks go, and it still
+   says "Take out 1 × 5 mm", with no word that this may have been done. Other ways of leaving that step
+   ask for the stacks to be put back first.
+5. **One more plate can stop a job from starting.** With 5, 5, 8 and 2 plates, they "will do". With 6, 5,
+   8 and 2, they "run short on the way down", and Start is disabled. The page doesn't say that listing
+   fewer would do. README.md names this gap.
+6. **Nothing in a practice's spreadsheet says that its readings are made up.** It has the bridge's name
+   and real times. Only the file's name differs from a real log's.
