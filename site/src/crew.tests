@@ -130,3 +130,10 @@ pub fn follow(tab: BrowserTab) -> List<Text> {
 
   told
 }
+
+// The millimeter example after 22 true strokes, at "The deck is up and packed".
+pub fn example_at_the_top() -> BrowserTab {
+  tab = example_at_first_lift()
+  _ = follow(tab)
+  tab
+}
