@@ -1,4 +1,5 @@
 // What the crew has to vouch for in a packing step, before it changes any stack.
+import ./backup { fits }
 import ./job { Job }
 
 pub type Check =
@@ -23,6 +24,13 @@ pub fn checks_for(job: Job) -> List<Check> {
 
   // Stacks that are in doubt are put back before anything else is done.
   claim if not job.disturbed.is_empty() { result.size > 0 and result[0] is :stacks_put_back }
+
+  // The crew is never asked to put back a stack that's taller than its gap.
+  claim if job.step is :pack(_) and result.has(:stacks_put_back) {
+    every jack, stack in job.packing.stacks {
+      not job.disturbed.has(jack) or fits(job.plan, stack, job.heights[jack])
+    }
+  }
 
   // There's always a line to tick.
   claim not (result.is_empty() and job.changes().is_empty())

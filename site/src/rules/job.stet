@@ -411,6 +411,15 @@ pub fn Job.confirm_packing(edit self, at: Moment) {
     identical(self, old self)
   }
 
+  // The crew's word is never taken for a stack that it couldn't have got under the deck, whether
+  // that's one to put back or a new one.
+  claim if succeeds {
+    every jack, stack in old @packing.stacks {
+      (not old @disturbed.has(jack) or fits(@plan, stack, @heights[jack]))
+        and (@packing.stacks[jack] == stack or fits(@plan, @packing.stacks[jack], @heights[jack]))
+    }
+  }
+
   // A descent only leaves a gap too wide where no plates could close it, which is when it warns.
   claim if succeeds and @step is :move(stroke) and @direction == :down {
     every jack in 0..@heights.size {

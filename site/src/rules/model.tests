@@ -4,7 +4,7 @@
 import random
 import ./job { Job }
 import ./length { Height }
-import ./log { Release }
+import ./log { Release, Restack }
 import ./order { order_for }
 import ./plan { Layout, Plan }
 import ./samples { four_jacks, noon, stock_of }
@@ -32,6 +32,8 @@ data Site {
   // This was the last stroke, if it was down and its jack didn't move.
   stuck: Stroke? = none,
   picked: Size? = none,
+  // The crew was told to change these jacks' stacks, and broke that step off.
+  in_hand: Set<Size> = Set(),
   strokes: Int = 0,
 }
 
@@ -137,7 +139,20 @@ fn Site.move_plates(edit self, jack: Int, thickness: Int, into_stack: Int) {
   expect @stacks[jack][size] >= 0 and @truck[size] >= 0
 }
 
+// The jacks whose stacks would have to go back, and have plates that reach above the deck.
+fn Site.too_tall(self) -> List<Size> {
+  List
+    .filled_by(@heights.size, jack => Size(jack))
+    .filter(jack => @in_hand.has(jack) and @stacked(jack) > 0 and @packed_to(jack) > @heights[jack])
+}
+
+fn Site.break_off(edit self, changes: [Restack]) {
+  for change in changes { @in_hand.add(change.jack) }
+}
+
 fn pack(edit site: Site, edit job: Job) {
+  expect site.too_tall().is_empty()
+  site.in_hand = Set()
   for change in job.changes() {
     swap = change.swap()
     for pile in swap.take_out { site.move_plates(change.jack, pile.thickness, -pile.count) }
@@ -164,6 +179,7 @@ fn pack(edit site: Site, edit job: Job) {
 fn read_gauges(edit site: Site, edit job: Job, heights: List<Height>) {
   told = job.stroke()
   is_bad = site.would_halt(heights)
+  site.break_off(job.changes())
   job.record(heights, noon)
   site.picked = none
   if told is some(stroke) {
@@ -234,6 +250,7 @@ fn check_agreement(site: Site, job: Job) {
 }
 
 fn recount(edit site: Site, edit job: Job, counts: [Count]) {
+  site.break_off(job.changes())
   job.recount(stock_of([(500, counts[0]), (300, counts[1]), (200, counts[2])]), noon)
   (site.truck, site.is_packed) = (counts.map(count => Int(count)), false)
 }
@@ -258,6 +275,7 @@ fn restate(edit site: Site, edit job: Job, jack: Size, counts: [Count]) -> Bool 
 }
 
 fn turn(edit site: Site, edit job: Job) {
+  site.break_off(job.changes())
   job.turn(if site.is_going_up { :down } else { :up }, noon)
   (site.is_going_up, site.is_packed) = (not site.is_going_up, false)
   (site.offers_seats, site.stuck, site.picked) = (true, none, none)
@@ -270,6 +288,7 @@ fn set_seats(edit site: Site, edit job: Job, seats: List<Height>) -> Bool {
   }
 
   was_up = job.step is :hold
+  site.break_off(job.changes())
   job.set_seats(seats, noon)
   (site.seats, site.is_packed, site.stuck, site.picked) = (seats, false, none, none)
   expect if was_up { job.step is :hold } else { site.is_halted or job.step is :read_gauges }
@@ -333,6 +352,11 @@ test "a careless crew with too few plates is told nothing false" (
       }
       :pack(_) if luck == 1 and site.picked is not none => {
         recount(edit site, edit job, List.filled_by(3, _ => Count(dice.below(6))))
+      }
+      // A jack settles while its stack is being changed.
+      :pack(_) if luck == 2 and job.changes().first() is some(change) => {
+        settled = site.packed_to(change.jack) - dice.below(51)
+        read_gauges(edit site, edit job, site.with_jack_at(change.jack, settled))
       }
       :pack(_) => pack(edit site, edit job)
       :move(_) if makes_picks and not job.other_jacks().is_empty() and dice.below(3) == 0 => {
