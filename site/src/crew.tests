@@ -71,6 +71,11 @@ pub fn record_all(tab: BrowserTab, readings: [Str]) {
   tab.click("Record the readings")
 }
 
+pub fn read_again(tab: BrowserTab, readings: [Str]) {
+  tab.click("Read the gauges again")
+  record_all(tab, readings)
+}
+
 // The rows are the example's sizes, thickest first.
 pub fn recount(tab: BrowserTab, counts: [Str]) {
   tab.click("Recount the truck")

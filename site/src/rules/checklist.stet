@@ -1,6 +1,6 @@
 // What the crew has to vouch for in a packing step, before it changes any stack.
 import ./backup { fits }
-import ./job { Job }
+import ./job { Job, asks_for_packing }
 
 pub type Check =
   | gauges_at_zero
@@ -11,30 +11,35 @@ pub type Check =
   | stacks_in_place
 
 pub fn checks_for(job: Job) -> List<Check> {
+  claim asks_for_packing(job) or result.is_empty()
+
   // The next stroke comes from the job's heights, so the crew never vouches for different ones.
   claim if result.has(:gauges_at_zero) or result.has(:cribbing_snug) {
     every height in job.heights { height == 0 }
   }
 
   // No job gets under way without a word on its gauges and its cribbing.
-  claim if job.is_before_first_packing() {
+  claim if asks_for_packing(job) and job.is_before_first_packing() {
     (result.has(:gauges_at_zero) and result.has(:cribbing_snug))
       or (result.has(:gauges_as_recorded) and result.has(:cribbing_to_zero))
   }
 
   // Stacks that are in doubt are put back before anything else is done.
-  claim if not job.disturbed.is_empty() { result.size > 0 and result[0] is :stacks_put_back }
+  claim if asks_for_packing(job) and not job.disturbed.is_empty() {
+    result.size > 0 and result[0] is :stacks_put_back
+  }
 
   // The crew is never asked to put back a stack that's taller than its gap.
-  claim if job.step is :pack(_) and result.has(:stacks_put_back) {
+  claim if result.has(:stacks_put_back) {
     every jack, stack in job.packing.stacks {
       not job.disturbed.has(jack) or fits(job.plan, stack, job.heights[jack])
     }
   }
 
   // There's always a line to tick.
-  claim not (result.is_empty() and job.changes().is_empty())
+  claim if asks_for_packing(job) { not (result.is_empty() and job.changes().is_empty()) }
 
+  if job.step is not :pack(_) or not job.jacks_to_restate().is_empty() { return [] }
   var checks = List<Check>()
   if not job.disturbed.is_empty() { checks.push(:stacks_put_back) }
   if job.is_before_first_packing() {

@@ -114,17 +114,18 @@ pub type Job {
   }
   claim every pub method except [recount] { @packing.stock == old @packing.stock }
   claim every pub method except [set_seats] { @seats == old @seats }
-  // A pick lasts through packing and recounts. Whatever else happens ends it, and only the crew
-  // makes one.
+  // A pick lasts through packing, recounts and restated stacks. Whatever else happens ends it, and
+  // only the crew makes one.
   claim every pub method except [pick] {
-    if newest(@log, old @log) is none | some(:packed(_) | :recounted(_)) {
+    if newest(@log, old @log) is none | some(:packed(_) | :recounted(_) | :restated(_)) {
       @picked == old @picked
     } else {
       @picked is none
     }
   }
-  // A stack that the crew may have touched is remembered until the packing is confirmed.
-  claim every pub method except [confirm_packing] {
+  // A stack that the crew may have touched is remembered until the packing is confirmed, or the
+  // stack is restated.
+  claim every pub method except [confirm_packing, restate] {
     identical(self, old self) or every jack: Size {
       @disturbed.has(jack) == (old @disturbed.has(jack) or is_being_rebuilt(old self, jack))
     }
@@ -207,8 +208,22 @@ spec fn leads_to(step: Step, jack: Size) -> Bool {
   }
 }
 
+// The jack's stack is due to be put back, and is too tall for where the deck now is.
+spec fn may_not_go_back(job: Job, jack: Size) -> Bool {
+  job.step is :pack(_)
+    and jack < job.packing.stacks.size
+    and job.disturbed.has(jack)
+    and not fits(job.plan, job.packing.stacks[jack], job.heights[jack])
+}
+
+// A packing step asks for nothing while it has such a stack.
+pub spec fn asks_for_packing(job: Job) -> Bool {
+  job.step is :pack(_) and every jack in 0..job.heights.size { not may_not_go_back(job, jack) }
+}
+
 spec fn is_being_rebuilt(job: Job, jack: Size) -> Bool {
-  job.step is :pack(proposal)
+  asks_for_packing(job)
+    and job.step is :pack(proposal)
     and jack < job.packing.stacks.size
     and proposal.packing.stacks[jack] != job.packing.stacks[jack]
 }
@@ -346,15 +361,34 @@ pub fn Job.halting_height(self, jack: Size) -> Int {
   lowest
 }
 
+// The jacks whose stacks may not go back. The packing waits until the crew says what's under each.
+pub fn Job.jacks_to_restate(self) -> List<Size> {
+  claim every jack: Size { result.has(jack) == may_not_go_back(self, jack) }
+  claim asks_for_packing(self) == (@step is :pack(_) and result.is_empty())
+
+  if @step is not :pack(_) { return [] }
+  var found = List<Size>()
+  for jack, stack in @packing.stacks {
+    if @disturbed.has(jack) and @is_too_tall(jack, stack) { found.push(jack) }
+  }
+
+  found
+}
+
+fn Job.is_too_tall(self, jack: Size, stack: Stack) -> Bool {
+  not stack.plates.is_empty() and @plan.top_of(stack) > @heights[jack]
+}
+
 // The stacks that the crew has been told to rebuild.
 pub fn Job.changes(self) -> List<Restack> {
-  claim if @step is :pack(proposal) {
+  claim if asks_for_packing(self) and @step is :pack(proposal) {
     are_the_changes(result, @packing.stacks, proposal.packing.stacks)
   } else {
     result.is_empty()
   }
 
   :pack(proposal) = @step else return []
+  if not @jacks_to_restate().is_empty() { return [] }
   log.restacks(@packing.stacks, proposal.packing.stacks)
 }
 
@@ -397,8 +431,8 @@ pub fn Job.stuck_jack(self) -> Size? {
 }
 
 pub fn Job.confirm_packing(edit self, at: Moment) {
-  claim succeeds == (old @step is :pack(_))
-  claim if old @step is :pack(proposal) {
+  claim succeeds == asks_for_packing(old self)
+  claim if succeeds and old @step is :pack(proposal) {
     @packing == proposal.packing and follows_packing(@step, @plan, proposal, @heights, @direction)
   }
 
@@ -430,6 +464,7 @@ pub fn Job.confirm_packing(edit self, at: Moment) {
   }
 
   :pack(proposal) = copy @step else fail Refusal.out_of_turn
+  if not @jacks_to_restate().is_empty() { fail Refusal.impossible_stack }
   changes = @changes()
   @step = step_after_packing(@plan, @seats, proposal, @heights, @direction)
   @packing = proposal.packing
@@ -721,9 +756,11 @@ pub fn Job.breaches(self) -> List<Breach> {
   find_breaches(@plan, @seats, @packing.stacks, @heights)
 }
 
-// The crew has those plates, and they fit under the deck. "No plates" always does.
+// The crew has those plates, and they fit under the deck. "No plates" always does. A stack that may
+// not go back may also never have come out.
 spec fn could_stand(job: Job, jack: Size, stack: Stack) -> Bool {
   stack.plates.is_empty()
+    or (may_not_go_back(job, jack) and stack == job.packing.stacks[jack])
     or (can_build(job.packing, jack, stack.plates)
       and stack.plates.sum() - job.plan.clearance <= job.heights[jack])
 }
@@ -733,22 +770,34 @@ pub fn Job.objection_to(self, jack: Size, stack: Stack) -> Objection? {
   claim (result is none) == could_stand(self, jack, stack)
 
   if @packing.too_few_for(jack, stack) is some(pile) { return :not_on_hand(pile) }
-  if not stack.plates.is_empty() and @plan.top_of(stack) > @heights[jack] { return :too_tall }
+  may_be_untouched = @jacks_to_restate().has(jack) and stack == @packing.stacks[jack]
+  if @is_too_tall(jack, stack) and not may_be_untouched { return :too_tall }
   none
 }
 
-// During a halt, the engineer may have a stack changed. The crew then says what it holds.
+// The crew says what a stack holds, when the engineer has had it changed during a halt, or when it
+// may not go back.
 pub fn Job.restate(edit self, jack: Size, stack: Stack, at: Moment) {
   require jack < @heights.size
-  claim succeeds == (old @step is :halted and could_stand(old self, jack, stack))
+  claim succeeds
+    == ((old @step is :halted or may_not_go_back(old self, jack))
+      and could_stand(old self, jack, stack))
   claim if succeeds {
-    @step is :halted
-      and @packing.stacks == (old @packing.stacks).with_item_at(jack, stack)
+    @packing.stacks == (old @packing.stacks).with_item_at(jack, stack)
       and was_logged_at(@log, old @log, at)
       and newest(@log, old @log) is some(:restated(change))
       and change == (Restack { jack, before: (old @packing.stacks)[jack], after: stack })
   } else {
     identical(self, old self)
+  }
+
+  // Outside a halt, this jack then has nothing to put back. No other jack is let off.
+  claim if old @step is :halted {
+    @disturbed == old @disturbed
+  } else if succeeds {
+    @step is :pack(_) and every other: Size {
+      @disturbed.has(other) == (old @disturbed.has(other) and other != jack)
+    }
   }
 
   // No plate is made or lost. The truck gains just what the stack gives up, and is never in debt.
@@ -758,10 +807,15 @@ pub fn Job.restate(edit self, jack: Size, stack: Stack, at: Moment) {
         == spare(old @packing, thickness) + copies_in((old @packing.stacks)[jack].plates, thickness)
   }
 
-  if @step is not :halted { fail Refusal.out_of_turn }
+  if @step is not :halted and not @jacks_to_restate().has(jack) { fail Refusal.out_of_turn }
   if @objection_to(jack, stack) is not none { fail Refusal.impossible_stack }
   change = Restack { jack, before: @packing.stacks[jack], after: stack }
   @packing.restate(jack, stack)
+  if @step is not :halted {
+    _ = @disturbed.swap_remove(jack)
+    @step = packing_step(@plan, @seats, @packing, @heights, @direction, picked: @picked)
+  }
+
   @log.push(Entry { at, event: :restated(change) })
 }
 

@@ -356,3 +356,21 @@ test "a pick doesn't end the warning that a jack didn't come down" {
   job.pick(1, noon)
   expect job.stuck_jack() == 0
 }
+
+test "a pick outlasts a restated stack, and only a stack that may not go back is restated" {
+  var job = Job(four_jacks, plenty, noon)
+  job.record([1000, 1000, 1000, 1000], noon)
+  job.confirm_packing(noon)
+  job.turn(:down, noon)
+  job.record([1000, 1000, 1000, 990], noon)
+  job.confirm_packing(noon)
+  job.pick(3, noon)
+  job.recount(plenty, noon)
+  expect job.jacks_to_restate() == [3]
+  expect job.restate(each(0, 1), Stack.empty(), noon) fails :out_of_turn
+
+  job.restate(3, Stack.empty(), noon)
+  expect job.disturbed == Set.of([Size(0)])
+  job.confirm_packing(noon)
+  expect job.stroke()?.jack == 3
+}

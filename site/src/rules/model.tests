@@ -233,6 +233,8 @@ fn check_agreement(site: Site, job: Job) {
   is_stuck = site.stuck is some(last) and site.heights[last.jack] == last.from
   expect job.stuck_jack() == if is_stuck { site.stuck?.jack } else { none }
   expect job.breaches().is_empty() != site.would_halt(site.heights)
+  expect job.disturbed == site.in_hand
+  expect job.step is not :pack(_) or job.jacks_to_restate() == site.too_tall()
   match job.step {
     :move(stroke) => check_stroke(site, job, stroke)
     :find_plates(shortage) => {
@@ -264,13 +266,15 @@ fn restate(edit site: Site, edit job: Job, jack: Size, counts: [Count]) -> Bool 
 
   stack = Stack.from_counts(stock_of([(500, counts[0]), (300, counts[1]), (200, counts[2])]))
   is_too_tall = after.stacked(jack) > 0 and after.packed_to(jack) > site.heights[jack]
-  if after.truck.any(left => left < 0) or is_too_tall {
+  is_untouched = not site.is_halted and after.stacks == site.stacks
+  if after.truck.any(left => left < 0) or (is_too_tall and not is_untouched) {
     expect job.restate(jack, stack, noon) fails :impossible_stack
     return false
   }
 
   job.restate(jack, stack, noon)
   site = after
+  if not site.is_halted { _ = site.in_hand.swap_remove(jack) }
   true
 }
 
@@ -352,6 +356,13 @@ test "a careless crew with too few plates is told nothing false" (
       }
       :pack(_) if luck == 1 and site.picked is not none => {
         recount(edit site, edit job, List.filled_by(3, _ => Count(dice.below(6))))
+      }
+      :pack(_) if site.too_tall().last() is some(jack) => {
+        expect job.changes().is_empty()
+        expect job.confirm_packing(noon) fails :impossible_stack
+        if not restate(edit site, edit job, jack, List.filled_by(3, _ => Count(dice.below(2)))) {
+          expect restate(edit site, edit job, jack, site.stacks[jack].map(count => Count(count)))
+        }
       }
       // A jack settles while its stack is being changed.
       :pack(_) if luck == 2 and job.changes().first() is some(change) => {

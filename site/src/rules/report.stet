@@ -1,5 +1,5 @@
 // What the crew tells the page, and how it reaches the job.
-import ./job { Job }
+import ./job { Job, asks_for_packing }
 import ./length { Height, Positive }
 import ./log { Entry, Event, Release }
 import ./seats { below_seats, is_above_bearings }
@@ -55,7 +55,7 @@ pub fn deliver(edit latest: Job, seen: [Entry], news: Report, at: Moment) -> Boo
 
   // On a screen that's up to date, a reading is always taken, and so is a confirmation that's due.
   claim if seen == old latest.log
-      and (news is :gauges_read(_) or (news is :packed and old latest.step is :pack(_))) {
+      and (news is :gauges_read(_) or (news is :packed and asks_for_packing(old latest))) {
     result
   }
 

@@ -1,4 +1,4 @@
-// The form that says what a stack now holds, after it was changed during a halt.
+// The form that says what a stack now holds, during a halt or when it may not go back.
 import ../rules/draft { PlateRow, Problem, read_plates }
 import ../rules/job { Job, Objection }
 import ../rules/stack { Stack, into_piles }
@@ -7,12 +7,18 @@ import ../wording { describe_top }
 import ./fields { PlateRows, rows_of }
 
 pub view Restate(job: Job) {
-  var jack: Size = 0
+  live choices = if job.step is :halted {
+    List.filled_by(job.heights.size, it => Size(it))
+  } else {
+    job.jacks_to_restate()
+  }
+
+  var jack = @choices[0]
 
   <label>
     "Jack"
     <select value={edit @jack}>
-      for choice in 0..job.heights.size {
+      for choice in @choices {
         <option value="{choice}">{job.plan.layout.jack_name(choice)}</option>
       }
     </select>

@@ -1,5 +1,8 @@
 import test_tabs { BrowserTab, css }
-import ../crew { example_at_the_top, heading, logged, pack, record_all, restate }
+import ../crew {
+  example_at_the_top, example_with_clearance, heading, logged, pack, read_again, record_all,
+  restate,
+}
 
 with test_tabs
 
@@ -69,17 +72,32 @@ test "the stack as last confirmed is accepted, though another as tall isn't" {
 test "a descent goes on from a restated stack, and one that still fits is just put back" {
   set_time_limit(2m)
   tab = making_room()
-  tab.click("Read the gauges again")
-  record_all(tab, level)
+  read_again(tab, level)
   expect tab.texts(css(".as-confirmed")) == ["A1: 10 + 5 = 15.0 mm"]
   expect not tab.is_visible("Restate a stack")
 
-  tab.click("Read the gauges again")
-  record_all(tab, ["14.9", "15", "15", "15", "15", "15"])
+  read_again(tab, ["14.9", "15", "15", "15", "15", "15"])
   expect asks_only_about(tab, ["A1"])
   restate(tab, "A1", [("10", "1"), ("1", "1")])
   expect heading(tab) == "Pack under A1 and A2" and tab.count(css(".as-confirmed")) == 0
   expect tab.texts(css(".sum")) == ["10 + 2 + 2 = 14.0 mm", "10 + 1 = 11.0 mm"]
   pack(tab)
   expect heading(tab) == "Lower A2 by 3.5 mm"
+}
+
+test "each stack whose top is above its reading is named and offered, and the rest are put back" {
+  tab = example_with_clearance("2")
+  read_again(tab, ["3", "3", "3", "3", "3", "3"])
+  pack(tab)
+  record_all(tab, ["3", "5", "5", "5", "3", "3"])
+  read_again(tab, ["2.9", "2.9", "3", "2.5", "3", "3"])
+  expect asks_only_about(tab, ["A2", "B1"])
+  tab.click("Restate a stack")
+  expect tab.texts(css("dialog option")) == ["A2", "B1"]
+  tab.click("No plates under A2")
+  expect asks_only_about(tab, ["B1"])
+  tab.click("Restate a stack")
+  tab.click("Save the stack")
+  expect heading(tab) == "Pack under A2"
+  expect tab.texts(css(".as-confirmed")) == ["A3: One plate, 5.0 mm"]
 }

@@ -25,6 +25,7 @@ pub view StepPanel(job: Job) {
 view CurrentStep(job: Job, edit release: Release) {
   <section class="panel step" class.halted={job.step is :halted} aria-label="What to do now">
     match job.step {
+      :pack(_) if not job.jacks_to_restate().is_empty() => <RestateStep job={job}/>
       :pack(proposal) => <PackStep job={job} proposal={proposal}/>
       :move(_) => <MoveStep job={job}/>
       :read_gauges => <ReadStep job={job}/>
@@ -121,6 +122,19 @@ view ReadStep(job: Job) {
     "Get everyone out from under the deck. It may have crept, so the next stroke comes from fresh readings."
   </p>
   <Readings job={job}/>
+}
+
+view RestateStep(job: Job) {
+  <Title kicker="Packing">"Check the stacks"</Title>
+  <StuckWarning job={job}/>
+  for jack in job.jacks_to_restate() {
+    <p class="alert warning">
+      "{job.plan.layout.jack_name(jack)}'s stack may not go back. Say what's under it."
+    </p>
+  }
+  <p>
+    "The last packing step wasn't confirmed, and the deck reads lower than the top of those plates. Leave them as they are, and press “Restate a stack”."
+  </p>
 }
 
 view ShortStep(job: Job, shortage: Shortage) {
