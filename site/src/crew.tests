@@ -110,7 +110,7 @@ pub fn pick(tab: BrowserTab, jack: Str) {
   tab.click(jack)
 }
 
-fn land_true(tab: BrowserTab) {
+pub fn land_true(tab: BrowserTab) {
   jack = heading(tab).words().list()[1]
   record(tab, [(jack, tab.texts(css(".stop dd"))[0])])
 }
