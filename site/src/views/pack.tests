@@ -1,7 +1,8 @@
+import random
 import test_tabs { BrowserTab, css }
 import ../crew {
-  example_at_first_lift, example_at_the_top, heading, land_true, pack, read_again, record,
-  record_all, recount,
+  at_first_lift, set_seats, example_at_first_lift, example_at_the_top, heading, land_true, pack,
+  read_again, record, record_all, recount,
 }
 
 with test_tabs
@@ -57,5 +58,59 @@ test "no packing step on the first way up has that line" {
     land_true(tab)
     expect lines(tab).size > 0 and not lines(tab).has(get_out)
     pack(tab)
+  }
+}
+
+type Happening = creep | halt | recount | reload | turn | seats
+
+// Records a deck of four jacks that's at its target of 10, or nearly.
+fn read_near_the_top(tab: BrowserTab, b1: Str) {
+  if tab.is_visible("Read the gauges again") { tab.click("Read the gauges again") }
+  record_all(tab, ["9.5", "9.5", b1, "9.5"])
+}
+
+fn happen(tab: BrowserTab, happening: Happening) {
+  match happening {
+    :creep => read_near_the_top(tab, "9.2")
+    :halt => read_near_the_top(tab, "20")
+    :recount => if tab.is_visible("Recount the truck") { recount(tab, []) }
+    :reload => tab.reload()
+    :turn if tab.is_visible("Begin the descent") => tab.click("Begin the descent")
+    :turn => for (button, answer) in [("Come down early", "down"), ("Go back up", "up")] {
+      if not tab.is_visible(button) { continue }
+      tab.click(button)
+      return tab.click("Yes, go {answer}")
+    }
+    :seats => if tab.is_visible("Set the seats") { set_seats(tab, ["0", "0", "0", "0"]) }
+  }
+}
+
+fn go_on(tab: BrowserTab) {
+  if tab.count(css(".check")) > 0 { return pack(tab) }
+  match heading(tab) {
+    "The deck is up and packed" | "Stop all jacks" => happen(tab, :creep)
+    "Wait for the engineer" => {
+      tab.type("Cleared by", "R. Okafor")
+      tab.click("Resume the sequence")
+    }
+    "Check the stacks" => happen(tab, :turn)
+    else => read_near_the_top(tab, "9.5")
+  }
+}
+
+// The crew goes under the deck whenever it's called up and packed, and stays until it reads that it
+// should be out.
+test "whatever happens at the top, no stroke is shown while the crew is under the deck" {
+  set_time_limit(4m)
+  var dice = random.new(each(1..=6))
+  tab = at_first_lift()
+  read_near_the_top(tab, "9.5")
+  pack(tab)
+  var is_crew_under = true
+  for _ in 0..30 {
+    if heading(tab) == "The deck is up and packed" { is_crew_under = true }
+    expect not (is_crew_under and tab.count(css(".stop")) > 0)
+    if tab.has_text(css(".step"), "out from under the deck") { is_crew_under = false }
+    if dice.below(2) == 0 { go_on(tab) } else { happen(tab, Happening.all[dice.below(6)]) }
   }
 }
