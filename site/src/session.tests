@@ -1,6 +1,7 @@
 import test_tabs { BrowserTab, css, open_tab, wait }
 import ./crew {
-  at_first_lift, follow, heading, logged, pack, record, record_all, set_seats, set_up, start,
+  at_first_lift, follow, heading, logged, pack, read_again, record, record_all, set_seats, set_up,
+  start,
 }
 
 with test_tabs
@@ -341,4 +342,10 @@ test "so does a descent" {
   expect follow(tab).join(", ").replace("Lower ", "").replace(" mm", "")
     == "A2 by 3.5, A3 by 5.5, B1 by 3.5, B2 by 3.5, B3 by 4.0, A1 by 2.5, A2 by 2.5"
   expect heading(tab) == "The deck is down"
+}
+
+test "a job that an earlier version saved at the top gets everyone out before it's lifted again" {
+  tab = opened_with(at_the_top)
+  read_again(tab, ["15", "14.4", "15", "15", "15", "15"])
+  expect tab.texts(css(".check .words")).last() == "Everyone is out from under the deck."
 }

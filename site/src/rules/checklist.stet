@@ -1,6 +1,7 @@
-// What the crew has to vouch for in a packing step, before it changes any stack.
+// What the crew has to vouch for in a packing step, besides the stacks that it changes.
 import ./backup { fits }
 import ./job { Job, asks_for_packing }
+import ./stroke { has_arrived }
 
 pub type Check =
   | gauges_at_zero
@@ -9,7 +10,9 @@ pub type Check =
   | cribbing_to_zero
   | stacks_put_back
   | stacks_in_place
+  | everyone_out
 
+// These come before any stack is changed.
 pub fn checks_for(job: Job) -> List<Check> {
   claim asks_for_packing(job) or result.is_empty()
 
@@ -52,4 +55,19 @@ pub fn checks_for(job: Job) -> List<Check> {
 
   if checks.is_empty() and job.changes().is_empty() { checks.push(:stacks_in_place) }
   checks
+}
+
+// This comes last, since the crew has to be under the deck to change a stack.
+pub fn last_check(job: Job) -> Check? {
+  // Once people may be under the deck, no packing is confirmed without this if some jack needs
+  // lifting, or a stroke would follow. Before then it's never asked.
+  claim if job.step is :pack(proposal) and job.has_held() {
+    result is some(:everyone_out)
+      or (has_arrived(job.plan, job.seats, job.heights, :up) and proposal.next is none)
+  } else {
+    result is none
+  }
+
+  :pack(proposal) = job.step else return none
+  if proposal.next is not none and job.has_held() { :everyone_out } else { none }
 }

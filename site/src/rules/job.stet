@@ -857,30 +857,35 @@ pub fn Job.turn(edit self, direction: Direction, at: Moment) {
 pub fn Job.offers_seats(self) -> Bool {
   claim if @step is :hold or @direction == :down { result }
 
-  @step is :hold or @direction == :down or has_held_or_turned(@plan, @log)
+  @step is :hold or @direction == :down or @log.any(it => it.event is :turned(_)) or @has_held()
 }
 
-// The log has no entry for reaching the top, so this follows the readings and the stacks through
-// it.
-fn has_held_or_turned(plan: Plan, entries: [Entry]) -> Bool {
-  var heights = List.filled(plan.layout.jack_count(), Height(0))
-  var tops = List.filled(heights.size, plan.top_of(Stack.empty()))
-  for entry in entries {
+// Whether the deck has been up and packed since the job last turned, so that people may be under
+// it. The log has no entry for reaching the top, so this follows the readings and the stacks
+// through it.
+pub fn Job.has_held(self) -> Bool {
+  claim if result { @direction == :up }
+
+  if @direction == :down { return false }
+  var heights = List.filled(@heights.size, Height(0))
+  var tops = List.filled(heights.size, @plan.top_of(Stack.empty()))
+  var was_held = false
+  for entry in @log {
     match entry.event {
-      :turned(:down) => return true
+      :turned(_) => was_held = false
       :gauges_read(reading) => heights = reading.heights
-      :restated(change) => tops[change.jack] = plan.top_of(change.after)
+      :restated(change) => tops[change.jack] = @plan.top_of(change.after)
       :packed(changes) => {
-        for change in changes { tops[change.jack] = plan.top_of(change.after) }
-        is_up = heights.all(height => height >= plan.target - plan.tolerance)
+        for change in changes { tops[change.jack] = @plan.top_of(change.after) }
+        is_up = heights.all(height => height >= @plan.target - @plan.tolerance)
         gaps = List.filled_by(heights.size, jack => heights[jack] - tops[jack])
-        if is_up and gaps.all(gap => gap <= plan.max_gap) { return true }
+        if is_up and gaps.all(gap => gap <= @plan.max_gap) { was_held = true }
       }
       else => continue
     }
   }
 
-  false
+  was_held
 }
 
 // Whatever stroke or packing was due was for the old seats, so the crew starts from a reading.

@@ -374,3 +374,23 @@ test "a pick outlasts a restated stack, and only a stack that may not go back is
   job.confirm_packing(noon)
   expect job.stroke()?.jack == 3
 }
+
+test "the deck has held from when it's up and packed until the job turns, each time that it's up" {
+  var job = Job(four_jacks, stock_of([(500, 7)]), noon)
+  job.record([1000, 1000, 1000, 1000], noon)
+  job.confirm_packing(noon)
+  expect job.step is :find_plates(_) and not job.has_held()
+  job.recount(plenty, noon)
+  for _ in 0..2 {
+    job.confirm_packing(noon)
+    job.record([1000, 1000, 2000, 1000], noon)
+    job.record([1000, 1000, 1000, 1000], noon)
+    job.release(signed, noon)
+    expect job.has_held()
+    job.turn(:down, noon)
+    expect not job.has_held()
+    job.turn(:up, noon)
+    job.record([1000, 1000, 1000, 1000], noon)
+    expect not job.has_held()
+  }
+}

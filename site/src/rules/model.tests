@@ -2,6 +2,7 @@
 // code, so this is what checks the same rules on the page's JavaScript. It's written from SPEC.md
 // and README.md, and does its own counting.
 import random
+import ./checklist { last_check }
 import ./job { Job }
 import ./length { Height }
 import ./log { Release, Restack }
@@ -29,6 +30,8 @@ data Site {
   is_halted: Bool = false,
   is_packed: Bool = false,
   offers_seats: Bool = false,
+  // The deck has been up and packed since the last turn.
+  has_held: Bool = false,
   // This was the last stroke, if it was down and its jack didn't move.
   stuck: Stroke? = none,
   picked: Size? = none,
@@ -152,6 +155,7 @@ fn Site.break_off(edit self, changes: [Restack]) {
 
 fn pack(edit site: Site, edit job: Job) {
   expect site.too_tall().is_empty()
+  expect (last_check(job) is some(:everyone_out)) == (site.has_held and site.waiting().size > 0)
   site.in_hand = Set()
   for change in job.changes() {
     swap = change.swap()
@@ -167,7 +171,7 @@ fn pack(edit site: Site, edit job: Job) {
   warned_of = job.descent_warnings().map(shortage => shortage.jack)
   job.confirm_packing(noon)
   site.is_packed = true
-  if job.step is :hold { site.offers_seats = true }
+  if job.step is :hold { (site.offers_seats, site.has_held) = (true, true) }
   if job.stroke() is some(stroke) {
     deck = if site.is_going_up { site.heights } else { site.with_jack_at(stroke.jack, stroke.to) }
     for jack, height in deck {
@@ -281,7 +285,7 @@ fn restate(edit site: Site, edit job: Job, jack: Size, counts: [Count]) -> Bool 
 fn turn(edit site: Site, edit job: Job) {
   site.break_off(job.changes())
   job.turn(if site.is_going_up { :down } else { :up }, noon)
-  (site.is_going_up, site.is_packed) = (not site.is_going_up, false)
+  (site.is_going_up, site.is_packed, site.has_held) = (not site.is_going_up, false, false)
   (site.offers_seats, site.stuck, site.picked) = (true, none, none)
 }
 
@@ -349,6 +353,10 @@ test "a careless crew with too few plates is told nothing false" (
 
     match copy job.step {
       :pack(_) | :move(_) if dice.below(40) == 0 => turn(edit site, edit job)
+      :hold if luck < 9 => {
+        sunk = Height(site.heights[0] - dice.below(120))
+        read_gauges(edit site, edit job, site.with_jack_at(0, sunk))
+      }
       // Every jack may have crept, which is what has several stacks rebuilt at once.
       _ if luck == 0 => {
         crept = List.filled_by(jacks, jack => Height(site.heights[jack] + dice.below(300) - 60))

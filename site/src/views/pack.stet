@@ -1,5 +1,5 @@
 // Says which plates to move, and waits until the crew has ticked off each stack.
-import ../rules/checklist { Check, checks_for }
+import ../rules/checklist { Check, checks_for, last_check }
 import ../rules/job { Job, Proposal }
 import ../rules/log { Restack }
 import ../rules/plan { Plan }
@@ -22,6 +22,7 @@ fn wording_of(check: Check, plan: Plan) -> Text {
     }
     :stacks_put_back => "The last packing step wasn't confirmed. If you moved any plates for it, put them back like this."
     :stacks_in_place => "Every stack is in place, and sits square."
+    :everyone_out => "Everyone is out from under the deck."
   }
 }
 
@@ -34,6 +35,8 @@ pub view PackStep(job: Job, proposal: Proposal) {
 
   changes = job.changes()
   checks = checks_for(job)
+  last = last_check(job)
+  lines = checks.size + changes.size + (if last is none { 0 } else { 1 })
   shortages = job.descent_warnings()
 
   <Title kicker="Packing">{headline(job, proposal, changes)}</Title>
@@ -45,12 +48,7 @@ pub view PackStep(job: Job, proposal: Proposal) {
   }
   <div class="checks">
     for check in checks {
-      <Line name={wording_of(check, job.plan)} on.tick={tick(check.name, value)}>
-        <span class="moves">
-          {wording_of(check, job.plan)}
-          if check == :stacks_put_back { <DisturbedStacks job={job}/> }
-        </span>
-      </Line>
+      <CheckLine job={job} check={check} on.tick={tick(check.name, value)}/>
     }
     for change in changes key change.jack {
       name = job.plan.layout.jack_name(change.jack)
@@ -58,10 +56,13 @@ pub view PackStep(job: Job, proposal: Proposal) {
         <Change job={job} change={change}/>
       </Line>
     }
+    if last is some(check) {
+      <CheckLine job={job} check={check} on.tick={tick(check.name, value)}/>
+    }
   </div>
   <button
     class="primary large"
-    disabled={@ticked.size < changes.size + checks.size}
+    disabled={@ticked.size < lines}
     on.click={session.report(job, :packed)}
   >
     "Confirm the packing"
@@ -91,6 +92,15 @@ view Line(name: Str, children: view(), on.tick: Bool) {
     <input type="checkbox" aria-label={name} checked={edit @is_done} on.change={on.tick(checked)}/>
     <span class="words">children()</span>
   </label>
+}
+
+view CheckLine(job: Job, check: Check, on.tick: Bool) {
+  <Line name={wording_of(check, job.plan)} on.tick={on.tick(value)}>
+    <span class="moves">
+      {wording_of(check, job.plan)}
+      if check == :stacks_put_back { <DisturbedStacks job={job}/> }
+    </span>
+  </Line>
 }
 
 view DisturbedStacks(job: Job) {
