@@ -1,8 +1,8 @@
 import csv
 import test_tabs { BrowserTab, css, open_tab, wait }
 import ../crew {
-  example_at_first_lift, heading, logged, make_strokes, pack, pick, record, record_all, recount,
-  same,
+  example_at_first_lift, example_at_the_top, heading, logged, make_strokes, pack, pick, record,
+  record_all, recount, same,
 }
 
 with test_tabs
@@ -21,7 +21,7 @@ fn kicker(tab: BrowserTab) -> Text { tab.texts(css(".kicker"))[0] }
 
 test "the list says which jack mustn't have moved, and cancelling it changes nothing" {
   tab = example_at_first_lift()
-  tab.type("Gauge A3", "1")
+  tab.type("Gauge A3", "0")
   before = tab.stored(:unsent, "job")
   expect choices(tab) == "A2, A3, B1, B2, B3"
 
@@ -30,12 +30,17 @@ test "the list says which jack mustn't have moved, and cancelling it changes not
   tab.press("enter")
   tab.press("escape")
   expect tab.count(css("dialog")) == 0 and tab.stored(:unsent, "job") == before
-  expect heading(tab) == "Raise A1 by 3.5 mm" and tab.value("Gauge A3") == "1"
+  expect heading(tab) == "Raise A1 by 3.5 mm" and tab.value("Gauge A3") == "0"
 }
 
-test "the figures, the arrow and the form follow a pick, and what was typed is cleared" {
+test "the figures, the arrow and the form follow a pick, once no gauge has a new reading" {
   tab = example_at_first_lift()
-  tab.type("Gauge A3", "1")
+  tab.type("Gauge A3", each("1", "x"))
+  expect choices(tab) == ""
+  tab.type("Gauge A3", "")
+  tab.type("Gauge A1", "0")
+  tab.click(same("B1"))
+  expect choices(tab) == "A2, A3, B1, B2, B3"
   pick(tab, "B2")
   expect heading(tab) == "Raise B2 by 3.5 mm" and kicker(tab) == "Stroke 1 · Abutment B, girder 2"
   expect tab.texts(css(".dial dd")) == ["0.0", "3.5", "4.0"] and tab.count(css("dialog")) == 0
@@ -197,4 +202,24 @@ test "a pick in one tab closes another's list, and clears what was typed there" 
   pick(first, "B2")
   expect heading(second) == "Raise B2 by 3.5 mm" and second.count(css("dialog")) == 0
   expect second.value("Gauge A1") == ""
+}
+
+const record_first = "Record these readings first, or clear them."
+
+test "a reading that says that the jack has moved is recorded, and not dropped by a pick" {
+  set_time_limit(2m)
+  tab = example_at_the_top()
+  tab.click("Begin the descent")
+  record_all(tab, ["15", "15", "15", "15", "15", "15"])
+  pack(tab)
+  expect heading(tab) == "Lower A1 by 3.5 mm"
+  before = tab.stored(:unsent, "job")
+
+  tab.type("Gauge A1", "11.5")
+  tab.click("Use another jack")
+  expect tab.is_visible(record_first) and tab.texts(css("dialog button")) == ["Cancel"]
+  tab.click("Cancel")
+  expect tab.value("Gauge A1") == "11.5" and tab.stored(:unsent, "job") == before
+  record(tab, [])
+  expect heading(tab) == "Make room under A2"
 }
