@@ -1,4 +1,5 @@
 import csv
+import random
 import test_tabs { BrowserTab, css, open_tab, wait }
 import ../crew {
   example_at_first_lift, example_at_the_top, heading, logged, make_strokes, pack, pick, record,
@@ -222,4 +223,43 @@ test "a reading that says that the jack has moved is recorded, and not dropped b
   expect tab.value("Gauge A1") == "11.5" and tab.stored(:unsent, "job") == before
   record(tab, [])
   expect heading(tab) == "Make room under A2"
+}
+
+// Each gauge has a different last reading, which is given in two ways, and then just missed.
+const spellings = [
+  ["1", "1.00", "1.01"],
+  ["1.5", "1 1/2", "-1.5"],
+  ["2", " 2,0 ", "2 mm"],
+  ["2.5", "5/2", "2"],
+  ["3", "03", "3.001"],
+  ["3.5", "3,50", "."],
+]
+
+test "whatever is typed, a jack can be picked just when that would lose nothing" {
+  set_time_limit(2m)
+  var dice = random.new(each(1..=3))
+  tab = example_at_first_lift()
+  record_all(tab, spellings.map(ways => ways[0]))
+  pack(tab)
+  for _ in 0..12 {
+    var typed = List<Text>(), has_news = false
+    for at, jack in jacks {
+      is_news = dice.below(8) == 0
+      typed.push(["", " ", spellings[at][0], spellings[at][1]][dice.below(4)])
+      if is_news { (typed[at], has_news) = (spellings[at][2], true) }
+      tab.type("Gauge {jack}", typed[at])
+    }
+
+    before = logged(tab)
+    tab.click("Use another jack")
+    if has_news {
+      expect tab.is_visible(record_first) and tab.texts(css("dialog button")) == ["Cancel"]
+      tab.click("Cancel")
+      expect jacks.map(jack => tab.value("Gauge {jack}")) == typed and logged(tab) == before
+    } else {
+      expect not tab.is_visible(record_first)
+      tab.click(css(".picks button:first-child"))
+      expect logged(tab) != before and logged(tab)[0].starts_with("Picked ")
+    }
+  }
 }
