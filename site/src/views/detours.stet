@@ -19,7 +19,8 @@ table Form | title: Str {
   seats    | "Set the seats"
 }
 
-pub view Detours(job: Job) {
+// `typed` is what's in the gauges under a stroke.
+pub view Detours(job: Job, typed: List<Text>) {
   var open: Form? = none
 
   action turn(direction: Direction) {
@@ -87,7 +88,7 @@ pub view Detours(job: Job) {
       <div class="sheet">
         <h2 id="detour">{form.title}</h2>
         match form {
-          :pick => <PickJack job={job}/>
+          :pick => <PickJack job={job} typed={typed}/>
           :readings => <Readings job={job}/>
           :recount => <Recount job={job}/>
           :restate => <Restate job={job}/>

@@ -6,9 +6,16 @@ import ../rules/practice
 import ../session
 import ./fields { LengthField }
 
+// Every gauge starts blank, so that none is logged as read unless the crew has entered it.
+pub fn blank_gauges(job: Job) -> List<Text> { List.filled(job.heights.size, Text("")) }
+
 pub view Readings(job: Job) {
-  // Every gauge starts blank, so that none is logged as read unless the crew has entered it.
-  var typed = List.filled(job.heights.size, Text(""))
+  var typed = blank_gauges(job)
+
+  <ReadingsForm job={job} typed={edit @typed}/>
+}
+
+pub view ReadingsForm(job: Job, edit typed: List<Text>) {
   var was_sent = false
   live heights = @typed.filter_map(text => job.plan.unit.read(text))
 

@@ -10,7 +10,7 @@ import ../wording { describe_shortages }
 import ./detours { Detours }
 import ./halt { HaltStep }
 import ./pack { PackStep }
-import ./readings { Readings }
+import ./readings { Readings, ReadingsForm, blank_gauges }
 import ./records { download_log }
 import ./seats { SeatTable }
 
@@ -23,11 +23,14 @@ pub view StepPanel(job: Job) {
 }
 
 view CurrentStep(job: Job, edit release: Release) {
+  // This is what's in the gauges under a stroke, which a pick has to look at.
+  var typed = blank_gauges(job)
+
   <section class="panel step" class.halted={job.step is :halted} aria-label="What to do now">
     match job.step {
       :pack(_) if not job.jacks_to_restate().is_empty() => <RestateStep job={job}/>
       :pack(proposal) => <PackStep job={job} proposal={proposal}/>
-      :move(_) => <MoveStep job={job}/>
+      :move(_) => <MoveStep job={job} typed={edit @typed}/>
       :read_gauges => <ReadStep job={job}/>
       :find_plates(shortage) => <ShortStep job={job} shortage={shortage}/>
       :hold => <HoldStep job={job}/>
@@ -35,7 +38,7 @@ view CurrentStep(job: Job, edit release: Release) {
       :halted => <HaltStep job={job} release={edit @release}/>
     }
     <OverTarget job={job}/>
-    <Detours job={job}/>
+    <Detours job={job} typed={@typed}/>
   </section>
 }
 
@@ -71,7 +74,7 @@ pub view StuckWarning(job: Job) {
 }
 
 // The title and the form stay in place when a stroke gives way, and so do the typing and the focus.
-view MoveStep(job: Job) {
+view MoveStep(job: Job, edit typed: List<Text>) {
   (kicker, headline) = if session.showing is :stroke(stroke, order) {
     (place_of(job, stroke), order.headline)
   } else {
@@ -96,7 +99,7 @@ view MoveStep(job: Job) {
       "{describe_doubt(doubt)} Lock the jacks off where they are, even part way through a stroke."
     </p>
   }
-  <Readings job={job}/>
+  <ReadingsForm job={job} typed={edit @typed}/>
 }
 
 fn place_of(job: Job, stroke: Stroke) -> Text {
