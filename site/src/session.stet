@@ -1,5 +1,4 @@
 // The job in hand, which is saved in the browser at every step.
-import json { Json }
 import storage
 import tab
 import widgets/toasts
@@ -9,22 +8,13 @@ import ./rules/length { Positive }
 import ./rules/log { Entry }
 import ./rules/order { Showing, showing_for }
 import ./rules/plan { Plan }
-import ./rules/report { Report, deliver }
-
-data Saved {
-  job: Job? = none,
-  is_practice: Bool = false,
-  // The last real job that was closed, which can be opened again.
-  shelved: Job? = none,
-  // How many entries `job` had in its log when it was last reopened.
-  reopened_after: Size = 0,
-}
-
-Saved is Json { is_saved = true }
+import ./rules/report { Report }
+import ./rules/saved_jobs { SavedJobs }
 
 // The :unsent area outlasts a crash of the browser, which may happen with a deck in the air.
-live store = storage.slot("job", Saved {}, area: :unsent, on.outside_change: read_clock())
+live store = storage.slot("job", SavedJobs(), area: :unsent, on.outside_change: read_clock())
 
+pub live jobs = @store.value
 pub live current = @store.value.job
 pub live is_practice = @store.value.is_practice
 pub live shelved = @store.value.shelved
@@ -55,34 +45,17 @@ task keep_time {
 
 pub fn begin(plan: Plan, stock: Map<Positive, Size>, for_practice: Bool) {
   fresh = Job(plan, stock, Clock.now())
-  @store.change(saved => if saved.job is none {
-    (saved.job, saved.is_practice, saved.reopened_after) = (fresh, for_practice, 0)
-  })
+  @store.change(it => it.begin(fresh, for_practice))
 }
 
-pub fn close(seen: Job) {
-  @store.change(saved => {
-    if saved.job?.log != seen.log { return }
-    closed = saved.job.take()
-    if not saved.is_practice { saved.shelved = closed }
-  })
-}
-
-pub fn reopen() {
-  @store.change(saved => if saved.job is none {
-    (saved.job, saved.is_practice) = (saved.shelved.take(), false)
-    if saved.job is some(job) { saved.reopened_after = job.log.size }
-  })
-}
+pub fn close(seen: SavedJobs) { @store.change(it => it.close(seen)) }
+pub fn reopen() { @store.change(it => it.reopen()) }
 
 // `seen` is the job as the crew saw it, which another tab may have moved on since.
 pub fn report(seen: Job, news: Report) {
   read_clock()
   now = @watch.now
-  was_taken = @store.change(saved => {
-    if edit saved.job is some(latest) { deliver(edit latest, seen.log, news, now) } else { false }
-  })
-
+  was_taken = @store.change(it => it.report(seen.log, news, now))
   if not was_taken {
     toasts.show("The job has moved on, so that wasn't recorded.", kind: :warning)
   }

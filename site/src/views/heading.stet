@@ -22,13 +22,13 @@ pub view Heading(job: Job) {
   action close() {
     skip if running
 
-    seen = copy job
+    seen = copy session.jobs
     if not session.is_practice {
-      is_unfinished = seen.step is not :done
+      is_unfinished = job.step is not :done
       question = if is_unfinished { "Close a job that isn't finished?" } else { "Close this job?" }
       if not await dialog.confirm(
         question,
-        detail: closing_detail(session.shelved),
+        detail: closing_detail(seen.shelved),
         accept: "Close it",
         is_destructive: is_unfinished,
       ) {
