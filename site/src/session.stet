@@ -49,7 +49,12 @@ pub fn begin(plan: Plan, stock: Map<Positive, Size>, for_practice: Bool) {
 }
 
 pub fn close(seen: SavedJobs) { @store.change(it => it.close(seen)) }
-pub fn reopen() { @store.change(it => it.reopen()) }
+
+pub fn reopen(seen: SavedJobs) {
+  if not @store.change(it => it.reopen(seen)) {
+    toasts.show("The job has moved on, so nothing was reopened.", kind: :warning)
+  }
+}
 
 // `seen` is the job as the crew saw it, which another tab may have moved on since.
 pub fn report(seen: Job, news: Report) {

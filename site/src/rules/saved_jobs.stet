@@ -34,26 +34,37 @@ pub fn SavedJobs.begin(edit self, fresh: Job, for_practice: Bool) {
 }
 
 // `seen` is what the crew was looking at, which another tab may have changed since.
+fn SavedJobs.are_as(self, seen: SavedJobs) -> Bool {
+  @job?.log == seen.job?.log and @shelved?.log == seen.shelved?.log
+}
+
 pub fn SavedJobs.close(edit self, seen: SavedJobs) {
   // The only job that's erased is the one that the crew was warned of.
   claim every job: Job {
     if keeps(old self, job) and not keeps(self, job) { seen.shelved?.log == some(job.log) }
   }
 
-  if @job?.log != seen.job?.log { return }
+  if not @are_as(seen) { return }
   closed = @job.take() else return
   if not @is_practice { @shelved = closed }
 }
 
-pub fn SavedJobs.reopen(edit self) {
+// The closed job changes places with the open one, if there is one.
+pub fn SavedJobs.reopen(edit self, seen: SavedJobs) -> Bool {
   // There's a way back to a closed job from anywhere but a practice, and it needs fresh readings.
-  claim if old @shelved is some(closed) and (old @job is none or not old @is_practice) {
-    @job == some(closed) and not @is_practice and @reopened_after == closed.log.size
+  claim if old @are_as(seen)
+      and old @shelved is some(closed)
+      and (old @job is none or not old @is_practice) {
+    result and @job == some(closed) and not @is_practice and @reopened_after == closed.log.size
+  } else {
+    not result and identical(self, old self)
   }
 
-  if @job is not none { return }
-  (@job, @is_practice) = (@shelved.take(), false)
-  if @job is some(job) { @reopened_after = job.log.size }
+  if not @are_as(seen) or (@job is not none and @is_practice) { return false }
+  closed = @shelved.take() else return false
+  (@shelved, @is_practice, @reopened_after) = (@job.take(), false, closed.log.size)
+  @job = closed
+  true
 }
 
 // `seen` is the log as the crew saw it.

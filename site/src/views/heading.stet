@@ -1,4 +1,4 @@
-// The bar above a job, with its name, how far it has got, and the way out.
+// The bar above a job, with its name, how far it has got, and the ways out.
 import widgets/dialog
 import ../rules/job { Job }
 import ../session
@@ -39,6 +39,17 @@ pub view Heading(job: Job) {
     session.close(seen)
   }
 
+  action reopen(name: Text) {
+    skip if running
+
+    seen = copy session.jobs
+    detail =
+      "{job.plan.name} will be closed in its place, and can be reopened too. Neither is erased."
+    if await dialog.confirm("Reopen {name}?", detail: detail, accept: "Reopen it") {
+      session.reopen(seen)
+    }
+  }
+
   <header>
     <h1>{job.plan.name}</h1>
     if session.is_practice { <span class="badge warning">"Practice"</span> }
@@ -52,9 +63,14 @@ pub view Heading(job: Job) {
         </li>
       }
     </ol>
-    <button on.click={close()}>
-      if session.is_practice { "End practice" } else { "Close the job" }
-    </button>
+    <div class="exits">
+      if not session.is_practice and session.shelved is some(closed) {
+        <button on.click={reopen(closed.plan.name)}>"Reopen {closed.plan.name}"</button>
+      }
+      <button on.click={close()}>
+        if session.is_practice { "End practice" } else { "Close the job" }
+      </button>
+    </div>
   </header>
 }
 

@@ -1,4 +1,4 @@
-import test_tabs { BrowserTab, css, open_tab }
+import test_tabs { BrowserTab, css, open_tab, wait }
 import ../crew { follow, heading, logged, pack, record, start }
 
 with test_tabs
@@ -58,4 +58,76 @@ test "a job that changes places needs fresh readings, or stays halted" {
   expect heading(tab) == "Stop all jacks"
   reopen(tab, "South bridge")
   expect heading(tab) == "Read every gauge" and tab.has_text(css(".step"), "the job was reopened")
+}
+
+// North bridge is closed at its first stroke, and South bridge is open at the same one.
+fn two_jobs() -> BrowserTab {
+  tab = open_tab("/")
+  start_named(tab, "North bridge")
+  close(tab)
+  start_named(tab, "South bridge")
+  tab
+}
+
+test "a practice offers no closed job, and nor does the only job" {
+  tab = open_tab("/")
+  start_named(tab, "North bridge")
+  expect tab.texts(css(".exits button")) == ["Close the job"]
+  close(tab)
+  wait(1s)
+  tab.click("Practice on a pretend bridge")
+  expect tab.texts(css(".exits button")) == ["End practice"]
+}
+
+test "what's typed for one job isn't left in the other's form, in any tab" {
+  first = two_jobs()
+  second = open_tab("/")
+  for tab in [first, second] { tab.type("Gauge A1", "3.5") }
+  reopen(first, "North bridge")
+  for tab in [first, second] {
+    expect tab.texts(css("h1")) == ["North bridge"] and tab.value("Gauge A1") == ""
+  }
+}
+
+test "a tab that missed the change of places does nothing to either job" {
+  tab = two_jobs()
+  south_open = tab.stored(:unsent, "job")
+  reopen(tab, "North bridge")
+  north_open = tab.stored(:unsent, "job")
+  tab.store(:unsent, "job", south_open)
+  wait(1s)
+  tab.store(:unsent, "job", north_open, is_heard: false)
+  expect tab.texts(css("h1")) == ["South bridge"]
+  match each("3.5", "9", "reopen", "close") {
+    "reopen" => reopen(tab, "North bridge")
+    "close" => close(tab)
+    reading => record(tab, [("A1", reading)])
+  }
+
+  expect tab.stored(:unsent, "job") == north_open
+}
+
+test "an old question doesn't erase a job that it never named" {
+  tab = two_jobs()
+  both = tab.stored(:unsent, "job") else ""
+  (open, _) = both.cut_text(`,"shelved":`)
+  tab.store(:unsent, "job", open + "}")
+  wait(1s)
+  tab.click("Close the job")
+  expect tab.has_text(css("dialog"), "You can reopen it until another job is closed.")
+  tab.store(:unsent, "job", both)
+  wait(1s)
+  tab.click("Close it")
+  expect tab.texts(css("h1")) == ["South bridge"] and tab.is_visible("Reopen North bridge")
+}
+
+test "the longest name to reopen fits a phone" {
+  set_time_limit(2m)
+  tab = open_tab("/")
+  tab.resize(360, 740)
+  start_named(tab, "W".repeat(80))
+  close(tab)
+  start_named(tab, "South bridge")
+  expect not tab.overflows_horizontally(css("html"))
+  expect tab.bounding_box(css("h1")).width > 100.0
 }

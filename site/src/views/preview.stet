@@ -91,7 +91,9 @@ pub view Preview(outcome: Outcome) {
         </button>
       </div>
       if session.shelved is some(job) {
-        <button class="ghost" on.click={session.reopen()}>"Reopen {job.plan.name}"</button>
+        <button class="ghost" on.click={session.reopen(session.jobs)}>
+          "Reopen {job.plan.name}"
+        </button>
       }
     </section>
   </div>
