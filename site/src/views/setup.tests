@@ -1,4 +1,7 @@
-import test_tabs { css, open_tab, wait }
+import json
+import test_tabs { BrowserTab, becomes_true, css, open_blank_tab, open_tab, wait }
+import ../rules/draft { PlateRow }
+import ../rules/plan { Girders, Supports }
 import ../crew { heading, logged, pack, record_all, start }
 
 with test_tabs
@@ -143,4 +146,48 @@ test "a form that was saved before there was a clearance opens with none" {
   start(tab)
   expect logged(tab)[0].contains("Tolerance 0.5 mm. Cribbing clearance 0.0 mm.")
   expect tab.has_text(css(".checks"), "Cribbing stands beside each jack, built snug to the deck.")
+}
+
+// The inch example, with a high lift and 40 each of ten sizes under an inch, down to 0.001.
+fn with_shims(supports: Supports, girders: Girders, target: Str, inch_plates: Str) -> BrowserTab {
+  thinner = ["1/2", "1/4", "1/8", "1/16", "1/32", "1/64", "0.01", "0.005", "0.002", "0.001"]
+  var form = Draft { ..example(:inches), supports, girders }
+  form.figures[:target] = target
+  form.plates = [PlateRow { thickness: "1", count: inch_plates }]
+  for thickness in thinner { form.plates.push(PlateRow { thickness, count: "40" }) }
+
+  tab = open_blank_tab()
+  tab.store(:local, "draft", json.encode(form))
+  tab.visit("/")
+  expect becomes_true(10s, () => tab.is_enabled("Start the job"))
+  tab
+}
+
+test "a truck with a set of shims is rehearsed in seconds" {
+  set_time_limit(30s)
+  (supports, girders, target, inch_plates, strokes) = each(
+    (3, 4, "12", "150", "840 strokes up and 840 down"),
+    (4, 5, "6", "130", "744 strokes up and 743 down"),
+  )
+  expect with_shims(supports, girders, target, inch_plates).texts(css(".verdict"))
+    == ["The plates will do. If every stroke lands true, it takes {strokes}."]
+}
+
+// A rehearsal takes no time on a test's clock, so only the time limit can tell that there were 300.
+test "a new name needs no new rehearsal, and is the one that the job starts with" {
+  set_time_limit(30s)
+  tab = with_shims(3, 4, "12", "150")
+  for number in 1..=300 {
+    tab.type("Name", "Bridge {number}")
+    expect tab.is_enabled("Start the job")
+  }
+
+  if each(false, true) {
+    tab.click("Practice on a pretend bridge")
+  } else {
+    tab.click("Start the job")
+    tab.click("Yes, start")
+  }
+
+  expect tab.texts(css("h1")) == ["Bridge 300"] and logged(tab)[0].starts_with("Bridge 300. ")
 }
