@@ -1,3 +1,6 @@
+import random
+import ./length { max_ticks }
+
 fn piles_of(pairs: [(Positive, Size)]) -> List<Pile> {
   pairs.map(((thickness, count)) => Pile { thickness, count })
 }
@@ -49,4 +52,55 @@ test "no choice of plates is taller, or as tall with fewer" (drawn: [(Thin, Few)
 test "plates are sorted into one pile for each thickness" {
   expect into_piles([5, 2, 2, 5, 1, 2]) == piles_of([(5, 2), (2, 3), (1, 1)])
   expect into_piles([]).is_empty()
+}
+
+// This keeps the best stack of every height, a plate at a time. Of stacks that tie, it keeps the
+// one that it made first. That decides which plates are left for other jacks, and so a job's
+// verdict.
+fn plain_stack(piles: [Pile], ceiling: Int) -> List<Positive> {
+  var best = Map<Int, List<Positive>>()
+  best[0] = []
+  for pile in piles {
+    var growing = best.values()
+    for _ in 0..pile.count {
+      growing = growing.map(plates => plates + [pile.thickness]).filter(plates => {
+        rival = best.get(plates.sum())?.size else Int.max_value()
+        plates.sum() <= ceiling and plates.size < rival
+      })
+
+      for plates in growing { best[plates.sum()] = plates }
+    }
+  }
+
+  best.values().max_by(plates => plates.sum()) else []
+}
+
+test "each stack has the very plates that a plain search of every height picks" (seed: u16) {
+  var dice = random.new(seed)
+  (thickest, most) = ([6, 30, 200][dice.below(3)], [2, 6, 60][dice.below(3)])
+  drawn = List.filled_by(1 + dice.below(6), _ => {
+    Pile { thickness: 1 + dice.below(1 + dice.below(thickest)), count: dice.below(most + 1) }
+  })
+
+  piles = drawn.sorted_by(pile => -pile.thickness)
+  ceiling = dice.below(min(600, thickest * most * 2))
+  expect tallest_stack(piles, ceiling).plates == plain_stack(piles, ceiling)
+}
+
+// In ticks of an inch, from 1/32 down to 0.001.
+const shims: List<Positive> = [250, 200, 160, 125, 80, 40, 24, 16, 8]
+
+// A rehearsal builds some thousands of stacks, and the time limit is what this checks.
+test "whatever shims the truck has, a job's tall stacks are found quickly" {
+  set_time_limit(30s)
+  var dice = random.new(each(1..=12))
+  var piles = piles_of([(8000, 12), (4000, 4), (2000, 4), (1000, 4), (500, 4)])
+  for thickness in shims {
+    piles.push(Pile { thickness, count: [0, 0, 5, 40, 500, 9999][dice.below(6)] })
+  }
+
+  for _ in 0..3000 {
+    ceiling = dice.below(max_ticks + 1)
+    expect ceiling - 500 < tallest_stack(piles, ceiling).height <= ceiling
+  }
 }
