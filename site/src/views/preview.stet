@@ -1,6 +1,7 @@
 // Rehearses the job as the form is filled in, and says whether it can be done.
 import widgets/dialog
 import ../rules/draft { Outcome }
+import ../rules/plan { Plan }
 import ../rules/rehearsal { Rehearsal, max_strokes }
 import ../session
 import ../wording { describe_figures, describe_shortages }
@@ -12,46 +13,44 @@ const time_between_pauses = 30ms
 pub view Preview(outcome: Outcome) {
   var latest: Rehearsal? = none
 
+  // The name plays no part in a rehearsal, so a new one doesn't start another.
+  live figures = outcome.plan.map(plan => Plan { ..plan, name: "" })
+  live stock = outcome.stock
+
   // The latest rehearsal stays on the screen while the next one runs, but its verdict doesn't
   // count.
-  live current = if @latest is some(it)
-      and outcome.plan == it.plan()
-      and outcome.stock == it.stock() {
+  live current = if @latest is some(it) and @figures == it.plan() and @stock == it.stock() {
     some(it)
   } else {
     none
   }
 
-  live workable = if @current is some(it) and it.verdict is some(:workable) {
-    some(it)
-  } else {
-    none
-  }
+  live workable = if @current?.verdict is some(:workable) { outcome.plan } else { none }
 
   action start() {
     skip if running
 
-    rehearsal = @workable else return
-    plan = rehearsal.plan()
+    plan = @workable else return
+    plates = copy @stock
     detail = "{describe_figures(plan)} They can't be changed once the job has started."
     if await dialog.confirm(
       "Are these your engineer's figures?",
       detail: detail,
       accept: "Yes, start",
     ) {
-      session.begin(plan, rehearsal.stock(), false)
+      session.begin(plan, plates, false)
     }
   }
 
   fn practice() {
-    if @workable is some(rehearsal) { session.begin(rehearsal.plan(), rehearsal.stock(), true) }
+    if @workable is some(plan) { session.begin(plan, @stock, true) }
   }
 
   task rehearse {
-    restart on outcome
+    restart on @figures, @stock
 
-    plan = outcome.plan else return
-    var rehearsal = Rehearsal(plan, outcome.stock)
+    plan = @figures else return
+    var rehearsal = Rehearsal(plan, @stock)
     var resumed = Clock.monotonic()
     while rehearsal.verdict is none {
       rehearsal.advance()
