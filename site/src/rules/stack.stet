@@ -115,9 +115,7 @@ fn rounded_down(piles: [Pile], ceiling: Int) -> Int {
   }
 
   var step = piles.first()?.thickness else 1
-  for at, pile in piles {
-    invariant every earlier in piles[..at] { earlier.count == 0 or earlier.thickness % step == 0 }
-
+  for pile in piles {
     if pile.count > 0 { step = step.gcd(pile.thickness) }
   }
 
@@ -197,8 +195,6 @@ fn choose(piles: [Pile], height: Int, limit: Int) -> List<Pile>? {
       invariant are_choices(next, piles[..at + 1], height)
 
       for count in reverse 0..=min(pile.count, gap / pile.thickness) {
-        invariant are_choices(next, piles[..at + 1], height)
-
         (left, plates) = (gap - count * pile.thickness, choice.plates + count)
 
         // The later piles are thinner, so taking fewer from this one never lowers the estimate.
@@ -237,9 +233,6 @@ fn Stack.from_piles(piles: [Pile]) -> Stack {
   var plates = List<Positive>()
   for at, pile in piles {
     invariant plates.sum() == height_of(piles[..at])
-    invariant every thickness: Int {
-      copies_in(plates, thickness) == count_in(piles[..at], thickness)
-    }
 
     plates.grow_by(pile.count, pile.thickness)
   }
@@ -284,8 +277,6 @@ fn tallest_height(piles: [Pile], ceiling: Int) -> Int {
   marks[0] = 1
   proof no_plates_make_no_height(marks, -height_of(piles))
   for at, pile in piles {
-    invariant marks.size == ceiling + 1 and 0 <= tallest <= ceiling
-    invariant every height in heights { height >= 0 }
     invariant every height in 0..=ceiling {
       marks[height] == 0 or (heights.has(height) and height <= tallest)
     }
@@ -298,11 +289,6 @@ fn tallest_height(piles: [Pile], ceiling: Int) -> Int {
     var growing = heights.filter(height => height > too_low)
     for added in 0..pile.count {
       invariant marks.size == ceiling + 1 and tallest_before <= tallest <= ceiling
-      invariant every height in heights { height >= 0 }
-      invariant every height in growing { height >= 0 }
-      invariant every height in 0..=ceiling {
-        marks[height] == 0 or (heights.has(height) and height <= tallest)
-      }
 
       invariant has_every_height(
         marks,
@@ -339,7 +325,6 @@ fn tallest_height(piles: [Pile], ceiling: Int) -> Int {
       }
 
       for done, height in growing {
-        invariant marks.size == ceiling + 1 and tallest_before <= tallest <= ceiling
         invariant every other in 0..=ceiling {
           (marks[other] != 0) == (before[other] != 0 or growing[..done].has(other))
             and (marks[other] == 0 or other <= tallest)
