@@ -73,5 +73,8 @@ pub fn SavedJobs.report(edit self, seen: [Entry], news: Report, at: Moment) -> B
   claim @shelved == old @shelved and (@job is none) == (old @job is none)
   claim if old @job is some(open) and not open.log.starts_with(seen) { identical(self, old self) }
 
+  // On a screen that's up to date, a reading always reaches the open job.
+  claim if old @job is some(open) and open.log == seen and news is :gauges_read(_) { result }
+
   if edit @job is some(latest) { deliver(edit latest, seen, news, at) } else { false }
 }

@@ -136,7 +136,7 @@ view RestateStep(job: Job) {
     </p>
   }
   <p>
-    "The last packing step wasn't confirmed, and the deck reads lower than the top of those plates. Leave them as they are, and press “Restate a stack”."
+    "The last packing step wasn't confirmed, and what stood there before is too tall for the deck's latest reading. Move no plates, and press “Restate a stack”."
   </p>
 }
 
