@@ -1,7 +1,7 @@
 import test_tabs { css, open_tab, wait }
 import ./crew {
-  at_first_lift, example_with_clearance, follow, heading, logged, pack, record, record_all, restate,
-  set_up, start,
+  at_first_lift, example_with_clearance, follow, heading, logged, pack, read_again, record,
+  record_all, restate, set_up, start,
 }
 
 with test_tabs
@@ -117,8 +117,7 @@ test "a deck that has passed its target is pointed out" {
   record_all(tab, ["10", "10.5", "10", "10"])
   expect tab.count(css(".step .alert")) == 0
   pack(tab)
-  tab.click("Read the gauges again")
-  record_all(tab, ["10", "10.6", "11", "10"])
+  read_again(tab, ["10", "10.6", "11", "10"])
   expect tab.texts(css(".step .alert")) == ["B1 is 1.0 mm above the target. Tell your engineer."]
 }
 
@@ -142,8 +141,7 @@ test "a clearance is in the checklist, the figures and the log, and the first pa
   expect tab.texts(css(".figures dt"))[7] == "Cribbing clearance"
   expect tab.texts(css(".figures .value"))[7] == "2.0 mm"
 
-  tab.click("Read the gauges again")
-  record_all(tab, ["0.2", "0", "0", "0", "0", "0"])
+  read_again(tab, ["0.2", "0", "0", "0", "0", "0"])
   expect tab.has_text(css(".checks"), "built 2.0 mm short of where the deck sat on its bearings.")
 }
 

@@ -1,6 +1,10 @@
 // What a crew does with the page, for the page tests.
 import test_tabs { BrowserTab, css, open_tab, wait }
 
+// The millimeter example's jacks, and their readings at its target.
+pub const jacks = ["A1", "A2", "A3", "B1", "B2", "B3"]
+pub const at_target = ["15", "15", "15", "15", "15", "15"]
+
 // This is the example with four jacks, each of whose figures differs from the rest.
 pub fn set_up() -> BrowserTab {
   tab = open_tab("/")
@@ -15,6 +19,11 @@ pub fn start(tab: BrowserTab) {
   wait(1s)
   tab.click("Start the job")
   tab.click("Yes, start")
+}
+
+pub fn start_practice(tab: BrowserTab) {
+  wait(1s)
+  tab.click("Practice on a pretend bridge")
 }
 
 pub fn at_first_lift() -> BrowserTab {
@@ -32,6 +41,14 @@ pub fn example_at_first_lift() -> BrowserTab {
   tab
 }
 
+// The millimeter example after 22 true strokes, at "The deck is up and packed".
+pub fn example_at_the_top() -> BrowserTab {
+  tab = example_at_first_lift()
+  _ = follow(tab)
+  expect heading(tab) == "The deck is up and packed"
+  tab
+}
+
 // The millimeter example with room for shorter bearings, at "Before the first lift".
 pub fn example_with_clearance(clearance: Str) -> BrowserTab {
   tab = open_tab("/")
@@ -42,6 +59,11 @@ pub fn example_with_clearance(clearance: Str) -> BrowserTab {
 
 // The log's details, newest first.
 pub fn logged(tab: BrowserTab) -> List<Text> { tab.texts(css(".details")) }
+
+pub fn spreadsheet(tab: BrowserTab) -> Text {
+  tab.click("Download the log")
+  tab.downloads().last()?.text() else panic("nothing was downloaded")
+}
 
 pub fn heading(tab: BrowserTab) -> Text { tab.texts(css(".step h2")).join(" | ") }
 
@@ -110,6 +132,38 @@ pub fn pick(tab: BrowserTab, jack: Str) {
   tab.click(jack)
 }
 
+pub fn release(tab: BrowserTab) {
+  tab.type("Cleared by", "R. Okafor")
+  tab.click("Resume the sequence")
+}
+
+// Turns at the top, and records these readings.
+pub fn begin_descent(tab: BrowserTab, readings: [Str]) {
+  tab.click("Begin the descent")
+  record_all(tab, readings)
+}
+
+pub fn come_down_early(tab: BrowserTab) {
+  tab.click("Come down early")
+  tab.click("Yes, go down")
+}
+
+pub fn go_back_up(tab: BrowserTab) {
+  tab.click("Go back up")
+  tab.click("Yes, go up")
+}
+
+pub fn close_job(tab: BrowserTab) {
+  tab.click("Close the job")
+  tab.click("Close it")
+}
+
+// Closes the example, and opens it again from the setup.
+pub fn close_and_reopen(tab: BrowserTab) {
+  close_job(tab)
+  tab.click("Reopen Mill Creek Bridge (example)")
+}
+
 pub fn land_true(tab: BrowserTab) {
   jack = heading(tab).words().list()[1]
   record(tab, [(jack, tab.texts(css(".stop dd"))[0])])
@@ -134,11 +188,4 @@ pub fn follow(tab: BrowserTab) -> List<Text> {
   }
 
   told
-}
-
-// The millimeter example after 22 true strokes, at "The deck is up and packed".
-pub fn example_at_the_top() -> BrowserTab {
-  tab = example_at_first_lift()
-  _ = follow(tab)
-  tab
 }

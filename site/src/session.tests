@@ -1,7 +1,7 @@
 import test_tabs { BrowserTab, css, open_tab, wait }
 import ./crew {
-  at_first_lift, follow, heading, logged, pack, read_again, record, record_all, set_seats, set_up,
-  start,
+  at_first_lift, at_target, begin_descent, close_and_reopen, close_job, follow, heading, logged,
+  pack, read_again, record, record_all, release, set_seats, set_up, start, start_practice,
 }
 
 with test_tabs
@@ -9,8 +9,7 @@ with test_tabs
 test "a practice job can be played through on the pretend bridge" {
   tab = set_up()
   tab.type("Target lift", "5")
-  wait(1s)
-  tab.click("Practice on a pretend bridge")
+  start_practice(tab)
   var stages = Set<Text>()
   for _ in 0..80 {
     stages.add(tab.texts(css("[aria-current=step]"))[0])
@@ -57,8 +56,7 @@ test "a closed job reopens as it was, and a practice doesn't take its place" {
   tab.click("Close the job")
   expect tab.is_visible("Close a job that isn't finished?")
   tab.click("Close it")
-  wait(1s)
-  tab.click("Practice on a pretend bridge")
+  start_practice(tab)
   tab.click("End practice")
   tab.click("Reopen Mill Creek Bridge (example)")
   expect heading(tab) == "Stop all jacks" and not tab.is_visible("Put it right")
@@ -66,8 +64,7 @@ test "a closed job reopens as it was, and a practice doesn't take its place" {
 
 test "closing a second job warns that the first will be erased" {
   tab = at_first_lift()
-  tab.click("Close the job")
-  tab.click("Close it")
+  close_job(tab)
   tab.type("Name", "Ford Road")
   start(tab)
   tab.click("Close the job")
@@ -148,10 +145,8 @@ test "a reading outside the limits halts the job, even from a tab that has falle
 test "a pretend bridge's readings aren't left in a real job's form" {
   tab = at_first_lift()
   real_job = tab.stored(:unsent, "job")
-  tab.click("Close the job")
-  tab.click("Close it")
-  wait(1s)
-  tab.click("Practice on a pretend bridge")
+  close_job(tab)
+  start_practice(tab)
   pack(tab)
   tab.click("Work the jack")
   expect tab.value("Gauge A1") != ""
@@ -214,8 +209,7 @@ test "such a job is halted once, even from the shelf, and remembers the stack th
   tab.click("Reopen Mill Creek Bridge (example)")
   tab.reload()
   record_all(tab, ["1", "2", "0", "0"])
-  tab.type("Cleared by", "R. Okafor")
-  tab.click("Resume the sequence")
+  release(tab)
   expect tab.texts(css(".as-confirmed")) == ["A2: No plates"]
   expect logged(tab)[2..4] == [
     "Halted when the saved job was opened. A1 reads below zero.",
@@ -252,8 +246,7 @@ fn opened_with(saved: Str) -> BrowserTab {
 test "a job that was saved before there were seats comes down as it would have" {
   set_time_limit(2m)
   tab = opened_with(at_the_top)
-  tab.click("Begin the descent")
-  record_all(tab, ["15", "15", "15", "15", "15", "15"])
+  begin_descent(tab, at_target)
   pack(tab)
   expect follow(tab).join(", ").replace("Lower ", "").replace(" mm", "")
     == "A1 by 3.5, A2 by 3.5, A3 by 5.5, B1 by 3.5, B2 by 3.5, B3 by 6.0, A1 by 3.5, A2 by 5.5, "
@@ -282,13 +275,10 @@ test "such a job takes seats, which outlast a reload, and closing and reopening 
   expect tab.texts(seats) == ["0.0", "0.0", "0.0", "0.0", "0.0", "0.0"]
   set_seats(tab, ["2", "2", "2", "2", "2", "2"])
   tab.reload()
-  tab.click("Close the job")
-  tab.click("Close it")
-  tab.click("Reopen Mill Creek Bridge (example)")
+  close_and_reopen(tab)
   expect tab.texts(seats) == ["2.0", "2.0", "2.0", "2.0", "2.0", "2.0"]
 
-  tab.click("Begin the descent")
-  record_all(tab, ["15", "15", "15", "15", "15", "15"])
+  begin_descent(tab, at_target)
   pack(tab)
   expect follow(tab).size == 18 and heading(tab) == "The deck is down"
 }

@@ -1,7 +1,7 @@
 import test_tabs { css, open_tab }
 import ../crew {
-  at_first_lift, example_at_first_lift, example_with_clearance, follow, heading, pack, record,
-  record_all, recount, set_up, start,
+  at_first_lift, begin_descent, come_down_early, example_at_first_lift, example_with_clearance,
+  follow, go_back_up, heading, pack, read_again, record, record_all, recount, set_up, start,
 }
 
 with test_tabs
@@ -10,8 +10,7 @@ test "a mistyped reading is put right by reading again, before the packing" {
   tab = at_first_lift()
   record(tab, [("A1", "2.3")])
   tab.click("A1 is done")
-  tab.click("Read the gauges again")
-  record_all(tab, ["3.2", "0", "0", "0"])
+  read_again(tab, ["3.2", "0", "0", "0"])
   expect tab.texts(css(".sum")) == ["2 + 1 = 3.0 mm"] and tab.count(css("dialog")) == 0
   expect tab.is_disabled("Confirm the packing")
 }
@@ -60,13 +59,11 @@ test "a lift waits for plates, and goes on when they arrive" {
 test "the deck can come down early, and go back up" {
   tab = at_first_lift()
   record(tab, [("A1", "3.5")])
-  tab.click("Come down early")
-  tab.click("Yes, go down")
+  come_down_early(tab)
   record_all(tab, ["3.5", "0", "0", "0"])
   pack(tab)
   expect follow(tab) == ["Lower A1 by 3.5 mm"] and heading(tab) == "The deck is down"
-  tab.click("Go back up")
-  tab.click("Yes, go up")
+  go_back_up(tab)
   record_all(tab, ["0", "0", "0", "0"])
   pack(tab)
   expect heading(tab) == "Raise A1 by 3.5 mm"
@@ -77,8 +74,7 @@ test "a crew that gives up before lifting is told to take out the plates that it
   expect not tab.is_visible("Come down early")
   pack(tab)
   expect heading(tab) == "Raise A1 by 3.5 mm"
-  tab.click("Come down early")
-  tab.click("Yes, go down")
+  come_down_early(tab)
   record_all(tab, ["0", "0", "0", "0", "0", "0"])
   expect heading(tab) == "Take out the last plates"
   pack(tab)
@@ -102,8 +98,7 @@ test "there's no coming down early with nothing lifted or packed, from a halt or
 test "a descent warns of packing that the plates can't keep close" {
   tab = at_first_lift()
   _ = follow(tab)
-  tab.click("Begin the descent")
-  record_all(tab, ["10", "10", "10", "10"])
+  begin_descent(tab, ["10", "10", "10", "10"])
   expect tab.count(css(".step .alert")) == 0
   recount(tab, ["2", "0", "0", "0"])
   expect tab.has_text(css(".step .alert"), "With A1 at 6.5 mm, the plates only stack to 0.0 mm.")
@@ -137,8 +132,7 @@ test "plates that went in without a confirmation come out before the deck is low
   tab = at_first_lift()
   record(tab, [("A1", "3.5")])
   tab.click("A1 is done")
-  tab.click("Come down early")
-  tab.click("Yes, go down")
+  come_down_early(tab)
   record_all(tab, ["3.5", "0", "0", "0"])
   expect heading(tab) == "Put the stacks back"
   expect tab.texts(css(".as-confirmed")) == ["A1: No plates"]
@@ -151,8 +145,7 @@ test "a crew isn't asked to say that its gauges read zero when it has recorded o
   tab = set_up()
   start(tab)
   expect tab.has_text(css(".checks"), "Every gauge reads zero")
-  tab.click("Read the gauges again")
-  record_all(tab, ["0", "1.5", "1.5", "2"])
+  read_again(tab, ["0", "1.5", "1.5", "2"])
   expect tab.texts(css(".check .words"))[..2] == [
     "The gauges were zeroed with the deck on its bearings, and still read as you last recorded.",
     "Cribbing stands beside each jack, built up to where the deck sat on its bearings.",
@@ -163,8 +156,7 @@ test "a crew isn't asked to say that its gauges read zero when it has recorded o
 test "a descent's warning doesn't name a small gap and leave out a jack with no packing at all" {
   tab = at_first_lift()
   _ = follow(tab)
-  tab.click("Begin the descent")
-  record_all(tab, ["12", "10", "10", "13"])
+  begin_descent(tab, ["12", "10", "10", "13"])
   recount(tab, ["2", "0", "0", "0"])
   expect tab.texts(css(".step .alert")) == [
     "With A1 at 12.0 mm, the plates only stack to 10.0 mm. "

@@ -1,7 +1,10 @@
 // A stroke is only shown while its readings are fresh.
 import random
 import test_tabs { BrowserTab, css, open_tab, wait }
-import ../crew { example_at_first_lift, heading, logged, pack, record_all, start }
+import ../crew {
+  close_and_reopen, close_job, example_at_first_lift, heading, logged, pack, record_all, start,
+  start_practice,
+}
 
 with test_tabs
 
@@ -11,12 +14,6 @@ const zeros = ["0", "0", "0", "0", "0", "0"]
 fn asks_for_readings(tab: BrowserTab) -> Bool {
   heading(tab) == "Read every gauge"
     and tab.count(css(".dial, .arrow, .moving, .moved, .same")) == 0
-}
-
-fn reopen(tab: BrowserTab) {
-  tab.click("Close the job")
-  tab.click("Close it")
-  tab.click("Reopen Mill Creek Bridge (example)")
 }
 
 test "a stroke gives way 30 minutes after its readings, and what's been typed stays" {
@@ -59,7 +56,7 @@ test "a halt that couldn't be saved isn't followed by a stroke after a reload" {
 test "a reload or a reopening asks for new readings, and says why" {
   why = each("this page was loaded", "the job was reopened")
   tab = example_at_first_lift()
-  if why == "this page was loaded" { tab.reload() } else { reopen(tab) }
+  if why == "this page was loaded" { tab.reload() } else { close_and_reopen(tab) }
   expect asks_for_readings(tab) and tab.has_text(css(".step"), why)
   record_all(tab, zeros)
   pack(tab)
@@ -77,8 +74,7 @@ test "a job goes on when the browser can't save it" {
 
 test "the pretend bridge doesn't make a stroke that's withheld" {
   tab = open_tab("/")
-  wait(1s)
-  tab.click("Practice on a pretend bridge")
+  start_practice(tab)
   pack(tab)
   tab.reload()
   expect tab.texts(css(".pretend button")) == ["Read the gauges"]
@@ -88,9 +84,8 @@ test "the pretend bridge doesn't make a stroke that's withheld" {
 
 test "a new job isn't held back by the reopening of the last one" {
   tab = example_at_first_lift()
-  reopen(tab)
-  tab.click("Close the job")
-  tab.click("Close it")
+  close_and_reopen(tab)
+  close_job(tab)
   start(tab)
   pack(tab)
   expect heading(tab) == "Raise A1 by 3.5 mm"
@@ -117,7 +112,7 @@ test "whatever happens in two tabs, each shows a stroke just when its readings a
         has_heard[which] = false
       }
       :reopen => {
-        reopen(tab)
+        close_and_reopen(tab)
         has_heard = [false, false]
       }
       :go_on if is_packed => {

@@ -1,6 +1,7 @@
 import test_tabs { css, open_tab }
 import ../crew {
-  at_first_lift, example_at_first_lift, heading, logged, pack, record, record_all, restate,
+  at_first_lift, example_at_first_lift, heading, logged, pack, read_again, record, record_all,
+  release, restate,
 }
 
 with test_tabs
@@ -34,8 +35,7 @@ test "a halt outlasts a reload and a good reading, until someone clears it" {
   tab.type("Cleared by", "  ")
   tab.press("enter")
   expect tab.is_disabled("Resume the sequence")
-  tab.type("Cleared by", "R. Okafor")
-  tab.click("Resume the sequence")
+  release(tab)
   expect heading(tab) == "Pack under A1"
 }
 
@@ -52,8 +52,7 @@ test "what the engineer found isn't erased by a last look at the gauges" {
   record(tab, [("A1", "9")])
   record_all(tab, ["3.5", "0", "0", "0"])
   tab.type("What was found", "The gauge's foot had slipped")
-  tab.click("Read the gauges again")
-  record_all(tab, ["3.5", "0", "0", "0"])
+  read_again(tab, ["3.5", "0", "0", "0"])
   expect tab.value("What was found") == "The gauge's foot had slipped"
 }
 
@@ -71,8 +70,7 @@ test "a release that's being written lasts as long as its halt, and is never in 
   record_all(reader, ["3.5", "0", "0", "0"])
   expect tab.value("Cleared by") == "R. Okafor" and tab.value("What was found") == "Gauge misread"
 
-  reader.type("Cleared by", "R. Okafor")
-  reader.click("Resume the sequence")
+  release(reader)
   pack(tab)
   record(tab, [("A2", "9")])
   record_all(tab, ["3.5", "5", "0", "0"])
@@ -116,8 +114,7 @@ test "a halt can be cleared after the engineer takes the plates out and lets the
   expect tab.texts(css(".pile")) == ["6 × 10 mm", "8 × 5 mm", "12 × 2 mm", "8 × 1 mm"]
   expect heading(tab) == "Wait for the engineer"
 
-  tab.type("Cleared by", "R. Okafor")
-  tab.click("Resume the sequence")
+  release(tab)
   expect not tab.is_visible("Restate a stack")
   pack(tab)
   expect heading(tab) == "Raise A1 by 3.5 mm"

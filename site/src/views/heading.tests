@@ -1,5 +1,7 @@
 import test_tabs { BrowserTab, css, open_tab, wait }
-import ../crew { follow, heading, logged, pack, record, start }
+import ../crew {
+  close_job, follow, heading, logged, pack, record, spreadsheet, start, start_practice,
+}
 
 with test_tabs
 
@@ -9,19 +11,10 @@ fn start_named(tab: BrowserTab, name: Str) {
   pack(tab)
 }
 
-fn close(tab: BrowserTab) {
-  tab.click("Close the job")
-  tab.click("Close it")
-}
-
-fn reopen(tab: BrowserTab, name: Str) {
+// Reopens the closed job in place of the open one.
+fn swap_to(tab: BrowserTab, name: Str) {
   tab.click("Reopen {name}")
   tab.click("Reopen it")
-}
-
-fn spreadsheet(tab: BrowserTab) -> Text {
-  tab.click("Download the log")
-  tab.downloads().last()?.text() else panic("nothing was downloaded")
 }
 
 test "a closed job changes places with the open one, and neither is erased" {
@@ -31,7 +24,7 @@ test "a closed job changes places with the open one, and neither is erased" {
   _ = follow(tab)
   north = spreadsheet(tab)
   expect north.lines().size == 1 + 46
-  close(tab)
+  close_job(tab)
   start_named(tab, "South bridge")
 
   before = tab.stored(:unsent, "job")
@@ -39,11 +32,11 @@ test "a closed job changes places with the open one, and neither is erased" {
   tab.click("Cancel")
   expect tab.stored(:unsent, "job") == before and heading(tab) == "Raise A1 by 3.5 mm"
 
-  reopen(tab, "North bridge")
+  swap_to(tab, "North bridge")
   expect heading(tab) == "The deck is up and packed" and spreadsheet(tab) == north
   expect tab.is_visible("Reopen South bridge")
   tab.reload()
-  reopen(tab, "South bridge")
+  swap_to(tab, "South bridge")
   expect heading(tab) == "Read every gauge" and logged(tab).size == 2
   expect tab.texts(css("h1")) == ["South bridge"]
 }
@@ -52,11 +45,11 @@ test "a job that changes places needs fresh readings, or stays halted" {
   tab = open_tab("/")
   start_named(tab, "North bridge")
   record(tab, [("A1", "9")])
-  close(tab)
+  close_job(tab)
   start_named(tab, "South bridge")
-  reopen(tab, "North bridge")
+  swap_to(tab, "North bridge")
   expect heading(tab) == "Stop all jacks"
-  reopen(tab, "South bridge")
+  swap_to(tab, "South bridge")
   expect heading(tab) == "Read every gauge" and tab.has_text(css(".step"), "the job was reopened")
 }
 
@@ -64,7 +57,7 @@ test "a job that changes places needs fresh readings, or stays halted" {
 fn two_jobs() -> BrowserTab {
   tab = open_tab("/")
   start_named(tab, "North bridge")
-  close(tab)
+  close_job(tab)
   start_named(tab, "South bridge")
   tab
 }
@@ -73,9 +66,8 @@ test "a practice offers no closed job, and nor does the only job" {
   tab = open_tab("/")
   start_named(tab, "North bridge")
   expect tab.texts(css(".exits button")) == ["Close the job"]
-  close(tab)
-  wait(1s)
-  tab.click("Practice on a pretend bridge")
+  close_job(tab)
+  start_practice(tab)
   expect tab.texts(css(".exits button")) == ["End practice"]
 }
 
@@ -83,7 +75,7 @@ test "what's typed for one job isn't left in the other's form, in any tab" {
   first = two_jobs()
   second = open_tab("/")
   for tab in [first, second] { tab.type("Gauge A1", "3.5") }
-  reopen(first, "North bridge")
+  swap_to(first, "North bridge")
   for tab in [first, second] {
     expect tab.texts(css("h1")) == ["North bridge"] and tab.value("Gauge A1") == ""
   }
@@ -92,15 +84,15 @@ test "what's typed for one job isn't left in the other's form, in any tab" {
 test "a tab that missed the change of places does nothing to either job" {
   tab = two_jobs()
   south_open = tab.stored(:unsent, "job")
-  reopen(tab, "North bridge")
+  swap_to(tab, "North bridge")
   north_open = tab.stored(:unsent, "job")
   tab.store(:unsent, "job", south_open)
   wait(1s)
   tab.store(:unsent, "job", north_open, is_heard: false)
   expect tab.texts(css("h1")) == ["South bridge"]
   match each("3.5", "9", "reopen", "close") {
-    "reopen" => reopen(tab, "North bridge")
-    "close" => close(tab)
+    "reopen" => swap_to(tab, "North bridge")
+    "close" => close_job(tab)
     reading => record(tab, [("A1", reading)])
   }
 
@@ -126,7 +118,7 @@ test "the longest name to reopen fits a phone" {
   tab = open_tab("/")
   tab.resize(360, 740)
   start_named(tab, "W".repeat(80))
-  close(tab)
+  close_job(tab)
   start_named(tab, "South bridge")
   expect not tab.overflows_horizontally(css("html"))
   expect tab.bounding_box(css("h1")).width > 100.0

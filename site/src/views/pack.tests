@@ -1,8 +1,8 @@
 import random
 import test_tabs { BrowserTab, css }
 import ../crew {
-  at_first_lift, set_seats, example_at_first_lift, example_at_the_top, heading, land_true, pack,
-  read_again, record, record_all, recount,
+  at_first_lift, come_down_early, example_at_first_lift, example_at_the_top, go_back_up, heading,
+  land_true, pack, read_again, record, record_all, recount, release, set_seats,
 }
 
 with test_tabs
@@ -39,8 +39,7 @@ test "that line is still the last after a halt, a recount or a reload, and follo
   read_again(tab, with_a2_at("13.4"))
   expect heading(tab) == "Stop all jacks"
   record_all(tab, with_a2_at("14.4"))
-  tab.type("Cleared by", "R. Okafor")
-  tab.click("Resume the sequence")
+  release(tab)
   expect lines(tab).last() == get_out
   recount(tab, [])
   expect lines(tab).last() == get_out
@@ -76,11 +75,8 @@ fn happen(tab: BrowserTab, happening: Happening) {
     :recount => if tab.is_visible("Recount the truck") { recount(tab, []) }
     :reload => tab.reload()
     :turn if tab.is_visible("Begin the descent") => tab.click("Begin the descent")
-    :turn => for (button, answer) in [("Come down early", "down"), ("Go back up", "up")] {
-      if not tab.is_visible(button) { continue }
-      tab.click(button)
-      return tab.click("Yes, go {answer}")
-    }
+    :turn if tab.is_visible("Come down early") => come_down_early(tab)
+    :turn => if tab.is_visible("Go back up") { go_back_up(tab) }
     :seats => if tab.is_visible("Set the seats") { set_seats(tab, ["0", "0", "0", "0"]) }
   }
 }
@@ -89,10 +85,7 @@ fn go_on(tab: BrowserTab) {
   if tab.count(css(".check")) > 0 { return pack(tab) }
   match heading(tab) {
     "The deck is up and packed" | "Stop all jacks" => happen(tab, :creep)
-    "Wait for the engineer" => {
-      tab.type("Cleared by", "R. Okafor")
-      tab.click("Resume the sequence")
-    }
+    "Wait for the engineer" => release(tab)
     "Check the stacks" => happen(tab, :turn)
     else => read_near_the_top(tab, "9.5")
   }

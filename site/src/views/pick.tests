@@ -2,13 +2,12 @@ import csv
 import random
 import test_tabs { BrowserTab, css, open_tab, wait }
 import ../crew {
-  example_at_first_lift, example_at_the_top, heading, logged, make_strokes, pack, pick, record,
-  record_all, recount, same,
+  at_target, begin_descent, come_down_early, example_at_first_lift, example_at_the_top, heading,
+  jacks, logged, make_strokes, pack, pick, read_again, record, record_all, recount, same,
+  spreadsheet, start_practice,
 }
 
 with test_tabs
-
-const jacks = ["A1", "A2", "A3", "B1", "B2", "B3"]
 
 // Opens the list, reads it and cancels.
 fn choices(tab: BrowserTab) -> Text {
@@ -64,8 +63,7 @@ test "a pick is for one stroke, which is logged as the picked jack's, even after
   pack(tab)
   expect heading(tab) == "Raise A1 by 3.5 mm" and kicker(tab).starts_with("Stroke 2 ")
 
-  tab.click("Download the log")
-  expect csv.rows(tab.downloads()[0].text(), ',')[3..].map(row => row[2..].join("|")) == [
+  expect csv.rows(spreadsheet(tab), ',')[3..].map(row => row[2..].join("|")) == [
     "Pick|Picked B2 in place of A1.||||||",
     "Stroke|Raise B2 to 3.5 mm: on the mark.|0.0|0.0|0.0|0.0|3.5|0.0",
     "Packing|B2: 2 + 1 = 3.0 mm.||||||",
@@ -134,8 +132,7 @@ test "a pick doesn't renew the readings, and the list closes when the stroke giv
 
 test "the pretend bridge works the jack that was picked" {
   tab = open_tab("/")
-  wait(1s)
-  tab.click("Practice on a pretend bridge")
+  start_practice(tab)
   pack(tab)
   pick(tab, "B2")
   tab.click("Work the jack")
@@ -163,8 +160,7 @@ test "a picked lift that the plates couldn't follow waits for more, or for new r
     tab.type("Count 3", "1")
     tab.click("Save the count")
   } else {
-    tab.click("Read the gauges again")
-    record_all(tab, ["3.5", "3.5", "0", "0", "0", "0"])
+    read_again(tab, ["3.5", "3.5", "0", "0", "0", "0"])
   }
 
   pack(tab)
@@ -176,8 +172,7 @@ test "on the way down, room is made under the picked jack first, and a reload ke
   level = ["5", "5", "5", "5", "5", "5"]
   record_all(tab, level)
   pack(tab)
-  tab.click("Come down early")
-  tab.click("Yes, go down")
+  come_down_early(tab)
   record_all(tab, level)
   pack(tab)
   expect heading(tab) == "Lower A1 by 3.5 mm"
@@ -210,8 +205,7 @@ const record_first = "Record these readings first, or clear them."
 test "a reading that says that the jack has moved is recorded, and not dropped by a pick" {
   set_time_limit(2m)
   tab = example_at_the_top()
-  tab.click("Begin the descent")
-  record_all(tab, ["15", "15", "15", "15", "15", "15"])
+  begin_descent(tab, at_target)
   pack(tab)
   expect heading(tab) == "Lower A1 by 3.5 mm"
   before = tab.stored(:unsent, "job")

@@ -1,9 +1,9 @@
 import test_tabs { BrowserTab, css, open_tab }
-import ../crew { example_at_first_lift, heading, logged, pack, record_all, same, start }
+import ../crew {
+  come_down_early, example_at_first_lift, heading, jacks, logged, pack, record_all, same, start,
+}
 
 with test_tabs
-
-const jacks = ["A1", "A2", "A3", "B1", "B2", "B3"]
 
 fn entries(tab: BrowserTab) -> List<Text> { jacks.map(jack => tab.value("Gauge {jack}")) }
 
@@ -30,10 +30,7 @@ fn at_form(form: Str) -> BrowserTab {
   heights = ["1.1", "1.2", "1.3", "1.4", "1.5", if form == "halt" { "9" } else { "1.6" }]
   tab = example_at_first_lift()
   record_all(tab, heights)
-  if form is "turn" | "descent" {
-    tab.click("Come down early")
-    tab.click("Yes, go down")
-  }
+  if form is "turn" | "descent" { come_down_early(tab) }
 
   if form == "descent" { record_all(tab, heights) }
   if form is "lift" | "descent" { pack(tab) }
@@ -97,8 +94,7 @@ test "a phone can type a minus sign for each gauge that's expected near zero" {
 
   heights = ["3", "0.6", "0.5", "0", "-0.5", "1"]
   record_all(tab, heights)
-  tab.click("Come down early")
-  tab.click("Yes, go down")
+  come_down_early(tab)
   expect keyboards(tab) == "decimal decimal text text text decimal"
   record_all(tab, heights)
   pack(tab)

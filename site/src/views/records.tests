@@ -1,6 +1,9 @@
 import csv
 import test_tabs { BrowserTab, css, wait }
-import ../crew { at_first_lift, follow, pack, record, record_all, recount }
+import ../crew {
+  at_first_lift, come_down_early, follow, pack, read_again, record, record_all, recount, release,
+  spreadsheet,
+}
 
 with test_tabs
 
@@ -11,12 +14,10 @@ fn eventful_job() -> BrowserTab {
   pack(tab)
   record(tab, [("A2", "6.2"), ("B2", "-0.1")])
   record_all(tab, ["3.3", "5", "0", "0"])
-  tab.type("Cleared by", "R. Okafor")
   tab.type("What was found", "Gauge misread, twice")
-  tab.click("Resume the sequence")
+  release(tab)
   recount(tab, ["6", "7"])
-  tab.click("Come down early")
-  tab.click("Yes, go down")
+  come_down_early(tab)
   record_all(tab, ["3.3", "5", "0", "0"])
   pack(tab)
   record(tab, [("A2", "0")])
@@ -63,8 +64,7 @@ test "the engineer's figures can be looked up during the job" {
 test "a finished job adds up its strokes, halts and time" {
   tab = eventful_job()
   wait(95m)
-  tab.click("Read the gauges again")
-  record_all(tab, ["3.3", "0", "0", "0"])
+  read_again(tab, ["3.3", "0", "0", "0"])
   pack(tab)
   expect follow(tab) == ["Lower A1 by 3.3 mm"]
   expect tab.texts(css(".totals dd")) == ["4", "1", "1h 35m"]
@@ -74,8 +74,7 @@ test "a finished job adds up its strokes, halts and time" {
 
 test "the download names each kind of entry, and has every reading as it was typed" {
   tab = eventful_job()
-  tab.click("Download the log")
-  rows = csv.rows(tab.downloads()[0].text(), ',')[1..]
+  rows = csv.rows(spreadsheet(tab), ',')[1..]
   expect rows.map(row => Text("{row[0]} {row[2]} {row[4..].join(" ")}".trim())).join("; ")
     == "1 Start; 2 Packing; 3 Stroke 3.3 0.0 0.0 -0.1; 4 Packing; 5 Halt 3.3 6.2 0.0 -0.1; "
       + "6 Reading 3.3 5.0 0.0 0.0; 7 Release; 8 Recount; 9 Turn; 10 Reading 3.3 5.0 0.0 0.0; "

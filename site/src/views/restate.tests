@@ -1,33 +1,29 @@
 import test_tabs { BrowserTab, css }
 import ../crew {
-  example_at_the_top, example_with_clearance, heading, logged, pack, read_again, record_all,
-  restate,
+  at_target, begin_descent, example_at_the_top, example_with_clearance, go_back_up, heading, logged,
+  pack, read_again, record_all, restate,
 }
 
 with test_tabs
 
-const level = ["15", "15", "15", "15", "15", "15"]
-
 // A1 is on 10 + 5, and the crew has been told to swap the 5 for a 1.
 fn making_room() -> BrowserTab {
   tab = example_at_the_top()
-  tab.click("Begin the descent")
-  record_all(tab, level)
+  begin_descent(tab, at_target)
   expect heading(tab) == "Make room under A1"
   tab
 }
 
 fn back_up_with_a1_settled() -> BrowserTab {
   tab = making_room()
-  tab.click("Go back up")
-  tab.click("Yes, go up")
+  go_back_up(tab)
   record_all(tab, ["14.6", "15", "15", "15", "15", "15"])
   tab
 }
 
-fn asks_only_about(tab: BrowserTab, jacks: [Str]) -> Bool {
+fn asks_only_about(tab: BrowserTab, names: [Str]) -> Bool {
   tab.texts(css(".step .alert"))
-      == jacks.map(jack => "{jack}'s stack may not go back. Say what's under it.")
+      == names.map(jack => "{jack}'s stack may not go back. Say what's under it.")
     and tab.count(css(".check")) == 0
     and not tab.is_visible("Confirm the packing")
 }
@@ -72,7 +68,7 @@ test "the stack as last confirmed is accepted, though another as tall isn't" {
 test "a descent goes on from a restated stack, and one that still fits is just put back" {
   set_time_limit(2m)
   tab = making_room()
-  read_again(tab, level)
+  read_again(tab, at_target)
   expect tab.texts(css(".as-confirmed")) == ["A1: 10 + 5 = 15.0 mm"]
   expect not tab.is_visible("Restate a stack")
 

@@ -2,29 +2,15 @@
 import csv
 import test_tabs { BrowserTab, css }
 import ../crew {
-  example_at_first_lift, example_with_clearance, follow, heading, logged, make_strokes, pack,
-  record_all, set_seats,
+  at_target, begin_descent, come_down_early, example_at_first_lift, example_at_the_top,
+  example_with_clearance, follow, go_back_up, heading, jacks, logged, make_strokes, pack,
+  record_all, release, set_seats, spreadsheet,
 }
 
 with test_tabs
 
-const jacks = ["A1", "A2", "A3", "B1", "B2", "B3"]
-const top = ["15", "15", "15", "15", "15", "15"]
 const twos = ["2", "2", "2", "2", "2", "2"]
 const full_truck: List<Text> = ["6 × 10 mm", "8 × 5 mm", "12 × 2 mm", "8 × 1 mm"]
-
-fn at_the_top() -> BrowserTab {
-  tab = example_at_first_lift()
-  _ = follow(tab)
-  expect heading(tab) == "The deck is up and packed"
-  tab
-}
-
-fn begin_descent(tab: BrowserTab) {
-  tab.click("Begin the descent")
-  record_all(tab, top)
-  pack(tab)
-}
 
 // What the seats' table has in a column, counting from 1.
 fn column(tab: BrowserTab, number: Int) -> Text {
@@ -48,7 +34,8 @@ test "the deck lands on taller bearings, and is packed again if it goes back up"
   expect log_size(tab) == before + 1 and heading(tab) == "The deck is up and packed"
   expect column(tab, 3) == "2.0 2.0 2.0 2.0 2.0 2.0"
 
-  begin_descent(tab)
+  begin_descent(tab, at_target)
+  pack(tab)
   make_strokes(tab, 12)
   expect heading(tab) == "Lower A1 by 5.5 mm" and tab.texts(css(".stop dd")) == ["2.5"]
   expect stack_under(tab, 0) == "No plates"
@@ -58,8 +45,7 @@ test "the deck lands on taller bearings, and is packed again if it goes back up"
   expect column(tab, 2) == "2.5 2.0 2.0 2.0 2.0 2.0" and column(tab, 3) == "2.0 2.0 2.0 2.0 2.0 2.0"
   expect tab.texts(css(".gap"))[..2] == ["Gap 0.5 mm", "Gap 0.0 mm"]
 
-  tab.click("Go back up")
-  tab.click("Yes, go up")
+  go_back_up(tab)
   record_all(tab, ["2.5", "2", "2", "2", "2", "2"])
   expect tab.texts(css(".gap.loose")).size == 6 and not tab.is_visible("Come down early")
   expect tab.texts(css(".move")) == List.filled(6, Text("Put in 1 × 2 mm"))
@@ -70,7 +56,7 @@ test "the deck lands on taller bearings, and is packed again if it goes back up"
 
 test "seats that the deck can't land on are refused, and one that stands high is passed over" {
   set_time_limit(2m)
-  tab = at_the_top()
+  tab = example_at_the_top()
   before = log_size(tab)
   refusals = ["3.6", "-0.1", "", "o.1"].map(seat => {
     set_seats(tab, [seat, "0", "0", "0", "0", "0"])
@@ -95,7 +81,8 @@ test "seats that the deck can't land on are refused, and one that stands high is
   expect log_size(tab) == before
 
   set_seats(tab, ["3.5", "0", "0", "0", "0", "0"])
-  begin_descent(tab)
+  begin_descent(tab, at_target)
+  pack(tab)
   make_strokes(tab, 12)
   expect heading(tab) == "Lower A1 by 4.5 mm" and stack_under(tab, 0) == "No plates"
   make_strokes(tab, 6)
@@ -106,8 +93,9 @@ test "seats that the deck can't land on are refused, and one that stands high is
 
 test "a jack that didn't come down gets a warning, until its seat is set" {
   set_time_limit(2m)
-  tab = at_the_top()
-  begin_descent(tab)
+  tab = example_at_the_top()
+  begin_descent(tab, at_target)
+  pack(tab)
   make_strokes(tab, 18)
   expect heading(tab) == "Lower A1 by 2.5 mm"
   expect tab.texts(css(".tag")) == ["A1 2.5", "A2 1.0", "A3 0.0", "B1 2.0", "B2 1.0", "B3 0.0"]
@@ -129,9 +117,10 @@ test "a jack that didn't come down gets a warning, until its seat is set" {
 
 test "a reading below its seat halts the job, until the seat is put right and someone clears it" {
   set_time_limit(2m)
-  tab = at_the_top()
+  tab = example_at_the_top()
   set_seats(tab, twos)
-  begin_descent(tab)
+  begin_descent(tab, at_target)
+  pack(tab)
   make_strokes(tab, 17)
   expect heading(tab) == "Lower B3 by 2.5 mm"
   if each(false, true) {
@@ -143,8 +132,7 @@ test "a reading below its seat halts the job, until the seat is put right and so
     set_seats(tab, ["2", "2", "2", "2", "2", "1.4"])
     expect heading(tab) == "Wait for the engineer"
     expect logged(tab)[1].ends_with("0.6 mm low. B3 reads below its seat of 2.0 mm.")
-    tab.type("Cleared by", "R. Okafor")
-    tab.click("Resume the sequence")
+    release(tab)
   }
 
   pack(tab)
@@ -163,7 +151,8 @@ test "the deck lands on shorter bearings, as far down as the cribbing" {
   tab.click("Cancel")
 
   set_seats(tab, ["-2", "-2", "-2", "0", "0", "0"])
-  begin_descent(tab)
+  begin_descent(tab, at_target)
+  pack(tab)
   make_strokes(tab, 16)
   expect heading(tab) == "Lower A3 by 5.5 mm" and tab.texts(css(".stop dd")) == ["-1.0"]
   expect stack_under(tab, 2) == "One plate, 1.0 mm"
@@ -174,8 +163,7 @@ test "the deck lands on shorter bearings, as far down as the cribbing" {
   expect heading(tab) == "The deck is down"
 
   // At zero, the deck is off these bearings.
-  tab.click("Go back up")
-  tab.click("Yes, go up")
+  go_back_up(tab)
   record_all(tab, ["0", "0", "0", "0", "0", "0"])
   expect tab.is_visible("Come down early")
 }
@@ -183,8 +171,7 @@ test "the deck lands on shorter bearings, as far down as the cribbing" {
 fn coming_down_early() -> BrowserTab {
   tab = example_at_first_lift()
   record_all(tab, ["3", "3", "3", "3", "3", "3"])
-  tab.click("Come down early")
-  tab.click("Yes, go down")
+  come_down_early(tab)
   tab
 }
 
@@ -215,8 +202,7 @@ test "the form has the present seats and a minus sign, and the spreadsheet has e
   expect jacks.all(jack => tab.attribute("Seat {jack}", "inputmode") == "text")
   tab.click("Cancel")
 
-  tab.click("Download the log")
-  rows = csv.rows(tab.downloads()[0].text(), ',')
+  rows = csv.rows(spreadsheet(tab), ',')
   expect rows.size == 6
     and rows[5][2..4]
       == ["Seats", "Seats set: A1 1.0 mm, A2 1.25 mm, A3 0.0 mm, B1 2.0 mm, B2 3.0 mm, B3 3.5 mm."]

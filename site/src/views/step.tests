@@ -1,7 +1,7 @@
 // No claim says what a view draws, so here a crew goes by the words on the screen alone, and keeps
 // its own count of where the deck and the plates are.
 import test_tabs { BrowserTab, css, open_tab }
-import ../crew { heading, pack, recount, restate, start }
+import ../crew { come_down_early, go_back_up, heading, pack, recount, release, restate, start }
 
 with test_tabs
 
@@ -157,14 +157,11 @@ fn Site.take_detour(edit self, tab: BrowserTab, detour: Detour) {
       tab.click("Read the gauges again")
       Site { ..self, gauges: [300, 0, 0, 0, 0, 0] }.record(tab)
       @record(tab)
-      tab.type("Cleared by", "R. Okafor")
-      tab.click("Resume the sequence")
+      release(tab)
     }
     :recount => recount(tab, [])
     :turn => {
-      is_going_up = tab.is_visible("Come down early")
-      tab.click(if is_going_up { "Come down early" } else { "Go back up" })
-      tab.click(if is_going_up { "Yes, go down" } else { "Yes, go up" })
+      if tab.is_visible("Come down early") { come_down_early(tab) } else { go_back_up(tab) }
       @record(tab)
     }
   }
@@ -226,8 +223,7 @@ test "whatever stacks the engineer leaves in a halt, the job goes on from those"
   }
 
   site.truck = [6, 8, 12 - 6 * twos, 8 - 6 * ones]
-  tab.type("Cleared by", "R. Okafor")
-  tab.click("Resume the sequence")
+  release(tab)
   site.build_stacks(tab)
   if heading(tab) == "The deck is down" { expect level == 0 } else { site.pump(tab) }
 }

@@ -1,5 +1,5 @@
 import test_tabs { BrowserTab, css }
-import ../crew { at_first_lift, example_with_clearance, follow, pack, record_all }
+import ../crew { at_first_lift, begin_descent, example_with_clearance, follow, pack, record_all }
 
 with test_tabs
 
@@ -75,8 +75,7 @@ test "the arrow points the way that the jack should go" {
   tab = at_first_lift()
   expect tab.count(css(`[transform$="rotate(0)"] > .arrow`)) == 1
   _ = follow(tab)
-  tab.click("Begin the descent")
-  record_all(tab, ["10", "10", "10", "10"])
+  begin_descent(tab, ["10", "10", "10", "10"])
   pack(tab)
   expect tab.count(css(`[transform$="rotate(180)"] > .arrow`)) == 1
 }
