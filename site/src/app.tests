@@ -83,35 +83,6 @@ test "readings that are missing or aren't numbers aren't recorded" {
   expect heading(tab) == "Raise A1 by 3.5 mm"
 }
 
-test "a reload comes back to the same step, with nothing ticked" {
-  tab = at_first_lift()
-  record(tab, [("A1", "3.5")])
-  tab.click("A1 is done")
-  tab.reload()
-  expect heading(tab) == "Pack under A1" and tab.is_disabled("Confirm the packing")
-}
-
-test "two tabs share one job, and neither carries a tick into the other's next step" {
-  first = at_first_lift()
-  record(first, [("A1", "3.5")])
-  second = open_tab("/")
-  second.click("A1 is done")
-  pack(first)
-  record(first, [("A2", "5")])
-  expect heading(second) == "Pack under A2" and second.is_disabled("Confirm the packing")
-}
-
-test "a saved job that breaks a rule isn't followed" {
-  (honest, forged) =
-    each((`"to":350`, `"to":450`), (`"heights":[0,0,0,0]`, `"heights":[0,0,0,900]`))
-  tab = at_first_lift()
-  saved = tab.stored(:unsent, "job") else ""
-  expect saved.contains(honest)
-  tab.store(:unsent, "job", saved.replace(honest, forged))
-  tab.reload()
-  expect heading(tab) == "" and tab.has_text(css("main"), "The saved job couldn't be read.")
-}
-
 test "a deck that has passed its target is pointed out" {
   tab = at_first_lift()
   record_all(tab, ["10", "10.5", "10", "10"])

@@ -57,6 +57,17 @@ pub fn example_with_clearance(clearance: Str) -> BrowserTab {
   tab
 }
 
+// The page saved this before it had seats. It's the millimeter example, up and packed.
+pub const saved_at_the_top: Str = embed "golden/at-the-top.json"
+
+// The page as it loads with this text in the browser's storage.
+pub fn opened_with(saved: Str) -> BrowserTab {
+  tab = open_tab("/")
+  tab.store(:unsent, "job", saved)
+  tab.reload()
+  tab
+}
+
 // The log's details, newest first.
 pub fn logged(tab: BrowserTab) -> List<Text> { tab.texts(css(".details")) }
 

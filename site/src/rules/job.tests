@@ -281,7 +281,7 @@ test "a picked lift that couldn't be packed waits for plates, and is still next 
   expect job.step == :move(Stroke { jack: 2, from: 0, to: 300 })
 }
 
-test "reading the gauges is the way out of such a pick" {
+test "reading the gauges is the way out of a pick that's short of plates" {
   var job = short_for_a_pick()
   job.record([300, 0, 0, 0], noon)
   job.confirm_packing(noon)

@@ -76,7 +76,7 @@ test "a decimal is read as its value, or refused if that's between two ticks" (
   }
 }
 
-test "so is a fraction, whether or not it's in its lowest terms" (
+test "a fraction is read as its value or refused, whether or not it's in its lowest terms" (
   whole: Whole,
   top: Bottom,
   bottom: Bottom,

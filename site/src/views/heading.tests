@@ -1,6 +1,8 @@
+// Closing a job, and reopening the one that was closed.
 import test_tabs { BrowserTab, css, open_tab, wait }
 import ../crew {
-  close_job, follow, heading, logged, pack, record, spreadsheet, start, start_practice,
+  at_first_lift, close_job, follow, heading, logged, pack, record, spreadsheet, start,
+  start_practice,
 }
 
 with test_tabs
@@ -15,6 +17,36 @@ fn start_named(tab: BrowserTab, name: Str) {
 fn swap_to(tab: BrowserTab, name: Str) {
   tab.click("Reopen {name}")
   tab.click("Reopen it")
+}
+
+test "a closed job reopens as it was, and a practice doesn't take its place" {
+  tab = at_first_lift()
+  record(tab, [("A1", "9")])
+  tab.click("Close the job")
+  expect tab.is_visible("Close a job that isn't finished?")
+  tab.click("Close it")
+  start_practice(tab)
+  tab.click("End practice")
+  tab.click("Reopen Mill Creek Bridge (example)")
+  expect heading(tab) == "Stop all jacks" and not tab.is_visible("Put it right")
+}
+
+test "closing a second job warns that the first will be erased" {
+  tab = at_first_lift()
+  close_job(tab)
+  tab.type("Name", "Ford Road")
+  start(tab)
+  tab.click("Close the job")
+  expect tab.has_text(css("dialog"), "Mill Creek Bridge (example), will be erased")
+}
+
+test "a job that another tab has moved on isn't closed by an old question" {
+  first = at_first_lift()
+  second = open_tab("/")
+  second.click("Close the job")
+  record(first, [("A1", "3.5")])
+  second.click("Close it")
+  expect heading(first) == "Pack under A1" and heading(second) == "Pack under A1"
 }
 
 test "a closed job changes places with the open one, and neither is erased" {

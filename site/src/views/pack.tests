@@ -33,7 +33,7 @@ test "a deck that creeps at the top isn't lifted until everyone is out from unde
   expect not lines(tab).has(get_out)
 }
 
-test "that line is still the last after a halt, a recount or a reload, and follows any stack" {
+test "getting everyone out is the last line, after a halt, a recount, a reload or any stack" {
   set_time_limit(2m)
   tab = example_at_the_top()
   read_again(tab, with_a2_at("13.4"))
@@ -50,7 +50,7 @@ test "that line is still the last after a halt, a recount or a reload, and follo
   expect heading(tab) == "Pack under A1" and lines(tab)[1..] == [get_out]
 }
 
-test "no packing step on the first way up has that line" {
+test "no packing step on the first way up asks that everyone is out" {
   set_time_limit(2m)
   tab = example_at_first_lift()
   while heading(tab).starts_with("Raise") {

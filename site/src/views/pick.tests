@@ -19,7 +19,7 @@ fn choices(tab: BrowserTab) -> Text {
 
 fn kicker(tab: BrowserTab) -> Text { tab.texts(css(".kicker"))[0] }
 
-test "the list says which jack mustn't have moved, and cancelling it changes nothing" {
+test "the list of other jacks says which mustn't have moved, and canceling it changes nothing" {
   tab = example_at_first_lift()
   tab.type("Gauge A3", "0")
   before = tab.stored(:unsent, "job")

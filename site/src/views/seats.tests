@@ -175,7 +175,7 @@ fn coming_down_early() -> BrowserTab {
   tab
 }
 
-test "a stroke down that was withheld gets that warning too, since it's logged as made" {
+test "a jack that didn't come down gets a warning, even if its stroke was withheld" {
   tab = coming_down_early()
   record_all(tab, ["3", "3", "3", "3", "3", "3"])
   pack(tab)
@@ -184,7 +184,7 @@ test "a stroke down that was withheld gets that warning too, since it's logged a
   expect tab.has_text(css(".step .alert"), "A1 didn't come down.")
 }
 
-test "from any other step, setting the seats is followed by a reading" {
+test "at any step of a descent, setting the seats is followed by a reading" {
   tab = coming_down_early()
   step = each("reading", "packing", "stroke", "done")
   if step != "reading" { record_all(tab, ["3", "3", "3", "3", "3", "3"]) }
