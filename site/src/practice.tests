@@ -1,6 +1,7 @@
 // Practicing on the pretend bridge.
-import test_tabs { css }
-import ./crew { heading, pack, record, set_up, start, start_practice }
+import csv
+import test_tabs { css, open_tab }
+import ./crew { heading, pack, record, set_up, spreadsheet, start, start_practice }
 
 with test_tabs
 
@@ -46,4 +47,14 @@ test "a real job never offers made-up readings, even after a practice" {
   start(tab)
   pack(tab)
   expect not tab.is_visible("Work the jack") and not tab.is_visible("Practice")
+}
+
+test "a practice with a blank name is an unnamed bridge, and its log downloads as a practice's" {
+  tab = open_tab("/")
+  tab.type("Name", "   ")
+  start_practice(tab)
+  expect tab.texts(css("h1")) == ["Unnamed bridge"]
+  first = csv.rows(spreadsheet(tab), ',')[1]
+  expect first[3].starts_with("Unnamed bridge. Target lift 15.0 mm.")
+  expect tab.downloads()[0].name == "practice-log.csv"
 }

@@ -142,3 +142,18 @@ test "a restatement starts from the chosen jack's stack, and says how many plate
   tab.reload()
   expect tab.texts(css(".total"))[..2] == ["One plate, 2.0 mm", "2 + 2 + 1 = 5.0 mm"]
 }
+
+test "a halt lists its first four reasons, and the log has them all" {
+  tab = example_at_first_lift()
+  record_all(tab, ["9", "0", "0", "0", "0", "0"])
+  reasons: List<Text> = [
+    "A1 is 9.0 mm above A2. The across limit is 4.0 mm.",
+    "A1 is 9.0 mm above A3. The across limit is 4.0 mm.",
+    "A1 is 9.0 mm above B1. The along limit is 6.0 mm.",
+    "A1 is 9.0 mm above B2. The diagonal limit is 7.0 mm.",
+    "A1 is 9.0 mm above B3. The diagonal limit is 7.0 mm.",
+  ]
+  expect heading(tab) == "Stop all jacks"
+  expect tab.texts(css(".breaches li")) == reasons[..4] + [Text("The log has 1 more.")]
+  expect logged(tab)[0] == "Raise A1 to 3.5 mm: 5.5 mm high. {reasons.join(" ")}"
+}

@@ -1,7 +1,9 @@
+import csv
 import test_tabs { BrowserTab, css }
 import ../crew {
-  at_target, begin_descent, example_at_the_top, example_with_clearance, go_back_up, heading, logged,
-  pack, read_again, record_all, restate,
+  at_target, begin_descent, come_down_early, example_at_first_lift, example_at_the_top,
+  example_with_clearance, go_back_up, heading, logged, pack, read_again, record_all, recount,
+  release, restate, set_seats, spreadsheet,
 }
 
 with test_tabs
@@ -14,6 +16,8 @@ fn making_room() -> BrowserTab {
   tab
 }
 
+const a1_settled = ["14.9", "15", "15", "15", "15", "15"]
+
 fn back_up_with_a1_settled() -> BrowserTab {
   tab = making_room()
   go_back_up(tab)
@@ -22,7 +26,8 @@ fn back_up_with_a1_settled() -> BrowserTab {
 }
 
 fn asks_only_about(tab: BrowserTab, names: [Str]) -> Bool {
-  tab.texts(css(".step .alert"))
+  heading(tab) == "Check the stacks"
+    and tab.texts(css(".step .alert"))
       == names.map(jack => "{jack}'s stack may not go back. Say what's under it.")
     and tab.count(css(".check")) == 0
     and not tab.is_visible("Confirm the packing")
@@ -72,7 +77,7 @@ test "a descent goes on from a restated stack, and one that still fits is just p
   expect tab.texts(css(".as-confirmed")) == ["A1: 10 + 5 = 15.0 mm"]
   expect not tab.is_visible("Restate a stack")
 
-  read_again(tab, ["14.9", "15", "15", "15", "15", "15"])
+  read_again(tab, a1_settled)
   expect asks_only_about(tab, ["A1"])
   restate(tab, "A1", [("10", "1"), ("1", "1")])
   expect heading(tab) == "Pack under A1 and A2" and tab.count(css(".as-confirmed")) == 0
@@ -96,4 +101,48 @@ test "each stack whose top is above its reading is named and offered, and the re
   tab.click("Save the stack")
   expect heading(tab) == "Pack under A2"
   expect tab.texts(css(".as-confirmed")) == ["A3: One plate, 5.0 mm"]
+}
+
+test "a stack that fits again is asked back, with nothing restated" {
+  set_time_limit(2m)
+  tab = making_room()
+  read_again(tab, a1_settled)
+  expect asks_only_about(tab, ["A1"])
+  read_again(tab, at_target)
+  expect heading(tab) == "Make room under A1"
+  expect tab.texts(css(".as-confirmed")) == ["A1: 10 + 5 = 15.0 mm"]
+}
+
+test "leaving “Check the stacks” for a recount or new seats disturbs no more stacks" {
+  set_time_limit(2m)
+  tab = making_room()
+  read_again(tab, a1_settled)
+  recount(tab, [])
+  expect logged(tab)[0].starts_with("On the truck: ") and asks_only_about(tab, ["A1"])
+  set_seats(tab, ["0", "0", "0", "0", "0", "0"])
+  expect heading(tab) == "Read every gauge"
+  record_all(tab, a1_settled)
+  expect asks_only_about(tab, ["A1"])
+}
+
+test "a disturbed stack that's restated in a halt is asked back as it was restated" {
+  tab = example_at_first_lift()
+  lifted = ["3.5", "0", "0", "0", "0", "0"]
+  record_all(tab, lifted)
+  expect heading(tab) == "Pack under A1"
+  read_again(tab, ["9", "0", "0", "0", "0", "0"])
+  expect heading(tab) == "Stop all jacks"
+  restate(tab, "A1", [("2", "1")])
+  record_all(tab, lifted)
+  release(tab)
+  expect heading(tab) == "Put the stacks back"
+  expect tab.texts(css(".as-confirmed")) == ["A1: One plate, 2.0 mm"]
+
+  pack(tab)
+  come_down_early(tab)
+  go_back_up(tab)
+  entries = csv.rows(spreadsheet(tab), ',')[1..]
+  expect entries.size == 10
+  expect entries[4][2..4] == ["Stack", "A1 restated: One plate, 2.0 mm. It was: No plates."]
+  expect entries[9][2..4] == ["Turn", "Going back up."]
 }

@@ -1,10 +1,10 @@
-// Landing the deck on bearings of another height. Each test begins from the millimeter example.
+// Landing the deck on bearings of another height.
 import csv
-import test_tabs { BrowserTab, css }
+import test_tabs { BrowserTab, css, open_tab }
 import ../crew {
   at_target, begin_descent, come_down_early, example_at_first_lift, example_at_the_top,
   example_with_clearance, follow, go_back_up, heading, jacks, logged, make_strokes, pack,
-  record_all, release, set_seats, spreadsheet,
+  record_all, release, set_seats, spreadsheet, start,
 }
 
 with test_tabs
@@ -206,4 +206,19 @@ test "the form has the present seats and a minus sign, and the spreadsheet has e
   expect rows.size == 6
     and rows[5][2..4]
       == ["Seats", "Seats set: A1 1.0 mm, A2 1.25 mm, A3 0.0 mm, B1 2.0 mm, B2 3.0 mm, B3 3.5 mm."]
+}
+
+test "a stroke to a seat of 1/64 inch isn't rounded to a gauge's last digit" {
+  tab = open_tab("/")
+  tab.type("Units", "Inches")
+  start(tab)
+  pack(tab)
+  eighths = List.filled(6, "1/8")
+  record_all(tab, eighths)
+  come_down_early(tab)
+  set_seats(tab, ["1/64", "0", "0", "0", "0", "0"])
+  record_all(tab, eighths)
+  pack(tab)
+  expect heading(tab) == "Lower A1 by 0.109375 in"
+  expect tab.texts(css(".dial dt, .dial dd")) == ["Gauge now", "0.125", "Stop at", "0.015625"]
 }

@@ -32,6 +32,36 @@ test "too few plates are found out before anyone pumps" {
   ]
 }
 
+test "a job of more than 2,000 strokes is turned down" {
+  set_time_limit(2m)
+  (longest, verdict) = each(
+    (
+      "0.1",
+      "The plates will do. If every stroke lands true, it takes 870 strokes up and 840 down.",
+    ),
+    ("0.09", "That would take more than 2,000 strokes. Check the figures and their units."),
+  )
+  tab = open_tab("/")
+  tab.type("Longest stroke", longest)
+  wait(1s)
+  expect tab.texts(css(".verdict")) == [verdict]
+  expect tab.is_enabled("Start the job") == (longest == "0.1")
+}
+
+test "plates that run short on the way down stop the rehearsal there, and the job can't start" {
+  tab = open_tab("/")
+  for row, count in ["6", "5", "8", "2"] { tab.type("Count {row + 1}", count) }
+  wait(1s)
+  expect tab.texts(css(".verdict")) == [
+    "The plates run short on the way down. With A3 at 9.5 mm, the plates only stack to 7.0 mm. The gap may be 1.5 mm at most.",
+  ]
+  expect tab.is_disabled("Start the job") and tab.is_disabled("Practice on a pretend bridge")
+
+  slider = "Place in the rehearsal"
+  tab.type(slider, tab.attribute(slider, "max") else panic("the slider has an end"))
+  expect tab.is_visible("Stroke 25: Lower A3 to 9.5 mm")
+}
+
 test "a change of units swaps the example, and leaves typed figures as they are" {
   tab = open_tab("/")
   tab.type("Units", "Inches")
