@@ -67,6 +67,18 @@ test "a closed job that was saved below zero is halted once, and remembers its d
   ]
 }
 
+test "a job that opens halted logs gauges below zero, then limits, then packing" {
+  (bare, packed) = (`"stacks":[{"plates":[],"height":0}`, `"stacks":[{"plates":[200],"height":200}`)
+  (before, some(after)) = below_zero.lines()[0].cut_text(`"step":`) else panic("a job has a step")
+  (_, some(log)) = after.cut_text(`"log":`) else panic("a job has a log")
+  state = before.replace("[-100,200,0,0]", "[-100,350,0,-51]").replace(bare, packed)
+  tab = opened_with(state + `"step":"halted","log":` + log)
+  expect logged(tab)[0]
+    == "Halted when the saved job was opened. A1 reads below zero. B2 reads below zero. "
+      + "A2 is 4.5 mm above A1. The across limit is 4.0 mm. "
+      + "A1 reads lower than its 2.0 mm of packing."
+}
+
 // An earlier version started this with a tolerance of 2 mm and a gap of 1.5.
 const wide_tolerance: Str = embed "golden/wide-tolerance.json"
 

@@ -23,7 +23,7 @@ pub type JobV1 {
   claim @packing.stacks.size == @heights.size
   claim @plan.clearance == 0
   // allow(slow-guard): there are 20 jacks at most.
-  claim @step is :halted or is_in_order(@plan, @packing.stacks, @heights)
+  claim @step is :halted or was_in_order(@plan, @packing.stacks, @heights)
   claim if @step is :move(stroke) {
     was_safe(@plan, @heights, @direction, stroke)
       and @log.size > 0
@@ -45,13 +45,13 @@ pub type JobV1 {
 
 pub JobV1 is Json
 
-spec fn is_in_order(plan: Plan, stacks: [Stack], heights: [Height]) -> Bool {
+// These rules are as they were before there were seats or a clearance, and JobV2 has them too.
+pub spec fn was_in_order(plan: Plan, stacks: [Stack], heights: [Height]) -> Bool {
   is_within_limits(plan, heights) and every jack in 0..heights.size {
     stacks[jack].height <= 0 or heights[jack] + plan.tolerance >= stacks[jack].height
   }
 }
 
-// These rules are as they were before there were seats or a clearance, and JobV2 has them too.
 pub spec fn was_sound(
   proposal: Proposal,
   plan: Plan,
