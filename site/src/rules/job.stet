@@ -1,7 +1,7 @@
 // One jacking job. It goes round and round: confirm the packing, move one jack, read the gauges.
 import json { Json }
 import ./backup {
-  Shortage, are_the_shortages, can_back_up, fits, is_backed_up, is_clear, is_real, may_build, top,
+  Shortage, are_the_shortages, can_back_up, fits, is_backed_up, is_clear, is_real, top,
 }
 import ./breaches { are_the_breaches, find_breaches, is_in_order }
 import ./job_v2 { JobV2 }
@@ -9,26 +9,16 @@ import ./length { Height, Positive }
 import ./log { Breach, Entry, Event, Reading, Release, Restack, are_the_changes }
 import ./packing { Packing, can_build, can_build_in_order, spare }
 import ./plan { Plan }
-import ./seats { below_seats, can_land_on, faults_in, is_above_bearings, zero_seats }
+import ./seats { can_land_on, faults_in, is_above_bearings, zero_seats }
+import ./sequence {
+  Step, follows_packing, is_sound, leads_to, packing_step, step_after_packing, step_after_pick,
+}
 import ./stack { Pile, Stack, copies_in, count_in }
 import ./stroke {
   Direction, Stroke, gains_most, goes_furthest, has_arrived, has_room, height_after, is_safe,
-  next_stroke, stroke_for,
+  stroke_for,
 }
-import ./twist { excesses, is_excess, is_within_limits, permitted }
-
-// What the crew is being told to do now.
-pub type Step =
-  | pack(Proposal)
-  | move(Stroke)
-  | read_gauges
-  | find_plates(Shortage)
-  | hold
-  | done
-  | halted
-
-// The packing to build, and the stroke that will follow it.
-pub data Proposal { packing: Packing, next: Stroke? }
+import ./twist { permitted }
 
 pub type Refusal =
   | out_of_turn
@@ -199,16 +189,6 @@ spec fn plans_well(job: Job) -> Bool {
   }
 }
 
-// The step is this jack's stroke, or what has to be done before it.
-spec fn leads_to(step: Step, jack: Size) -> Bool {
-  match step {
-    :move(stroke) => stroke.jack == jack
-    :pack(proposal) => proposal.next is some(stroke) and stroke.jack == jack
-    :find_plates(_) => true
-    :read_gauges | :hold | :done | :halted => false
-  }
-}
-
 // The jack's stack is due to be put back, and is too tall for where the deck now is.
 spec fn may_not_go_back(job: Job, jack: Size) -> Bool {
   job.step is :pack(_)
@@ -237,33 +217,6 @@ spec fn was_logged_at(log: [Entry], earlier: [Entry], at: Moment) -> Bool {
   log.size == earlier.size + 1 and log[earlier.size].at == at
 }
 
-// A proposal has the same plates on hand, asks for no stack that won't fit, and leads somewhere
-// safe.
-pub spec fn is_sound(
-  proposal: Proposal,
-  plan: Plan,
-  seats: [Height],
-  now: Packing,
-  heights: [Height],
-  direction: Direction,
-) -> Bool {
-  stacks = proposal.packing.stacks
-  leads_on = match proposal.next {
-    some(stroke) => is_safe(plan, seats, heights, direction, stroke)
-    none => has_arrived(plan, seats, heights, direction)
-  }
-
-  leads_on
-    and proposal.packing.stock == now.stock
-    and stacks.size == heights.size
-    and now.stacks.size == heights.size
-    and is_clear(plan, seats, stacks, direction, proposal.next)
-    and every jack in 0..heights.size {
-      stacks[jack] == now.stacks[jack]
-        or may_build(plan, stacks[jack], seats[jack], heights[jack], direction)
-    }
-}
-
 pub fn Job.new(take plan: Plan, take stock: Map<Positive, Size>, at: Moment) -> Job {
   claim result.plan == plan and result.packing.stock == stock and result.step is :pack(_)
   claim every stack in result.packing.stacks { stack.plates.is_empty() }
@@ -281,34 +234,6 @@ pub fn Job.new(take plan: Plan, take stock: Map<Positive, Size>, at: Moment) -> 
   step = packing_step(plan, seats, packing, heights, :up)
   first = Entry { at, event: :started(packing.on_truck()) }
   Job { plan, direction: :up, seats, heights, packing, step, log: [first] }
-}
-
-fn packing_step(
-  plan: Plan,
-  seats: [Height],
-  packing: Packing,
-  heights: [Height],
-  direction: Direction,
-  picked: Size? = none,
-) -> Step {
-  proved require is_within_limits(plan, heights) and packing.stacks.size == heights.size
-  proved require seats.size == heights.size and can_land_on(plan, seats)
-  proved require if picked is some(jack) { has_room(plan, seats, heights, direction, jack) }
-  claim result is :pack(proposal)
-    and is_sound(proposal, plan, seats, packing, heights, direction)
-    and can_build_in_order(packing, proposal.packing.stacks)
-    and (if picked is some(jack) { leads_to(result, jack) })
-    and (if proposal.next is some(stroke) {
-      goes_furthest(plan, seats, heights, direction, stroke)
-        and (picked is not none or gains_most(plan, seats, heights, direction, stroke))
-    })
-
-  next = match picked {
-    some(jack) => stroke_for(plan, seats, heights, direction, jack)
-    none => next_stroke(plan, seats, heights, direction)
-  }
-
-  :pack(Proposal { packing: backup.propose(plan, seats, packing, heights, direction, next), next })
 }
 
 // The stroke that the crew has been told to make, if there is one.
@@ -473,72 +398,6 @@ pub fn Job.confirm_packing(edit self, at: Moment) {
   @log.push(Entry { at, event: :packed(changes) })
 }
 
-// All that the crew can be told once it has built a proposal, and when.
-spec fn follows_packing(
-  step: Step,
-  plan: Plan,
-  built: Proposal,
-  heights: [Height],
-  direction: Direction,
-) -> Bool {
-  packing = built.packing
-  match step {
-    // The stroke is the one that was packed for, and the plates can follow a lift.
-    :move(stroke) => built.next == some(stroke)
-      and (direction == :down or can_back_up(plan, packing, stroke.jack, stroke.to))
-    // Plates are only called for on the way up, for where a jack is or is about to be.
-    :find_plates(shortage) => direction == :up
-      and is_real(shortage, plan, packing)
-      and (shortage.height == heights[shortage.jack]
-        or (built.next is some(stroke)
-          and stroke.jack == shortage.jack
-          and stroke.to == shortage.height))
-    // Packing again makes some stack taller and none shorter, so it can't go on for ever.
-    :pack(again) => again.next == built.next
-      and again.packing.stacks != packing.stacks
-      and every jack in 0..heights.size {
-        again.packing.stacks[jack] == packing.stacks[jack]
-          or again.packing.stacks[jack].height > packing.stacks[jack].height
-      }
-    :hold => built.next is none and direction == :up
-    :done => built.next is none and direction == :down
-    :read_gauges | :halted => false
-  }
-}
-
-// A want of plates stops a lift. It doesn't stop a descent, which is the way out of trouble.
-fn step_after_packing(
-  plan: Plan,
-  seats: [Height],
-  proposal: Proposal,
-  heights: [Height],
-  direction: Direction,
-) -> Step {
-  proved require is_sound(proposal, plan, seats, proposal.packing, heights, direction)
-  proved require can_land_on(plan, seats)
-
-  // Stacks are rebuilt in order, so a later one may have freed plates that an earlier one needs.
-  tighter = backup.propose(plan, seats, proposal.packing, heights, direction, proposal.next)
-  if tighter.stacks != proposal.packing.stacks {
-    return :pack(Proposal { packing: tighter, next: proposal.next })
-  }
-
-  if direction == :down { return :move(proposal.next else return :done) }
-  if backup.shortage_now(plan, proposal.packing, heights) is some(shortage) {
-    return :find_plates(shortage)
-  }
-
-  lift_step(plan, proposal.packing, proposal.next else return :hold)
-}
-
-fn lift_step(plan: Plan, packing: Packing, stroke: Stroke) -> Step {
-  if backup.shortage_after(plan, packing, stroke) is some(shortage) {
-    return :find_plates(shortage)
-  }
-
-  :move(stroke)
-}
-
 // The jacks that the crew may pick in place of the one that it's been told to move.
 pub fn Job.other_jacks(self) -> List<Size> {
   claim every jack: Size { result.has(jack) == may_pick(self, jack) }
@@ -615,25 +474,6 @@ spec fn follows_pick(job: Job, picked: Size) -> Bool {
     :pack(_) => job.direction == :down
     :read_gauges | :hold | :done | :halted => false
   }
-}
-
-// The confirmed packing suits any lift. On the way down it was built for the dropped stroke, so it
-// may be in this one's way, and too low under the jack that now stays up.
-fn step_after_pick(
-  plan: Plan,
-  seats: [Height],
-  packing: Packing,
-  heights: [Height],
-  direction: Direction,
-  stroke: Stroke,
-) -> Step {
-  proved require is_safe(plan, seats, heights, direction, stroke) and can_land_on(plan, seats)
-
-  if direction == :up { return lift_step(plan, packing, stroke) }
-  needed = backup.propose(plan, seats, packing, heights, :down, stroke)
-  is_ready = needed.stacks == packing.stacks
-    and backup.shortages_below(plan, seats, packing, heights, stroke).is_empty()
-  if is_ready { :move(stroke) } else { :pack(Proposal { packing: needed, next: stroke }) }
 }
 
 // The gauges may be read at any step, and a reading is never turned down for what it says.

@@ -1,11 +1,11 @@
 // A job as it was saved before a gauge below zero halted it. Don't change this to follow Job.
 import json { Json }
 import ./backup { is_backed_up }
-import ./job { Proposal, Step }
 import ./length { Height }
 import ./log { Entry }
 import ./packing { Packing, can_build_in_order }
 import ./plan { Plan }
+import ./sequence { Proposal, Step }
 import ./stack { Stack }
 import ./stroke { Direction, Stroke }
 import ./twist { is_within_limits, permitted }

@@ -1,12 +1,12 @@
 // A job as it was saved before it had seats. Don't change this to follow Job.
 import json { Json }
 import ./backup { is_backed_up }
-import ./job { Step }
 import ./job_v1 { JobV1, had_arrived, was_clear, was_in_order, was_safe, was_sound }
 import ./length { Height }
 import ./log { Breach, Entry }
 import ./packing { Packing, can_build_in_order }
 import ./plan { Plan }
+import ./sequence { Step }
 import ./stroke { Direction }
 import ./twist { excesses, is_excess }
 

@@ -1,8 +1,9 @@
 // Says which plates to move, and waits until the crew has ticked off each stack.
 import ../rules/checklist { Check, checks_for, last_check }
-import ../rules/job { Job, Proposal }
+import ../rules/job { Job }
 import ../rules/log { Restack }
 import ../rules/plan { Plan }
+import ../rules/sequence { Proposal }
 import ../session
 import ../wording { describe_shortages, describe_stack, list_piles }
 import ./stacks { StackPicture }
