@@ -27,7 +27,7 @@ pub fn checks_for(job: Job) -> List<Check> {
       or (result.has(:gauges_as_recorded) and result.has(:cribbing_to_zero))
   }
 
-  // Stacks that are in doubt are put back before anything else is done.
+  // Disturbed stacks are put back before anything else is done.
   claim if asks_for_packing(job) and not job.disturbed.is_empty() {
     result.size > 0 and result[0] is :stacks_put_back
   }
@@ -42,7 +42,7 @@ pub fn checks_for(job: Job) -> List<Check> {
   // There's always a line to tick.
   claim if asks_for_packing(job) { not (result.is_empty() and job.changes().is_empty()) }
 
-  if job.step is not :pack(_) or not job.jacks_to_restate().is_empty() { return [] }
+  if job.instruction() is not :pack(_) { return [] }
   var checks = List<Check>()
   if not job.disturbed.is_empty() { checks.push(:stacks_put_back) }
   if job.is_before_first_packing() {
@@ -61,13 +61,13 @@ pub fn checks_for(job: Job) -> List<Check> {
 pub fn last_check(job: Job) -> Check? {
   // Once people may be under the deck, no packing is confirmed without this if some jack needs
   // lifting, or a stroke would follow. Before then it's never asked.
-  claim if job.step is :pack(proposal) and job.has_held() {
+  claim if asks_for_packing(job) and job.step is :pack(proposal) and job.has_held() {
     result is some(:everyone_out)
       or (has_arrived(job.plan, job.seats, job.heights, :up) and proposal.next is none)
   } else {
     result is none
   }
 
-  :pack(proposal) = job.step else return none
+  :pack(proposal) = job.instruction() else return none
   if proposal.next is not none and job.has_held() { :everyone_out } else { none }
 }

@@ -14,7 +14,8 @@ import ./packing { Packing, can_build, can_build_in_order, spare }
 import ./plan { Plan }
 import ./seats { can_land_on, faults_in, is_above_bearings, zero_seats }
 import ./sequence {
-  Step, follows_packing, is_sound, leads_to, packing_step, step_after_packing, step_after_pick,
+  Instruction, Step, follows_packing, is_sound, leads_to, packing_step, step_after_packing,
+  step_after_pick,
 }
 import ./stack { Pile, Stack, copies_in, count_in }
 import ./stroke {
@@ -170,6 +171,36 @@ pub fn Job.new(take plan: Plan, take stock: Map<Positive, Size>, at: Moment) -> 
   step = packing_step(plan, seats, packing, heights, :up)
   first = Entry { at, event: :started(packing.on_truck()) }
   Job { plan, direction: :up, seats, heights, packing, step, log: [first] }
+}
+
+// Whatever asks for packing, or takes a confirmation, goes by this and not by `step`.
+pub fn Job.instruction(self) -> Instruction {
+  claim match result {
+    :check_stacks(jacks) => @step is :pack(_)
+      and not asks_for_packing(self)
+      and not jacks.is_empty()
+      and every jack: Size { jacks.has(jack) == may_not_go_back(self, jack) }
+    :pack(proposal) => asks_for_packing(self) and @step == :pack(proposal)
+    :move(stroke) => @step == :move(stroke)
+    :read_gauges => @step is :read_gauges
+    :find_plates(shortage) => @step == :find_plates(shortage)
+    :hold => @step is :hold
+    :done => @step is :done
+    :halted => @step is :halted
+  }
+
+  match @step {
+    :pack(proposal) => {
+      jacks = @too_tall_to_go_back()
+      if jacks.is_empty() { :pack(proposal) } else { :check_stacks(jacks) }
+    }
+    :move(stroke) => :move(stroke)
+    :read_gauges => :read_gauges
+    :find_plates(shortage) => :find_plates(shortage)
+    :hold => :hold
+    :done => :done
+    :halted => :halted
+  }
 }
 
 // The stroke that the crew has been told to make, if there is one.

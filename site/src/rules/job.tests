@@ -208,7 +208,7 @@ test "a reading below its seat halts the job, up or down, in place of one below 
   expect job.breaches() == [Breach.below_seat(0, -100), :below_zero(1), :below_seat(2, 200)]
 }
 
-test "setting the seats part way through a packing step leaves its stacks in doubt" {
+test "setting the seats part way through a packing step leaves its stacks disturbed" {
   var job = at_the_top(100)
   job.turn(:down, noon)
   job.record(copy job.heights, noon)
@@ -366,13 +366,25 @@ test "a pick outlasts a restated stack, and only a stack that may not go back is
   job.confirm_packing(noon)
   job.pick(3, noon)
   job.recount(plenty, noon)
-  expect job.jacks_to_restate() == [3]
+  expect job.instruction() == :check_stacks([3]) and job.restatable_jacks() == [3]
   expect job.restate(each(0, 1), Stack.empty(), noon) fails :out_of_turn
 
   job.restate(3, Stack.empty(), noon)
   expect job.disturbed == Set.of([Size(0)])
   job.confirm_packing(noon)
   expect job.stroke()?.jack == 3
+}
+
+test "while a stack is checked, there's no packing to build or to be warned of" {
+  var job = Job(four_jacks, stock_of([(500, 8)]), noon)
+  job.record([1000, 1000, 1000, 1000], noon)
+  job.confirm_packing(noon)
+  job.turn(:down, noon)
+  job.record([1000, 1000, 1000, 1000], noon)
+  expect job.changes().size == 1 and job.descent_warnings().size == 1
+  job.record([990, 1000, 1000, 1000], noon)
+  expect job.instruction() == :check_stacks([0])
+  expect job.changes().is_empty() and job.descent_warnings().is_empty()
 }
 
 test "the deck has held from when it's up and packed until the job turns, each time that it's up" {

@@ -238,7 +238,8 @@ fn check_agreement(site: Site, job: Job) {
   expect job.stuck_jack() == if is_stuck { site.stuck?.jack } else { none }
   expect job.breaches().is_empty() != site.would_halt(site.heights)
   expect job.disturbed == site.in_hand
-  expect job.step is not :pack(_) or job.jacks_to_restate() == site.too_tall()
+  to_check = if job.instruction() is :check_stacks(jacks) { jacks } else { [] }
+  expect job.step is not :pack(_) or to_check == site.too_tall()
   match job.step {
     :move(stroke) => check_stroke(site, job, stroke)
     :find_plates(shortage) => {

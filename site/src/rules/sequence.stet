@@ -10,8 +10,20 @@ import ./stroke {
 }
 import ./twist { is_within_limits }
 
-// What the crew is being told to do now.
+// Where a job stands, as it's saved.
 pub type Step =
+  | pack(Proposal)
+  | move(Stroke)
+  | read_gauges
+  | find_plates(Shortage)
+  | hold
+  | done
+  | halted
+
+// What the crew is told to do now. That's the job's step, unless its packing has to wait for these
+// jacks' stacks to be restated. The wait follows from the rest of the job, so it isn't saved.
+pub type Instruction =
+  | check_stacks(jacks: List<Size>)
   | pack(Proposal)
   | move(Stroke)
   | read_gauges

@@ -61,7 +61,7 @@ pub view Detours(job: Job, typed: List<Text>) {
         <Icon name={icons.truck}/>"Recount the truck"
       </button>
     }
-    if job.step is :halted or not job.jacks_to_restate().is_empty() {
+    if not job.restatable_jacks().is_empty() {
       <button class="ghost" on.click={@open = :restate}>
         <Icon name={icons.layers}/>"Restate a stack"
       </button>

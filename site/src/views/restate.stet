@@ -7,12 +7,7 @@ import ../wording { describe_top }
 import ./fields { PlateRows, rows_of }
 
 pub view Restate(job: Job) {
-  live choices = if job.step is :halted {
-    List.filled_by(job.heights.size, it => Size(it))
-  } else {
-    job.jacks_to_restate()
-  }
-
+  live choices = job.restatable_jacks()
   var jack = @choices[0]
 
   <label>

@@ -27,8 +27,8 @@ view CurrentStep(job: Job, edit release: Release) {
   var typed = blank_gauges(job)
 
   <section class="panel step" class.halted={job.step is :halted} aria-label="What to do now">
-    match job.step {
-      :pack(_) if not job.jacks_to_restate().is_empty() => <RestateStep job={job}/>
+    match job.instruction() {
+      :check_stacks(jacks) => <CheckStacksStep job={job} jacks={jacks}/>
       :pack(proposal) => <PackStep job={job} proposal={proposal}/>
       :move(_) => <MoveStep job={job} typed={edit @typed}/>
       :read_gauges => <ReadStep job={job}/>
@@ -127,10 +127,10 @@ view ReadStep(job: Job) {
   <Readings job={job}/>
 }
 
-view RestateStep(job: Job) {
+view CheckStacksStep(job: Job, jacks: List<Size>) {
   <Title kicker="Packing">"Check the stacks"</Title>
   <StuckWarning job={job}/>
-  for jack in job.jacks_to_restate() {
+  for jack in jacks {
     <p class="alert warning">
       "{job.plan.layout.jack_name(jack)}'s stack may not go back. Say what's under it."
     </p>

@@ -1,7 +1,7 @@
 // A packing step: what it asks for, and confirming it or recounting the truck.
 part of job
 
-// A packing step asks for nothing while it has such a stack.
+// A packing step asks for nothing while it has a stack that may not go back.
 pub spec fn asks_for_packing(job: Job) -> Bool {
   job.step is :pack(_) and every jack in 0..job.heights.size { not may_not_go_back(job, jack) }
 }
@@ -14,21 +14,23 @@ pub fn Job.changes(self) -> List<Restack> {
     result.is_empty()
   }
 
-  :pack(proposal) = @step else return []
-  if not @jacks_to_restate().is_empty() { return [] }
+  :pack(proposal) = @instruction() else return []
   log.restacks(@packing.stacks, proposal.packing.stacks)
 }
 
 // A want of plates doesn't stop a descent, but the crew hears of it before confirming the packing.
 pub fn Job.descent_warnings(self) -> List<Shortage> {
-  claim if @direction == :down and @step is :pack(proposal) and proposal.next is some(stroke) {
+  claim if @direction == :down
+      and asks_for_packing(self)
+      and @step is :pack(proposal)
+      and proposal.next is some(stroke) {
     are_the_shortages(result, @plan, @seats, proposal.packing, @heights, stroke)
   } else {
     result.is_empty()
   }
 
   if @direction == :up { return [] }
-  :pack(proposal) = @step else return []
+  :pack(proposal) = @instruction() else return []
   backup.shortages_below(@plan, @seats, proposal.packing, @heights, proposal.next else return [])
 }
 
@@ -65,9 +67,13 @@ pub fn Job.confirm_packing(edit self, at: Moment) {
     }
   }
 
-  :pack(proposal) = copy @step else fail Refusal.out_of_turn
-  if not @jacks_to_restate().is_empty() { fail Refusal.impossible_stack }
-  changes = @changes()
+  proposal = match @instruction() {
+    :pack(due) => due
+    :check_stacks(_) => fail Refusal.impossible_stack
+    else => fail Refusal.out_of_turn
+  }
+
+  changes = log.restacks(@packing.stacks, proposal.packing.stacks)
   @step = step_after_packing(@plan, @seats, proposal, @heights, @direction)
   @packing = proposal.packing
   @disturbed = Set()

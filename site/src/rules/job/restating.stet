@@ -9,7 +9,7 @@ spec fn is_being_rebuilt(job: Job, jack: Size) -> Bool {
     and proposal.packing.stacks[jack] != job.packing.stacks[jack]
 }
 
-// The stacks that are in doubt if the crew leaves this step without confirming it.
+// The stacks that are disturbed if the crew leaves this step without confirming it.
 fn Job.disturbed_by_leaving(self) -> Set<Size> {
   claim every jack: Size {
     result.has(jack) == (@disturbed.has(jack) or is_being_rebuilt(self, jack))
@@ -29,7 +29,7 @@ spec fn may_not_go_back(job: Job, jack: Size) -> Bool {
 }
 
 // The jacks whose stacks may not go back. The packing waits until the crew says what's under each.
-pub fn Job.jacks_to_restate(self) -> List<Size> {
+fn Job.too_tall_to_go_back(self) -> List<Size> {
   claim every jack: Size { result.has(jack) == may_not_go_back(self, jack) }
   claim asks_for_packing(self) == (@step is :pack(_) and result.is_empty())
 
@@ -44,6 +44,19 @@ pub fn Job.jacks_to_restate(self) -> List<Size> {
 
 fn Job.is_too_tall(self, jack: Size, stack: Stack) -> Bool {
   not stack.plates.is_empty() and @plan.top_of(stack) > @heights[jack]
+}
+
+// Any stack may be restated in a halt, and otherwise only one that may not go back.
+pub fn Job.restatable_jacks(self) -> List<Size> {
+  claim every jack: Size {
+    result.has(jack) == (jack < @heights.size and (@step is :halted or may_not_go_back(self, jack)))
+  }
+
+  match @instruction() {
+    :halted => List.filled_by(@heights.size, jack => Size(jack))
+    :check_stacks(jacks) => jacks
+    else => []
+  }
 }
 
 // Why a stack can't be as the crew has restated it. The pile is all that there is of that size.
@@ -63,7 +76,7 @@ pub fn Job.objection_to(self, jack: Size, stack: Stack) -> Objection? {
   claim (result is none) == could_stand(self, jack, stack)
 
   if @packing.too_few_for(jack, stack) is some(pile) { return :not_on_hand(pile) }
-  may_be_untouched = @jacks_to_restate().has(jack) and stack == @packing.stacks[jack]
+  may_be_untouched = @too_tall_to_go_back().has(jack) and stack == @packing.stacks[jack]
   if @is_too_tall(jack, stack) and not may_be_untouched { return :too_tall }
   none
 }
@@ -100,7 +113,7 @@ pub fn Job.restate(edit self, jack: Size, stack: Stack, at: Moment) {
         == spare(old @packing, thickness) + copies_in((old @packing.stacks)[jack].plates, thickness)
   }
 
-  if @step is not :halted and not @jacks_to_restate().has(jack) { fail Refusal.out_of_turn }
+  if not @restatable_jacks().has(jack) { fail Refusal.out_of_turn }
   if @objection_to(jack, stack) is not none { fail Refusal.impossible_stack }
   change = Restack { jack, before: @packing.stacks[jack], after: stack }
   @packing.restate(jack, stack)
