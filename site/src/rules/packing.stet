@@ -1,7 +1,8 @@
 // Where the crew's plates are: in a stack beside some jack, or on the truck.
 import json { Json }
 import ./length { Positive }
-import ./stack { Pile, Stack, copies_in, count_in, into_piles, tallest_stack }
+import ./stack { Pile, Stack, copies_in, count_in, into_piles, thickest_first }
+import ./stack_search/tallest { tallest_stack }
 
 // How many plates of this thickness are in all the stacks together.
 pub spec fn in_use(stacks: [Stack], thickness: Int) -> Int {
@@ -86,8 +87,7 @@ fn free_plates(stock: Map<Positive, Size>, stacks: [Stack]) -> List<Pile> {
     piles.push(Pile { thickness, count: count - count_in_use(stacks, thickness) })
   }
 
-  piles.sort_by(pile => -pile.thickness)
-  piles
+  thickest_first(piles)
 }
 
 // Rebuilds one jack's stack as tall as will fit, from its own plates and those on the truck.

@@ -1,6 +1,7 @@
 // A small bridge for the rules' tests. Lengths are in hundredths of a millimeter.
 import ./length { Height, Positive }
 import ./plan { Layout, Limits, Plan }
+import ./stack { Pile }
 
 // The three limits differ, so that a test notices if one is used in place of another.
 pub const four_jacks = Plan {
@@ -17,6 +18,10 @@ pub const four_jacks = Plan {
 pub const at_zero: List<Height> = [0, 0, 0, 0]
 
 pub fn stock_of(pairs: [(Positive, Size)]) -> Map<Positive, Size> { Map.of(pairs, pair => pair) }
+
+pub fn piles_of(pairs: [(Positive, Size)]) -> List<Pile> {
+  pairs.map(((thickness, count)) => Pile { thickness, count })
+}
 
 pub const plenty = stock_of([(500, 8), (200, 8), (100, 4)])
 
