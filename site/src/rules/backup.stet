@@ -129,6 +129,11 @@ pub fn propose(
     }
   }
 
+  // Going up, nothing changes unless some gap is too wide.
+  claim if direction == :up and is_backed_up(plan, packing.stacks, heights) {
+    result.stacks == packing.stacks
+  }
+
   // If nothing changes, no gap that's too wide could be made any narrower.
   claim if result.stacks == packing.stacks
       and is_clear(plan, seats, packing.stacks, direction, next) {
@@ -218,18 +223,18 @@ pub spec fn is_backed_up(plan: Plan, stacks: [Stack], heights: [Height]) -> Bool
 }
 
 // The first jack where the deck stands too far above its packing.
-pub fn shortage_now(plan: Plan, packing: Packing, heights: [Height]) -> Shortage? {
-  require heights.size == packing.stacks.size
-  claim (result is none) == is_backed_up(plan, packing.stacks, heights)
+pub fn shortage_now(plan: Plan, stacks: [Stack], heights: [Height]) -> Shortage? {
+  require heights.size == stacks.size
+  claim (result is none) == is_backed_up(plan, stacks, heights)
   claim if result is some(found) {
     found.jack < heights.size
       and found.height == heights[found.jack]
-      and found.reach == top(plan, packing.stacks[found.jack])
+      and found.reach == top(plan, stacks[found.jack])
       and found.height - found.reach > plan.max_gap
   }
 
   for jack, height in heights {
-    packed_to = plan.top_of(packing.stacks[jack])
+    packed_to = plan.top_of(stacks[jack])
     if height - packed_to > plan.max_gap { return Shortage { jack, height, reach: packed_to } }
   }
 

@@ -30,8 +30,8 @@ test "plates come out before the deck goes down, and all of them at the end" {
 
 test "a shortage is seen before the lift that would cause it" {
   packing = packed_at([700, 700, 700, 700])
-  expect shortage_now(four_jacks, packing, [700, 700, 700, 700]) is none
-  expect shortage_now(four_jacks, packing, [700, 700, 801, 700])
+  expect shortage_now(four_jacks, packing.stacks, [700, 700, 700, 700]) is none
+  expect shortage_now(four_jacks, packing.stacks, [700, 700, 801, 700])
     == Shortage { jack: 2, height: 801, reach: 700 }
   expect shortage_after(four_jacks, packing, Stroke { jack: 0, from: 700, to: 1000 }) is none
   expect shortage_after(four_jacks, packing, Stroke { jack: 0, from: 700, to: 1001 })

@@ -14,13 +14,13 @@ import ./packing { Packing, can_build, can_build_in_order, spare }
 import ./plan { Plan }
 import ./seats { can_land_on, faults_in, is_above_bearings, zero_seats }
 import ./sequence {
-  Instruction, Step, follows_packing, is_sound, leads_to, packing_step, step_after_packing,
-  step_after_pick,
+  Instruction, Step, follows_packing, is_sound, is_up_and_packed, leads_to, packing_step,
+  step_after_packing, step_after_pick,
 }
 import ./stack { Pile, Stack, copies_in, count_in }
 import ./stroke {
-  Direction, Stroke, gains_most, goes_furthest, has_arrived, has_room, height_after, is_safe,
-  stroke_for,
+  Direction, Stroke, are_all_at_goal, gains_most, goes_furthest, has_arrived, has_room,
+  height_after, is_safe, stroke_for,
 }
 import ./twist { permitted }
 

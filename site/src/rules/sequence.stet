@@ -4,9 +4,10 @@ import ./length { Height }
 import ./packing { Packing, can_build_in_order }
 import ./plan { Plan }
 import ./seats { can_land_on }
+import ./stack { Stack }
 import ./stroke {
-  Direction, Stroke, gains_most, goes_furthest, has_arrived, has_room, is_safe, next_stroke,
-  stroke_for,
+  Direction, Stroke, are_all_at_goal, gains_most, goes_furthest, has_arrived, has_room, is_safe,
+  next_stroke, stroke_for,
 }
 import ./twist { is_within_limits }
 
@@ -134,6 +135,13 @@ pub spec fn follows_packing(
   }
 }
 
+// Every jack is at the target, and no gap is too wide.
+pub fn is_up_and_packed(plan: Plan, seats: [Height], stacks: [Stack], heights: [Height]) -> Bool {
+  require seats.size == heights.size and stacks.size == heights.size
+
+  are_all_at_goal(plan, seats, heights, :up) and backup.shortage_now(plan, stacks, heights) is none
+}
+
 // A want of plates stops a lift. It doesn't stop a descent, which is the way out of trouble.
 pub fn step_after_packing(
   plan: Plan,
@@ -145,6 +153,12 @@ pub fn step_after_packing(
   proved require is_sound(proposal, plan, seats, proposal.packing, heights, direction)
   proved require can_land_on(plan, seats)
 
+  // `Job.has_held` counts on this, since the log doesn't say which step a confirmation led to.
+  claim (result is :hold)
+    == (direction == :up
+      and proposal.next is none
+      and is_up_and_packed(plan, seats, proposal.packing.stacks, heights))
+
   // Stacks are rebuilt in order, so a later one may have freed plates that an earlier one needs.
   tighter = backup.propose(plan, seats, proposal.packing, heights, direction, proposal.next)
   if tighter.stacks != proposal.packing.stacks {
@@ -152,7 +166,7 @@ pub fn step_after_packing(
   }
 
   if direction == :down { return :move(proposal.next else return :done) }
-  if backup.shortage_now(plan, proposal.packing, heights) is some(shortage) {
+  if backup.shortage_now(plan, proposal.packing.stacks, heights) is some(shortage) {
     return :find_plates(shortage)
   }
 

@@ -37,6 +37,29 @@ pub spec fn has_arrived(
     and every jack in 0..heights.size { is_there(plan, seats[jack], heights[jack], direction) }
 }
 
+// The code asks this, and claims ask `is_there`, so that one slip can't fool both.
+pub fn is_at_goal(plan: Plan, seat: Height, height: Height, direction: Direction) -> Bool {
+  claim result == is_there(plan, seat, height, direction)
+
+  progress(height, direction) >= goal_of(plan, seat, direction) - plan.tolerance
+}
+
+pub fn are_all_at_goal(
+  plan: Plan,
+  seats: [Height],
+  heights: [Height],
+  direction: Direction,
+) -> Bool {
+  require seats.size == heights.size
+  claim result == has_arrived(plan, seats, heights, direction)
+
+  for jack, height in heights {
+    if not is_at_goal(plan, seats[jack], height, direction) { return false }
+  }
+
+  true
+}
+
 // The stroke starts from the jack's reading, moves it toward the goal and no further, and isn't too
 // long. It keeps every limit all the way, and still does if the crew overshoots by the tolerance.
 pub spec fn is_safe(
@@ -151,10 +174,10 @@ pub fn stroke_for(
       and goes_furthest(plan, seats, heights, direction, stroke)
   }
 
+  if is_at_goal(plan, seats[jack], heights[jack], direction) { return none }
+
   from = progress(heights[jack], direction)
   goal = goal_of(plan, seats[jack], direction)
-  if from >= goal - plan.tolerance { return none }
-
   var to = min(goal, from + plan.max_stroke)
   for other in 0..heights.size {
     invariant from < to <= min(goal, from + plan.max_stroke)
@@ -201,8 +224,8 @@ fn furthest_behind(plan: Plan, seats: [Height], heights: [Height], direction: Di
 
   var found: Size? = none
   for jack, height in heights {
+    if is_at_goal(plan, seats[jack], height, direction) { continue }
     reached = progress(height, direction)
-    if reached >= goal_of(plan, seats[jack], direction) - plan.tolerance { continue }
     if found is some(last) and progress(heights[last], direction) <= reached { continue }
     found = jack
   }

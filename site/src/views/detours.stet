@@ -1,5 +1,5 @@
 // The things that a crew may need to do out of the usual order.
-import icons { Icon }
+import icons { Drawing, Icon }
 import widgets/dialog
 import ../rules/draft { Problem, read_plates }
 import ../rules/job { Job }
@@ -11,12 +11,24 @@ import ./readings { Readings }
 import ./restate { Restate }
 import ./seats { SetSeats }
 
-table Form | title: Str {
-  pick     | "Use another jack"
-  readings | "Read the gauges again"
-  recount  | "Recount the truck"
-  restate  | "Restate a stack"
-  seats    | "Set the seats"
+table Form | title: Str              | icon: Drawing {
+  pick     | "Use another jack"      | icons.arrow_left_right
+  readings | "Read the gauges again" | icons.gauge
+  recount  | "Recount the truck"     | icons.truck
+  restate  | "Restate a stack"       | icons.layers
+  seats    | "Set the seats"         | icons.arrow_down_to_line
+}
+
+fn is_offered(form: Form, job: Job) -> Bool {
+  match form {
+    // A stroke that's withheld may have been made, so it can't be dropped.
+    :pick => session.shown_stroke is not none and not job.other_jacks().is_empty()
+    // The other steps already have the form for readings.
+    :readings => job.step is not :move(_) | :read_gauges and job.breaches().is_empty()
+    :recount => job.step is :pack(_) | :find_plates(_)
+    :restate => not job.restatable_jacks().is_empty()
+    :seats => job.offers_seats()
+  }
 }
 
 // `typed` is what's in the gauges under a stroke.
@@ -35,55 +47,23 @@ pub view Detours(job: Job, typed: List<Text>) {
     }
   }
 
-  // A stroke that's withheld may have been made, so it can't be dropped.
-  may_pick = session.shown_stroke is not none and not job.other_jacks().is_empty()
-
-  // The other steps already have the form for readings.
-  is_reading = job.step is :move(_) | :read_gauges or not job.breaches().is_empty()
-  is_off_bearings = List
-    .filled_by(job.seats.size, jack => job.heights[jack] - job.seats[jack])
-    .any(lift => lift > job.plan.tolerance)
-  has_plates_in = job.packing.stacks.any(stack => not stack.plates.is_empty())
+  offered = Form.all.filter(form => is_offered(form, job))
 
   <div class="detours">
-    if may_pick {
-      <button class="ghost" on.click={@open = :pick}>
-        <Icon name={icons.arrow_left_right}/>"Use another jack"
-      </button>
+    for form in offered {
+      <Detour title={form.title} icon={form.icon} on.click={@open = form}/>
     }
-    if not is_reading {
-      <button class="ghost" on.click={@open = :readings}>
-        <Icon name={icons.gauge}/>"Read the gauges again"
-      </button>
-    }
-    if job.step is :pack(_) | :find_plates(_) {
-      <button class="ghost" on.click={@open = :recount}>
-        <Icon name={icons.truck}/>"Recount the truck"
-      </button>
-    }
-    if not job.restatable_jacks().is_empty() {
-      <button class="ghost" on.click={@open = :restate}>
-        <Icon name={icons.layers}/>"Restate a stack"
-      </button>
-    }
-    if job.offers_seats() {
-      <button class="ghost" on.click={@open = :seats}>
-        <Icon name={icons.arrow_down_to_line}/>"Set the seats"
-      </button>
-    }
-    if job.step is not :halted | :hold {
-      if job.direction == :down {
-        <button class="ghost" on.click={turn(:up)}>
-          <Icon name={icons.arrow_up}/>"Go back up"
-        </button>
-      } else if is_off_bearings or has_plates_in {
-        <button class="ghost" on.click={turn(:down)}>
-          <Icon name={icons.arrow_down}/>"Come down early"
-        </button>
-      }
+    match job.early_turn() {
+      some(:up) => <Detour title="Go back up" icon={icons.arrow_up} on.click={turn(:up)}/>
+      some(:down) => <Detour
+        title="Come down early"
+        icon={icons.arrow_down}
+        on.click={turn(:down)}
+      />
+      none => {}
     }
   </div>
-  if @open is some(form) and (form is not :pick or may_pick) {
+  if @open is some(form) and (form is not :pick or offered.has(form)) {
     <dialog.AlertDialog aria-labelledby="detour" on.close={@open = none}>
       <div class="sheet">
         <h2 id="detour">{form.title}</h2>
@@ -98,6 +78,10 @@ pub view Detours(job: Job, typed: List<Text>) {
       </div>
     </dialog.AlertDialog>
   }
+}
+
+view Detour(title: Str, icon: Drawing, ...button) {
+  <button class="ghost" ...><Icon name={icon}/>{title}</button>
 }
 
 view Recount(job: Job) {

@@ -33,18 +33,16 @@ pub fn Job.has_held(self) -> Bool {
 
   if @direction == :down { return false }
   var heights = List.filled(@heights.size, Height(0))
-  var tops = List.filled(heights.size, @plan.top_of(Stack.empty()))
+  var stacks = List.filled(heights.size, Stack.empty())
   var was_held = false
   for entry in @log {
     match entry.event {
       :turned(_) => was_held = false
       :gauges_read(reading) => heights = reading.heights
-      :restated(change) => tops[change.jack] = @plan.top_of(change.after)
+      :restated(change) => stacks[change.jack] = change.after
       :packed(changes) => {
-        for change in changes { tops[change.jack] = @plan.top_of(change.after) }
-        is_up = heights.all(height => height >= @plan.target - @plan.tolerance)
-        gaps = List.filled_by(heights.size, jack => heights[jack] - tops[jack])
-        if is_up and gaps.all(gap => gap <= @plan.max_gap) { was_held = true }
+        for change in changes { stacks[change.jack] = change.after }
+        if is_up_and_packed(@plan, @seats, stacks, heights) { was_held = true }
       }
       else => continue
     }

@@ -19,6 +19,23 @@ pub fn Job.turn(edit self, direction: Direction, at: Moment) {
   @log.push(Entry { at, event: :turned(direction) })
 }
 
+// The way that the crew may turn out of the usual order. At the top, the descent is the usual
+// order. There's nothing to come down from while the deck is on its bearings with no plates under
+// it.
+pub fn Job.early_turn(self) -> Direction? {
+  claim (result is some(:up)) == (@step is not :halted | :hold and @direction == :down)
+  claim (result is some(:down))
+    == (@step is not :halted | :hold
+      and @direction == :up
+      and not (has_arrived(@plan, @seats, @heights, :down)
+        and every stack in @packing.stacks { stack.plates.is_empty() }))
+
+  if @step is :halted | :hold { return none }
+  if @direction == :down { return :up }
+  has_plates_in = @packing.stacks.any(stack => not stack.plates.is_empty())
+  if has_plates_in or not are_all_at_goal(@plan, @seats, @heights, :down) { :down } else { none }
+}
+
 // Seats can be set from when the deck is first up and packed, or a descent first begins.
 pub fn Job.offers_seats(self) -> Bool {
   claim if @step is :hold or @direction == :down { result }
