@@ -5,7 +5,7 @@ import ../rules/log { Release }
 import ../session
 import ../wording { describe_breach }
 import ./readings { Readings }
-import ./step { Title }
+import ./title { Title }
 
 // One knocked gauge can put its jack at odds with every other, and the log has them all.
 const breaches_shown = 4

@@ -7,7 +7,8 @@ import ../rules/sequence { Proposal }
 import ../session
 import ../wording { describe_shortages, describe_stack, list_piles }
 import ./stacks { StackPicture }
-import ./step { StuckWarning, Title }
+import ./title { Title }
+import ./warnings { StuckWarning }
 
 fn wording_of(check: Check, plan: Plan) -> Text {
   short = "{plan.unit.show(plan.clearance)} short of"

@@ -1,10 +1,26 @@
-// The form that says what a stack now holds, during a halt or when it may not go back.
+// The step that names the stacks that may not go back, and the form that says what a stack now
+// holds.
 import ../rules/draft { PlateRow, Problem, read_plates }
 import ../rules/job { Job, Objection }
 import ../rules/stack { Stack, into_piles }
 import ../session
 import ../wording { describe_top }
 import ./fields { PlateRows, rows_of }
+import ./title { Title }
+import ./warnings { StuckWarning }
+
+pub view CheckStacksStep(job: Job, jacks: List<Size>) {
+  <Title kicker="Packing">"Check the stacks"</Title>
+  <StuckWarning job={job}/>
+  for jack in jacks {
+    <p class="alert warning">
+      "{job.plan.layout.jack_name(jack)}'s stack may not go back. Say what's under it."
+    </p>
+  }
+  <p>
+    "The last packing step wasn't confirmed, and what stood there before is too tall for the deck's latest reading. Move no plates, and press “Restate a stack”."
+  </p>
+}
 
 pub view Restate(job: Job) {
   live choices = job.restatable_jacks()

@@ -1,9 +1,6 @@
 .step { display: flex; flex-direction: column; border-top: 5px solid var(--primary); gap: 1rem; }
 .halted { border-color: var(--destructive-fill); background: var(--destructive-soft); }
 
-.halted .kicker, .halted h2 { color: var(--destructive); }
-h2 { font-size: clamp(1.6rem, 3.2vw, 2.25rem); line-height: 1.15; letter-spacing: -0.02em; outline: none; scroll-margin-top: 12rem; }
-
 .dial { display: flex; align-items: center; margin: 0; padding: 0.75rem 0.5rem; border-radius: 10px; background: #1d2126; color: #f3f4f6; }
 .dial div { flex: 1; text-align: center; }
 .dial dt { color: #b5bbc4; font-size: 0.8125rem; }

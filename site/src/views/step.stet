@@ -12,7 +12,10 @@ import ./halt { HaltStep }
 import ./pack { PackStep }
 import ./readings { Readings, ReadingsForm, blank_gauges }
 import ./records { download_log }
+import ./restate { CheckStacksStep }
 import ./seats { SeatTable }
+import ./title { Title }
+import ./warnings { OverTarget, StuckWarning }
 
 pub view StepPanel(job: Job) {
   // This outlasts any readings that are taken during a halt.
@@ -40,37 +43,6 @@ view CurrentStep(job: Job, edit release: Release) {
     <OverTarget job={job}/>
     <Detours job={job} typed={@typed}/>
   </section>
-}
-
-// The heading takes the focus, and not a button, so that a key that's pressed twice confirms
-// nothing.
-pub view Title(kicker: Str, children: view()) {
-  <hgroup>
-    <p class="kicker">{kicker}</p>
-    <h2 tabindex="-1" autofocus>children()</h2>
-  </hgroup>
-}
-
-// This breaks no difference limit, so it doesn't halt the job, but the engineer should hear of it.
-view OverTarget(job: Job) {
-  highest =
-    List.filled_by(job.heights.size, jack => jack).max_by(jack => job.heights[jack]) else return
-  excess = job.heights[highest] - job.plan.target
-
-  if excess > job.plan.tolerance and job.direction == :up and job.step is not :halted {
-    jack = job.plan.layout.jack_name(highest)
-    <p class="alert warning">
-      "{jack} is {job.plan.unit.show(excess)} above the target. Tell your engineer."
-    </p>
-  }
-}
-
-pub view StuckWarning(job: Job) {
-  if job.stuck_jack() is some(jack) {
-    <p class="alert warning">
-      "{job.plan.layout.jack_name(jack)} didn't come down. If it's on its bearing, set its seat."
-    </p>
-  }
 }
 
 // The title and the form stay in place when a stroke gives way, and so do the typing and the focus.
@@ -125,19 +97,6 @@ view ReadStep(job: Job) {
     "Get everyone out from under the deck. It may have crept, so the next stroke comes from fresh readings."
   </p>
   <Readings job={job}/>
-}
-
-view CheckStacksStep(job: Job, jacks: List<Size>) {
-  <Title kicker="Packing">"Check the stacks"</Title>
-  <StuckWarning job={job}/>
-  for jack in jacks {
-    <p class="alert warning">
-      "{job.plan.layout.jack_name(jack)}'s stack may not go back. Say what's under it."
-    </p>
-  }
-  <p>
-    "The last packing step wasn't confirmed, and what stood there before is too tall for the deck's latest reading. Move no plates, and press “Restate a stack”."
-  </p>
 }
 
 view ShortStep(job: Job, shortage: Shortage) {
