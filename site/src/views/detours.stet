@@ -1,11 +1,10 @@
 // The things that a crew may need to do out of the usual order.
 import icons { Drawing, Icon }
 import widgets/dialog
-import ../rules/draft { Problem, read_plates }
 import ../rules/job { Job }
 import ../rules/stroke { Direction }
 import ../session
-import ./fields { PlateRows, rows_of }
+import ./fields { PlatesForm, rows_of }
 import ./pick { PickJack }
 import ./readings { Readings }
 import ./restate { Restate }
@@ -85,19 +84,13 @@ view Detour(title: Str, icon: Drawing, ...button) {
 }
 
 view Recount(job: Job) {
-  var rows = rows_of(job.plan.unit, job.packing.on_truck())
-  var problems = List<Problem>()
-
-  fn submit() {
-    var found = List<Problem>()
-    counted = read_plates(@rows, job.plan.unit, edit found)
-    @problems = found
-    if found.is_empty() { session.report(job, :recounted(counted)) }
-  }
-
   <p>"Count every plate that isn't in a stack you've already confirmed."</p>
-  <form on.submit={submit()}>
-    <PlateRows rows={edit @rows} unit={job.plan.unit} problems={@problems}/>
+  <PlatesForm
+    unit={job.plan.unit}
+    first_rows={rows_of(job.plan.unit, job.packing.on_truck())}
+    objection={_ => none}
+    on.send={session.report(job, :recounted(value))}
+  >
     <button class="primary large">"Save the count"</button>
-  </form>
+  </PlatesForm>
 }

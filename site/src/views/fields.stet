@@ -1,7 +1,7 @@
 // Form fields that the setup and the job both use.
 import icons { Icon }
-import ../rules/draft { PlateRow, Problem, problem_at }
-import ../rules/length { Unit }
+import ../rules/draft { PlateRow, Problem, problem_at, read_plates }
+import ../rules/length { Positive, Unit }
 import ../rules/stack { Pile }
 
 // A phone's number pad has no slash, so inches get the whole keyboard.
@@ -83,4 +83,33 @@ pub view PlateRows(edit rows: List<PlateRow>, unit: Unit, problems: List<Problem
       "Add a plate size"
     </button>
   </div>
+}
+
+// Sends how many there are of each thickness, once every row can be read and `objection` has
+// nothing to say against them. Its children are its buttons.
+pub view PlatesForm(
+  unit: Unit,
+  first_rows: List<PlateRow>,
+  children: view(),
+  on.send: Map<Positive, Size>,
+  objection: fn(Map<Positive, Size>) -> Text?,
+) {
+  var rows = first_rows
+  var problems = List<Problem>()
+
+  fn submit() {
+    var found = List<Problem>()
+    counts = read_plates(@rows, unit, edit found)
+    if found.is_empty() and objection(counts) is some(message) {
+      found.push(Problem { place: :plates, message })
+    }
+
+    @problems = found
+    if found.is_empty() { on.send(counts) }
+  }
+
+  <form on.submit={submit()}>
+    <PlateRows rows={edit @rows} unit={unit} problems={@problems}/>
+    children()
+  </form>
 }

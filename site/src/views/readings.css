@@ -1,8 +1,7 @@
 form { display: grid; gap: 0.75rem; max-width: none; }
-.gauges { display: grid; grid-template-columns: repeat(auto-fit, minmax(6.25rem, 1fr)); gap: 1.25rem 0.5rem; margin-bottom: 0.5rem; }
-.many { grid-template-columns: repeat(auto-fit, minmax(4.75rem, 1fr)); }
+.gauges { gap: 1.25rem 0.5rem; margin-bottom: 0.5rem; }
+.gauges.many { grid-template-columns: repeat(auto-fit, minmax(4.75rem, 1fr)); }
 .many :global(.input .muted) { display: none; }
-.gauges :global(input) { min-height: 2.75rem; font-size: 1.125rem; font-weight: 600; }
 .gauge { display: grid; grid-template-columns: minmax(0, 1fr); gap: 0.5rem; align-content: space-between; }
 /* This suits a gloved thumb. */
 .same { flex-direction: column; gap: 0; height: auto; min-height: 3.5rem; padding: 0.25rem; line-height: 1.25; }

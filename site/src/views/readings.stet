@@ -4,33 +4,26 @@ import ../rules/job { Job }
 import ../rules/length { Height }
 import ../rules/practice
 import ../session
-import ./fields { LengthField }
+import ./jack_fields { JackEntries, JackField, SupportRow }
 
 // Every gauge starts blank, so that none is logged as read unless the crew has entered it.
-pub fn blank_gauges(job: Job) -> List<Text> { List.filled(job.heights.size, Text("")) }
-
-pub view Readings(job: Job) {
-  var typed = blank_gauges(job)
-
-  <ReadingsForm job={job} typed={edit @typed}/>
+pub fn blank_gauges(job: Job) -> JackEntries {
+  JackEntries { typed: List.filled(job.heights.size, Text("")) }
 }
 
-pub view ReadingsForm(job: Job, edit typed: List<Text>) {
-  var was_sent = false
-  live heights = @typed.filter_map(text => job.plan.unit.read(text))
+pub view Readings(job: Job) {
+  var gauges = blank_gauges(job)
 
+  <ReadingsForm job={job} gauges={edit @gauges}/>
+}
+
+pub view ReadingsForm(job: Job, edit gauges: JackEntries) {
   fn submit() {
-    @was_sent = true
-    if @heights.size == @typed.size { session.report(job, :gauges_read(@heights)) }
+    if @gauges.send(job.plan.unit) is some(heights) { session.report(job, :gauges_read(heights)) }
   }
 
   fn fill_in(readings: List<Height>) {
-    @typed = readings.map(height => job.plan.unit.number(height))
-  }
-
-  fn problem(jack: Size) -> Text? {
-    if not @was_sent or job.plan.unit.read(@typed[jack]) is not none { return none }
-    if @typed[jack].is_blank() { "Read this gauge." } else { advice(job.plan.unit) }
+    @gauges.typed = readings.map(height => job.plan.unit.number(height))
   }
 
   layout = job.plan.layout
@@ -38,40 +31,37 @@ pub view ReadingsForm(job: Job, edit typed: List<Text>) {
   <form on.submit={submit()}>
     if session.is_practice { <PretendBridge job={job} on.read={fill_in(value)}/> }
     for support in 0..layout.supports {
-      <div
-        class="gauges"
-        class.many={layout.girders > 3}
-        role="group"
-        aria-label={layout.support_name(support)}
-      >
-        for girder in 0..layout.girders {
-          jack = layout.jack_at(support, girder)
-          <div class="gauge" class.moved={session.shown_stroke?.jack == jack}>
-            <LengthField
-              label="Gauge {layout.jack_name(jack)}"
-              typed={@typed[jack]}
-              unit={job.plan.unit}
-              problem={problem(jack)}
-              may_be_negative={expected(job, jack) <= job.plan.tolerance}
-              on.typed={@typed[jack] = value}
-            />
-            if session.shown_stroke is some(stroke) and stroke.jack != jack {
-              last = job.plan.unit.number(job.heights[jack])
-              <button
-                type="button"
-                class="same"
-                aria-label="Same {last} for {layout.jack_name(jack)}"
-                on.click={@typed[jack] = last}
-              >
-                <span>"Same "</span><b>{last}</b>
-              </button>
-            }
-          </div>
-        }
-      </div>
+      <SupportRow layout={layout} support={support} class="gauges" class.many={layout.girders > 3}>
+        view cell(jack) { <Gauge job={job} jack={jack} gauges={edit @gauges}/> }
+      </SupportRow>
     }
     <button class="primary large">"Record the readings"</button>
   </form>
+}
+
+view Gauge(job: Job, jack: Size, edit gauges: JackEntries) {
+  <div class="gauge" class.moved={session.shown_stroke?.jack == jack}>
+    <JackField
+      plan={job.plan}
+      noun="Gauge"
+      jack={jack}
+      entries={edit @gauges}
+      if_blank="Read this gauge."
+      if_unreadable={advice(job.plan.unit)}
+      may_be_negative={expected(job, jack) <= job.plan.tolerance}
+    />
+    if session.shown_stroke is some(stroke) and stroke.jack != jack {
+      last = job.plan.unit.number(job.heights[jack])
+      <button
+        type="button"
+        class="same"
+        aria-label="Same {last} for {job.plan.layout.jack_name(jack)}"
+        on.click={@gauges.typed[jack] = last}
+      >
+        <span>"Same "</span><b>{last}</b>
+      </button>
+    }
+  </div>
 }
 
 view PretendBridge(job: Job, on.read: List<Height>) {

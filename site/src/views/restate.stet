@@ -1,11 +1,11 @@
 // The step that names the stacks that may not go back, and the form that says what a stack now
 // holds.
-import ../rules/draft { PlateRow, Problem, read_plates }
-import ../rules/job { Job, Objection }
+import ../rules/draft { PlateRow }
+import ../rules/job { Job }
 import ../rules/stack { Stack, into_piles }
 import ../session
 import ../wording { describe_top }
-import ./fields { PlateRows, rows_of }
+import ./fields { PlatesForm, rows_of }
 import ./title { Title }
 import ./warnings { StuckWarning }
 
@@ -38,27 +38,17 @@ pub view Restate(job: Job) {
 }
 
 view StackForm(job: Job, jack: Size) {
-  var rows = first_rows(job, jack)
-  var problems = List<Problem>()
-
-  fn submit() {
-    var found = List<Problem>()
-    stack = Stack.from_counts(read_plates(@rows, job.plan.unit, edit found))
-    if found.is_empty() and job.objection_to(jack, stack) is some(objection) {
-      found.push(Problem { place: :plates, message: explain(job, jack, stack, objection) })
-    }
-
-    @problems = found
-    if found.is_empty() { session.report(job, :restated(jack, stack)) }
-  }
-
   name = job.plan.layout.jack_name(jack)
 
   <p>
     "List the plates that are under {name} now. It last read {job.plan.unit.show(job.heights[jack])}."
   </p>
-  <form on.submit={submit()}>
-    <PlateRows rows={edit @rows} unit={job.plan.unit} problems={@problems}/>
+  <PlatesForm
+    unit={job.plan.unit}
+    first_rows={first_rows(job, jack)}
+    objection={counts => explain_objection(job, jack, Stack.from_counts(counts))}
+    on.send={session.report(job, :restated(jack, Stack.from_counts(value)))}
+  >
     <button class="primary large">"Save the stack"</button>
     <button
       type="button"
@@ -67,7 +57,7 @@ view StackForm(job: Job, jack: Size) {
     >
       "No plates under {name}"
     </button>
-  </form>
+  </PlatesForm>
 }
 
 fn first_rows(job: Job, jack: Size) -> List<PlateRow> {
@@ -75,9 +65,9 @@ fn first_rows(job: Job, jack: Size) -> List<PlateRow> {
   if piles.is_empty() { [PlateRow {}] } else { rows_of(job.plan.unit, piles) }
 }
 
-fn explain(job: Job, jack: Size, stack: Stack, objection: Objection) -> Text {
+fn explain_objection(job: Job, jack: Size, stack: Stack) -> Text? {
   (name, unit) = (job.plan.layout.jack_name(jack), job.plan.unit)
-  match objection {
+  match try job.objection_to(jack, stack) {
     :too_tall => "A stack of {unit.show(stack.height)} is too tall, since {name} reads {unit.show(job.heights[jack])}."
       + describe_top(job.plan, job.plan.top_of(stack))
     :not_on_hand(pile) => {

@@ -1,14 +1,14 @@
 // The seats that the deck comes down on, and the form that sets them.
-import fields as table_fields
+import fields
 import extra/data_table
 import ../rules/draft { advice }
 import ../rules/job { Job }
 import ../rules/seats { Fault, faults_in }
 import ../session
-import ./fields { LengthField }
+import ./jack_fields { JackEntries, JackField, SupportRow }
 
 data Row { jack: Text, reading: Text, seat: Text }
-Row is table_fields.Fields
+Row is fields.Fields
 
 // Each jack's latest reading, beside its seat.
 pub view SeatTable(job: Job) {
@@ -30,44 +30,37 @@ pub view SeatTable(job: Job) {
 }
 
 pub view SetSeats(job: Job) {
-  var typed = job.seats.map(seat => job.plan.unit.number(seat))
-  var was_sent = false
-  live entered = @typed.filter_map(text => job.plan.unit.read(text))
-  live is_readable = @entered.size == @typed.size
-  live faults = if @is_readable { faults_in(job.plan, @entered, job.heights) } else { [] }
+  var entries = JackEntries { typed: job.seats.map(seat => job.plan.unit.number(seat)) }
+  live faults = match @entries.lengths(job.plan.unit) {
+    some(seats) => faults_in(job.plan, seats, job.heights)
+    none => List<Fault>()
+  }
 
   fn submit() {
-    @was_sent = true
-    if @is_readable and @faults.is_empty() { session.report(job, :seats_set(@entered)) }
+    if @entries.send(job.plan.unit) is some(seats) and @faults.is_empty() {
+      session.report(job, :seats_set(seats))
+    }
   }
-
-  fn problem(jack: Size) -> Text? {
-    if not @was_sent or job.plan.unit.read(@typed[jack]) is not none { return none }
-    name = job.plan.layout.jack_name(jack)
-    if @typed[jack].is_blank() { return "{name}'s seat is blank." }
-    "{name}'s seat can't be read. {advice(job.plan.unit)}"
-  }
-
-  layout = job.plan.layout
 
   <p>"A jack's seat is what its gauge reads with the deck on its bearing."</p>
   <form on.submit={submit()}>
-    for support in 0..layout.supports {
-      <div class="support" role="group" aria-label={layout.support_name(support)}>
-        for girder in 0..layout.girders {
-          jack = layout.jack_at(support, girder)
-          <LengthField
-            label="Seat {layout.jack_name(jack)}"
-            typed={@typed[jack]}
-            unit={job.plan.unit}
-            problem={problem(jack)}
+    for support in 0..job.plan.layout.supports {
+      <SupportRow layout={job.plan.layout} support={support} class="support">
+        view cell(jack) {
+          name = job.plan.layout.jack_name(jack)
+          <JackField
+            plan={job.plan}
+            noun="Seat"
+            jack={jack}
+            entries={edit @entries}
+            if_blank="{name}'s seat is blank."
+            if_unreadable="{name}'s seat can't be read. {advice(job.plan.unit)}"
             may_be_negative={true}
-            on.typed={@typed[jack] = value}
           />
         }
-      </div>
+      </SupportRow>
     }
-    if @was_sent and not @faults.is_empty() {
+    if @entries.was_sent and not @faults.is_empty() {
       <ul class="faults" role="alert">
         for at, fault in @faults key at { <li class="problem">{explain(job, fault)}</li> }
       </ul>

@@ -9,6 +9,7 @@ import ../session
 import ../wording { describe_shortages }
 import ./detours { Detours }
 import ./halt { HaltStep }
+import ./jack_fields { JackEntries }
 import ./pack { PackStep }
 import ./readings { Readings, ReadingsForm, blank_gauges }
 import ./records { download_log }
@@ -27,13 +28,13 @@ pub view StepPanel(job: Job) {
 
 view CurrentStep(job: Job, edit release: Release) {
   // This is what's in the gauges under a stroke, which a pick has to look at.
-  var typed = blank_gauges(job)
+  var gauges = blank_gauges(job)
 
   <section class="panel step" class.halted={job.step is :halted} aria-label="What to do now">
     match job.instruction() {
       :check_stacks(jacks) => <CheckStacksStep job={job} jacks={jacks}/>
       :pack(proposal) => <PackStep job={job} proposal={proposal}/>
-      :move(_) => <MoveStep job={job} typed={edit @typed}/>
+      :move(_) => <MoveStep job={job} gauges={edit @gauges}/>
       :read_gauges => <ReadStep job={job}/>
       :find_plates(shortage) => <ShortStep job={job} shortage={shortage}/>
       :hold => <HoldStep job={job}/>
@@ -41,12 +42,12 @@ view CurrentStep(job: Job, edit release: Release) {
       :halted => <HaltStep job={job} release={edit @release}/>
     }
     <OverTarget job={job}/>
-    <Detours job={job} typed={@typed}/>
+    <Detours job={job} typed={@gauges.typed}/>
   </section>
 }
 
 // The title and the form stay in place when a stroke gives way, and so do the typing and the focus.
-view MoveStep(job: Job, edit typed: List<Text>) {
+view MoveStep(job: Job, edit gauges: JackEntries) {
   (kicker, headline) = if session.showing is :stroke(stroke, order) {
     (place_of(job, stroke), order.headline)
   } else {
@@ -71,7 +72,7 @@ view MoveStep(job: Job, edit typed: List<Text>) {
       "{describe_doubt(doubt)} Lock the jacks off where they are, even part way through a stroke."
     </p>
   }
-  <ReadingsForm job={job} typed={edit @typed}/>
+  <ReadingsForm job={job} gauges={edit @gauges}/>
 }
 
 fn place_of(job: Job, stroke: Stroke) -> Text {
