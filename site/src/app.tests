@@ -25,6 +25,21 @@ test "a whole job, up and down" {
   expect tab.texts(css(".tag")) == ["A1 0.0", "A2 0.0", "B1 0.0", "B2 0.0"]
 }
 
+test "README.md's example runs as shown" {
+  tab = open_tab("/")
+  wait(1s)
+  expect tab.has_text(css(".verdict"), "The plates will do.")
+  start(tab)
+  expect heading(tab) == "Before the first lift" and tab.count(css(".check")) == 2
+  pack(tab)
+  expect heading(tab) == "Raise A1 by 3.5 mm"
+  record(tab, [("A1", "3.5")])
+  expect heading(tab) == "Pack under A1"
+    and tab.texts(css(".move")) == ["Put in 1 × 2 mm, 1 × 1 mm"]
+  pack(tab)
+  expect heading(tab) == "Raise A2 by 3.5 mm"
+}
+
 test "a job starts only from a workable plan whose figures were confirmed" {
   tab = set_up()
   tab.type("Count 3", "0")
